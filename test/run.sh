@@ -1,0 +1,6 @@
+#!/bin/sh
+# Runs the built program, $PROGRAM, in an empty folder.
+set -eu
+
+printf 'P5 2 2 255\nabcd' > in.pgm
+"$PROGRAM" inspect in.pgm | grep -q '2x2 gray'
