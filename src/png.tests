@@ -1,0 +1,68 @@
+import codec
+import ./samples { SmallSide }
+
+fn encode(header: Header, rows: [u8]) -> List<u8> {
+  var file = List<u8>()
+  size = header.row_size()
+  write(
+    header,
+    (y, edit row) => row.copy_from(rows[y * size..(y + 1) * size]),
+    piece => { file.extend(piece) },
+  )
+
+  file
+}
+
+fn plain_adler32(bytes: [u8]) -> u32 {
+  var low = 1, high = 0
+  for byte in bytes {
+    low = (low + byte) % 65_521
+    high = (high + low) % 65_521
+  }
+
+  u32(high * 65_536 + low)
+}
+
+const tiny = Header { width: 3, height: 2, kind: :one_bit }
+
+test "the checksum is Adler-32, even where its sums are largest" {
+  expect adler32(1, "Wikipedia") == 0x11e6_0398
+  bytes = List.filled(each(0, 1, 5551, 5552, 5553, 12_000), u8(255))
+  expect adler32(1, bytes) == plain_adler32(bytes)
+}
+
+test "the checksum can be continued" (first: List<u8>, second: List<u8>) {
+  expect adler32(adler32(1, first), second) == plain_adler32(first + second)
+}
+
+test "what's written is read back" (width: SmallSide, height: SmallSide, kind: Kind, seed: u64) {
+  header = Header { width, height, kind }
+  rows = samples.noise(header.row_size(), height, :gray, seed).pixels
+  expect read(encode(header, rows), header) == rows
+}
+
+test "rows may fill several blocks, and be longer than one" {
+  (width, height) = each((65_534, 2), (65_535, 2), (300, 250))
+  header = Header { width, height, kind: :gray }
+  rows = List.filled_by(width * height, i => u8(i % 251))
+  expect read(encode(header, rows), header) == rows
+}
+
+test "any changed byte or missing end is noticed" {
+  var file = encode(tiny, [0xa0, 0x40])
+  at = each(0..file.size)
+  expect read(file[..at], tiny) fails _
+  file[at] ^= 0x10
+  expect read(file, tiny) fails _
+}
+
+test "a picture of another shape is refused" {
+  file = encode(tiny, [0xa0, 0x40])
+  expect read(file, Header { ..tiny, width: 4 }) fails :wrong_shape
+  expect read(file, Header { ..tiny, kind: :gray }) fails :wrong_shape
+}
+
+test "a compressed stream is refused" {
+  stream = codec.from_hex("78016358c0e00000022400e1") else panic("the text is hex")
+  expect unpack(stream) fails :resaved
+}
