@@ -2,21 +2,33 @@
 import cli
 import io
 import system
+import ./folder
 import ./picture { Format, Picture, Shape, Side }
 
 // Separates a picture into bit planes, and finds regions with stretched colors or repeated pixels.
 type Command =
   | inspect(picture: cli.FileOrDash, Inspect)  // write a picture's planes, map and report
+  | join(folder: cli.File, Join)               // recombine the planes into the original file
 
 data Inspect {
+  out: cli.File,      // the folder to write, which has to be new or empty
   size: Dimensions?,  // read pixels that have no header, and not a PGM or PPM file
   format: Format?,    // how those pixels are laid out, if it isn't rgb
-} where format is none or size is not none, "--format needs --size"
+}
+
+data Join {
+  out: cli.File,  // the file to write, which has to be new
+}
 
 data Dimensions { width: Side, height: Side }
 
 Command is cli.Cli
-Inspect is cli.Cli { size as "--size WIDTHxHEIGHT", format as "--format" }
+
+Inspect is cli.Cli {
+  out as "-o --out FOLDER", size as "--size WIDTHxHEIGHT", format as "--format"
+}
+
+Join is cli.Cli { out as "-o --out FILE" }
 
 Dimensions is Shown {
   fn text(self) -> Text { "{@width}x{@height}" }
@@ -41,17 +53,37 @@ fn read_picture(path: Path?, options: Inspect) -> Picture {
   picture.from_raw(file, shape)
 }
 
+fn inspect(original: Picture, path: Path) {
+  out = io.Folder.open_or_create(path)
+  _lock = folder.reserve(out)
+  digest = folder.fingerprint(original.header, original.pixels)
+  folder.save_planes(out, original)
+  folder.save_manifest(out, original, digest)
+  Console.print(original.shape.description())
+}
+
+fn join(from: Path, out: Path) {
+  original = folder.recombine(io.Folder.open_to_read(from))
+  io.save_new(out, original.header + original.pixels)
+}
+
 fn run(command: Command) {
   match command {
-    :inspect(file, options) => Console.print(read_picture(file.path(), options).shape.description())
+    :inspect(file, options) => inspect(read_picture(file.path(), options), options.out.path())
+    :join(from, options) => join(from.path(), options.out.path())
   }
 }
 
 fn main() -> u8 {
   command = cli.read<Command>("bitplanes") catch e { return cli.report(e) }
+  if command is :inspect(_, options) and options.format is not none and options.size is none {
+    return cli.report(cli.invalid("bitplanes", "--format needs --size"))
+  }
+
   run(command) catch e {
     return match e {
       picture.Unreadable(reason) => report_error(1, reason.text())
+      folder.Unjoinable(reason) => report_error(1, reason.text())
       io.Error(reason) => report_error(2, "{reason}")
     }
   }

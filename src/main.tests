@@ -1,5 +1,8 @@
 // These tests run the real main on a simulated machine.
-import server/scenarios { CommandResult, run_command }
+import server/scenarios {
+  CommandResult, check_concurrent, read_file, read_file_bytes, run_command, write_file,
+}
+import ./samples
 
 const small_ppm = "P6\n# from a camera\n2 2\n255\nabcdefghijkl"
 
@@ -11,23 +14,74 @@ fn refusal(exit_code: u8, message: Str) -> CommandResult {
   CommandResult { exit_code, stderr: "bitplanes: {message}\n" }
 }
 
-test "each kind of input is read" with scenarios {
+fn saved(path: Str) -> List<u8> { read_file_bytes(path) else panic("{path} wasn't written") }
+
+test "a PPM file comes back whole, with its comment" with scenarios {
   with_tool(() => {
-    expect run_command("inspect in.ppm").stdout == "2x2 rgb\n"
-    expect run_command("inspect -", input: small_ppm).stdout == "2x2 rgb\n"
-    expect run_command("inspect in.raw --size 2x1").stdout == "2x1 rgb\n"
-    expect run_command("inspect in.raw --size 2x3 --format gray").stdout == "2x3 gray\n"
+    expect run_command("inspect {each("in.ppm", "-")} -o out", input: small_ppm).exit_code == 0
+    expect run_command("join out -o back") == CommandResult {}
+    expect read_file("back") == small_ppm
+  })
+}
+
+test "raw pixels come back whole" with scenarios {
+  format = each(Format.all)
+  pixels = samples.noise(37, 3, format, 1).pixels
+  with_tool(() => {
+    write_file("noise", pixels)
+    expect run_command("inspect noise --size 37x3 --format {format.name} -o out").exit_code == 0
+    expect run_command("join out -o back") == CommandResult {}
+    expect saved("back") == pixels
   })
 }
 
 test "a bad picture exits with 1, and a bad command or a missing file with 2" with scenarios {
   with_tool(() => {
-    expect run_command("inspect in.raw --size 2x2")
+    expect run_command("inspect in.raw --size 2x2 -o out")
       == refusal(1, "2x2 rgb takes 12 bytes of pixels, but there are 6")
-    expect run_command("inspect in.raw")
+    expect run_command("inspect in.raw -o out")
       == refusal(1, "this isn't a binary PGM or PPM file. For pixels with no header, give --size")
-    expect run_command("inspect x") == refusal(2, "\"x\": no such file or folder")
-    expect run_command("inspect in.raw --size 0x2").exit_code == 2
-    expect run_command("inspect in.ppm --format gray").exit_code == 2
+    expect run_command("inspect x -o out") == refusal(2, "\"x\": no such file or folder")
+    expect run_command("inspect in.raw --size 0x2 -o out").exit_code == 2
+    expect run_command("inspect in.ppm --format gray -o out").exit_code == 2
   })
+}
+
+test "planes that were damaged or swapped make no picture" with scenarios {
+  with_tool(() => {
+    expect run_command("inspect in.ppm -o out").exit_code == 0
+    write_file("out/planes/red-0.png", saved("out/planes/red-7.png"))
+    expect run_command("join out -o back")
+      == refusal(1, "the planes don't make the file that manifest.json describes")
+
+    write_file("out/planes/red-0.png", saved("out/planes/red-7.png")[..40])
+    expect run_command("join out -o back")
+      == refusal(1, "planes/red-0.png can't be used: it's cut short")
+
+    huge = `{"width":2147483647,"height":2147483647,"format":"rgb"}`
+    write_file("out/manifest.json", "\{\"shape\":{huge},\"header\":\"\",\"sha256\":\"\"}")
+    expect run_command("join out -o back")
+      == refusal(1, "planes/red-0.png can't be used: it has the wrong size or depth")
+
+    write_file("out/manifest.json", "[")
+    expect run_command("join out -o back") == refusal(1, "manifest.json is damaged")
+    expect read_file("back") is none
+  })
+}
+
+test "no file is overwritten" with scenarios {
+  with_tool(() => {
+    expect run_command("inspect in.ppm -o out").exit_code == 0
+    expect run_command("inspect in.raw --size 2x1 -o out")
+      == refusal(2, "\"out\": the folder isn't empty")
+    expect run_command("inspect in.ppm -o in.raw").exit_code == 2
+    expect run_command("join out -o in.raw").exit_code == 2
+    expect read_file("in.raw") == "abcdef"
+  })
+}
+
+test "two runs that share a folder act as if one ran after the other" with scenarios {
+  first = "inspect in.raw --size 2x3 --format gray -o out"
+  second = each("inspect in.raw --size 3x2 --format gray -o out", "join out -o back")
+  with_tool(() => check_concurrent(first, second))
 }

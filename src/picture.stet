@@ -11,6 +11,8 @@ pub table Format | channels: Size | colors: Size {
   rgba           | 4              | 3
 }
 
+const channel_names: List<Text> = ["red", "green", "blue", "alpha"]
+
 pub data Shape { width: Side, height: Side, format: Format }
 
 pub Shape is Json
@@ -31,6 +33,10 @@ pub Unreadable is Shown {
         "{shape.description()} takes {shape.byte_count()} bytes of pixels, but there are {found}"
     }
   }
+}
+
+pub fn Format.channel_name(self, channel: Size) -> Str {
+  if self is :gray { "gray" } else { channel_names[channel] }
 }
 
 pub fn Shape.row_size(self) -> Size { @width * @format.channels }

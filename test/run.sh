@@ -3,4 +3,6 @@
 set -eu
 
 printf 'P5 2 2 255\nabcd' > in.pgm
-"$PROGRAM" inspect in.pgm | grep -q '2x2 gray'
+"$PROGRAM" inspect in.pgm --out planes > report
+"$PROGRAM" join planes --out back.pgm
+cmp in.pgm back.pgm
