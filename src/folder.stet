@@ -4,6 +4,7 @@ import cores
 import io
 import json { Json }
 import sha256
+import ./alternating
 import ./picture { Picture, Shape }
 import ./planes { PlaneId, Planes }
 import ./png
@@ -60,6 +61,24 @@ pub fn save_planes(folder: io.Folder, picture: Picture) {
     save_png(folder, "planes/{plane_name(shape, id)}", plane_header(shape), (y, edit row) => {
       row.copy_from(split.row(id, y))
     })
+  })
+}
+
+pub fn save_alternating(folder: io.Folder, picture: Picture) {
+  kind: png.Kind = match picture.shape.format {
+    :gray => :gray
+    :rgb => :rgb
+    :rgba => :rgba
+  }
+
+  folder.make_folders("alternating", durable: false)
+  _ = cores.map(alternating.all_phases(), phase => {
+    if phase.shape_in(picture.shape) is some(shape) {
+      header = png.Header { width: shape.width, height: shape.height, kind }
+      save_png(folder, "alternating/{phase.name()}.png", header, (y, edit row) => {
+        phase.fill_row(picture, y, edit row)
+      })
+    }
   })
 }
 

@@ -58,6 +58,7 @@ fn inspect(original: Picture, path: Path) {
   _lock = folder.reserve(out)
   digest = folder.fingerprint(original.header, original.pixels)
   folder.save_planes(out, original)
+  folder.save_alternating(out, original)
   folder.save_manifest(out, original, digest)
   Console.print(original.shape.description())
 }

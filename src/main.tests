@@ -2,6 +2,7 @@
 import server/scenarios {
   CommandResult, check_concurrent, read_file, read_file_bytes, run_command, write_file,
 }
+import ./png
 import ./samples
 
 const small_ppm = "P6\n# from a camera\n2 2\n255\nabcdefghijkl"
@@ -32,6 +33,16 @@ test "raw pixels come back whole" with scenarios {
     expect run_command("inspect noise --size 37x3 --format {format.name} -o out").exit_code == 0
     expect run_command("join out -o back") == CommandResult {}
     expect saved("back") == pixels
+  })
+}
+
+test "alternating rows and columns are saved, where the picture has them" with scenarios {
+  with_tool(() => {
+    expect run_command("inspect in.raw --size 2x1 -o out").exit_code == 0
+    header = png.Header { width: 1, height: 1, kind: :rgb }
+    expect png.read(saved("out/alternating/even-rows-even-columns.png"), header) == "abc".bytes
+    expect png.read(saved("out/alternating/even-rows-odd-columns.png"), header) == "def".bytes
+    expect read_file_bytes("out/alternating/odd-rows-even-columns.png") is none
   })
 }
 
