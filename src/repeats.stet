@@ -1,0 +1,78 @@
+// Recognizes enlargement by repeated pixels, along one direction of a tile.
+//
+// A run is a group of identical lines between two changes. Enlarging by a factor f makes any k runs
+// in a row less than one line away from k * f lines long, whether or not f is a whole number.
+import masks
+import ./tiles { LineCount, Lines }
+
+// A tile's whole runs, and the lines in them.
+pub data Scale { runs: LineCount, lines: LineCount }
+
+pub type Reading = unclear | no_repeats | enlarged(Scale)
+
+// Fewer runs or repeats than this can look regular by accident.
+const min_runs = 3
+const min_repeats = 3
+
+// JPEG makes blocks of 8 by 8 equal pixels without enlarging anything, so 8 is left out.
+const max_factor = 7
+
+// A picture with the smallest factor that can be found has a repeat in any 16 lines.
+const min_lines_without_repeats = 16
+
+// Whether one factor could have made both.
+pub fn Scale.agrees_with(self, other: Scale) -> Bool {
+  (@lines - 1) * other.runs < (other.lines + 1) * @runs
+    and (other.lines - 1) * @runs < (@lines + 1) * other.runs
+}
+
+// `crossing` is the same tile's lines in the other direction.
+pub fn read(lines: Lines, crossing: Lines) -> Reading {
+  changes = lines.changes.count_ones()
+  if changes == lines.count - 1 {
+    return if lines.count >= min_lines_without_repeats { :no_repeats } else { :unclear }
+  }
+
+  // Gentle gradients and plain stripes repeat their lines by nature.
+  if lines.largest_step <= tiles.flat_step or crossing.changes.count_ones() < min_runs {
+    return :unclear
+  }
+
+  if changes <= min_runs { return :unclear }
+  starts = run_starts(lines)
+  scale = Scale { runs: changes - 1, lines: starts[changes - 1] - starts[0] }
+  if scale.lines - scale.runs < min_repeats or scale.lines > max_factor * scale.runs {
+    return :unclear
+  }
+
+  // The tile's edges cut the first and last runs, so those may be shorter, but not longer.
+  longest_cut_run = max(starts[0], lines.count - starts[changes - 1])
+  if longest_cut_run > scale.lines / scale.runs + 1 or not is_regular(starts) { return :unclear }
+  :enlarged(scale)
+}
+
+// Returns the lines that differ from the one before.
+fn run_starts(lines: Lines) -> List<Int> {
+  var starts = List<Int>(), left = u64(lines.changes)
+  while left != 0 {
+    starts.push(masks.first_set_bit(left) + 1)
+    left = masks.clear_first_set_bit(left)
+  }
+
+  starts
+}
+
+// Whether any two stretches with the same number of runs are within one line of the same length.
+fn is_regular(starts: [Int]) -> Bool {
+  for runs in 1..starts.size {
+    var shortest = tiles.side, longest = 0
+    for i in runs..starts.size {
+      shortest = min(shortest, starts[i] - starts[i - runs])
+      longest = max(longest, starts[i] - starts[i - runs])
+    }
+
+    if longest - shortest > 1 { return false }
+  }
+
+  true
+}
