@@ -25,3 +25,51 @@ pub fn noise(width: Int, height: Int, format: Format, seed: u64) -> Picture {
 pub fn sample_at(picture: Picture, x: Int, y: Int, channel: Int) -> u8 {
   picture.pixels[(y * picture.shape.width + x) * picture.shape.format.channels + channel]
 }
+
+// What was done to a part of a picture, which starts as noise.
+pub table History | letter: u8 {
+  untouched       | '.'
+  blank           | ' '
+  gradient        | '/'
+  two_tone        | 'x'  // One edge, between black and white.
+  copied_bits     | 'c'  // Five bits, with the high ones copied.
+  zeroed_bits     | 'z'  // Four bits, and then zeros.
+  doubled         | '2'
+  tripled         | '3'
+  doubled_rows    | '='
+  zeroed_doubled  | 'b'
+}
+
+pub fn History.sample(self, x: Int, y: Int, channel: Int) -> u8 {
+  match self {
+    :untouched => speck(x, y, channel)
+    :blank => 128
+    :gradient => u8(x % 32 / 2 * 2 + y % 32 / 2 * 2)
+    :two_tone => if x % 32 < 9 { 0 } else { 255 }
+    :copied_bits => (speck(x, y, channel) & 0xf8) | (speck(x, y, channel) >> 5)
+    :zeroed_bits => speck(x, y, channel) & 0xf0
+    :doubled => speck(x / 2, y / 2, channel)
+    :tripled => speck(x / 3, y / 3, channel)
+    :doubled_rows => speck(x, y / 2, channel)
+    :zeroed_doubled => speck(x / 2, y / 2, channel) & 0xf0
+  }
+}
+
+// Noise that depends only on its place.
+fn speck(x: Int, y: Int, channel: Int) -> u8 {
+  mixed = u64((y << 24) + (x << 2) + channel) *% 0x9e37_79b9_7f4a_7c15
+  u8(((mixed ^ (mixed >> 29)) *% 0xbf58_476d_1ce4_e5b9) >> 56)
+}
+
+// Draws a tile for each History's letter in the plan. A bar ends a row of tiles.
+pub fn collage(plan: Str, format: Format = :gray) -> Picture {
+  rows = plan.split('|').map(row => {
+    row.bytes.map(
+      letter => History.all.first_where(h => h.letter == letter) else panic("no letter")
+    )
+  })
+
+  draw(32 * rows[0].size, 32 * rows.size, format, (x, y, channel) => {
+    rows[y / 32][x / 32].sample(x, y, channel)
+  })
+}

@@ -1,0 +1,52 @@
+import ./picture { Format }
+import ./samples { History }
+
+table letter(standing: Standing) -> Str {
+  :flat        => " "
+  :unclear     => "?"
+  :usual       => "."
+  :odd_depth   => "D"
+  :odd_repeats => "R"
+  :odd_both    => "B"
+}
+
+fn standings(plan: Str, format: Format = :gray) -> Text {
+  of(samples.collage(plan, format)).standings.map(standing => letter(standing)).join("")
+}
+
+test "each sign stands out from an untouched picture" {
+  expect standings(".....cz23=b /x", each(Format.all)) == ".....DDRRRB  ?"
+}
+
+test "a picture that's the same all over has nothing that differs" {
+  expect not of(samples.collage("{Char(each(History.all).letter)}".repeat(3))).standings
+    .any(standing => standing.is_flagged())
+}
+
+test standings {
+  "cc."  => "..D"  // It's the untouched part that differs from the rest.
+  "22."  => "..R"
+  "ccz"  => "..D"
+  "223"  => "..R"
+  "22="  => "..R"
+  "c."   => "D."    // In a tie, it's the part with a sign.
+  "///z" => "   ."  // The gradients have even levels and doubled pixels, but no vote.
+}
+
+test "one stretched color is enough, and alpha isn't a color" {
+  odd_channel = each(0..4)
+  picture = samples.draw(96, 32, :rgba, (x, y, channel) => {
+    history: History = if x >= 64 and channel == odd_channel { :zeroed_bits } else { :untouched }
+    history.sample(x, y, channel)
+  })
+
+  expect of(picture).standings
+    == [:usual, :usual, if odd_channel < 3 { :odd_depth } else { :usual }]
+}
+
+type Histories = List<History> where 1 <= it.size <= 5
+
+test "adding flat tiles changes nothing about the others" (histories: Histories) {
+  plan = histories.map(history => "{Char(history.letter)}").join("")
+  expect standings(plan + "// /") == standings(plan) + "    "
+}
