@@ -1,0 +1,76 @@
+import ./repeats { Scale }
+import ./samples { History }
+
+fn regions_in(plan: Str) -> List<Region> { find(survey.of(samples.collage(plan))) }
+
+test "tiles join at corners but not around an edge, and the largest region is first" {
+  found = regions_in("...z|z...|.z..")
+  expect found.map(region => region.members) == [[4, 9], [3]]
+  expect found[0].bounds == Area { left: 0, top: 32, width: 64, height: 64 }
+}
+
+test "a region's counts, worked by hand" {
+  [region] = regions_in("...|zb.") else panic("there's one region")
+  sixteenths = Levels.where_true(level => level % 16 == 0)
+  doubled = Finding {
+    aspect: :columns,
+    pattern: :enlarged(Scale { runs: 14, lines: 28 }),
+    tiles: 1,
+    pixels: 1024,
+    counts: :lines(LineCounts { pairs: 31, identical: 16, runs: 14, lines_in_runs: 28 }),
+  }
+
+  zeroed = Finding {
+    aspect: :depth(0),
+    pattern: :stretched(:constant(4, 0)),
+    tiles: 2,
+    pixels: 2048,
+    counts: :levels(sixteenths),
+  }
+
+  expect region.findings == [zeroed, doubled, Finding { ..doubled, aspect: :rows }]
+}
+
+test "a region at the picture's edge has only the pixels that are there" {
+  picture = samples.draw(84, 20, :gray, (x, y, channel) => {
+    (if x < 64 { History.untouched } else { :zeroed_bits }).sample(x, y, channel)
+  })
+
+  [region] = find(survey.of(picture)) else panic("there's one region")
+  expect region.bounds == Area { left: 64, top: 0, width: 20, height: 20 }
+  expect region.findings.map(finding => finding.pixels) == [400]
+}
+
+test "the groups in every grid of 4 by 3 are the largest that touch" {
+  for bits in 0..1 << 12 {
+    is_flagged = List.filled_by(12, i => (bits >> i) & 1 == 1)
+
+    // Each tile takes the lowest label beside it, for long enough to cross the grid.
+    var labels = List.filled_by(12, i => i)
+    for _ in 0..6 {
+      for a in 0..12 {
+        for b in 0..12 {
+          is_near = (a % 4 - b % 4).abs() <= 1 and (a / 4 - b / 4).abs() <= 1
+          if is_flagged[a] and is_flagged[b] and is_near { labels[a] = min(labels[a], labels[b]) }
+        }
+      }
+    }
+
+    tiles_here = List.filled_by(12, i => Size(i)).filter(i => is_flagged[i])
+    expected =
+      tiles_here.filter(i => labels[i] == i).map(i => tiles_here.filter(j => labels[j] == i))
+    expect touching_groups(is_flagged, 4).map(members => members.sorted()) == expected
+  }
+}
+
+test "a region's findings count each of its differing tiles once" (histories: [History; 6]) {
+  found = survey.of(samples.collage(histories.map(each => "{Char(each.letter)}").join("")))
+  for region in find(found) {
+    expect not region.findings.is_empty()
+    for comparison in found.comparisons {
+      counted =
+        region.findings.sum(each => if each.aspect == comparison.aspect { each.tiles } else { 0 })
+      expect counted == region.members.count(index => comparison.differs(index))
+    }
+  }
+}
