@@ -82,6 +82,8 @@ pub fn save_alternating(folder: io.Folder, picture: Picture) {
   })
 }
 
+pub fn save_report(folder: io.Folder, text: Str) { folder.save("report.txt", text) }
+
 // Save this last, so that it's only there if the run finished.
 pub fn save_manifest(folder: io.Folder, picture: Picture, digest: Str) {
   manifest = Manifest { shape: picture.shape, header: picture.header, sha256: digest }

@@ -4,6 +4,9 @@ import io
 import system
 import ./folder
 import ./picture { Format, Picture, Shape, Side }
+import ./regions
+import ./report
+import ./survey
 
 // Separates a picture into bit planes, and finds regions with stretched colors or repeated pixels.
 type Command =
@@ -57,10 +60,14 @@ fn inspect(original: Picture, path: Path) {
   out = io.Folder.open_or_create(path)
   _lock = folder.reserve(out)
   digest = folder.fingerprint(original.header, original.pixels)
+  surveyed = survey.of(original)
+  text = report.write(surveyed, regions.find(surveyed), digest)
+
   folder.save_planes(out, original)
   folder.save_alternating(out, original)
+  folder.save_report(out, text)
   folder.save_manifest(out, original, digest)
-  Console.print(original.shape.description())
+  io.write_stdout(text)
 }
 
 fn join(from: Path, out: Path) {

@@ -46,6 +46,15 @@ test "alternating rows and columns are saved, where the picture has them" with s
   })
 }
 
+test "the report is printed and saved, and its findings don't change the exit code" with scenarios {
+  with_tool(() => {
+    write_file("collage", samples.collage("..2").pixels)
+    result = run_command("inspect collage --size 96x32 --format gray -o out")
+    expect result.exit_code == 0 and read_file("out/report.txt") == result.stdout
+    expect result.stdout.contains("Region 1: 1 tile within x 64 to 95, y 0 to 31\n")
+  })
+}
+
 test "a bad picture exits with 1, and a bad command or a missing file with 2" with scenarios {
   with_tool(() => {
     expect run_command("inspect in.raw --size 2x2 -o out")

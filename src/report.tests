@@ -1,0 +1,69 @@
+import ./samples { History }
+
+fn report_on(plan: Str, format: Format = :gray) -> Text {
+  found = survey.of(samples.collage(plan, format))
+  write(found, regions.find(found), "ab12")
+}
+
+test "a whole report" {
+  expected = """
+    Picture: 192x64 gray
+    SHA-256: ab12
+
+    12 tiles of up to 32x32 pixels:
+      2 flat, uninformative and never counted
+      1 with too little detail to tell
+      6 like most of the picture
+      3 unlike it
+
+    Most of the picture:
+      gray: no sign of stretched depth
+        7 of 9 informative tiles, 7168 pixels; 256 levels
+      columns: no sign of repeated pixels
+        8 of 9 informative tiles, 8192 pixels; 0 of 248 neighboring pairs identical
+      rows: no sign of repeated pixels
+        8 of 9 informative tiles, 8192 pixels; 0 of 248 neighboring pairs identical
+
+    Region 1: 2 tiles within x 128 to 191, y 32 to 63
+      gray: the low 3 bits copy the high bits, as if stretched from 5 bits
+        1 tile, 1024 pixels; 32 levels, 32 fit
+      gray: the low 4 bits are always 0000, as if stretched from 4 bits
+        1 tile, 1024 pixels; 16 levels, 16 fit
+
+    Region 2: 1 tile within x 0 to 31, y 0 to 31
+      columns: repeated regularly, as if enlarged 2.00 times
+        1 tile, 1024 pixels; 16 of 31 neighboring pairs identical; 28 lines in 14 whole runs
+      rows: repeated regularly, as if enlarged 2.00 times
+        1 tile, 1024 pixels; 16 of 31 neighboring pairs identical; 28 lines in 14 whole runs
+
+
+    """
+
+  expect report_on("2... /|...xcz") == expected + caveat
+}
+
+test "a sign that covers the whole picture is reported, though nothing differs" {
+  text = report_on("33", :rgb)
+  expect text.contains(
+    "rows: repeated regularly, as if enlarged 3.00 times\n    2 of 2 informative"
+  )
+  expect text.contains("No region was found to differ from the rest.")
+}
+
+test "a region is counted against a stretch that the rest has" {
+  // Of the multiples of 16, only 0 and 16 have low bits that copy their high ones.
+  expect report_on("ccz")
+    .contains("16 levels, 16 fit; the rest of the picture's pattern can't make 14 of them")
+}
+
+test "a flat picture shows nothing" {
+  expect report_on(" /", :rgb).count("no tile is informative") == 5
+}
+
+const verdicts: List<Text> = ["genuine", "fake", "authentic", "forge", "tamper", "original", "real"]
+
+test "no report gives a verdict" (histories: [History; 4]) {
+  text = report_on(histories.map(each => "{Char(each.letter)}").join(""))
+  expect not verdicts.any(word => text.lower_ascii().contains(word))
+  expect text.ends_with(caveat)
+}
