@@ -8,6 +8,7 @@ import ./alternating
 import ./picture { Picture, Shape }
 import ./planes { PlaneId, Planes }
 import ./png
+import ./region_map { Canvas }
 
 // What `join` needs besides the planes. `sha256` is of the whole original file, in hex.
 data Manifest { shape: Shape, header: List<u8>, sha256: Text }
@@ -80,6 +81,12 @@ pub fn save_alternating(folder: io.Folder, picture: Picture) {
       })
     }
   })
+}
+
+pub fn save_map(folder: io.Folder, canvas: Canvas) {
+  palette = region_map.palette()
+  header = png.Header { width: canvas.width, height: canvas.height, kind: :indexed, palette }
+  save_png(folder, "map.png", header, (y, edit row) => row.copy_from(canvas.row(y)))
 }
 
 pub fn save_report(folder: io.Folder, text: Str) { folder.save("report.txt", text) }

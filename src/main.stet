@@ -4,6 +4,7 @@ import io
 import system
 import ./folder
 import ./picture { Format, Picture, Shape, Side }
+import ./region_map
 import ./regions
 import ./report
 import ./survey
@@ -61,10 +62,12 @@ fn inspect(original: Picture, path: Path) {
   _lock = folder.reserve(out)
   digest = folder.fingerprint(original.header, original.pixels)
   surveyed = survey.of(original)
-  text = report.write(surveyed, regions.find(surveyed), digest)
+  found = regions.find(surveyed)
+  text = report.write(surveyed, found, digest)
 
   folder.save_planes(out, original)
   folder.save_alternating(out, original)
+  folder.save_map(out, region_map.draw(original, surveyed, found))
   folder.save_report(out, text)
   folder.save_manifest(out, original, digest)
   io.write_stdout(text)

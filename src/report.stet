@@ -1,6 +1,7 @@
 // Words the report. It gives counts and says what differs, and draws no conclusion from them.
 import ./levels { Levels }
 import ./picture { Format }
+import ./region_map
 import ./regions { Finding, LineCounts, Region }
 import ./signs { Aspect, Pattern }
 import ./survey { Comparison, Standing, Survey }
@@ -18,7 +19,7 @@ pub fn write(survey: Survey, found: [Region], digest: Str) -> Text {
   add_usual(edit out, survey)
   if found.is_empty() { out.add("\nNo region was found to differ from the rest.\n") }
   for i, region in found { add_region(edit out, survey, i + 1, region) }
-  out + "\n" + caveat
+  "{out}\n{region_map.legend}\n{caveat}"
 }
 
 fn add_tile_counts(edit out: Text, standings: [Standing]) {

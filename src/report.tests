@@ -39,7 +39,7 @@ test "a whole report" {
 
     """
 
-  expect report_on("2... /|...xcz") == expected + caveat
+  expect report_on("2... /|...xcz") == "{expected}{region_map.legend}\n{caveat}"
 }
 
 test "a sign that covers the whole picture is reported, though nothing differs" {

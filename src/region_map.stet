@@ -1,0 +1,175 @@
+// Draws the map: the picture in gray at its own size, with its regions tinted, outlined and
+// numbered.
+import ./picture { Picture, Shape }
+import ./regions { Region }
+import ./survey { Standing, Survey }
+import ./tiles { Area }
+
+// The tints can be told apart with the common kinds of color blindness.
+table Ink | rgb: [Int; 3] {
+  gray    | [200, 200, 200]
+  orange  | [255, 150, 0]
+  blue    | [60, 170, 255]
+  pink    | [255, 90, 200]
+}
+
+// The palette has this many shades of each ink, from dark to light, and then black and white.
+const shades = 32
+const black = u8(Ink.all.size * shades)
+const white = black + 1
+
+pub const legend = """
+  In map.png, flat tiles are hatched, and those with too little detail are dotted. Tiles are orange
+  if they differ in depth, blue if they differ in repeated pixels, and pink if they differ in both.
+
+  """
+
+table ink(standing: Standing) -> Ink {
+  :flat or :unclear or :usual => :gray
+  :odd_depth                  => :orange
+  :odd_repeats                => :blue
+  :odd_both                   => :pink
+}
+
+fn Ink.darkest(self) -> u8 { u8(Int(self) * shades) }
+fn Ink.lightest(self) -> u8 { @darkest() + (shades - 1) }
+
+// Even the darkest shade has a third of its ink, so that a tint shows on black.
+pub fn palette() -> List<u8> {
+  var colors = List<u8>()
+  for each in Ink.all {
+    for shade in 0..shades {
+      for full in each.rgb { colors.push(u8(full * (shade + 16) / 47)) }
+    }
+  }
+
+  colors.extend([0, 0, 0, 255, 255, 255])
+  colors
+}
+
+// Each pixel is a position in the palette.
+pub data Canvas { width: Size, height: Size, pixels: List<u8> }
+
+pub fn Canvas.row(self, y: Size) -> edit [u8] { @pixels[y * @width..(y + 1) * @width] }
+
+pub fn draw(picture: Picture, survey: Survey, found: [Region]) -> Canvas {
+  Shape { width, height, .. } = picture.shape
+  var canvas = Canvas { width, height, pixels: List.filled(width * height, u8(0)) }
+  canvas.pixels.parallel_chunks(width, (start, edit row) => {
+    draw_row(picture, survey, start / width, edit row)
+  })
+
+  for region in found {
+    for index in region.members { canvas.outline(survey, index) }
+  }
+
+  // Numbers grow with the picture, to be read when it's shown whole. The first is drawn on top.
+  dot_size = max(2, min(width, height) / 300)
+  for i, region in reverse found {
+    canvas.label("{i + 1}", survey.grid.area(region.members[0]), dot_size)
+  }
+
+  canvas
+}
+
+fn draw_row(picture: Picture, survey: Survey, y: Size, edit row: [u8]) {
+  match picture.shape.format {
+    :gray => shade_row<1>(picture.row(y), edit row)
+    :rgb => shade_row<3>(picture.row(y), edit row)
+    :rgba => shade_row<4>(picture.row(y), edit row)
+  }
+
+  first_tile = y / tiles.side * survey.grid.across()
+  for left in 0..row.size by tiles.side {
+    edit part = row[left..min(left + tiles.side, row.size)]
+    match survey.standings[first_tile + left / tiles.side] {
+      :usual => {}
+      :flat => for x in 7 - y % 8..part.size by 8 { part[x] = black }
+      :unclear => if y % 8 / 2 == 2 {
+        for x, edit pixel in part {
+          if x % 8 / 2 == 2 { pixel = black }
+        }
+      }
+      flagged => for edit pixel in part { pixel += ink(flagged).darkest() }
+    }
+  }
+}
+
+// Sets each pixel to a shade of the first ink, by its brightness. n is the number of channels.
+simd fn shade_row<n>(pixels: [u8], edit row: [u8]) {
+  require pixels.size == row.size * n
+
+  for x in 0..row.size {
+    sum = if n == 1 {
+      4 * u16(pixels[x])
+    } else {
+      u16(pixels[x * n]) + 2 * u16(pixels[x * n + 1]) + u16(pixels[x * n + 2])
+    }
+
+    row[x] = u8(sum / (4 * 256 / shades))
+  }
+}
+
+// Paints the part of the area that's on the canvas.
+fn Canvas.fill(edit self, area: Area, color: u8) {
+  if area.left >= @width { return }
+  for y in area.top..min(area.top + area.height, @height) {
+    @row(y)[area.left..min(area.left + area.width, @width)].fill(color)
+  }
+}
+
+// Draws a line inside each side of a flagged tile that has no flagged tile beyond it.
+fn Canvas.outline(edit self, survey: Survey, index: Size) {
+  area = survey.grid.area(index)
+  (right, bottom) = (area.left + area.width, area.top + area.height)
+  (width, height) = (min(2, area.width), min(2, area.height))
+  across = survey.grid.across()
+  color = ink(survey.standings[index]).lightest()
+
+  if area.left == 0 or not survey.standings[index - 1].is_flagged() {
+    @fill(Area { ..area, width }, color)
+  }
+
+  if right == @width or not survey.standings[index + 1].is_flagged() {
+    @fill(Area { ..area, left: right - width, width }, color)
+  }
+
+  if area.top == 0 or not survey.standings[index - across].is_flagged() {
+    @fill(Area { ..area, height }, color)
+  }
+
+  if bottom == @height or not survey.standings[index + across].is_flagged() {
+    @fill(Area { ..area, top: bottom - height, height }, color)
+  }
+}
+
+// Each digit is five rows of three dots.
+const digit_dots: [u16; 10] = [
+  0b111_101_101_101_111,
+  0b010_110_010_010_111,
+  0b111_001_111_100_111,
+  0b111_001_111_001_111,
+  0b101_101_111_001_001,
+  0b111_100_111_001_111,
+  0b111_100_111_101_111,
+  0b111_001_001_001_001,
+  0b111_101_111_101_111,
+  0b111_101_111_001_111,
+]
+
+// Writes digits in white on black at a tile's corner, or further in if they wouldn't fit there.
+fn Canvas.label(edit self, digits: Str, tile: Area, dot_size: Size) {
+  (width, height) = ((4 * digits.size + 1) * dot_size, 7 * dot_size)
+  left = max(0, min(tile.left, @width - width))
+  top = max(0, min(tile.top, @height - height))
+  @fill(Area { left, top, width, height }, black)
+
+  for i, digit in digits.bytes {
+    for dot in 0..15 {
+      if (digit_dots[Int(digit - '0')] >> (14 - dot)) & 1 == 0 { continue }
+      x = left + (1 + 4 * i + dot % 3) * dot_size
+      y = top + (1 + dot / 3) * dot_size
+      @fill(Area { left: x, top: y, width: dot_size, height: dot_size }, white)
+    }
+  }
+}

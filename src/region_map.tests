@@ -1,0 +1,54 @@
+import ./picture { Format }
+import ./samples { History, SmallSide }
+
+fn map_of(picture: Picture) -> Canvas {
+  surveyed = survey.of(picture)
+  draw(picture, surveyed, regions.find(surveyed))
+}
+
+fn black_pixels(canvas: Canvas, left: Int) -> Int {
+  List.filled_by(32, y => canvas.row(y)[left..left + 32].count(pixel => pixel == black)).sum()
+}
+
+test "each tile has the ink and the marks for its standing" {
+  canvas = map_of(samples.collage(".. x.z.2.b", each(Format.all)))
+  inks = List.filled_by(10, i => Ink.all[Int(canvas.row(24)[32 * i + 24]) / shades])
+  expect inks == [:gray, :gray, :gray, :gray, :gray, :orange, :gray, :blue, :gray, :pink]
+  expect [0, 64, 96].map(left => black_pixels(canvas, left)) == [0, 128, 64]
+}
+
+test "a region is outlined, but not between its tiles" {
+  canvas = map_of(samples.collage("...zz."))
+  outlined = List.filled_by(192, x => x).filter(x => {
+    List.filled_by(16, y => canvas.row(16 + y)[x]).all(pixel => pixel == Ink.orange.lightest())
+  })
+
+  expect outlined == [96, 97, 158, 159]
+  expect canvas.row(31)[96..160].all(pixel => pixel == Ink.orange.lightest())
+}
+
+test "a label is moved in from the edge" {
+  var canvas = Canvas { width: 10, height: 7, pixels: List.filled(70, u8(0)) }
+  canvas.label("12", Area { left: 8, top: 4, width: 2, height: 3 }, 1)
+  art = List.filled_by(7, y => {
+    canvas.row(y)
+      .map(pixel => if pixel == white { "#" } else if pixel == black { "." } else { " " })
+      .join("")
+  })
+
+  expect art.join("\n")
+    == " .........\n ..#..###.\n .##....#.\n ..#..###.\n ..#..#...\n .###.###.\n ........."
+}
+
+test "any size can be drawn, and only with the palette" (
+  width: SmallSide,
+  height: SmallSide,
+  histories: [History; 3],
+) {
+  canvas = map_of(samples.draw(width, height, :gray, (x, y, _) => {
+    histories[(x / 32 + y / 32) % 3].sample(x, y, 0)
+  }))
+
+  colors = palette().size / 3
+  expect canvas.pixels.all(pixel => pixel < colors)
+}
