@@ -12,13 +12,13 @@ pub type Reading = unclear | no_repeats | enlarged(Scale)
 
 // Fewer runs or repeats than this can look regular by accident.
 const min_runs = 3
-const min_repeats = 3
+const min_repeats = 4
 
 // JPEG makes blocks of 8 by 8 equal pixels without enlarging anything, so 8 is left out.
 const max_factor = 7
 
-// A picture with the smallest factor that can be found has a repeat in any 16 lines.
-const min_lines_without_repeats = 16
+// A picture with the smallest factor that can be found never has this many changes in a row.
+const changes_without_repeats = 15
 
 // Whether one factor could have made both.
 pub fn Scale.agrees_with(self, other: Scale) -> Bool {
@@ -28,17 +28,13 @@ pub fn Scale.agrees_with(self, other: Scale) -> Bool {
 
 // `crossing` is the same tile's lines in the other direction.
 pub fn read(lines: Lines, crossing: Lines) -> Reading {
+  if has_bits_in_a_row(lines.changes, changes_without_repeats) { return :no_repeats }
+
+  // Plain stripes repeat their lines by nature, and so do gentle slopes, within JPEG's blocks too.
   changes = lines.changes.count_ones()
-  if changes == lines.count - 1 {
-    return if lines.count >= min_lines_without_repeats { :no_repeats } else { :unclear }
-  }
+  if crossing.changes.count_ones() < min_runs { return :unclear }
+  if changes <= min_runs or 2 * lines.sharp_changes.count_ones() < changes { return :unclear }
 
-  // Gentle gradients and plain stripes repeat their lines by nature.
-  if lines.largest_step <= tiles.flat_step or crossing.changes.count_ones() < min_runs {
-    return :unclear
-  }
-
-  if changes <= min_runs { return :unclear }
   starts = run_starts(lines)
   scale = Scale { runs: changes - 1, lines: starts[changes - 1] - starts[0] }
   if scale.lines - scale.runs < min_repeats or scale.lines > max_factor * scale.runs {
@@ -49,6 +45,12 @@ pub fn read(lines: Lines, crossing: Lines) -> Reading {
   longest_cut_run = max(starts[0], lines.count - starts[changes - 1])
   if longest_cut_run > scale.lines / scale.runs + 1 or not is_regular(starts) { return :unclear }
   :enlarged(scale)
+}
+
+fn has_bits_in_a_row(mask: u32, count: Int) -> Bool {
+  var starts = mask
+  for _ in 1..count { starts &= starts >> 1 }
+  starts != 0
 }
 
 // Returns the lines that differ from the one before.

@@ -1,4 +1,4 @@
-const busy = Lines { count: 32, changes: 0x7fff_ffff, largest_step: 200 }
+const busy = Lines { count: 32, changes: 0x7fff_ffff, sharp_changes: 0x7fff_ffff }
 
 // Lines are the same where their letters are.
 fn lines_like(letters: Str) -> Lines {
@@ -7,7 +7,7 @@ fn lines_like(letters: Str) -> Lines {
     if letters[i] != letters[i - 1] { changes |= u32(1) << (i - 1) }
   }
 
-  Lines { ..busy, count: letters.size, changes }
+  Lines { count: letters.size, changes, sharp_changes: changes }
 }
 
 fn read_like(letters: Str) -> Reading { read(lines_like(letters), busy) }
@@ -23,28 +23,30 @@ fn read_enlarged(percent: Int, first: Int, count: Int = 32) -> Reading {
 }
 
 test read_like {
-  "aabbccddee"                       => :enlarged(Scale { runs: 3, lines: 6 })
+  "aabbccddeeff"                     => :enlarged(Scale { runs: 4, lines: 8 })
   "abbbcccdddee"                     => :enlarged(Scale { runs: 3, lines: 9 })
-  "abbcddeffghh"                     => :enlarged(Scale { runs: 6, lines: 9 })
+  "abbcddeffghhi"                    => :enlarged(Scale { runs: 7, lines: 11 })
   "abcdefghijklmnop"                 => :no_repeats
+  "aaaaaabcdefghijklmnoppp"          => :no_repeats
   "abcdefghijklmno"                  => :unclear
-  "aabbccdd"                         => :unclear  // There are too few runs.
-  "abcddefghhijklmnop"               => :unclear  // There are too few repeats.
+  "aaabbbcccddd"                     => :unclear  // There are too few runs.
+  "abcddefghhijkllmnop"              => :unclear  // There are too few repeats.
   "aabbccccddeeff"                   => :unclear  // One run is too long.
-  "abbccddefghijj"                   => :unclear  // The repeats are bunched.
+  "abbccddeefghijkk"                 => :unclear  // The repeats are bunched.
   "aaaaaabbccddeeff"                 => :unclear  // Part of the tile is blank.
   "aaaabbbbbbbbccccccccddddddddeeee" => :unclear  // These could be JPEG's blocks.
 }
 
 test "gradients and stripes aren't enlargements" {
   doubled = lines_like("aabbccddeeff")
-  expect read(Lines { ..doubled, largest_step: 2 }, busy) == :unclear
+  expect read(Lines { ..doubled, sharp_changes: 0b1010 }, busy) == :unclear
+  expect read(Lines { ..doubled, sharp_changes: 0b101010 }, busy) is :enlarged(_)
   expect read(doubled, lines_like("aaaabbbbcccc")) == :unclear
   expect read(doubled, doubled) is :enlarged(_)
 }
 
-test "every factor from 1.15 to 7 is found, wherever the tile starts" {
-  for percent in 115..=700 {
+test "every factor from 1.2 to 7 is found, wherever the tile starts" {
+  for percent in 120..=700 {
     for first in 0..40 { expect read_enlarged(percent, first) is :enlarged(_) }
   }
 }

@@ -85,7 +85,7 @@ fn depth_heading(pattern: Pattern) -> Text {
 fn repeat_heading(pattern: Pattern, lines: LineCounts) -> Text {
   if pattern is not :enlarged(_) { return "no sign of repeated pixels" }
   factor = F64(lines.lines_in_runs) / F64(lines.runs)
-  "repeated regularly, as if enlarged {factor.to_fixed(2)} times"
+  "repeated regularly, as if enlarged about {factor.to_fixed(1)} times"
 }
 
 // `usual` is the pattern that the finding differs from, if any.

@@ -31,9 +31,9 @@ test "a whole report" {
         1 tile, 1024 pixels; 16 levels, 16 fit
 
     Region 2: 1 tile within x 0 to 31, y 0 to 31
-      columns: repeated regularly, as if enlarged 2.00 times
+      columns: repeated regularly, as if enlarged about 2.0 times
         1 tile, 1024 pixels; 16 of 31 neighboring pairs identical; 28 lines in 14 whole runs
-      rows: repeated regularly, as if enlarged 2.00 times
+      rows: repeated regularly, as if enlarged about 2.0 times
         1 tile, 1024 pixels; 16 of 31 neighboring pairs identical; 28 lines in 14 whole runs
 
 
@@ -45,7 +45,7 @@ test "a whole report" {
 test "a sign that covers the whole picture is reported, though nothing differs" {
   text = report_on("33", :rgb)
   expect text.contains(
-    "rows: repeated regularly, as if enlarged 3.00 times\n    2 of 2 informative"
+    "rows: repeated regularly, as if enlarged about 3.0 times\n    2 of 2 informative"
   )
   expect text.contains("No region was found to differ from the rest.")
 }

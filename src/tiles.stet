@@ -7,8 +7,8 @@ import ./picture { Picture, Shape }
 pub const side = 32
 const max_colors = 3
 
-// A tile is flat if none of its steps is larger than this.
-pub const flat_step = 2
+// A step is sharp if it's larger than this, and a tile is flat if it has no sharp step.
+const gentle_step = 2
 
 // Tiles at the right and bottom edges may be smaller than `side`.
 pub type LineCount = Int where 1 <= it <= side
@@ -17,16 +17,14 @@ pub type LineCount = Int where 1 <= it <= side
 // one beside it in the next line.
 pub data Lines {
   count: LineCount,
-  changes: u32,  // Bit i is set if line i + 1 differs from line i anywhere.
-  largest_step: u8,
+  changes: u32,        // Bit i is set if line i + 1 differs from line i anywhere.
+  sharp_changes: u32,  // The same, if it differs by a sharp step.
 }
 
 // A gray picture has only the first of the levels, and the others are empty.
 pub data Tile { columns: Lines, rows: Lines, levels: [Levels; max_colors] }
 
-pub fn Tile.is_flat(self) -> Bool {
-  @columns.largest_step <= flat_step and @rows.largest_step <= flat_step
-}
+pub fn Tile.is_flat(self) -> Bool { @columns.sharp_changes == 0 and @rows.sharp_changes == 0 }
 
 // A rectangle of pixels.
 pub data Area { left: Size, top: Size, width: Size, height: Size }
@@ -102,9 +100,11 @@ inline fn distance(a: u8, b: u8) -> u8 { max(a, b) - min(a, b) }
 
 // `steps` has the largest step from each line to the next.
 inline fn lines_of(count: LineCount, steps: [u8; side]) -> Lines {
-  var largest_step = u8(0)
-  for step in steps { largest_step = max(largest_step, step) }
-  Lines { count, changes: masks.bitmask_x32(k => steps[k] != 0), largest_step }
+  Lines {
+    count,
+    changes: masks.bitmask_x32(k => steps[k] != 0),
+    sharp_changes: masks.bitmask_x32(k => steps[k] > gentle_step),
+  }
 }
 
 inline fn levels_of(is_seen: [u8; 256]) -> Levels {

@@ -4,13 +4,13 @@ import ./samples { SmallSide }
 
 // `step` gives the difference between line i and the next, at one place along them.
 fn plain_lines(count: Int, length: Int, colors: Int, step: fn(Int, Int, Int) -> Int) -> Lines {
-  var lines = Lines { count, changes: 0, largest_step: 0 }
+  var lines = Lines { count, changes: 0, sharp_changes: 0 }
   for i in 0..count - 1 {
     for along in 0..length {
       for color in 0..colors {
         size = step(i, along, color).abs()
         if size > 0 { lines.changes |= u32(1) << i }
-        lines.largest_step = max(lines.largest_step, u8(size))
+        if size > 2 { lines.sharp_changes |= u32(1) << i }
       }
     }
   }
@@ -52,11 +52,13 @@ test "the vector code measures what a plain loop does" (
   height: SmallSide,
   format: Format,
   rarity: u8,
+  is_faint: Bool,
   seed: u64,
 ) {
   var rng = random.new(seed)
+  spread = if is_faint { 7 } else { 256 }
   picture = samples.draw(width, height, format, (_, _, _) => {
-    if rng.below(Int(rarity) + 1) == 0 { u8(rng.below(256)) } else { 100 }
+    if rng.below(Int(rarity) + 1) == 0 { u8(128 + rng.below(spread) - spread / 2) } else { 128 }
   })
 
   var expected = List<Tile>()
