@@ -118,7 +118,7 @@ fn count(survey: Survey, comparison: Comparison, pattern: Pattern, candidates: [
     }
   }
 
-  counts: Counts = if comparison.aspect is :depth(_) { :levels(levels) } else { :lines(lines) }
+  counts: Counts = if comparison.aspect.is_depth() { :levels(levels) } else { :lines(lines) }
   Finding { aspect: comparison.aspect, pattern, tiles: tile_count, pixels, counts }
 }
 

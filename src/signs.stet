@@ -9,6 +9,8 @@ pub type Aspect = depth(color: Size) | columns | rows
 
 pub type Pattern = no_sign | stretched(Stretch) | enlarged(Scale)
 
+pub fn Aspect.is_depth(self) -> Bool { self is :depth(_) }
+
 pub fn aspects(format: Format) -> List<Aspect> {
   List.filled_by(format.colors, color => Aspect.depth(color)) + [:columns, :rows]
 }

@@ -7,7 +7,8 @@ import ./tiles { Grid, Tile }
 // `shown` has each tile's patterns. `usual` is none if no tile can tell.
 pub data Comparison { aspect: Aspect, shown: List<List<Pattern>>, usual: Pattern? }
 
-// A tile that's `unclear` isn't flat, but has too little detail to tell in every aspect.
+// A tile that's `unclear` isn't flat and doesn't differ, but has too little detail to tell about
+// its depth or about its repeats. So it can't be called like the rest.
 pub type Standing = flat | unclear | usual | odd_depth | odd_repeats | odd_both
 
 pub data Survey {
@@ -39,14 +40,14 @@ fn compare(measured: [Tile], aspect: Aspect) -> Comparison {
 
 fn standing(tile: Tile, index: Size, comparisons: [Comparison]) -> Standing {
   if tile.is_flat() { return :flat }
-  if not comparisons.any(each => each.is_informative(index)) { return :unclear }
 
-  in_depth = comparisons.any(each => each.aspect is :depth(_) and each.differs(index))
-  in_repeats = comparisons.any(each => each.aspect is :columns | :rows and each.differs(index))
-  match (in_depth, in_repeats) {
-    (false, false) => :usual
-    (true, false) => :odd_depth
-    (false, true) => :odd_repeats
-    (true, true) => :odd_both
-  }
+  in_depth = comparisons.any(each => each.aspect.is_depth() and each.differs(index))
+  in_repeats = comparisons.any(each => not each.aspect.is_depth() and each.differs(index))
+  if in_depth and in_repeats { return :odd_both }
+  if in_depth { return :odd_depth }
+  if in_repeats { return :odd_repeats }
+
+  tells_depth = comparisons.any(each => each.aspect.is_depth() and each.is_informative(index))
+  tells_repeats = comparisons.any(each => not each.aspect.is_depth() and each.is_informative(index))
+  if tells_depth and tells_repeats { :usual } else { :unclear }
 }

@@ -33,6 +33,14 @@ test standings {
   "///z" => "   ."  // The gradients have even levels and doubled pixels, but no vote.
 }
 
+test "a tile with too few levels to judge isn't called like the rest" {
+  picture = samples.draw(64, 32, :gray, (x, y, channel) => {
+    History.untouched.sample(x, y, channel) & if x < 32 { 0xff } else { 0x08 }
+  })
+
+  expect of(picture).standings == [:usual, :unclear]
+}
+
 test "one stretched color is enough, and alpha isn't a color" {
   odd_channel = each(0..4)
   picture = samples.draw(96, 32, :rgba, (x, y, channel) => {
