@@ -58,6 +58,10 @@ fn read_picture(path: Path?, options: Inspect) -> Picture {
 }
 
 fn inspect(original: Picture, path: Path) {
+  // Nothing is saved until the folder has been locked and found to be empty.
+  claim before io.Folder.save(_, _) { folder.reserve returned _ }
+  claim before io.Folder.save_with(_, _) { folder.reserve returned _ }
+
   out = io.Folder.open_or_create(path)
   _lock = folder.reserve(out)
   digest = folder.fingerprint(original.header, original.pixels)

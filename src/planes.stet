@@ -120,9 +120,19 @@ simd fn join_row<n>(plane_rows: [u8], edit pixels: [u8]) {
 // Returns a word for each bit. Sample k goes to bit `k ^ 7`, which is the order of `Planes.row`
 // once the word is stored with its low byte first.
 inline fn split_block(samples: [u8; block_pixels]) -> [u32; 8] {
+  claim every k in 0..block_pixels { holds_sample(result, k, samples[k]) }
+
   var turned = [u8(0); block_pixels], words = [u32(0); 8]
   for k in 0..block_pixels { turned[k] = samples[k ^ 7] }
+  prove every k in 0..block_pixels { turned[k ^ 7] == samples[k] }
+
   for bit in 0..8 {
+    invariant every done in 0..bit {
+      every k in 0..block_pixels {
+        has_bit32(words[done], k) == ((turned[k] & (u8(1) << done)) != 0)
+      }
+    }
+
     words[bit] = masks.bitmask_x32(k => (turned[k] & (u8(1) << bit)) != 0)
   }
 
@@ -130,6 +140,8 @@ inline fn split_block(samples: [u8; block_pixels]) -> [u32; 8] {
 }
 
 inline fn join_block(words: [u32; 8]) -> [u8; block_pixels] {
+  claim every k in 0..block_pixels { holds_sample(words, k, result[k]) }
+
   var samples = [u8(0); block_pixels]
   for bit in 0..8 {
     bytes = words[bit].le_bytes()
@@ -139,4 +151,25 @@ inline fn join_block(words: [u32; 8]) -> [u8; block_pixels] {
   }
 
   samples
+}
+
+spec fn holds_sample(words: [u32; 8], k: Int, sample: u8) -> Bool {
+  every bit in 0..8 {
+    has_bit32(words[bit], k ^ 7) == ((sample & (u8(1) << bit)) != 0)
+  }
+}
+
+pub proof fn block_recombines(samples: [u8; block_pixels]) {
+  claim every k in 0..block_pixels { join_block(split_block(samples))[k] == samples[k] }
+
+  words = split_block(samples)
+  joined = join_block(words)
+  prove every k in 0..block_pixels { joined[k] == samples[k] } by {
+    same_bits(joined[k], samples[k])
+  }
+}
+
+proof fn same_bits(a: u8, b: u8) {
+  require every bit in 0..8 { ((a & (u8(1) << bit)) != 0) == ((b & (u8(1) << bit)) != 0) }
+  claim a == b by bits
 }

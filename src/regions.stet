@@ -24,6 +24,11 @@ pub data Region { members: List<Size>, bounds: Area, findings: List<Finding> }
 
 // Returns the regions, largest first.
 pub fn find(survey: Survey) -> List<Region> {
+  // Each flagged tile is in one region, and no other tile is in any.
+  claim every i, standing in survey.standings {
+    result.count(region => region.members.has(i)) == if standing.is_flagged() { 1 } else { 0 }
+  }
+
   is_flagged = survey.standings.map(standing => standing.is_flagged())
   var groups = touching_groups(is_flagged, survey.grid.across())
   groups.sort_by_int(members => -members.size)
@@ -36,20 +41,56 @@ pub fn find(survey: Survey) -> List<Region> {
 
 // Groups the flagged tiles that touch, at a side or a corner.
 fn touching_groups(is_flagged: [Bool], across: Size) -> List<List<Size>> {
+  claim every members in result {
+    every i in members { i < is_flagged.size and is_flagged[i] }
+  }
+
+  claim every i in 0..is_flagged.size {
+    result.count(members => members.has(i)) == if is_flagged[i] { 1 } else { 0 }
+  }
+
   var groups = List<List<Size>>(), is_waiting = copy is_flagged
   for first in 0..is_flagged.size {
+    invariant is_waiting.size == is_flagged.size
+    invariant every members in groups {
+      every i in members { i < is_flagged.size and is_flagged[i] }
+    }
+
+    invariant every i in 0..is_flagged.size {
+      if is_waiting[i] { i >= first and is_flagged[i] }
+    }
+
+    invariant every i in 0..is_flagged.size {
+      groups.count(members => members.has(i))
+        == if is_flagged[i] and not is_waiting[i] { 1 } else { 0 }
+    }
+
     if is_waiting[first] { groups.push(take_group(edit is_waiting, first, across)) }
   }
 
   groups
 }
 
+// The members are exactly the tiles that have stopped waiting.
+spec fn has_moved(members: [Size], before: [Bool], after: [Bool]) -> Bool {
+  after.size == before.size
+    and (every i in members { i < before.size and before[i] })
+    and (every i in 0..before.size { after[i] == (before[i] and not members.has(i)) })
+}
+
 // Returns the waiting tiles that can be reached from `first`, which then aren't waiting.
 fn take_group(edit is_waiting: [Bool], first: Size, across: Size) -> List<Size> {
+  require first < is_waiting.size, is_waiting[first]
+  claim result.has(first) and has_moved(result, old is_waiting, is_waiting)
+
   var members: List<Size> = [first], visited: Size = 0
   is_waiting[first] = false
   while visited < members.size {
+    invariant members.has(first) and has_moved(members, old is_waiting, is_waiting)
+
     for neighbor in around(members[visited], across, is_waiting.size) {
+      invariant members.has(first) and has_moved(members, old is_waiting, is_waiting)
+
       if is_waiting[neighbor] {
         is_waiting[neighbor] = false
         members.push(neighbor)

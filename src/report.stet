@@ -14,6 +14,8 @@ pub const caveat = """
   """
 
 pub fn write(survey: Survey, found: [Region], digest: Str) -> Text {
+  claim result.ends_with(caveat)
+
   var out = "Picture: {survey.grid.shape.description()}\nSHA-256: {digest}\n\n"
   add_tile_counts(edit out, survey.standings)
   add_usual(edit out, survey)

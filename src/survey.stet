@@ -27,13 +27,32 @@ pub fn Comparison.differs(self, index: Size) -> Bool {
 }
 
 pub fn of(picture: Picture) -> Survey {
+  claim result.standings.size == result.tiles.size
+
+  // A flat tile is marked, and shows no pattern that could be counted.
+  claim every i, tile in result.tiles { (result.standings[i] is :flat) == tile.is_flat() }
+  claim every comparison in result.comparisons { ignores_flat(comparison, result.tiles) }
+
+  // A tile is flagged exactly when the usual pattern of some aspect doesn't explain it.
+  claim every i, standing in result.standings {
+    standing.is_flagged() == result.comparisons.any(each => each.differs(i))
+  }
+
   measured = tiles.measure(picture)
   comparisons = signs.aspects(picture.shape.format).map(aspect => compare(measured, aspect))
   standings = List.filled_by(measured.size, i => standing(measured[i], i, comparisons))
   Survey { grid: Grid { shape: picture.shape }, tiles: measured, comparisons, standings }
 }
 
+spec fn ignores_flat(comparison: Comparison, measured: [Tile]) -> Bool {
+  comparison.shown.size == measured.size and every i, tile in measured {
+    if tile.is_flat() { comparison.shown[i].size == 0 }
+  }
+}
+
 fn compare(measured: [Tile], aspect: Aspect) -> Comparison {
+  claim ignores_flat(result, measured)
+
   shown = parallel.map(measured, tile => signs.patterns(tile, aspect))
   Comparison { aspect, usual: signs.commonest(shown), shown }
 }
