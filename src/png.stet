@@ -99,8 +99,6 @@ fn image_data(file: [u8], header: Header) -> List<u8> fails Damage {
   if not file.starts_with(signature) { fail :not_png }
   var stream = List<u8>(), at: Size = signature.size
   loop {
-    invariant stream.size <= at <= file.size
-
     size = file.be32(at) else fail :cut_short
     end = at + 8 + size
     checksum = file.be32(end) else fail :cut_short

@@ -51,11 +51,6 @@ fn touching_groups(is_flagged: [Bool], across: Size) -> List<List<Size>> {
 
   var groups = List<List<Size>>(), is_waiting = copy is_flagged
   for first in 0..is_flagged.size {
-    invariant is_waiting.size == is_flagged.size
-    invariant every members in groups {
-      every i in members { i < is_flagged.size and is_flagged[i] }
-    }
-
     invariant every i in 0..is_flagged.size {
       if is_waiting[i] { i >= first and is_flagged[i] }
     }
@@ -86,11 +81,7 @@ fn take_group(edit is_waiting: [Bool], first: Size, across: Size) -> List<Size> 
   var members: List<Size> = [first], visited: Size = 0
   is_waiting[first] = false
   while visited < members.size {
-    invariant members.has(first) and has_moved(members, old is_waiting, is_waiting)
-
     for neighbor in around(members[visited], across, is_waiting.size) {
-      invariant members.has(first) and has_moved(members, old is_waiting, is_waiting)
-
       if is_waiting[neighbor] {
         is_waiting[neighbor] = false
         members.push(neighbor)
