@@ -1,6 +1,7 @@
 // These tests run the real main on a simulated machine.
 import server/scenarios {
-  CommandResult, check_concurrent, read_file, read_file_bytes, run_command, write_file,
+  CommandResult, check_all_or_nothing, check_concurrent, read_file, read_file_bytes, run_command,
+  write_file,
 }
 import ./png
 import ./samples
@@ -63,6 +64,7 @@ test "a bad picture exits with 1, and a bad command or a missing file with 2" wi
       == refusal(1, "this isn't a binary PGM or PPM file. For pixels with no header, give --size")
     expect run_command("inspect x -o out") == refusal(2, "\"x\": no such file or folder")
     expect run_command("inspect in.raw --size 0x2 -o out").exit_code == 2
+    expect run_command("inspect in.raw --size 6 -o out").exit_code == 2
     expect run_command("inspect in.ppm --format gray -o out").exit_code == 2
   })
 }
@@ -104,4 +106,12 @@ test "two runs that share a folder act as if one ran after the other" with scena
   first = "inspect in.raw --size 2x3 --format gray -o out"
   second = each("inspect in.raw --size 3x2 --format gray -o out", "join out -o back")
   with_tool(() => check_concurrent(first, second))
+}
+
+// A power loss is left out because it may take the planes, which are not synced.
+test "whatever fails, join leaves the whole picture or none" with scenarios {
+  with_tool(() => {
+    expect run_command("inspect in.raw --size 2x3 --format gray -o out").exit_code == 0
+    check_all_or_nothing("join out -o back", except: [:power_loss])
+  })
 }

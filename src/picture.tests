@@ -22,6 +22,7 @@ test "a bad header is refused" {
     "P5",
     "P51 1 255\na",
     "P5 0 1 255\n",
+    "P5 1 0 255\n",
     "P5 1 -1 255\na",
     "P5 1 # 1 255 a",
     "P5 1 1 255",

@@ -66,3 +66,33 @@ test "a compressed stream is refused" {
   stream = codec.from_hex("78016358c0e00000022400e1") else panic("the text is hex")
   expect unpack(stream) fails :resaved
 }
+
+// Wraps a stream in valid chunks, so that only the stream can be at fault.
+fn read_stream(stream: [u8]) -> List<u8> {
+  var file = copy signature[..]
+  write_chunk("IHDR", tiny.fields(), [], piece => file.extend(piece))
+  write_chunk("IDAT", stream, [], piece => file.extend(piece))
+  write_chunk("IEND", [], [], piece => file.extend(piece))
+  read(file, tiny)
+}
+
+fn stored(lines: [u8]) -> List<u8> {
+  concat([
+    zlib_header,
+    block_header(u16(lines.size), is_last: true),
+    lines,
+    adler32(1, lines).be_bytes(),
+  ])
+}
+
+test "a bad stream is refused even if its chunks are valid" {
+  var stream = stored([0, 0xa0, 0, 0x40])
+  expect read_stream(stream) == [0xa0, 0x40]
+  expect read_stream(stored([0, 0xa0])) fails :wrong_shape
+  expect read_stream(stored([0, 0xa0, 2, 0x40])) fails :resaved
+
+  at = each(0..stream.size)
+  expect read_stream(stream[..at]) fails _
+  stream[at] ^= 0x01
+  expect read_stream(stream) fails _
+}

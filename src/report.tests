@@ -56,6 +56,12 @@ test "a region is counted against a stretch that the rest has" {
     .contains("16 levels, 16 fit; the rest of the picture's pattern can't make 14 of them")
 }
 
+test depth_heading {
+  :stretched(:copied(1))      => "the lowest bit copies the highest, as if stretched from 7 bits"
+  :stretched(:constant(1, 1)) => "the lowest bit is always 1, as if stretched from 7 bits"
+  :stretched(:constant(3, 4)) => "the low 3 bits are always 100, as if stretched from 5 bits"
+}
+
 test "a flat picture shows nothing" {
   expect report_on(" /", :rgb).count("no tile is informative") == 5
 }
