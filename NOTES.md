@@ -12,3 +12,16 @@
 4. Every flagged region comes with the counts behind it.
 5. The report never calls my picture genuine or fake.
 6. No file of mine is overwritten, and a damaged input gets a message and not a crash.
+
+## Other rules
+- Alpha is split into planes, but isn't examined. Pixels under a transparent area are examined like any others.
+- A color says nothing about depth unless it has at least 4 levels in the tile. A stretch of k bits also needs k × (levels − 1) to be at least 12.
+- An enlargement needs at least 3 whole runs of identical lines and 4 repeats in the tile, at least 3 changes in the other direction, and a step of more than 2 in at least half of its changes. Sixteen different lines in a row count as no enlargement.
+- Two parts that were enlarged by the same factor don't differ, even if their grids don't line up.
+- When as many tiles have a sign as have none, it's those with the sign that are flagged.
+- A tile is called like the rest only if both its depth and its repeats can be judged. It can be flagged on either alone.
+- Tiles that touch at a corner are in one region. Regions are numbered from the largest, and positions count from 0 at the top left.
+- A PGM or PPM file with anything after its pixels is refused. Neither side of a picture may reach 2^31, which is PNG's limit.
+- A picture with one row or one column has no files for its odd ones.
+- `join` refuses a plane that another program has compressed, and never replaces a file.
+- manifest.json is saved last, so `join` refuses the folder of a run that didn't finish. Remove that folder to try again. The PNG files aren't synced, so a power cut can lose them.

@@ -1,3 +1,49 @@
 # bitplanes
 
-Separates a picture into single-bit layers, and finds regions that show signs of stretched color depth or of enlargement by repeated pixels.
+Separates a picture into single-bit layers, and finds regions that show signs of stretched color depth or of enlargement by repeated pixels. It reports counts, and never says whether a picture is genuine.
+
+## Running it
+
+Build it with `stet release -o out/bitplanes`. It reads binary PGM and PPM files, and 8-bit `gray`, `rgb` or `rgba` pixels with no header. `-` is standard input.
+
+    out/bitplanes inspect photo.ppm --out photo
+    out/bitplanes inspect frame.raw --size 1920x1080 --format rgba --out frame
+    out/bitplanes join photo --out again.ppm
+
+`inspect` prints its report, and fills a new or empty folder:
+
+| File | What it is |
+|-|-|
+| report.txt | What most of the picture shows, and each region that differs, with its counts |
+| map.png | The picture with those regions tinted and numbered, and flat tiles hatched |
+| planes/red-0.png and so on | One bit of one channel, white where it's set. Bit 0 is the lowest |
+| alternating/even-rows-odd-columns.png and so on | Every other row and column. Where pixels were doubled, the four look the same |
+| manifest.json | The file's shape, header and SHA-256, for `join` |
+
+`join` recombines the planes into the original file, byte for byte. The exit code is 0 whatever was found, 1 for a picture or planes that can't be used, and 2 for a wrong command or a file that can't be read or written.
+
+A 24-megapixel RGB picture takes about 0.12 s and 170 MB on four cores. The PNG files aren't compressed, so the folder is about 2.3 times the size of such a picture.
+
+## What it looks for
+
+Each tile of 32x32 pixels is compared with what most informative tiles show, in each color's depth, in its columns and in its rows. Differing tiles that touch make a region.
+
+- **Stretched depth:** the low 1 to 6 bits of a color are constant, or copy its high bits, in every pixel of the tile. The tile needs enough different levels for that to be unlikely by chance.
+- **Repeated pixels:** whole columns or rows repeat at regular intervals, as after enlargement by any factor from 1.2 to 7. Blocks of 8 are left out, since JPEG makes them.
+- **Flat tiles,** in which no neighboring pixels differ by more than 2, are marked as uninformative.
+
+Both signs have to be exact. So lossy compression, smooth resizing or a stretch that rounds can hide them, and a pasted part has to cover a whole tile. Screenshots and drawings can show them innocently.
+
+## What's proved, and what isn't
+
+Proved:
+- A tile that was measured as flat is marked flat, shows no pattern and is never flagged.
+- A tile is flagged exactly when it shows a pattern that the usual one doesn't explain. Each flagged tile is in exactly one region, and no other tile is in any.
+- The vector code that splits 32 samples into planes is undone by the code that joins them.
+- Reading a PGM or PPM file's contents can't crash, and keeps every byte.
+- `inspect` saves nothing until its check of the folder has passed.
+- The report ends by saying that it isn't a verdict.
+
+Checked on every run: `join` writes a file only if it has the SHA-256 that `inspect` recorded.
+
+Only tested: splitting and joining whole pictures, the alternating rows and columns, measuring tiles, recognizing the signs, choosing the usual pattern, which tiles touch, the counts and the rest of the report's wording, the map, the PNG files, and that no file is overwritten. The vector code is compared with plain loops.
