@@ -38,12 +38,12 @@ Both signs have to be exact. So lossy compression, smooth resizing or a stretch 
 
 Proved:
 - A tile that was measured as flat is marked flat, shows no pattern and is never flagged.
-- A tile is flagged exactly when it shows a pattern that the usual one doesn't explain. Each flagged tile is in exactly one region, and no other tile is in any.
+- A tile is flagged exactly when one of its comparisons says that it differs. Each flagged tile is in exactly one region, and no other tile is in any.
 - The vector code that splits 32 samples into planes is undone by the code that joins them.
-- Reading a PGM or PPM file's contents can't crash, and keeps every byte.
+- Reading a PGM or PPM file's contents can't crash, and a file that's accepted keeps every byte.
 - `inspect` saves nothing until its check of the folder has passed.
 - The report ends by saying that it isn't a verdict.
 
 Checked on every run: `join` writes a file only if it has the SHA-256 that `inspect` recorded.
 
-Only tested: splitting and joining whole pictures, the alternating rows and columns, measuring tiles, recognizing the signs, choosing the usual pattern, which tiles touch, the counts and the rest of the report's wording, the map, the PNG files, and that no file is overwritten. The vector code is compared with plain loops.
+Only tested: splitting and joining whole pictures, the alternating rows and columns, measuring tiles, recognizing the signs, choosing the usual pattern and comparing a tile with it, which files are accepted, which tiles touch, the counts and the rest of the report's wording, the map, the PNG files, and that no file is overwritten. The vector code is compared with plain loops.
