@@ -1,11 +1,9 @@
+import ./samples { Depth, Way }
+
 fn read_list(values: [u8]) -> Reading { read(Levels.where_true(level => values.has(level))) }
 
 // Stretches every value of `depth` bits by writing it again and again, as decoders do.
-fn replicated(depth: Int) -> List<u8> {
-  List.filled_by(1 << depth, value => {
-    u8(value.to_radix(2, depth).repeat(8)[..8].parse_digits(2) else panic("these are bits"))
-  })
-}
+fn replicated(depth: Depth) -> List<u8> { Way.copying.levels(depth) }
 
 test "replicated bits are found at every depth" {
   depth = each(2..8)
@@ -40,4 +38,10 @@ test "no part of a stretched picture reads as full depth" (picks: List<u8>, bits
   all = replicated(8 - bits)
   expect read_list(picks.map(pick => all[Int(pick) % all.size])) != :full_depth
   expect read_list(picks.map(pick => pick >> bits << bits)) != :full_depth
+}
+
+test "no way of stretching reads as full depth" (depth: Depth, way: Way, picks: List<u8>) {
+  made = way.levels(depth)
+  expect read_list(made) != :full_depth
+  expect read_list(picks.map(pick => made[Int(pick) % made.size])) != :full_depth
 }

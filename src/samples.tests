@@ -73,3 +73,50 @@ pub fn collage(plan: Str, format: Format = :gray) -> Picture {
     rows[y / 32][x / 32].sample(x, y, channel)
   })
 }
+
+// Draws a gray picture one pixel high, with a tile that repeats each list of levels.
+pub fn strip(tile_levels: [List<u8>]) -> Picture {
+  draw(32 * tile_levels.size, 1, :gray, (x, _, _) => {
+    levels = tile_levels[x / 32]
+    levels[x % 32 % levels.size]
+  })
+}
+
+// How many bits a color had before it was stretched.
+pub type Depth = Int where 1 <= it <= 7
+
+// The ways to stretch a color to eight bits. `filling` sets the low bits to those of its byte.
+pub type Way = copying | filling(u8) | rounding | rounding_down
+
+// Returns every level that this way makes from a depth, lowest first. It shares nothing with the
+// code that recognizes them.
+pub fn Way.levels(self, depth: Depth) -> List<u8> {
+  step = 1 << (8 - depth)
+  List.filled_by(1 << depth, value => {
+    scaled = F64(value * 255) / F64((1 << depth) - 1)
+    level = match self {
+      :copying => value.to_radix(2, depth).repeat(8)[..8].parse_digits(2).map(bits => Int(bits))
+      :filling(fill) => value * step + Int(fill) % step
+      :rounding => scaled.round().to_int()
+      :rounding_down => scaled.floor().to_int()
+    }
+
+    u8(level else panic("a level is a number"))
+  })
+}
+
+// Returns each way that can make all of these levels from a depth.
+pub fn ways_to_make(levels: [u8], depth: Depth) -> List<Way> {
+  fill = u8(Int(levels[0]) % (1 << (8 - depth)))
+  [Way.copying, :filling(fill), :rounding, :rounding_down].filter(way => {
+    made = way.levels(depth)
+    levels.all(level => made.has(level))
+  })
+}
+
+// Picks a tile's worth of levels. As in a photo, they're from one part of the range. They may skip
+// some, which can make them fit a smaller depth too.
+pub fn some_of(levels: [u8], edit rng: random.Rng) -> List<u8> {
+  (first, stride) = (rng.below(levels.size), 1 << rng.below(3))
+  List.filled_by(1 + rng.below(32), i => levels[(first + i * stride) % levels.size])
+}

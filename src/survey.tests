@@ -1,5 +1,6 @@
+import random
 import ./picture { Format }
-import ./samples { History }
+import ./samples { Depth, History, Way }
 
 table letter(standing: Standing) -> Str {
   :flat        => " "
@@ -57,4 +58,21 @@ type Histories = List<History> where 1 <= it.size <= 5
 test "adding flat tiles changes nothing about the others" (histories: Histories) {
   plan = histories.map(history => "{Char(history.letter)}").join("")
   expect standings(plan + "// /") == standings(plan) + "    "
+}
+
+fn fits_smaller_depth(levels: [u8], stretched_from: Depth) -> Bool {
+  for smaller in 1..stretched_from {
+    if not samples.ways_to_make(levels, smaller).is_empty() { return true }
+  }
+
+  false
+}
+
+test "a picture that was stretched in one way isn't patched" (from: Depth, way: Way, seed: u64) {
+  var rng = random.new(seed)
+  made = way.levels(from)
+  tile_levels = List
+    .filled_by(6, _ => samples.some_of(made, edit rng))
+    .filter(levels => not fits_smaller_depth(levels, from))
+  expect not of(samples.strip(tile_levels + [made])).standings.any(each => each.is_flagged())
 }
