@@ -1,9 +1,7 @@
 # Notes
 
 ## Open questions about the spec
-- **What are "raw pixels"?** Taken as 8-bit gray, RGB or RGBA samples, either with no header or in a binary PGM or PPM file. Deeper samples are refused, since the spec has eight planes for each color.
-- **What is "the rest" of a picture?** Taken as whatever most of its informative tiles show. So in a picture that was enlarged as a whole, it's the part that wasn't enlarged that is flagged.
-- **How flat is flat?** Taken as a tile in which no pixel differs from the one beside or below it by more than 2, in any color. That covers gentle gradients, which repeat pixels by nature.
+None.
 
 ## Rules that must always hold
 1. The planes recombine into the exact file that I gave. If they can't, I get an error and no picture.
@@ -14,11 +12,15 @@
 6. No file of mine is overwritten, and a damaged input gets a message and not a crash.
 
 ## Other rules
+- Raw pixels are 8-bit gray, RGB or RGBA samples, either with no header or in a binary PGM or PPM file. Deeper samples are refused, since the spec has eight planes for each color.
+- The rest of a picture is whatever most of its informative tiles show. So in a picture that was enlarged as a whole, it's the part that wasn't enlarged that is flagged.
+- A tile is flat if no pixel differs from the one beside or below it by more than 2, in any color. That covers gentle gradients, which repeat pixels by nature.
 - Alpha is split into planes, but isn't examined. Pixels under a transparent area are examined like any others.
 - A color says nothing about depth unless it has at least 4 levels in the tile. A stretch of k bits also needs k × (levels − 1) to be at least 12.
 - An enlargement needs at least 3 whole runs of identical lines and 4 repeats in the tile, at least 3 changes in the other direction, and a step of more than 2 in at least half of its changes. Sixteen different lines in a row count as no enlargement.
 - Two parts that were enlarged by the same factor don't differ, even if their grids don't line up.
-- When as many tiles have a sign as have none, it's those with the sign that are flagged.
+- A tile that was stretched from the same depth as the rest, but in another way, differs if the rest's way can't make its levels.
+- Where patterns explain equally many tiles, the rest is taken to have no sign, or else copied or constant bits, or else rounded levels, or else levels that were rounded down. Between copied and constant bits, the one that's met first wins.
 - A tile is called like the rest only if both its depth and its repeats can be judged. It can be flagged on either alone.
 - Tiles that touch at a corner are in one region. Regions are numbered from the largest, and positions count from 0 at the top left.
 - A PGM or PPM file with anything after its pixels is refused. Neither side of a picture may reach 2^31, which is PNG's limit.

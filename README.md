@@ -28,11 +28,11 @@ A 24-megapixel RGB picture takes about 0.12 s and 170 MB on four cores. The PNG 
 
 Each tile of 32x32 pixels is compared with what most informative tiles show, in each color's depth, in its columns and in its rows. Differing tiles that touch make a region.
 
-- **Stretched depth:** the low 1 to 6 bits of a color are constant, or copy its high bits, in every pixel of the tile. The tile needs enough different levels for that to be unlikely by chance.
+- **Stretched depth:** a color has only the levels that a stretch from d bits makes, for d from 2 to 7, in one of four ways. Its low bits are constant, or they copy its high bits, or its levels are `u × 255 / (2^d − 1)` rounded to the nearest, or those rounded down. A tile shows the smallest depth that fits it, in every way that fits, and needs enough different levels for that to be unlikely by chance.
 - **Repeated pixels:** whole columns or rows repeat at regular intervals, as after enlargement by any factor from 1.2 to 7. Blocks of 8 are left out, since JPEG makes them.
 - **Flat tiles,** in which no neighboring pixels differ by more than 2, are marked as uninformative.
 
-Both signs have to be exact. So lossy compression, smooth resizing or a stretch that rounds can hide them, and a pasted part has to cover a whole tile. Screenshots and drawings can show them innocently.
+Both signs have to be exact. So lossy compression or smooth resizing can hide them, and a pasted part has to cover a whole tile. Screenshots and drawings can show them innocently. Other curves, such as gamma or contrast, aren't recognized, and can hide a region or make a false one.
 
 ## What's proved, and what isn't
 

@@ -1,3 +1,4 @@
+import random
 import ./samples { Depth, Way }
 
 fn read_list(values: [u8]) -> Reading { read(Levels.where_true(level => values.has(level))) }
@@ -6,8 +7,13 @@ fn read_list(values: [u8]) -> Reading { read(Levels.where_true(level => values.h
 fn replicated(depth: Depth) -> List<u8> { Way.copying.levels(depth) }
 
 test "replicated bits are found at every depth" {
-  depth = each(2..8)
-  expect read_list(replicated(depth)) == :stretched([:copied(8 - depth)])
+  // At some depths, scaling makes just the same levels.
+  expect read_list(replicated(2)) == :stretched([:copied(6), :rounded(6), :rounded_down(6)])
+  expect read_list(replicated(3)) == :stretched([:copied(5), :rounded(5)])
+  expect read_list(replicated(4)) == :stretched([:copied(4), :rounded(4), :rounded_down(4)])
+  expect read_list(replicated(5)) == :stretched([:copied(3)])
+  expect read_list(replicated(6)) == :stretched([:copied(2)])
+  expect read_list(replicated(7)) == :stretched([:copied(1), :rounded(1)])
 }
 
 test "constant low bits are found, whatever their value" {
@@ -17,8 +23,8 @@ test "constant low bits are found, whatever their value" {
   expect read_list(values) == :stretched([:constant(bits, u8(fill))])
 }
 
-test "a tile whose high bits don't vary fits both kinds" {
-  expect read_list(replicated(6)[16..32]) == :stretched([:copied(2), :constant(2, 1)])
+test "a tile whose high bits don't vary fits several kinds" {
+  expect read_list(replicated(6)[16..32]) == :stretched([:copied(2), :constant(2, 1), :rounded(2)])
 }
 
 test "one level that doesn't fit rules a stretch out" {
@@ -44,4 +50,38 @@ test "no way of stretching reads as full depth" (depth: Depth, way: Way, picks: 
   made = way.levels(depth)
   expect read_list(made) != :full_depth
   expect read_list(picks.map(pick => made[Int(pick) % made.size])) != :full_depth
+}
+
+table stretch_of(way: Way, bits: LowBits) -> Stretch {
+  :copying       | _ => :copied(bits)
+  :filling(fill) | _ => :constant(bits, fill)
+  :rounding      | _ => :rounded(bits)
+  :rounding_down | _ => :rounded_down(bits)
+}
+
+test "each stretch allows just the levels that its way makes" {
+  (depth, way) = (each(1..8), each(Way.copying, :filling(1), :rounding, :rounding_down))
+  expect List.filled_by(256, i => u8(i)).filter(level => stretch_of(way, 8 - depth).allows(level))
+    == way.levels(depth)
+}
+
+// A slow model of `read`, for levels that are all different.
+fn plain_reading(values: [u8]) -> Reading {
+  if values.size < 4 { return :unclear }
+  for depth in 2..8 {
+    ways = samples.ways_to_make(values, depth)
+    if ways.is_empty() { continue }
+    if (8 - depth) * (values.size - 1) < 12 { return :unclear }
+    return :stretched(ways.map(way => stretch_of(way, 8 - depth)))
+  }
+
+  :full_depth
+}
+
+test "the smallest depth is shown, in every way that fits" (depth: Depth, way: Way, seed: u64) {
+  var rng = random.new(seed)
+  values = samples.some_of(way.levels(depth), edit rng)
+  stray = values + [u8(rng.below(256))]
+  expect read_list(values) == plain_reading(Set.of(values).keys())
+  expect read_list(stray) == plain_reading(Set.of(stray).keys())
 }

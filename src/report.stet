@@ -81,6 +81,9 @@ fn depth_heading(pattern: Pattern) -> Text {
     :copied(bits) => "the low {bits} bits copy the high bits, as if stretched from {8 - bits} bits"
     :constant(1, value) => "the lowest bit is always {value}, as if stretched from 7 bits"
     :constant(bits, value) => "the low {bits} bits are always {value.to_radix(2, bits)}, as if stretched from {8 - bits} bits"
+    :rounded(bits) => "the levels are scaled and rounded, as if stretched from {8 - bits} bits"
+    :rounded_down(bits) =>
+      "the levels are scaled and rounded down, as if stretched from {8 - bits} bits"
   }
 }
 

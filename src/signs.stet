@@ -51,8 +51,18 @@ pub fn Pattern.explains(self, shown: [Pattern]) -> Bool {
   })
 }
 
+// The lowest wins a tie. That's `no_sign`, so that it's the half with a sign that stands out.
+table tie_rank(pattern: Pattern) -> Int {
+  :no_sign                     => 0
+  :enlarged(_)                 => 1
+  :stretched(:copied(_))       => 1
+  :stretched(:constant(_, _))  => 1
+  :stretched(:rounded(_))      => 2
+  :stretched(:rounded_down(_)) => 3
+}
+
 // Given what each of some tiles shows, returns the pattern that explains the most of them. A tie
-// goes to `no_sign`, so that it's the half with a sign that stands out, and otherwise to the first.
+// goes by `tie_rank`, and then to the first.
 pub fn commonest(shown: [List<Pattern>]) -> Pattern? {
   // There are few different lists, however many tiles there are.
   var tally = Map<List<Pattern>, Int>()
@@ -66,7 +76,8 @@ pub fn commonest(shown: [List<Pattern>]) -> Pattern? {
         if candidate.explains(others) { count += tile_count }
       }
 
-      if count > best_count or count == best_count and candidate is :no_sign {
+      wins_tie = best is some(leader) and tie_rank(candidate) < tie_rank(leader)
+      if count > best_count or count == best_count and wins_tie {
         (best, best_count) = (candidate, count)
       }
     }

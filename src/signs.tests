@@ -1,6 +1,8 @@
 const copied = Pattern.stretched(:copied(2))
 const zeros = Pattern.stretched(:constant(2, 0))
 const ones = Pattern.stretched(:constant(2, 1))
+const rounded = Pattern.stretched(:rounded(2))
+const rounded_down = Pattern.stretched(:rounded_down(2))
 
 test commonest {
   []                             => none
@@ -10,6 +12,18 @@ test commonest {
   [[:no_sign], [zeros]]          => :no_sign
   [[zeros], [zeros], [:no_sign]] => zeros
   [[copied, zeros], [copied, ones], [ones], [copied]] => copied
+}
+
+test "a tie goes to no sign, then to copied or constant bits, then to rounding to the nearest" {
+  order = [Pattern.no_sign, each(copied, zeros), rounded, rounded_down]
+  (a, b) = (each(0..4), each(0..4))
+  expect commonest([[order[a]], [order[b]]]) == order[min(a, b)]
+  expect commonest([[order[a]], [order[b]], [order[b]]]) == order[b]
+}
+
+test "a tie between copied and constant bits goes to the first" {
+  expect commonest([[rounded], [copied], [zeros]]) == copied
+  expect commonest([[rounded], [zeros], [copied]]) == zeros
 }
 
 test "scales that one factor could make are counted together" {
