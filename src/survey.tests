@@ -76,3 +76,14 @@ test "a picture that was stretched in one way isn't patched" (from: Depth, way: 
     .filter(levels => not fits_smaller_depth(levels, from))
   expect not of(samples.strip(tile_levels + [made])).standings.any(each => each.is_flagged())
 }
+
+test "a tile isn't flagged because the others happen to fit a smaller depth" {
+  // All of these are five bits and then zeros, but the first two tiles skip every other level.
+  skipping: List<u8> = [32, 48, 64, 80, 96]
+  expect of(samples.strip([skipping, skipping, [32, 40, 48, 56, 64]])).standings
+    == [:usual, :usual, :usual]
+
+  // All of these are rounded from six bits. The first tile fits three, and would win the tie.
+  expect of(samples.strip([[36, 73, 109, 146], [36, 40, 45, 49, 53, 57, 61]])).standings
+    == [:usual, :usual]
+}
