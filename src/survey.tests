@@ -68,6 +68,17 @@ fn fits_smaller_depth(levels: [u8], stretched_from: Depth) -> Bool {
   false
 }
 
+test "in one stretch, only a smaller depth is flagged" (from: Depth, way: Way, seed: u64) {
+  var rng = random.new(seed)
+  made = way.levels(from)
+  for _ in 0..10 {
+    tile_levels = List.filled_by(1 + rng.below(7), _ => samples.some_of(made, edit rng))
+    for i, standing in of(samples.strip(tile_levels)).standings {
+      if standing is :odd_depth | :odd_both { expect fits_smaller_depth(tile_levels[i], from) }
+    }
+  }
+}
+
 test "a picture that was stretched in one way isn't patched" (from: Depth, way: Way, seed: u64) {
   var rng = random.new(seed)
   made = way.levels(from)
