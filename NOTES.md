@@ -1,7 +1,7 @@
 # Notes
 
 ## Open questions about the spec
-None.
+- **Should a part with more bits than the rest be flagged, if its stretch could have made the rest too?** Take a picture of 4 bits and then zeros, with a part of 5 bits and then zeros. That part differs from most tiles, but the same file could have been stretched from 5 bits as a whole, and then rule 7 forbids the flag. Taken as no, so such a pasted part is missed. It counts as like the rest, and the report's heading is still what most tiles show. This is judged for each color, without the flat tiles.
 
 ## Rules that must always hold
 1. The planes recombine into the exact file that I gave. If they can't, I get an error and no picture.
@@ -10,6 +10,7 @@ None.
 4. Every flagged region comes with the counts behind it.
 5. The report never calls my picture genuine or fake.
 6. No file of mine is overwritten, and a damaged input gets a message and not a crash.
+7. If my whole picture was stretched from one depth in one of the four ways, a tile is flagged for depth only if it also fits a smaller depth.
 
 ## Other rules
 - Raw pixels are 8-bit gray, RGB or RGBA samples, either with no header or in a binary PGM or PPM file. Deeper samples are refused, since the spec has eight planes for each color.

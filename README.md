@@ -26,7 +26,7 @@ A 24-megapixel RGB picture takes about 0.12 s and 170 MB on four cores. The PNG 
 
 ## What it looks for
 
-Each tile of 32x32 pixels is compared with what most informative tiles show, in each color's depth, in its columns and in its rows. Differing tiles that touch make a region.
+Each tile of 32x32 pixels is compared with what most informative tiles show, in each color's depth, in its columns and in its rows. Differing tiles that touch make a region. A tile doesn't differ in a color's depth if the stretch that it shows could have made that color in every tile that isn't flat.
 
 - **Stretched depth:** a color has only the levels that a stretch from d bits makes, for d from 2 to 7, in one of four ways. Its low bits are constant, or they copy its high bits, or its levels are `u × 255 / (2^d − 1)` rounded to the nearest, or those rounded down. A tile shows the smallest depth that fits it, in every way that fits, and needs enough different levels for that to be unlikely by chance.
 - **Repeated pixels:** whole columns or rows repeat at regular intervals, as after enlargement by any factor from 1.2 to 7. Blocks of 8 are left out, since JPEG makes them.

@@ -1,11 +1,16 @@
 // Compares each tile with what most of the picture shows.
 import parallel
+import ./levels { Levels }
 import ./picture { Picture }
 import ./signs { Aspect, Pattern }
 import ./tiles { Grid, Tile }
 
-// `shown` has each tile's patterns. `usual` is none if no tile can tell.
-pub data Comparison { aspect: Aspect, shown: List<List<Pattern>>, usual: Pattern? }
+pub data Comparison {
+  aspect: Aspect,
+  shown: List<List<Pattern>>,  // Each tile's patterns.
+  usual: Pattern?,             // This is none if no tile can tell.
+  all_levels: Levels,          // The color's levels in all tiles that aren't flat. Lines have none.
+}
 
 // A tile that's `unclear` isn't flat and doesn't differ, but has too little detail to tell about
 // its depth or about its repeats. So it can't be called like the rest.
@@ -23,7 +28,16 @@ pub fn Standing.is_flagged(self) -> Bool { self is :odd_depth | :odd_repeats | :
 pub fn Comparison.is_informative(self, index: Size) -> Bool { not @shown[index].is_empty() }
 
 pub fn Comparison.differs(self, index: Size) -> Bool {
-  @is_informative(index) and @usual is some(usual) and not usual.explains(@shown[index])
+  @is_informative(index)
+    and @usual is some(usual)
+    and not usual.explains(@shown[index])
+    and not @shown[index].any(pattern => @could_make_all(pattern))
+}
+
+// A stretch that could have made the whole picture is no sign of a different history, even if most
+// tiles happen to fit a smaller depth too.
+fn Comparison.could_make_all(self, pattern: Pattern) -> Bool {
+  pattern is :stretched(stretch) and stretch.misfits(@all_levels) == 0
 }
 
 pub fn of(picture: Picture) -> Survey {
@@ -33,7 +47,7 @@ pub fn of(picture: Picture) -> Survey {
   claim every i, tile in result.tiles { (result.standings[i] is :flat) == tile.is_flat() }
   claim every comparison in result.comparisons { ignores_flat(comparison, result.tiles) }
 
-  // A tile is flagged exactly when the usual pattern of some aspect doesn't explain it.
+  // A tile is flagged exactly when it differs in some aspect.
   claim every i, standing in result.standings {
     standing.is_flagged() == result.comparisons.any(each => each.differs(i))
   }
@@ -54,7 +68,22 @@ fn compare(measured: [Tile], aspect: Aspect) -> Comparison {
   claim ignores_flat(result, measured)
 
   shown = parallel.map(measured, tile => signs.patterns(tile, aspect))
-  Comparison { aspect, usual: signs.commonest(shown), shown }
+  Comparison {
+    aspect,
+    usual: signs.commonest(shown),
+    shown,
+    all_levels: all_levels(measured, aspect),
+  }
+}
+
+fn all_levels(measured: [Tile], aspect: Aspect) -> Levels {
+  var levels = Levels {}
+  :depth(color) = aspect else return levels
+  for tile in measured {
+    if not tile.is_flat() { levels.add_all(tile.levels[color]) }
+  }
+
+  levels
 }
 
 fn standing(tile: Tile, index: Size, comparisons: [Comparison]) -> Standing {

@@ -98,3 +98,35 @@ test "a tile isn't flagged because the others happen to fit a smaller depth" {
   expect of(samples.strip([[36, 73, 109, 146], [36, 40, 45, 49, 53, 57, 61]])).standings
     == [:usual, :usual]
 }
+
+test "another depth still differs if it's smaller, or couldn't have made the rest" {
+  four_bits: List<u8> = [32, 48, 64, 80, 96]
+  five_bits: List<u8> = [32, 40, 48, 56, 64]
+  expect of(samples.strip([five_bits, five_bits, four_bits])).standings
+    == [:usual, :usual, :odd_depth]
+  expect of(samples.strip([four_bits, four_bits, Way.rounding.levels(5)])).standings
+    == [:usual, :usual, :odd_depth]
+
+  // With an untouched tile, the picture has more than one history.
+  expect of(samples.strip([four_bits, four_bits, five_bits, [1, 2, 3, 4, 9]])).standings
+    == [:usual, :usual, :odd_depth, :odd_depth]
+}
+
+test "a flat tile's level says nothing about how the picture was stretched" {
+  four_bits: List<u8> = [32, 48, 64, 80, 96]
+  expect of(samples.strip([
+    four_bits,
+    four_bits,
+    [32, 40, 48, 56, 64],
+    [u8(each(0..256))],
+  ])).standings == [:usual, :usual, :usual, :flat]
+}
+
+test "each color may have been stretched from a depth of its own" {
+  picture = samples.draw(96, 1, :rgb, (x, _, channel) => {
+    step = if channel == 1 { 4 } else { 8 }
+    u8(x % 16 * step * if x < 64 { 2 } else { 1 })
+  })
+
+  expect of(picture).standings == [:usual, :usual, :usual]
+}
