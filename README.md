@@ -39,6 +39,7 @@ Both signs have to be exact. So lossy compression or smooth resizing can hide th
 Proved:
 - A tile that was measured as flat is marked flat, shows no pattern and is never flagged.
 - A tile is flagged exactly when one of its comparisons says that it differs. Each flagged tile is in exactly one region, and no other tile is in any.
+- A tile doesn't differ in a color's depth if a stretch that it shows fits that color in every tile that isn't flat. Which levels a stretch makes, and which stretches a tile shows, are only tested.
 - The vector code that splits 32 samples into planes is undone by the code that joins them.
 - Reading a PGM or PPM file's contents can't crash, and a file that's accepted keeps every byte.
 - `inspect` saves nothing until its check of the folder has passed.
@@ -46,4 +47,4 @@ Proved:
 
 Checked on every run: `join` writes a file only if it has the SHA-256 that `inspect` recorded.
 
-Only tested: splitting and joining whole pictures, the alternating rows and columns, measuring tiles, recognizing the signs, choosing the usual pattern and comparing a tile with it, which files are accepted, which tiles touch, the counts and the rest of the report's wording, the map, the PNG files, and that no file is overwritten. The vector code is compared with plain loops.
+Only tested: splitting and joining whole pictures, the alternating rows and columns, measuring tiles, recognizing the signs, choosing the usual pattern and comparing a tile with it, which files are accepted, which tiles touch, the counts and the rest of the report's wording, the map, the PNG files, and that no file is overwritten. The vector code is compared with plain loops, and the reading of depth with a slow model. That a picture stretched in one way has only tiles of a smaller depth flagged for depth is tested on drawn pictures, in all four ways.

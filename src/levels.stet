@@ -18,12 +18,22 @@ pub fn Levels.lowest(self) -> u8? {
   u8(at * 64 + @words[at].trailing_zeros())
 }
 
+pub spec fn Levels.is_within(self, other: Levels) -> Bool {
+  every i in 0..4 { (@words[i] & ~other.words[i]) == 0 }
+}
+
 pub fn Levels.add_all(edit self, other: Levels) {
+  claim every bound: Levels {
+    @is_within(bound) == ((old self).is_within(bound) and other.is_within(bound))
+  }
+
   for i in 0..4 { @words[i] |= other.words[i] }
 }
 
 // Returns how many of these levels aren't in `other`.
 pub fn Levels.count_outside(self, other: Levels) -> Size {
+  claim (result == 0) == @is_within(other)
+
   var count = 0
   for i in 0..4 { count += (@words[i] & ~other.words[i]).count_ones() }
   count

@@ -67,6 +67,17 @@ spec fn ignores_flat(comparison: Comparison, measured: [Tile]) -> Bool {
 fn compare(measured: [Tile], aspect: Aspect) -> Comparison {
   claim ignores_flat(result, measured)
 
+  // A tile differs in depth only if each stretch that it shows misfits some tile that isn't flat.
+  claim every i, patterns in result.shown {
+    every pattern in patterns {
+      if aspect is :depth(color) and pattern is :stretched(stretch) and result.differs(i) {
+        any tile in measured {
+          not tile.is_flat() and stretch.misfits(tile.levels[color]) > 0
+        }
+      }
+    }
+  }
+
   shown = parallel.map(measured, tile => signs.patterns(tile, aspect))
   Comparison {
     aspect,
@@ -76,10 +87,27 @@ fn compare(measured: [Tile], aspect: Aspect) -> Comparison {
   }
 }
 
+spec fn are_within(measured: [Tile], color: Size, bound: Levels) -> Bool {
+  every tile in measured {
+    tile.is_flat() or tile.levels.get(color) is some(levels) and levels.is_within(bound)
+  }
+}
+
 fn all_levels(measured: [Tile], aspect: Aspect) -> Levels {
+  // These are exactly the levels of the tiles that aren't flat.
+  claim if aspect is :depth(color) {
+    every bound: Levels {
+      result.is_within(bound) == are_within(measured, color, bound)
+    }
+  }
+
   var levels = Levels {}
   :depth(color) = aspect else return levels
-  for tile in measured {
+  for at, tile in measured {
+    invariant every bound: Levels {
+      levels.is_within(bound) == are_within(measured[..at], color, bound)
+    }
+
     if not tile.is_flat() { levels.add_all(tile.levels[color]) }
   }
 
