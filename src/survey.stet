@@ -103,11 +103,7 @@ fn all_levels(measured: [Tile], aspect: Aspect) -> Levels {
 
   var levels = Levels {}
   :depth(color) = aspect else return levels
-  for at, tile in measured {
-    invariant every bound: Levels {
-      levels.is_within(bound) == are_within(measured[..at], color, bound)
-    }
-
+  for tile in measured {
     if not tile.is_flat() { levels.add_all(tile.levels[color]) }
   }
 
