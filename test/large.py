@@ -1,6 +1,7 @@
 #!/usr/bin/env python3
 """Runs the built program on a 24-megapixel picture with two pasted parts, and checks the files
-that it writes with a PNG decoder that shares nothing with it."""
+that it writes with a PNG decoder that shares nothing with it. Then runs it on pictures of that
+size that were stretched as a whole."""
 import filecmp
 import os
 import random
@@ -82,3 +83,22 @@ for top, row_name in enumerate(["even", "odd"]):
             assert [row[channel::3] for row in phase] == expected
 
 assert read_png("out/map.png")[:2] == (WIDTH, HEIGHT)
+
+
+def report_on_slope(levels):
+    """Inspects a picture in which each tile has a run of 16 of these levels."""
+    noise = random.Random(2).randbytes(WIDTH * 3 * 32)
+    with open("slope.rgb", "wb") as file:
+        for top in range(0, HEIGHT, 32):
+            first = top // 32 % (len(levels) - 15)
+            band = noise.translate(bytes(levels[first + i % 16] for i in range(256)))
+            file.write(band[:WIDTH * 3 * (HEIGHT - top)])
+    return run("inspect", "slope.rgb", "--size", f"{WIDTH}x{HEIGHT}", "--out", f"{len(levels)}")
+
+
+for levels, heading in [
+    ([round(u * 255 / 31) for u in range(32)], "rounded, as if stretched from 5 bits"),
+    ([u * 255 // 63 for u in range(64)], "rounded down, as if stretched from 6 bits"),
+]:
+    report = report_on_slope(levels)
+    assert report.count(heading) == 3 and "No region was found" in report, report
