@@ -39,7 +39,15 @@ pub fn Phase.fill_row(self, picture: Picture, y: Size, edit out: [u8]) {
 simd fn copy_every_other<n>(pixels: [u8], edit out: [u8]) {
   require 2 * out.size - n <= pixels.size
 
-  for x in 0..out.size / n {
-    for channel in 0..n { out[x * n + channel] = pixels[2 * x * n + channel] }
+  // Each pass stores 16 bytes, but moves on only by the whole pixels among them.
+  var at: Size = 0
+  while at + 16 <= out.size and 2 * at + 32 <= pixels.size {
+    var both = [u8(0); 32], kept = [u8(0); 16]
+    for k in 0..32 { both[k] = pixels[2 * at + k] }
+    for k in 0..16 { kept[k] = both[k / n * 2 * n + k % n] }
+    for k in 0..16 { out[at + k] = kept[k] }
+    at += 16 / n * n
   }
+
+  for i in at..out.size { out[i] = pixels[i / n * 2 * n + i % n] }
 }

@@ -1,10 +1,14 @@
 // Splits each channel of a picture into eight planes, one for every bit, and joins them again.
 import masks
+import cpu/simd512
 import ./picture { Picture, Shape }
 
-// The vector code works on blocks of 32 pixels, which make one 32-bit word of each plane.
-const block_pixels = 32
-const word_size = 4
+// The vector code works on blocks of 64 pixels, which make one 64-bit word of each plane.
+const block_pixels = 64
+const word_size = 8
+
+// The bytes in one row of one plane, which is a whole number of words.
+type Stride = Int where 0 < it <= 1 << 28 and it % word_size == 0
 
 // Bit 0 is the lowest.
 pub type Bit = Int where 0 <= it < 8
@@ -30,7 +34,7 @@ pub fn Planes.row(self, id: PlaneId, y: Size) -> edit [u8] {
   @bytes[start..start + @shape.width.ceil_div(8)]
 }
 
-fn plane_stride(shape: Shape) -> Size { shape.width.ceil_div(block_pixels) * word_size }
+fn plane_stride(shape: Shape) -> Stride { shape.width.ceil_div(block_pixels) * word_size }
 fn row_stride(shape: Shape) -> Size { shape.format.channels * 8 * plane_stride(shape) }
 
 pub fn split(picture: Picture) -> Planes {
@@ -39,9 +43,9 @@ pub fn split(picture: Picture) -> Planes {
   planes.bytes.parallel_chunks(stride, (start, edit plane_rows) => {
     pixels = picture.row(start / stride)
     match picture.shape.format {
-      :gray => split_row<1>(pixels, edit plane_rows)
-      :rgb => split_row<3>(pixels, edit plane_rows)
-      :rgba => split_row<4>(pixels, edit plane_rows)
+      :gray => split_row<1>(pixels, plane_stride(picture.shape), edit plane_rows)
+      :rgb => split_row<3>(pixels, plane_stride(picture.shape), edit plane_rows)
+      :rgba => split_row<4>(pixels, plane_stride(picture.shape), edit plane_rows)
     }
   })
 
@@ -57,105 +61,129 @@ pub fn Planes.join(self) -> List<u8> {
     y = start / row_size
     plane_rows = @bytes[y * stride..(y + 1) * stride]
     match @shape.format {
-      :gray => join_row<1>(plane_rows, edit row)
-      :rgb => join_row<3>(plane_rows, edit row)
-      :rgba => join_row<4>(plane_rows, edit row)
+      :gray => join_row<1>(plane_rows, plane_stride(@shape), edit row)
+      :rgb => join_row<3>(plane_rows, plane_stride(@shape), edit row)
+      :rgba => join_row<4>(plane_rows, plane_stride(@shape), edit row)
     }
   })
 
   pixels
 }
 
-// Here and below, n is the number of channels.
-simd fn split_row<n>(pixels: [u8], edit plane_rows: [u8]) {
-  stride = plane_rows.size / (n * 8)
-  var block = [u8(0); block_pixels * n]
-  for index in 0..stride / word_size {
-    rest = pixels[index * block.size..]
-    if rest.size >= block.size {
-      block.copy_from(rest[..block.size])
-    } else {
-      block.fill(0)
-      block[..rest.size].copy_from(rest)
-    }
+// Here and below, n is the number of channels. A row's last block may be short, and is padded.
+simd fn split_row<n>(pixels: [u8], stride: Stride, edit plane_rows: [u8]) {
+  require plane_rows.size == n * 8 * stride, pixels.size <= n * 8 * stride
 
-    for channel in 0..n {
-      var samples = [u8(0); block_pixels]
-      for k in 0..block_pixels { samples[k] = block[k * n + channel] }
-      words = split_block(samples)
-      for bit in 0..8 {
-        plane_rows.store_le32((channel * 8 + bit) * stride + index * word_size, words[bit])
-      }
+  simd512.enable()
+  whole_blocks = pixels.size / (block_pixels * n)
+  for index in 0..whole_blocks {
+    split_pixels<n>(pixels.chunk(index, block_pixels * n), index, stride, edit plane_rows)
+  }
+
+  rest = pixels[whole_blocks * block_pixels * n..]
+  if rest.is_empty() { return }
+  var padded = [u8(0); block_pixels * n]
+  padded[..rest.size].copy_from(rest)
+  split_pixels<n>(padded, whole_blocks, stride, edit plane_rows)
+}
+
+simd fn join_row<n>(plane_rows: [u8], stride: Stride, edit pixels: [u8]) {
+  require plane_rows.size == n * 8 * stride, pixels.size <= n * 8 * stride
+
+  simd512.enable()
+  whole_blocks = pixels.size / (block_pixels * n)
+  for index in 0..whole_blocks {
+    join_pixels<n>(plane_rows, index, stride, edit pixels.chunk(index, block_pixels * n))
+  }
+
+  edit rest = pixels[whole_blocks * block_pixels * n..]
+  if rest.is_empty() { return }
+  var padded = [u8(0); block_pixels * n]
+  join_pixels<n>(plane_rows, whole_blocks, stride, edit padded)
+  rest.copy_from(padded[..rest.size])
+}
+
+// Sets the word at `index` in each plane's row.
+inline fn split_pixels<n>(block: [u8], index: Size, stride: Stride, edit plane_rows: [u8]) {
+  require block.size == block_pixels * n
+  require plane_rows.size == n * 8 * stride, (index + 1) * word_size <= stride
+
+  for channel in 0..n {
+    var samples = [u8(0); block_pixels]
+    for k in 0..block_pixels { samples[k] = block[k * n + channel] }
+    words = split_block(samples)
+    for bit in 0..8 {
+      plane_rows.store_le64((channel * 8 + bit) * stride + index * word_size, words[bit])
     }
   }
 }
 
-simd fn join_row<n>(plane_rows: [u8], edit pixels: [u8]) {
-  stride = plane_rows.size / (n * 8)
-  var block = [u8(0); block_pixels * n]
-  for index in 0..stride / word_size {
-    var channels = [[u8(0); block_pixels]; n]
-    for channel in 0..n {
-      var words = [u32(0); 8]
-      for bit in 0..8 {
-        words[bit] = plane_rows.load_le32((channel * 8 + bit) * stride + index * word_size)
-      }
+inline fn join_pixels<n>(plane_rows: [u8], index: Size, stride: Stride, edit block: [u8]) {
+  require block.size == block_pixels * n
+  require plane_rows.size == n * 8 * stride, (index + 1) * word_size <= stride
 
-      channels[channel] = join_block(words)
+  var channels = [[u8(0); block_pixels]; n]
+  for channel in 0..n {
+    var words = [u64(0); 8]
+    for bit in 0..8 {
+      words[bit] = plane_rows.load_le64((channel * 8 + bit) * stride + index * word_size)
     }
 
+    channels[channel] = join_block(words)
+  }
+
+  var woven = [[u8(0); block_pixels]; n]
+  for part in 0..n {
     for k in 0..block_pixels {
-      for channel in 0..n { block[k * n + channel] = channels[channel][k] }
+      woven[part][k] = channels[(part * block_pixels + k) % n][(part * block_pixels + k) / n]
     }
+  }
 
-    edit rest = pixels[index * block.size..]
-    if rest.size >= block.size {
-      rest[..block.size].copy_from(block)
-    } else {
-      rest.copy_from(block[..rest.size])
-    }
+  for part in 0..n {
+    for k in 0..block_pixels { block[part * block_pixels + k] = woven[part][k] }
   }
 }
 
 // Returns a word for each bit. Sample k goes to bit `k ^ 7`, which is the order of `Planes.row`
 // once the word is stored with its low byte first.
-inline fn split_block(samples: [u8; block_pixels]) -> [u32; 8] {
+inline fn split_block(samples: [u8; block_pixels]) -> [u64; 8] {
   claim every k in 0..block_pixels { holds_sample(result, k, samples[k]) }
 
-  var turned = [u8(0); block_pixels], words = [u32(0); 8]
+  var turned = [u8(0); block_pixels], words = [u64(0); 8]
   for k in 0..block_pixels { turned[k] = samples[k ^ 7] }
   prove every k in 0..block_pixels { turned[k ^ 7] == samples[k] }
 
   for bit in 0..8 {
     invariant every done in 0..bit {
       every k in 0..block_pixels {
-        has_bit32(words[done], k) == ((turned[k] & (u8(1) << done)) != 0)
+        has_bit(words[done], k) == ((turned[k] & (u8(1) << done)) != 0)
       }
     }
 
-    words[bit] = masks.bitmask_x32(k => (turned[k] & (u8(1) << bit)) != 0)
+    words[bit] = masks.bitmask_x64(k => (turned[k] & (u8(1) << bit)) != 0)
   }
 
   words
 }
 
-inline fn join_block(words: [u32; 8]) -> [u8; block_pixels] {
-  claim every k in 0..block_pixels { holds_sample(words, k, result[k]) }
+inline fn join_block(words: [u64; 8]) -> [u8; block_pixels] {
+  tested claim every k in 0..block_pixels { holds_sample(words, k, result[k]) }
 
-  var samples = [u8(0); block_pixels]
+  var turned = [u8(0); block_pixels], samples = [u8(0); block_pixels]
   for bit in 0..8 {
-    bytes = words[bit].le_bytes()
+    word = words[bit]
     for k in 0..block_pixels {
-      samples[k] |= if (bytes[k / 8] & (u8(128) >> (k % 8))) != 0 { u8(1) << bit } else { 0 }
+      turned[k] = if (word & (u64(1) << k)) != 0 { turned[k] | (u8(1) << bit) } else { turned[k] }
     }
   }
 
+  for k in 0..block_pixels { samples[k] = turned[k ^ 7] }
   samples
 }
 
-spec fn holds_sample(words: [u32; 8], k: Int, sample: u8) -> Bool {
+spec fn holds_sample(words: [u64; 8], k: Int, sample: u8) -> Bool {
   every bit in 0..8 {
-    has_bit32(words[bit], k ^ 7) == ((sample & (u8(1) << bit)) != 0)
+    has_bit(words[bit], k ^ 7) == ((sample & (u8(1) << bit)) != 0)
   }
 }
 

@@ -35,6 +35,6 @@ test "each plane has its bit of each pixel" (
 }
 
 test "the planes recombine at every width around a block's edges" {
-  picture = samples.noise(each(1..100), 2, each(Format.all), 7)
+  picture = samples.noise(each(1..140), 2, each(Format.all), 7)
   expect split(picture).join() == picture.pixels
 }

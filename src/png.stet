@@ -131,23 +131,42 @@ fn unpack(stream: [u8]) -> List<u8> fails Damage {
 
 const adler_modulus = 65_521
 
-// The most bytes whose weighted sum fits in a u32.
-const adler_run = 5552
+// The checksum takes a run of 16 rows of 64 bytes at a time, so that its sums fit in 16-bit lanes.
+const adler_lanes = 64
+const adler_run = 16 * adler_lanes
 
-// Continues zlib's checksum, which starts at 1. Weighting each byte by its distance from the end of
-// its run takes the place of a running sum, so the loop can be vectorized.
+// Continues zlib's checksum, which starts at 1. Its high half counts each byte once for every
+// place from there to the end.
 simd fn adler32(checksum: u32, bytes: [u8]) -> u32 {
   var low = Int(checksum & 0xffff), high = Int(checksum >> 16)
-  for run in bytes.chunks(adler_run) {
-    var sum = u32(0), weighted = u32(0)
-    for i in 0..run.size {
-      sum = sum +% u32(run[i])
-      weighted = weighted +% u32.wrap(run.size - i) *% u32(run[i])
+  for index in 0..bytes.size / adler_run {
+    run = bytes.chunk(index, adler_run)
+    var sums = [u16(0); adler_lanes], earlier_sums = [u16(0); adler_lanes]
+    for row in 0..adler_run / adler_lanes {
+      for k in 0..adler_lanes {
+        earlier_sums[k] = earlier_sums[k] +% sums[k]
+        sums[k] = sums[k] +% u16(run[row * adler_lanes + k])
+      }
     }
 
-    high = (high + low * run.size + weighted) % adler_modulus
+    var sum = u32(0), weighted = u32(0)
+    for k in 0..adler_lanes {
+      sum = sum +% u32(sums[k])
+      weighted =
+        weighted +% (u32(earlier_sums[k]) * adler_lanes + u32(sums[k]) * u32(adler_lanes - k))
+    }
+
+    high = (high + low * adler_run + weighted) % adler_modulus
     low = (low + sum) % adler_modulus
   }
 
-  u32(high << 16) | u32(low)
+  rest = bytes[bytes.size.round_down(adler_run)..]
+  var sum = u32(0), weighted = u32(0)
+  for i in 0..rest.size {
+    sum = sum +% u32(rest[i])
+    weighted = weighted +% u32.wrap(rest.size - i) *% u32(rest[i])
+  }
+
+  high = (high + low * rest.size + weighted) % adler_modulus
+  u32(high << 16) | u32((low + sum) % adler_modulus)
 }

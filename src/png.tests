@@ -27,7 +27,12 @@ const tiny = Header { width: 3, height: 2, kind: :one_bit }
 
 test "the checksum is Adler-32, even where its sums are largest" {
   expect adler32(1, "Wikipedia") == 0x11e6_0398
-  bytes = List.filled(each(0, 1, 5551, 5552, 5553, 12_000), u8(255))
+  bytes = List.filled(each(0, 1, 1023, 1024, 1025, 5551, 5552, 5553, 12_000), u8(255))
+  expect adler32(1, bytes) == plain_adler32(bytes)
+}
+
+test "the checksum weighs each byte of a long run by its place" (size: u16, seed: u64) {
+  bytes = samples.noise(1 + size % 4096, 1, :gray, seed).pixels
   expect adler32(1, bytes) == plain_adler32(bytes)
 }
 

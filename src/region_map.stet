@@ -1,5 +1,6 @@
 // Draws the map: the picture in gray at its own size, with its regions tinted, outlined and
 // numbered.
+import cpu/simd512
 import ./picture { Picture, Shape }
 import ./regions { Region }
 import ./survey { Standing, Survey }
@@ -99,16 +100,32 @@ fn draw_row(picture: Picture, survey: Survey, y: Size, edit row: [u8]) {
 simd fn shade_row<n>(pixels: [u8], edit row: [u8]) {
   require pixels.size == row.size * n
 
-  for x in 0..row.size {
-    sum = if n == 1 {
-      4 * u16(pixels[x])
-    } else {
-      u16(pixels[x * n]) + 2 * u16(pixels[x * n + 1]) + u16(pixels[x * n + 2])
+  simd512.enable()
+  for index in 0..row.size / 64 {
+    block = pixels.chunk(index, 64 * n)
+    var colors = [[u8(0); 64]; 3]
+    for color in 0..3 {
+      for k in 0..64 { colors[color][k] = block[k * n + color % n] }
     }
 
-    row[x] = u8(sum / (4 * 256 / shades))
+    edit out = row.chunk(index, 64)
+    for k in 0..64 { out[k] = shade(colors[0][k], colors[1][k], colors[2][k]) }
+  }
+
+  for x in row.size.round_down(64)..row.size {
+    row[x] = shade(pixels[x * n], pixels[x * n + 1 % n], pixels[x * n + 2 % n])
   }
 }
+
+// Green counts twice. A gray pixel gives its one sample for all three.
+inline fn shade(red: u8, green: u8, blue: u8) -> u8 {
+  tested claim result == (Int(red) + 2 * Int(green) + Int(blue)) / (4 * 256 / shades)
+
+  mean(mean(red, blue), green) / (256 / shades)
+}
+
+// Rounds down, and needs no more than eight bits.
+inline fn mean(a: u8, b: u8) -> u8 { (a & b) +% ((a ^ b) >> 1) }
 
 // Paints the part of the area that's on the canvas.
 fn Canvas.fill(edit self, area: Area, color: u8) {

@@ -52,3 +52,18 @@ test "any size can be drawn, and only with the palette" (
   colors = palette().size / 3
   expect canvas.pixels.all(pixel => pixel < colors)
 }
+
+test "a pixel's shade is its brightness" (width: SmallSide, format: Format, seed: u64) {
+  picture = samples.noise(64 + width, 1, format, seed)
+  var row = List.filled(64 + width, u8(0))
+  match format {
+    :gray => shade_row<1>(picture.pixels, edit row)
+    :rgb => shade_row<3>(picture.pixels, edit row)
+    :rgba => shade_row<4>(picture.pixels, edit row)
+  }
+
+  for x, pixel in row {
+    colors = if format is :gray { [0, 0, 0, 0] } else { [0, 1, 1, 2] }
+    expect pixel == colors.sum(color => Int(samples.sample_at(picture, x, 0, color))) / 32
+  }
+}
