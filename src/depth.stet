@@ -60,8 +60,11 @@ pub fn Stretch.misfits(self, levels: Levels) -> Size {
 pub fn read(levels: Levels) -> Reading {
   count = levels.count()
   if count < min_levels { return :unclear }
-  sample = levels.lowest() else panic("there are levels")
 
+  // In every stretch the high bits decide the lowest. That settles most tiles of a photograph.
+  if levels.has_twins() { return :full_depth }
+
+  sample = levels.lowest() else panic("there are levels")
   for bits in reverse 1..8 {
     candidates = [
       Stretch.copied(bits),

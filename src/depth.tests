@@ -32,6 +32,10 @@ test "one level that doesn't fit rules a stretch out" {
   expect read_list([100, 101, 102, 103]) == :full_depth
 }
 
+test "no stretch makes two levels that differ only in their lowest bit" {
+  for _, levels in allowed_levels { expect not levels.has_twins() }
+}
+
 test "too few levels say nothing" {
   expect read_list([]) == :unclear and read_list([64]) == :unclear
   expect read_list([0, 255]) == :unclear and read_list([0, 64, 128]) == :unclear

@@ -18,6 +18,11 @@ pub fn Levels.lowest(self) -> u8? {
   u8(at * 64 + @words[at].trailing_zeros())
 }
 
+// Whether any two of the levels differ only in their lowest bit.
+pub fn Levels.has_twins(self) -> Bool {
+  @words.any(word => (word & (word >> 1) & 0x5555_5555_5555_5555) != 0)
+}
+
 pub spec fn Levels.is_within(self, other: Levels) -> Bool {
   every i in 0..4 { (@words[i] & ~other.words[i]) == 0 }
 }
@@ -44,6 +49,7 @@ test "a set has the levels that it was made from" (some_levels: List<u8>, more: 
   other = Levels.where_true(level => more.has(level))
   expect levels.count() == Set.of(some_levels).size
   expect levels.lowest() == some_levels.min()
+  expect levels.has_twins() == some_levels.any(level => some_levels.has(level ^ 1))
   expect levels.count_outside(other) == Set.of(some_levels).count(level => not more.has(level))
 
   levels.add_all(other)

@@ -120,10 +120,9 @@ fn bounds(grid: Grid, members: [Size]) -> Area {
 fn differences(survey: Survey, comparison: Comparison, members: [Size]) -> List<Finding> {
   var findings = List<Finding>(), left = members.filter(index => comparison.differs(index))
   while not left.is_empty() {
-    pattern = signs.commonest(left.map(index => comparison.shown[index]))
-      else panic("a tile that differs shows a pattern")
+    pattern = comparison.shown.commonest(left) else panic("a tile that differs shows a pattern")
     findings.push(count(survey, comparison, pattern, left))
-    left.retain(index => not pattern.explains(comparison.shown[index]))
+    left.retain(index => not pattern.explains(comparison.shown.at(index)))
   }
 
   findings
@@ -138,7 +137,7 @@ pub fn usual_finding(survey: Survey, comparison: Comparison) -> Finding? {
 fn count(survey: Survey, comparison: Comparison, pattern: Pattern, candidates: [Size]) -> Finding {
   var tile_count = 0, pixels = 0, levels = Levels {}, lines = LineCounts {}
   for index in candidates {
-    shown = comparison.shown[index]
+    shown = comparison.shown.at(index)
     if not pattern.explains(shown) { continue }
     tile = survey.tiles[index]
     tile_count += 1

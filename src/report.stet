@@ -37,8 +37,7 @@ fn add_usual(edit out: Text, survey: Survey) {
   for comparison in survey.comparisons {
     out.add("  {aspect_name(survey.grid.shape.format, comparison.aspect)}: ")
     if regions.usual_finding(survey, comparison) is some(finding) {
-      informative =
-        counted(comparison.shown.count(shown => not shown.is_empty()), "informative tile")
+      informative = counted(comparison.shown.informative_count(), "informative tile")
       out.add("{heading(finding)}\n    {finding.tiles} of {informative}, {counts(finding, none)}\n")
     } else {
       out.add("no tile is informative\n")

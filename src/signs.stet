@@ -61,18 +61,55 @@ table tie_rank(pattern: Pattern) -> Int {
   :stretched(:rounded_down(_)) => 3
 }
 
-// Given what each of some tiles shows, returns the pattern that explains the most of them. A tie
-// goes by `tie_rank`, and then to the first.
-pub fn commonest(shown: [List<Pattern>]) -> Pattern? {
-  // There are few different lists, however many tiles there are.
-  var tally = Map<List<Pattern>, Int>()
-  for each_shown in shown { tally.increment(each_shown) }
+// What each of many tiles shows. There are few different lists of patterns, however many tiles
+// there are, so each list is kept once, in the order that they were met.
+pub type Showings { lists: List<List<Pattern>> = [], list_numbers: List<u16> = [] }
 
+pub fn Showings.size(self) -> Size { @list_numbers.size }
+pub fn Showings.at(self, index: Size) -> [Pattern] { @lists[@list_numbers[index]] }
+
+pub fn Showings.informative_count(self) -> Size {
+  @list_numbers.count(number => not @lists[number].is_empty())
+}
+
+// Returns what each of the tiles shows in one aspect.
+pub fn Showings.of(measured: [Tile], aspect: Aspect) -> Showings {
+  var showings = Showings {}, numbers = Map<List<Pattern>, u16>(), number = u16(0)
+  showings.list_numbers.reserve(measured.size)
+  for tile in measured {
+    // A tile usually shows the same as the one before.
+    shown = patterns(tile, aspect)
+    if showings.lists.is_empty() or showings.lists[number] != shown {
+      number = numbers.get_or_insert(shown, u16(showings.lists.size))
+      if number == showings.lists.size { showings.lists.push(shown) }
+    }
+
+    showings.list_numbers.push(number)
+  }
+
+  showings
+}
+
+// Returns the pattern that explains the most of the tiles in `among`.
+pub fn Showings.commonest(self, among: [Size]) -> Pattern? {
+  var counts = List.filled(@lists.size, 0), met = List<u16>()
+  for index in among {
+    number = @list_numbers[index]
+    if counts[number] == 0 { met.push(number) }
+    counts[number] += 1
+  }
+
+  commonest(met.map(number => (@lists[number][..], counts[number])))
+}
+
+// Given how many tiles show each list of patterns, returns the pattern that explains the most of
+// them. A tie goes by `tie_rank`, and then to the first.
+fn commonest(tally: [([Pattern], Int)]) -> Pattern? {
   var best: Pattern? = none, best_count = 0
-  for candidates, _ in tally {
+  for (candidates, _) in tally {
     for candidate in candidates {
       var count = 0
-      for others, tile_count in tally {
+      for (others, tile_count) in tally {
         if candidate.explains(others) { count += tile_count }
       }
 

@@ -1,10 +1,16 @@
+import ./samples { History }
+
 const copied = Pattern.stretched(:copied(2))
 const zeros = Pattern.stretched(:constant(2, 0))
 const ones = Pattern.stretched(:constant(2, 1))
 const rounded = Pattern.stretched(:rounded(2))
 const rounded_down = Pattern.stretched(:rounded_down(2))
 
-test commonest {
+fn commonest_of(shown: [List<Pattern>]) -> Pattern? {
+  commonest(shown.map(patterns => (patterns[..], 1)))
+}
+
+test commonest_of {
   []                             => none
   [[], []]                       => none
   [[], [], [zeros]]              => zeros
@@ -17,17 +23,28 @@ test commonest {
 test "a tie goes to no sign, then to copied or constant bits, then to rounding to the nearest" {
   order = [Pattern.no_sign, each(copied, zeros), rounded, rounded_down]
   (a, b) = (each(0..4), each(0..4))
-  expect commonest([[order[a]], [order[b]]]) == order[min(a, b)]
-  expect commonest([[order[a]], [order[b]], [order[b]]]) == order[b]
+  expect commonest_of([[order[a]], [order[b]]]) == order[min(a, b)]
+  expect commonest_of([[order[a]], [order[b]], [order[b]]]) == order[b]
 }
 
 test "a tie between copied and constant bits goes to the first" {
-  expect commonest([[rounded], [copied], [zeros]]) == copied
-  expect commonest([[rounded], [zeros], [copied]]) == zeros
+  expect commonest_of([[rounded], [copied], [zeros]]) == copied
+  expect commonest_of([[rounded], [zeros], [copied]]) == zeros
 }
 
 test "scales that one factor could make are counted together" {
   a = Pattern.enlarged(Scale { runs: 19, lines: 28 })
   b = Pattern.enlarged(Scale { runs: 20, lines: 30 })
-  expect commonest([[:no_sign], [a], [b]]) == a
+  expect commonest_of([[:no_sign], [a], [b]]) == a
+}
+
+test "keeping each list once changes nothing" (histories: [History; 6], picks: List<u8>) {
+  measured = tiles.measure(samples.collage(histories.map(each => "{Char(each.letter)}").join("")))
+  among = picks.map(pick => Size(pick % 6))
+  for aspect in aspects(:gray) {
+    showings = Showings.of(measured, aspect)
+    shown = measured.map(tile => patterns(tile, aspect))
+    expect List.filled_by(showings.size(), i => copy showings.at(i)) == shown
+    expect showings.commonest(among) == commonest_of(among.map(i => shown[i]))
+  }
 }

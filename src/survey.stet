@@ -2,14 +2,14 @@
 import parallel
 import ./levels { Levels }
 import ./picture { Picture }
-import ./signs { Aspect, Pattern }
+import ./signs { Aspect, Pattern, Showings }
 import ./tiles { Grid, Tile }
 
 pub data Comparison {
   aspect: Aspect,
-  shown: List<List<Pattern>>,  // Each tile's patterns.
-  usual: Pattern?,             // This is none if no tile can tell.
-  all_levels: Levels,          // The color's levels in all tiles that aren't flat. Lines have none.
+  shown: Showings,     // Each tile's patterns.
+  usual: Pattern?,     // This is none if no tile can tell.
+  all_levels: Levels,  // The color's levels in all tiles that aren't flat. Lines have none.
 }
 
 // A tile that's `unclear` isn't flat and doesn't differ, but has too little detail to tell about
@@ -25,13 +25,13 @@ pub data Survey {
 
 pub fn Standing.is_flagged(self) -> Bool { self is :odd_depth | :odd_repeats | :odd_both }
 
-pub fn Comparison.is_informative(self, index: Size) -> Bool { not @shown[index].is_empty() }
+pub fn Comparison.is_informative(self, index: Size) -> Bool { not @shown.at(index).is_empty() }
 
 pub fn Comparison.differs(self, index: Size) -> Bool {
   @is_informative(index)
     and @usual is some(usual)
-    and not usual.explains(@shown[index])
-    and not @shown[index].any(pattern => @could_make_all(pattern))
+    and not usual.explains(@shown.at(index))
+    and not @shown.at(index).any(pattern => @could_make_all(pattern))
 }
 
 // A stretch that could have made the whole picture is no sign of a different history, even if most
@@ -53,14 +53,15 @@ pub fn of(picture: Picture) -> Survey {
   }
 
   measured = tiles.measure(picture)
-  comparisons = signs.aspects(picture.shape.format).map(aspect => compare(measured, aspect))
+  comparisons =
+    parallel.map(signs.aspects(picture.shape.format), aspect => compare(measured, aspect))
   standings = List.filled_by(measured.size, i => standing(measured[i], i, comparisons))
   Survey { grid: Grid { shape: picture.shape }, tiles: measured, comparisons, standings }
 }
 
 spec fn ignores_flat(comparison: Comparison, measured: [Tile]) -> Bool {
-  comparison.shown.size == measured.size and every i, tile in measured {
-    if tile.is_flat() { comparison.shown[i].size == 0 }
+  comparison.shown.size() == measured.size and every i, tile in measured {
+    if tile.is_flat() { comparison.shown.at(i).size == 0 }
   }
 }
 
@@ -68,8 +69,8 @@ fn compare(measured: [Tile], aspect: Aspect) -> Comparison {
   claim ignores_flat(result, measured)
 
   // A tile differs in depth only if each stretch that it shows misfits some tile that isn't flat.
-  claim every i, patterns in result.shown {
-    every pattern in patterns {
+  claim every i in 0..measured.size {
+    every pattern in result.shown.at(i) {
       if aspect is :depth(color) and pattern is :stretched(stretch) and result.differs(i) {
         any tile in measured {
           not tile.is_flat() and stretch.misfits(tile.levels[color]) > 0
@@ -78,10 +79,10 @@ fn compare(measured: [Tile], aspect: Aspect) -> Comparison {
     }
   }
 
-  shown = parallel.map(measured, tile => signs.patterns(tile, aspect))
+  shown = Showings.of(measured, aspect)
   Comparison {
     aspect,
-    usual: signs.commonest(shown),
+    usual: shown.commonest(List.filled_by(measured.size, i => Size(i))),
     shown,
     all_levels: all_levels(measured, aspect),
   }

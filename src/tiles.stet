@@ -1,6 +1,5 @@
 // Cuts a picture into tiles, and measures each one. Only colors are measured, and not alpha.
 import masks
-import parallel
 import ./levels { Levels }
 import ./picture { Picture, Shape }
 
@@ -17,8 +16,8 @@ pub type LineCount = Int where 1 <= it <= side
 // one beside it in the next line.
 pub data Lines {
   count: LineCount,
-  changes: u32,        // Bit i is set if line i + 1 differs from line i anywhere.
-  sharp_changes: u32,  // The same, if it differs by a sharp step.
+  changes: u32 = 0,        // Bit i is set if line i + 1 differs from line i anywhere.
+  sharp_changes: u32 = 0,  // The same, if it differs by a sharp step.
 }
 
 // A gray picture has only the first of the levels, and the others are empty.
@@ -43,7 +42,7 @@ pub fn Grid.area(self, index: Size) -> Area {
 
 pub fn measure(picture: Picture) -> List<Tile> {
   grid = Grid { shape: picture.shape }
-  parallel.filled_by(grid.across() * grid.down(), index => match picture.shape.format {
+  List.filled_by(grid.across() * grid.down(), index => match picture.shape.format {
     :gray => measure_tile<1>(picture, grid.area(index))
     :rgb => measure_tile<3>(picture, grid.area(index))
     :rgba => measure_tile<4>(picture, grid.area(index))
@@ -51,60 +50,82 @@ pub fn measure(picture: Picture) -> List<Tile> {
 }
 
 // Here and below, n is the number of channels.
-simd fn measure_tile<n>(picture: Picture, area: Area) -> Tile {
-  // The tile is padded with copies of its last column and row, which add no level and no step. So
-  // every pixel has a neighbor to its right and one below, and every loop has a fixed length.
-  var padded = [[u8(0); (side + 1) * n]; side + 1]
-  for y, edit row in padded {
-    source = picture.row(area.top + min(y, area.height - 1))[area.left * n..]
-    if area.width == side {
-      row[..side * n].copy_from(source[..side * n])
-    } else {
-      for i in 0..side * n { row[i] = source[min(i / n, area.width - 1) * n + i % n] }
-    }
-
-    for channel in 0..n { row[side * n + channel] = row[(side - 1) * n + channel] }
+fn measure_tile<n>(picture: Picture, area: Area) -> Tile {
+  stride = picture.shape.row_size()
+  pixels = picture.pixels[area.top * stride + area.left * n..]
+  if area.height == side and area.left + side < picture.shape.width {
+    return measure_window<n>(pixels, stride, area)
   }
 
-  var lane_steps = [u8(0); side * n], row_steps = [u8(0); side]
+  // A tile at the edge is padded with copies of its last column and row, which add no level and no
+  // step.
+  var padded = [u8(0); side * (side + 1) * n]
+  for y in 0..area.height {
+    edit row = padded.chunk(y, (side + 1) * n)
+    row[..area.width * n].copy_from(pixels[y * stride..][..area.width * n])
+    for i in area.width * n..row.size { row[i] = row[i - n] }
+  }
+
+  for y in area.height..side {
+    padded.copy_items((y - 1) * (side + 1) * n, y * (side + 1) * n, (side + 1) * n)
+  }
+
+  measure_window<n>(padded, (side + 1) * n, area)
+}
+
+// Measures a whole tile whose rows begin `stride` bytes apart. Each row has to be followed by one
+// more pixel, which is read so that the loops have a fixed length, but changes nothing.
+simd fn measure_window<n>(pixels: [u8], stride: Size, area: Area) -> Tile {
+  var lane_steps = [[u8(0); side]; n], rows = Lines { count: area.height }
   var is_seen = [[u8(0); 256]; max_colors]
   for y in 0..side {
-    var step_down = u8(0)
-    for i in 0..side * n {
-      color_mask: u8 = if i % n < max_colors { 0xff } else { 0 }
-      lane_steps[i] = max(lane_steps[i], distance(padded[y][i], padded[y][i + n]) & color_mask)
-      step_down = max(step_down, distance(padded[y][i], padded[y + 1][i]) & color_mask)
+    row = pixels[y * stride..][..(side + 1) * n]
+    below = pixels[min(y + 1, side - 1) * stride..][..side * n]
+    var steps_down = [u8(0); side]
+    for part in 0..n {
+      for k in 0..side {
+        i = part * side + k
+        lane_steps[part][k] = max(lane_steps[part][k], distance(row[i], row[i + n]))
+        steps_down[k] = max(steps_down[k], distance(row[i], below[i]))
+      }
     }
 
-    row_steps[y] = step_down
+    // Alpha is in the same lanes of each part, so it can be dropped now.
+    color_lanes: u32 = if n > max_colors { 0x7777_7777 } else { 0xffff_ffff }
+    rows.changes |= u32((steps_over(0, steps_down) & color_lanes) != 0) << y
+    rows.sharp_changes |= u32((steps_over(gentle_step, steps_down) & color_lanes) != 0) << y
+
     for x in 0..side {
-      for color in 0..min(n, max_colors) { is_seen[color][Int(padded[y][x * n + color])] = 1 }
+      for color in 0..min(n, max_colors) { is_seen[color][Int(row[x * n + color])] = 1 }
     }
   }
 
   var column_steps = [u8(0); side]
-  for channel in 0..n {
+  for color in 0..min(n, max_colors) {
     for x in 0..side {
-      column_steps[x] = max(column_steps[x], lane_steps[x * n + channel])
+      i = x * n + color
+      column_steps[x] = max(column_steps[x], lane_steps[i / side][i % side])
     }
   }
 
+  // The last column's step leads out of the tile.
+  columns = Lines {
+    count: area.width,
+    changes: steps_over(0, column_steps) & 0x7fff_ffff,
+    sharp_changes: steps_over(gentle_step, column_steps) & 0x7fff_ffff,
+  }
+
   Tile {
-    columns: lines_of(area.width, column_steps),
-    rows: lines_of(area.height, row_steps),
+    columns,
+    rows,
     levels: [levels_of(is_seen[0]), levels_of(is_seen[1]), levels_of(is_seen[2])],
   }
 }
 
 inline fn distance(a: u8, b: u8) -> u8 { max(a, b) - min(a, b) }
 
-// `steps` has the largest step from each line to the next.
-inline fn lines_of(count: LineCount, steps: [u8; side]) -> Lines {
-  Lines {
-    count,
-    changes: masks.bitmask_x32(k => steps[k] != 0),
-    sharp_changes: masks.bitmask_x32(k => steps[k] > gentle_step),
-  }
+inline fn steps_over(limit: u8, steps: [u8; side]) -> u32 {
+  masks.bitmask_x32(k => steps[k] > limit)
 }
 
 inline fn levels_of(is_seen: [u8; 256]) -> Levels {
