@@ -4,8 +4,11 @@ import cores
 import io
 import json { Json }
 import sha256
-import ./alternating
-import ./picture { Picture, Shape }
+import ./alternating { Phase }
+import ./bands { Bands }
+import ./png_draft { PngDraft }
+import ./source { Source }
+import ./picture { Format, Picture, Shape }
 import ./planes { PlaneId, Planes }
 import ./png
 import ./region_map { Canvas }
@@ -41,59 +44,96 @@ pub fn fingerprint(header: [u8], pixels: [u8]) -> Text {
   codec.hex(hash.digest_with(pixels))
 }
 
-// Pictures aren't synced to the disk, since they're large and can be made again.
-fn save_png(folder: io.Folder, name: Str, header: png.Header, fill_row: fn(Size, edit [u8])) {
-  folder.save_with(name, durable: false, add => png.write(header, fill_row, add))
-}
-
 fn plane_name(shape: Shape, id: PlaneId) -> Text {
   "{shape.format.channel_name(id.channel)}-{id.bit}.png"
+}
+
+fn plane_layout(bands: Bands) -> png.Layout {
+  png.Layout { header: plane_header(bands.shape), piece_rows: bands.rows }
 }
 
 fn plane_header(shape: Shape) -> png.Header {
   png.Header { width: shape.width, height: shape.height, kind: :one_bit }
 }
 
-pub fn save_planes(folder: io.Folder, picture: Picture) {
-  shape = picture.shape
-  split = planes.split(picture)
-  folder.make_folders("planes", durable: false)
-  _ = cores.map(planes.all_ids(shape), id => {
-    save_png(folder, "planes/{plane_name(shape, id)}", plane_header(shape), (y, edit row) => {
-      row.copy_from(split.row(id, y))
-    })
-  })
+// The PNG files of a picture that's being inspected. Each band makes one piece of each file.
+pub type Pictures {
+  planes: List<(PlaneId, PngDraft)>,
+  phases: List<(Phase, PngDraft)>,
+  map: PngDraft,
+  subfolders: List<io.Folder>,  // These have to stay open for as long as their drafts.
 }
 
-pub fn save_alternating(folder: io.Folder, picture: Picture) {
-  kind: png.Kind = match picture.shape.format {
-    :gray => :gray
-    :rgb => :rgb
-    :rgba => :rgba
+// The checksums of the pieces that one band makes, for the planes and then the phases.
+pub type LayerChecksums = List<u32>
+
+pub fn Pictures.create(folder: io.Folder, bands: Bands) -> Pictures {
+  shape = bands.shape
+  (plane_folder, phase_folder) = (subfolder(folder, "planes"), subfolder(folder, "alternating"))
+  plane_drafts = planes.all_ids(shape).map(id => {
+    (id, png_draft.create(plane_folder, plane_name(shape, id), plane_layout(bands)))
+  })
+
+  phase_drafts = alternating.all_phases().filter_map(phase => {
+    half = try phase.shape_in(shape)
+    header = png.Header { width: half.width, height: half.height, kind: png_kind(shape.format) }
+    layout = png.Layout { header, piece_rows: bands.rows / 2 }
+    (phase, png_draft.create(phase_folder, "{phase.name()}.png", layout))
+  })
+
+  palette = region_map.palette()
+  header = png.Header { width: shape.width, height: shape.height, kind: :indexed, palette }
+  Pictures {
+    planes: plane_drafts,
+    phases: phase_drafts,
+    map: png_draft.create(folder, "map.png", png.Layout { header, piece_rows: bands.rows }),
+    subfolders: [plane_folder, phase_folder],
+  }
+}
+
+fn subfolder(folder: io.Folder, name: Str) -> io.Folder {
+  folder.make_folders(name, durable: false)
+  folder.subfolder(name)
+}
+
+table png_kind(format: Format) -> png.Kind {
+  :gray => :gray
+  :rgb  => :rgb
+  :rgba => :rgba
+}
+
+// Writes a band's planes, and its alternating rows and columns.
+pub fn Pictures.write_layers(self, number: Size, band: Picture) -> LayerChecksums {
+  var checksums = List<u32>()
+  split = planes.split(band)
+  for (id, file) in @planes {
+    checksums.push(file.write_piece(number, (y, edit row) => row.copy_from(split.row(id, y))))
   }
 
-  folder.make_folders("alternating", durable: false)
-  _ = cores.map(alternating.all_phases(), phase => {
-    if phase.shape_in(picture.shape) is some(shape) {
-      header = png.Header { width: shape.width, height: shape.height, kind }
-      save_png(folder, "alternating/{phase.name()}.png", header, (y, edit row) => {
-        phase.fill_row(picture, y, edit row)
-      })
-    }
-  })
+  for (phase, file) in @phases {
+    checksums.push(file.write_piece(number, (y, edit row) => phase.fill_row(band, y, edit row)))
+  }
+
+  checksums
 }
 
-pub fn save_map(folder: io.Folder, canvas: Canvas) {
-  palette = region_map.palette()
-  header = png.Header { width: canvas.width, height: canvas.height, kind: :indexed, palette }
-  save_png(folder, "map.png", header, (y, edit row) => row.copy_from(canvas.row(y)))
+// Returns the piece's checksum.
+pub fn Pictures.write_map(self, number: Size, canvas: Canvas) -> u32 {
+  @map.write_piece(number, (y, edit row) => row.copy_from(canvas.row(y)))
+}
+
+// Takes what each band's writes returned, in order.
+pub fn Pictures.publish(self, layers: [LayerChecksums], map: [u32]) {
+  for i, (_, file) in @planes { file.publish(layers.map(band => band[i])) }
+  for i, (_, file) in @phases { file.publish(layers.map(band => band[@planes.size + i])) }
+  @map.publish(map)
 }
 
 pub fn save_report(folder: io.Folder, text: Str) { folder.save("report.txt", text) }
 
 // Save this last, so that it's only there if the run finished.
-pub fn save_manifest(folder: io.Folder, picture: Picture, digest: Str) {
-  manifest = Manifest { shape: picture.shape, header: picture.header, sha256: digest }
+pub fn save_manifest(folder: io.Folder, source: Source, digest: Str) {
+  manifest = Manifest { shape: source.shape, header: source.header, sha256: digest }
   folder.save("manifest.json", json.encode(manifest) + "\n")
 }
 

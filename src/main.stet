@@ -2,12 +2,12 @@
 import cli
 import io
 import system
+import ./bands
+import ./draft
 import ./folder
-import ./picture { Format, Picture, Shape, Side }
-import ./region_map
-import ./regions
-import ./report
-import ./survey
+import ./inspection
+import ./picture { Format, Shape, Side }
+import ./source { Source }
 
 // Separates a picture into bit planes, and finds regions with stretched colors or repeated pixels.
 type Command =
@@ -50,28 +50,21 @@ Dimensions is FromText {
   }
 }
 
-fn read_picture(path: Path?, options: Inspect) -> Picture {
-  file = io.reader_or_stdin(path).read_all()
-  size = options.size else return picture.from_netpbm(file)
-  shape = Shape { width: size.width, height: size.height, format: options.format else :rgb }
-  picture.from_raw(file, shape)
+fn Inspect.raw_shape(self) -> Shape? {
+  size = try @size
+  Shape { width: size.width, height: size.height, format: @format else :rgb }
 }
 
-fn inspect(original: Picture, path: Path) {
+fn inspect(original: Source, path: Path) {
   // Nothing is saved until the folder has been locked and found to be empty.
   claim before io.Folder.save(_, _) { folder.reserve returned _ }
-  claim before io.Folder.save_with(_, _) { folder.reserve returned _ }
+  claim before draft.create(_, _) { folder.reserve returned _ }
 
   out = io.Folder.open_or_create(path)
   _lock = folder.reserve(out)
-  digest = folder.fingerprint(original.header, original.pixels)
-  surveyed = survey.of(original)
-  found = regions.find(surveyed)
-  text = report.write(surveyed, found, digest)
+  (text, digest) =
+    original.while_unchanged(() => { inspection.run(original, bands.of(original.shape), out) })
 
-  folder.save_planes(out, original)
-  folder.save_alternating(out, original)
-  folder.save_map(out, region_map.draw(original, surveyed, found))
   folder.save_report(out, text)
   folder.save_manifest(out, original, digest)
   io.write_stdout(text)
@@ -84,7 +77,8 @@ fn join(from: Path, out: Path) {
 
 fn run(command: Command) {
   match command {
-    :inspect(file, options) => inspect(read_picture(file.path(), options), options.out.path())
+    :inspect(file, options) =>
+      inspect(source.open(file.path(), options.raw_shape()), options.out.path())
     :join(from, options) => join(from.path(), options.out.path())
   }
 }

@@ -76,7 +76,7 @@ const line_end = ascii_set("\r\n")
 const digits = ascii_set("0123456789")
 
 // Returns the picture's shape and the header's size.
-fn read_header(file: [u8]) -> (Shape, Size) {
+pub fn read_header(file: [u8]) -> (Shape, Size) {
   format: Format = match file {
     ['P', '5', ..] => :gray
     ['P', '6', ..] => :rgb

@@ -14,8 +14,7 @@ type Stride = Int where 0 < it <= 1 << 28 and it % word_size == 0
 pub type Bit = Int where 0 <= it < 8
 pub data PlaneId { channel: Size, bit: Bit }
 
-// For each row of the picture, `bytes` has that row of every plane, padded to whole words. Keeping
-// a row's planes together lets each core work on rows of its own.
+// For each row of the picture, `bytes` has that row of every plane, padded to whole words.
 pub type Planes { pub readonly shape: Shape, bytes: List<u8> }
 
 pub fn Planes.blank(shape: Shape) -> Planes {
@@ -39,15 +38,15 @@ fn row_stride(shape: Shape) -> Size { shape.format.channels * 8 * plane_stride(s
 
 pub fn split(picture: Picture) -> Planes {
   var planes = Planes.blank(picture.shape)
-  stride = row_stride(picture.shape)
-  planes.bytes.parallel_chunks(stride, (start, edit plane_rows) => {
-    pixels = picture.row(start / stride)
+  stride = plane_stride(picture.shape)
+  for y in 0..picture.shape.height {
+    edit plane_rows = planes.bytes.chunk(y, row_stride(picture.shape))
     match picture.shape.format {
-      :gray => split_row<1>(pixels, plane_stride(picture.shape), edit plane_rows)
-      :rgb => split_row<3>(pixels, plane_stride(picture.shape), edit plane_rows)
-      :rgba => split_row<4>(pixels, plane_stride(picture.shape), edit plane_rows)
+      :gray => split_row<1>(picture.row(y), stride, edit plane_rows)
+      :rgb => split_row<3>(picture.row(y), stride, edit plane_rows)
+      :rgba => split_row<4>(picture.row(y), stride, edit plane_rows)
     }
-  })
+  }
 
   planes
 }

@@ -26,6 +26,10 @@ const signature: [u8; 8] = [0x89, 'P', 'N', 'G', '\r', '\n', 0x1a, '\n']
 const zlib_header: [u8; 2] = [0x78, 0x01]
 const max_block_size = 0xffff
 
+// A block's bytes come after its chunk's size and name and its own header, and before a CRC.
+const frame_start = 13
+const frame_size = frame_start + 4
+
 pub fn Header.row_size(self) -> Size { (@width * @kind.pixel_bits).ceil_div(8) }
 
 fn Header.fields(self) -> List<u8> {
@@ -36,31 +40,91 @@ fn Header.fields(self) -> List<u8> {
   fields
 }
 
-// Passes the file to `add` in pieces. `fill_row` has to set every byte of row y.
-pub fn write<E>(header: Header, fill_row: fn(Size, edit [u8]), add: fn([u8]) fails E) {
-  add(signature)
-  write_chunk("IHDR", header.fields(), [], add)
-  if header.kind is :indexed { write_chunk("PLTE", header.palette, [], add) }
-  write_chunk("IDAT", zlib_header, [], add)
+// A file is a head, a piece for every `piece_rows` rows, and a tail. Each piece has whole chunks
+// of its own, and its place follows from the layout, so it can be written or read by itself.
+pub data Layout { header: Header, piece_rows: Size } where piece_rows > 0
 
-  // Each line is a row after its filter's number, which stays 0.
-  line_size = 1 + header.row_size()
-  batch_rows = max(1, max_block_size / line_size)
-  var lines = List.filled(batch_rows * line_size, u8(0)), checksum = u32(1)
-  for top in 0..header.height by batch_rows {
-    count = min(batch_rows, header.height - top)
-    for i in 0..count {
-      fill_row(top + i, edit lines[i * line_size + 1..(i + 1) * line_size])
-    }
+pub fn Layout.head(self) -> List<u8> {
+  var head = copy signature[..]
+  add_chunk(edit head, "IHDR", @header.fields())
+  if @header.kind is :indexed { add_chunk(edit head, "PLTE", @header.palette) }
+  add_chunk(edit head, "IDAT", zlib_header)
+  head
+}
 
-    for block in lines[..count * line_size].chunks(max_block_size) {
-      checksum = adler32(checksum, block)
-      write_chunk("IDAT", block_header(u16(block.size), is_last: false), block, add)
-    }
+// Takes the checksums of all the pieces, in order.
+pub fn Layout.tail(self, checksums: [u32]) -> List<u8> {
+  var whole = u32(1), tail = List<u8>()
+  for number, checksum in checksums {
+    whole = join_adler32(whole, checksum, @rows_in(number) * @header.line_size())
   }
 
-  write_chunk("IDAT", block_header(0, is_last: true), checksum.be_bytes(), add)
-  write_chunk("IEND", [], [], add)
+  add_chunk(edit tail, "IDAT", concat([block_header(0, is_last: true), whole.be_bytes()]))
+  add_chunk(edit tail, "IEND", [])
+  tail
+}
+
+// Where a piece begins. Any piece after the last is empty, and is where the tail begins.
+pub fn Layout.offset(self, number: Size) -> Size {
+  rows = min(number * @piece_rows, @header.height)
+  @head().size
+    + rows / @piece_rows * @header.size_of(@piece_rows)
+    + @header.size_of(rows % @piece_rows)
+}
+
+fn Layout.rows_in(self, number: Size) -> Size {
+  (@header.height - number * @piece_rows).clamp(0, @piece_rows)
+}
+
+// Each line is a row after its filter's number, which stays 0.
+fn Header.line_size(self) -> Size { 1 + @row_size() }
+
+// A batch is as many lines as fit in a block, or else one line that takes several blocks.
+fn Header.batch_rows(self) -> Size { max(1, max_block_size / @line_size()) }
+
+// The size of a piece that has this many rows.
+fn Header.size_of(self, rows: Size) -> Size {
+  rows / @batch_rows() * framed_size(@batch_rows() * @line_size())
+    + framed_size(rows % @batch_rows() * @line_size())
+}
+
+fn framed_size(size: Size) -> Size { size + size.ceil_div(max_block_size) * frame_size }
+
+// Returns a piece's bytes and its checksum. `fill_row` counts rows from the top of the piece.
+pub fn Layout.piece(self, number: Size, fill_row: fn(Size, edit [u8])) -> (List<u8>, u32) {
+  (rows, batch_rows, line_size) = (@rows_in(number), @header.batch_rows(), @header.line_size())
+  var bytes = List.filled(@header.size_of(rows), u8(0)), checksum = u32(1)
+  for top in 0..rows by batch_rows {
+    count = min(batch_rows, rows - top)
+    edit batch = bytes[@header.size_of(top)..@header.size_of(top + count)]
+    edit lines = batch[frame_start..frame_start + count * line_size]
+    for i in 0..count { fill_row(top + i, edit lines.chunk(i, line_size)[1..]) }
+    checksum = adler32(checksum, lines)
+    frame(edit batch, count * line_size)
+  }
+
+  (bytes, checksum)
+}
+
+// Turns the `size` bytes at `frame_start` into chunks, each of which has one block.
+fn frame(edit batch: [u8], size: Size) {
+  require batch.size == framed_size(size)
+
+  for i in reverse 0..size.ceil_div(max_block_size) {
+    edit rest = batch[i * max_block_size..]
+    block_size = min(max_block_size, size - i * max_block_size)
+    if i > 0 {
+      rest.copy_items(frame_start, i * frame_size + frame_start, block_size)
+    }
+
+    edit chunk = rest[i * frame_size..(i + 1) * frame_size + block_size]
+    chunk[..frame_start].copy_from(chunk_start(u16(block_size)))
+    chunk.store_be32(chunk.size - 4, crc.crc32(0, chunk[4..chunk.size - 4]))
+  }
+}
+
+fn chunk_start(block_size: u16) -> List<u8> {
+  concat([(u32(block_size) + 5).be_bytes(), "IDAT", block_header(block_size, is_last: false)])
 }
 
 fn block_header(size: u16, is_last: Bool) -> [u8; 5] {
@@ -68,16 +132,14 @@ fn block_header(size: u16, is_last: Bool) -> [u8; 5] {
   [if is_last { 1 } else { 0 }, low, high, ~low, ~high]
 }
 
-// The chunk's contents are `head` and then `body`.
-fn write_chunk<E>(name: [u8], head: [u8], body: [u8], add: fn([u8]) fails E) {
-  add(u32(head.size + body.size).be_bytes())
-  add(name)
-  add(head)
-  add(body)
-  add(crc.crc32(crc.crc32(crc.crc32(0, name), head), body).be_bytes())
+fn add_chunk(edit file: List<u8>, name: [u8], contents: [u8]) {
+  file.put_be32(u32(contents.size))
+  file.extend(name)
+  file.extend(contents)
+  file.put_be32(crc.crc32(crc.crc32(0, name), contents))
 }
 
-// Returns the rows, one after another, of a file that `write` made with the same header.
+// Returns the rows, one after another, of a file with this header, however it was cut into pieces.
 pub fn read(file: [u8], header: Header) -> List<u8> fails Damage {
   var lines = unpack(image_data(file, header))
   row_size = header.row_size()
@@ -169,4 +231,12 @@ simd fn adler32(checksum: u32, bytes: [u8]) -> u32 {
 
   high = (high + low * rest.size + weighted) % adler_modulus
   u32(high << 16) | u32((low + sum) % adler_modulus)
+}
+
+// Returns the checksum of two runs of bytes, one after the other, from that of each.
+fn join_adler32(first: u32, second: u32, second_size: Size) -> u32 {
+  carried = Int(first & 0xffff) - 1
+  low = carried + (second & 0xffff)
+  high = Int(first >> 16) + (second >> 16) + carried * (second_size % adler_modulus)
+  u32(high.floor_mod(adler_modulus) << 16) | u32(low.floor_mod(adler_modulus))
 }

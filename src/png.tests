@@ -1,15 +1,41 @@
 import codec
 import ./samples { SmallSide }
 
-fn encode(header: Header, rows: [u8]) -> List<u8> {
-  var file = List<u8>()
-  size = header.row_size()
-  write(
-    header,
-    (y, edit row) => row.copy_from(rows[y * size..(y + 1) * size]),
-    piece => { file.extend(piece) },
-  )
+fn encode(header: Header, rows: [u8], piece_rows: Size = 1 << 31) -> List<u8> {
+  layout = Layout { header, piece_rows: min(piece_rows, header.height) }
+  var file = layout.head(), checksums = List<u32>()
+  for number in 0..=header.height / layout.piece_rows {
+    expect layout.offset(number) == file.size
+    (bytes, checksum) = layout.piece(number, (y, edit row) => {
+      row.copy_from(rows.chunk(number * layout.piece_rows + y, header.row_size()))
+    })
 
+    file.extend(bytes)
+    checksums.push(checksum)
+  }
+
+  expect layout.offset(checksums.size) == file.size
+  file + layout.tail(checksums)
+}
+
+// Writes a file from its start to its end, as the program once did.
+fn plain_encode(header: Header, rows: [u8]) -> List<u8> {
+  var file = copy signature[..], lines = List<u8>()
+  add_chunk(edit file, "IHDR", header.fields())
+  if header.kind is :indexed { add_chunk(edit file, "PLTE", header.palette) }
+  add_chunk(edit file, "IDAT", zlib_header)
+
+  for row in rows.chunks(header.row_size()) { lines.extend(concat([[u8(0)], row])) }
+  line_size = 1 + header.row_size()
+  for batch in lines.chunks(max(1, 0xffff / line_size) * line_size) {
+    for block in batch.chunks(0xffff) {
+      add_chunk(edit file, "IDAT", concat([block_header(u16(block.size), is_last: false), block]))
+    }
+  }
+
+  checksum = plain_adler32(lines).be_bytes()
+  add_chunk(edit file, "IDAT", concat([block_header(0, is_last: true), checksum]))
+  add_chunk(edit file, "IEND", [])
   file
 }
 
@@ -38,19 +64,25 @@ test "the checksum weighs each byte of a long run by its place" (size: u16, seed
 
 test "the checksum can be continued" (first: List<u8>, second: List<u8>) {
   expect adler32(adler32(1, first), second) == plain_adler32(first + second)
+  expect join_adler32(adler32(1, first), adler32(1, second), second.size)
+    == plain_adler32(first + second)
 }
 
 test "what's written is read back" (width: SmallSide, height: SmallSide, kind: Kind, seed: u64) {
   header = Header { width, height, kind }
   rows = samples.noise(header.row_size(), height, :gray, seed).pixels
   expect read(encode(header, rows), header) == rows
+  expect read(encode(header, rows, Size(1 + seed % 9)), header) == rows
+  expect encode(header, rows) == plain_encode(header, rows)
 }
 
 test "rows may fill several blocks, and be longer than one" {
-  (width, height) = each((65_534, 2), (65_535, 2), (300, 250))
+  (width, height) = each((65_534, 2), (65_535, 2), (140_000, 2), (300, 250))
   header = Header { width, height, kind: :gray }
   rows = List.filled_by(width * height, i => u8(i % 251))
   expect read(encode(header, rows), header) == rows
+  expect read(encode(header, rows, height - 1), header) == rows
+  expect encode(header, rows) == plain_encode(header, rows)
 }
 
 test "any changed byte or missing end is noticed" {
@@ -75,9 +107,9 @@ test "a compressed stream is refused" {
 // Wraps a stream in valid chunks, so that only the stream can be at fault.
 fn read_stream(stream: [u8]) -> List<u8> {
   var file = copy signature[..]
-  write_chunk("IHDR", tiny.fields(), [], piece => file.extend(piece))
-  write_chunk("IDAT", stream, [], piece => file.extend(piece))
-  write_chunk("IEND", [], [], piece => file.extend(piece))
+  add_chunk(edit file, "IHDR", tiny.fields())
+  add_chunk(edit file, "IDAT", stream)
+  add_chunk(edit file, "IEND", [])
   read(file, tiny)
 }
 

@@ -48,42 +48,53 @@ pub fn palette() -> List<u8> {
   colors
 }
 
-// Each pixel is a position in the palette.
-pub data Canvas { width: Size, height: Size, pixels: List<u8> }
+// Some rows of the map, from `top` down. Each pixel is a position in the palette.
+pub data Canvas { shape: Shape, top: Size = 0, pixels: List<u8> }
 
-pub fn Canvas.row(self, y: Size) -> edit [u8] { @pixels[y * @width..(y + 1) * @width] }
+fn Canvas.bottom(self) -> Size { @top + @pixels.size / @shape.width }
 
-pub fn draw(picture: Picture, survey: Survey, found: [Region]) -> Canvas {
-  Shape { width, height, .. } = picture.shape
-  var canvas = Canvas { width, height, pixels: List.filled(width * height, u8(0)) }
-  canvas.pixels.parallel_chunks(width, (start, edit row) => {
-    draw_row(picture, survey, start / width, edit row)
-  })
+// y counts from the top of the canvas.
+pub fn Canvas.row(self, y: Size) -> edit [u8] { @pixels.chunk(y, @shape.width) }
 
-  for region in found {
-    for index in region.members { canvas.outline(survey, index) }
+// Draws the part of the map that shows a band, which begins at the picture's row `top`.
+pub fn draw(band: Picture, top: Size, survey: Survey, found: [Region]) -> Canvas {
+  require top % tiles.side == 0
+
+  shape = survey.grid.shape
+  var canvas = Canvas { shape, top, pixels: List.filled(shape.width * band.shape.height, u8(0)) }
+  across = survey.grid.across()
+  first_tile = top / tiles.side * across
+  for y in 0..band.shape.height {
+    standings = survey.standings[first_tile..].chunk(y / tiles.side, across)
+    draw_row(band, standings, y, edit canvas.row(y))
+  }
+
+  for index in first_tile..canvas.bottom().ceil_div(tiles.side) * across {
+    if survey.standings[index].is_flagged() { canvas.outline(survey, index) }
   }
 
   // Numbers grow with the picture, to be read when it's shown whole. The first is drawn on top.
-  dot_size = max(2, min(width, height) / 300)
+  dot_size = max(2, min(shape.width, shape.height) / 300)
   for i, region in reverse found {
-    canvas.label("{i + 1}", survey.grid.area(region.members[0]), dot_size)
+    if (region.bounds.top - top).abs() < band.shape.height + label_dots_high * dot_size {
+      canvas.label("{i + 1}", survey.grid.area(region.members[0]), dot_size)
+    }
   }
 
   canvas
 }
 
-fn draw_row(picture: Picture, survey: Survey, y: Size, edit row: [u8]) {
+// `standings` has those of the tiles that the row crosses.
+fn draw_row(picture: Picture, standings: [Standing], y: Size, edit row: [u8]) {
   match picture.shape.format {
     :gray => shade_row<1>(picture.row(y), edit row)
     :rgb => shade_row<3>(picture.row(y), edit row)
     :rgba => shade_row<4>(picture.row(y), edit row)
   }
 
-  first_tile = y / tiles.side * survey.grid.across()
   for left in 0..row.size by tiles.side {
     edit part = row[left..min(left + tiles.side, row.size)]
-    match survey.standings[first_tile + left / tiles.side] {
+    match standings[left / tiles.side] {
       :usual => {}
       :flat => for x in 7 - y % 8..part.size by 8 { part[x] = black }
       :unclear => if y % 8 / 2 == 2 {
@@ -129,9 +140,9 @@ inline fn mean(a: u8, b: u8) -> u8 { (a & b) +% ((a ^ b) >> 1) }
 
 // Paints the part of the area that's on the canvas.
 fn Canvas.fill(edit self, area: Area, color: u8) {
-  if area.left >= @width { return }
-  for y in area.top..min(area.top + area.height, @height) {
-    @row(y)[area.left..min(area.left + area.width, @width)].fill(color)
+  if area.left >= @shape.width { return }
+  for y in max(area.top, @top)..min(area.top + area.height, @bottom()) {
+    @row(y - @top)[area.left..min(area.left + area.width, @shape.width)].fill(color)
   }
 }
 
@@ -147,7 +158,7 @@ fn Canvas.outline(edit self, survey: Survey, index: Size) {
     @fill(Area { ..area, width }, color)
   }
 
-  if right == @width or not survey.standings[index + 1].is_flagged() {
+  if right == @shape.width or not survey.standings[index + 1].is_flagged() {
     @fill(Area { ..area, left: right - width, width }, color)
   }
 
@@ -155,7 +166,7 @@ fn Canvas.outline(edit self, survey: Survey, index: Size) {
     @fill(Area { ..area, height }, color)
   }
 
-  if bottom == @height or not survey.standings[index + across].is_flagged() {
+  if bottom == @shape.height or not survey.standings[index + across].is_flagged() {
     @fill(Area { ..area, top: bottom - height, height }, color)
   }
 }
@@ -174,11 +185,13 @@ const digit_dots: [u16; 10] = [
   0b111_101_111_001_111,
 ]
 
+const label_dots_high = 7
+
 // Writes digits in white on black at a tile's corner, or further in if they wouldn't fit there.
 fn Canvas.label(edit self, digits: Str, tile: Area, dot_size: Size) {
-  (width, height) = ((4 * digits.size + 1) * dot_size, 7 * dot_size)
-  left = max(0, min(tile.left, @width - width))
-  top = max(0, min(tile.top, @height - height))
+  (width, height) = ((4 * digits.size + 1) * dot_size, label_dots_high * dot_size)
+  left = max(0, min(tile.left, @shape.width - width))
+  top = max(0, min(tile.top, @shape.height - height))
   @fill(Area { left, top, width, height }, black)
 
   for i, digit in digits.bytes {

@@ -1,9 +1,9 @@
 import ./picture { Format }
-import ./samples { History, SmallSide }
+import ./samples { History, SmallSide, survey_of }
 
 fn map_of(picture: Picture) -> Canvas {
-  surveyed = survey.of(picture)
-  draw(picture, surveyed, regions.find(surveyed))
+  surveyed = survey_of(picture)
+  draw(picture, 0, surveyed, regions.find(surveyed))
 }
 
 fn black_pixels(canvas: Canvas, left: Int) -> Int {
@@ -28,7 +28,11 @@ test "a region is outlined, but not between its tiles" {
 }
 
 test "a label is moved in from the edge" {
-  var canvas = Canvas { width: 10, height: 7, pixels: List.filled(70, u8(0)) }
+  var canvas = Canvas {
+    shape: Shape { width: 10, height: 7, format: :gray },
+    pixels: List.filled(70, u8(0)),
+  }
+
   canvas.label("12", Area { left: 8, top: 4, width: 2, height: 3 }, 1)
   art = List.filled_by(7, y => {
     canvas.row(y)
@@ -66,4 +70,20 @@ test "a pixel's shade is its brightness" (width: SmallSide, format: Format, seed
     colors = if format is :gray { [0, 0, 0, 0] } else { [0, 1, 1, 2] }
     expect pixel == colors.sum(color => Int(samples.sample_at(picture, x, 0, color))) / 32
   }
+}
+
+// A label in a short last band is moved up, and so crosses into the band above.
+test "drawing a band at a time gives the same map" {
+  plan = each(".z.|...|2.z", "...|. x|..b")
+  picture = samples.collage(plan)
+  shape = Shape { ..picture.shape, height: each(96, 67) }
+  pixels = copy picture.pixels[..96 * shape.height]
+  surveyed = survey_of(Picture { shape, pixels })
+  found = regions.find(surveyed)
+  parts = pixels.chunks(96 * 32).list().map(rows => {
+    Picture { shape: Shape { ..shape, height: rows.size / 96 }, pixels: rows }
+  })
+
+  expect List.filled_by(3, i => draw(parts[i], 32 * i, surveyed, found).pixels).flatten()
+    == map_of(Picture { shape, pixels }).pixels
 }

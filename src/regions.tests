@@ -1,7 +1,7 @@
 import ./repeats { Scale }
-import ./samples { History }
+import ./samples { History, survey_of }
 
-fn regions_in(plan: Str) -> List<Region> { find(survey.of(samples.collage(plan))) }
+fn regions_in(plan: Str) -> List<Region> { find(survey_of(samples.collage(plan))) }
 
 test "tiles join at corners but not around an edge, and the largest region is first" {
   found = regions_in("...z|z...|.z..")
@@ -36,7 +36,7 @@ test "a region at the picture's edge has only the pixels that are there" {
     (if x < 64 { History.untouched } else { :zeroed_bits }).sample(x, y, channel)
   })
 
-  [region] = find(survey.of(picture)) else panic("there's one region")
+  [region] = find(survey_of(picture)) else panic("there's one region")
   expect region.bounds == Area { left: 64, top: 0, width: 20, height: 20 }
   expect region.findings.map(finding => finding.pixels) == [400]
 }
@@ -64,7 +64,7 @@ test "the groups in every grid of 4 by 3 are the largest that touch" {
 }
 
 test "a region's findings count each of its differing tiles once" (histories: [History; 6]) {
-  found = survey.of(samples.collage(histories.map(each => "{Char(each.letter)}").join("")))
+  found = survey_of(samples.collage(histories.map(each => "{Char(each.letter)}").join("")))
   for region in find(found) {
     expect not region.findings.is_empty()
     for comparison in found.comparisons {

@@ -1,7 +1,7 @@
-import ./samples { History }
+import ./samples { History, survey_of }
 
 fn report_on(plan: Str, format: Format = :gray) -> Text {
-  found = survey.of(samples.collage(plan, format))
+  found = survey_of(samples.collage(plan, format))
   write(found, regions.find(found), "ab12")
 }
 

@@ -1,6 +1,8 @@
 // Makes pictures for the other modules' tests.
 import random
 import ./picture { Format, Picture, Shape }
+import ./survey { Survey }
+import ./tiles
 
 // Wide enough for two whole blocks or tiles, and part of a third.
 pub type SmallSide = Int where 1 <= it <= 70
@@ -120,3 +122,5 @@ pub fn some_of(levels: [u8], edit rng: random.Rng) -> List<u8> {
   (first, stride) = (rng.below(levels.size), 1 << rng.below(3))
   List.filled_by(1 + rng.below(32), i => levels[(first + i * stride) % levels.size])
 }
+
+pub fn survey_of(picture: Picture) -> Survey { survey.of(picture.shape, tiles.measure(picture)) }

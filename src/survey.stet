@@ -1,7 +1,7 @@
 // Compares each tile with what most of the picture shows.
 import parallel
 import ./levels { Levels }
-import ./picture { Picture }
+import ./picture { Shape }
 import ./signs { Aspect, Pattern, Showings }
 import ./tiles { Grid, Tile }
 
@@ -40,7 +40,8 @@ fn Comparison.could_make_all(self, pattern: Pattern) -> Bool {
   pattern is :stretched(stretch) and stretch.misfits(@all_levels) == 0
 }
 
-pub fn of(picture: Picture) -> Survey {
+// `measured` has every tile of a picture with this shape.
+pub fn of(shape: Shape, take measured: List<Tile>) -> Survey {
   claim result.standings.size == result.tiles.size
 
   // A flat tile is marked, and shows no pattern that could be counted.
@@ -52,11 +53,9 @@ pub fn of(picture: Picture) -> Survey {
     standing.is_flagged() == result.comparisons.any(each => each.differs(i))
   }
 
-  measured = tiles.measure(picture)
-  comparisons =
-    parallel.map(signs.aspects(picture.shape.format), aspect => compare(measured, aspect))
+  comparisons = parallel.map(signs.aspects(shape.format), aspect => compare(measured, aspect))
   standings = List.filled_by(measured.size, i => standing(measured[i], i, comparisons))
-  Survey { grid: Grid { shape: picture.shape }, tiles: measured, comparisons, standings }
+  Survey { grid: Grid { shape }, tiles: measured, comparisons, standings }
 }
 
 spec fn ignores_flat(comparison: Comparison, measured: [Tile]) -> Bool {

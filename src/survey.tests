@@ -1,6 +1,6 @@
 import random
 import ./picture { Format }
-import ./samples { Depth, History, Way }
+import ./samples { Depth, History, Way, survey_of }
 
 table letter(standing: Standing) -> Str {
   :flat        => " "
@@ -12,7 +12,7 @@ table letter(standing: Standing) -> Str {
 }
 
 fn standings(plan: Str, format: Format = :gray) -> Text {
-  of(samples.collage(plan, format)).standings.map(standing => letter(standing)).join("")
+  survey_of(samples.collage(plan, format)).standings.map(standing => letter(standing)).join("")
 }
 
 test "each sign stands out from an untouched picture" {
@@ -20,7 +20,7 @@ test "each sign stands out from an untouched picture" {
 }
 
 test "a picture that's the same all over has nothing that differs" {
-  expect not of(samples.collage("{Char(each(History.all).letter)}".repeat(3))).standings
+  expect not survey_of(samples.collage("{Char(each(History.all).letter)}".repeat(3))).standings
     .any(standing => standing.is_flagged())
 }
 
@@ -39,7 +39,7 @@ test "a tile with too few levels to judge isn't called like the rest" {
     History.untouched.sample(x, y, channel) & if x < 32 { 0xff } else { 0x08 }
   })
 
-  expect of(picture).standings == [:usual, :unclear]
+  expect survey_of(picture).standings == [:usual, :unclear]
 }
 
 test "one stretched color is enough, and alpha isn't a color" {
@@ -49,7 +49,7 @@ test "one stretched color is enough, and alpha isn't a color" {
     history.sample(x, y, channel)
   })
 
-  expect of(picture).standings
+  expect survey_of(picture).standings
     == [:usual, :usual, if odd_channel < 3 { :odd_depth } else { :usual }]
 }
 
@@ -73,7 +73,7 @@ test "in one stretch, only a smaller depth is flagged" (from: Depth, way: Way, s
   made = way.levels(from)
   for _ in 0..10 {
     tile_levels = List.filled_by(1 + rng.below(7), _ => samples.some_of(made, edit rng))
-    for i, standing in of(samples.strip(tile_levels)).standings {
+    for i, standing in survey_of(samples.strip(tile_levels)).standings {
       if standing is :odd_depth | :odd_both { expect fits_smaller_depth(tile_levels[i], from) }
     }
   }
@@ -85,36 +85,36 @@ test "a picture that was stretched in one way isn't patched" (from: Depth, way: 
   tile_levels = List
     .filled_by(6, _ => samples.some_of(made, edit rng))
     .filter(levels => not fits_smaller_depth(levels, from))
-  expect not of(samples.strip(tile_levels + [made])).standings.any(each => each.is_flagged())
+  expect not survey_of(samples.strip(tile_levels + [made])).standings.any(each => each.is_flagged())
 }
 
 test "a tile isn't flagged because the others happen to fit a smaller depth" {
   // All of these are five bits and then zeros, but the first two tiles skip every other level.
   skipping: List<u8> = [32, 48, 64, 80, 96]
-  expect of(samples.strip([skipping, skipping, [32, 40, 48, 56, 64]])).standings
+  expect survey_of(samples.strip([skipping, skipping, [32, 40, 48, 56, 64]])).standings
     == [:usual, :usual, :usual]
 
   // All of these are rounded from six bits. The first tile fits three, and would win the tie.
-  expect of(samples.strip([[36, 73, 109, 146], [36, 40, 45, 49, 53, 57, 61]])).standings
+  expect survey_of(samples.strip([[36, 73, 109, 146], [36, 40, 45, 49, 53, 57, 61]])).standings
     == [:usual, :usual]
 }
 
 test "another depth still differs if it's smaller, or couldn't have made the rest" {
   four_bits: List<u8> = [32, 48, 64, 80, 96]
   five_bits: List<u8> = [32, 40, 48, 56, 64]
-  expect of(samples.strip([five_bits, five_bits, four_bits])).standings
+  expect survey_of(samples.strip([five_bits, five_bits, four_bits])).standings
     == [:usual, :usual, :odd_depth]
-  expect of(samples.strip([four_bits, four_bits, Way.rounding.levels(5)])).standings
+  expect survey_of(samples.strip([four_bits, four_bits, Way.rounding.levels(5)])).standings
     == [:usual, :usual, :odd_depth]
 
   // With an untouched tile, the picture has more than one history.
-  expect of(samples.strip([four_bits, four_bits, five_bits, [1, 2, 3, 4, 9]])).standings
+  expect survey_of(samples.strip([four_bits, four_bits, five_bits, [1, 2, 3, 4, 9]])).standings
     == [:usual, :usual, :odd_depth, :odd_depth]
 }
 
 test "a flat tile's level says nothing about how the picture was stretched" {
   four_bits: List<u8> = [32, 48, 64, 80, 96]
-  expect of(samples.strip([
+  expect survey_of(samples.strip([
     four_bits,
     four_bits,
     [32, 40, 48, 56, 64],
@@ -128,5 +128,5 @@ test "each color may have been stretched from a depth of its own" {
     u8(x % 16 * step * if x < 64 { 2 } else { 1 })
   })
 
-  expect of(picture).standings == [:usual, :usual, :usual]
+  expect survey_of(picture).standings == [:usual, :usual, :usual]
 }

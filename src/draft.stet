@@ -1,0 +1,24 @@
+// A new file that any core can write to, in any order. As with `io.save_new`, it's hidden until
+// it's whole, and never replaces a file.
+import io
+import system { Disk, FileId }
+
+// A draft that's dropped before it's published is removed.
+pub unique type Draft { pub readonly file: io.File, id: FileId } cleanup Disk.unlink(id)
+
+// Keep the folder open for as long as the draft.
+pub fn create(folder: io.Folder, name: Str) -> Draft {
+  match Disk.draft(folder.handle, name, :nothing, none) {
+    :ok(handle) => Draft { id: handle.id(), file: io.File.of(handle, folder.name_of(name)) }
+    :failed(reason) => fail folder.error(name, reason)
+  }
+}
+
+// Gives the file its name. This syncs nothing.
+pub fn Draft.publish(self) {
+  match Disk.publish(@file.handle, even_if_canceled: false, stays_open: false) {
+    :done => {}
+    :failed(reason) => fail @file.error(reason)
+    else => fail @file.error(:other)
+  }
+}

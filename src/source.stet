@@ -1,0 +1,76 @@
+// The file that's inspected. A large one stays on the disk, and is read a part at a time.
+import io
+import ./bands { Bands }
+import ./picture { Picture, Shape }
+
+// A file of up to this size is read whole. That includes those in /proc and /sys, whose sizes are
+// wrong. A larger one's header is looked for in this many bytes.
+const first_read = 1 << 16
+
+// The file is `header` followed by the pixels.
+pub type Source { pub readonly shape: Shape, pub readonly header: List<u8>, pixels: Pixels }
+
+type Pixels = in_memory(List<u8>) | on_disk(io.File)
+
+pub fn Source.of(take picture: Picture) -> Source {
+  Picture { shape, header, pixels } = take picture
+  Source { shape, header, pixels: :in_memory(pixels) }
+}
+
+// Opens standard input if there's no path. `raw_shape` is for pixels that have no header.
+pub fn open(path: Path?, raw_shape: Shape?) -> Source {
+  opened = if path is some(named) { io.open(named) } else { io.open_stdin() }
+  some(file) = take opened else return read_whole(io.stdin(), raw_shape)
+  (shape, header) = peek(file, raw_shape) else return read_whole(file.into_reader(), raw_shape)
+  Source { shape, header, pixels: :on_disk(file) }
+}
+
+// Returns the shape and the header of a large file that's plainly valid. Any other is read whole,
+// which also finds out what's wrong with it.
+fn peek(file: io.File, raw_shape: Shape?) -> (Shape, List<u8>)? {
+  stat = file.stat()
+  if stat.kind is not :file or stat.size <= first_read { return none }
+  start = try file.read_exact(0, first_read)
+  (shape, header_size) = match raw_shape {
+    some(shape) => (shape, 0)
+    none => picture.read_header(start) catch picture.Unreadable(_) { return none }
+  }
+
+  if stat.size - header_size != shape.byte_count() { return none }
+  (shape, copy start[..header_size])
+}
+
+fn read_whole(take reader: io.Reader, raw_shape: Shape?) -> Source {
+  file = reader.read_all()
+  shape = raw_shape else return Source.of(picture.from_netpbm(file))
+  Source.of(picture.from_raw(file, shape))
+}
+
+pub fn Source.size(self) -> Size { @header.size + @shape.height * @shape.row_size() }
+
+// Returns a part of the file, which may include the header.
+pub fn Source.read(self, at: Size, size: Size) -> List<u8> {
+  require at + size <= @size()
+
+  match @pixels {
+    :on_disk(file) => file.read_exact(at, size) else fail file.error(:changed)
+    :in_memory(pixels) => concat([
+      @header[min(at, @header.size)..min(at + size, @header.size)],
+      pixels[max(at - @header.size, 0)..max(at + size - @header.size, 0)],
+    ])
+  }
+}
+
+pub fn Source.band(self, bands: Bands, number: Size) -> Picture {
+  shape = bands.shape_of(number)
+  at = @header.size + bands.top(number) * shape.row_size()
+  Picture { shape, pixels: @read(at, shape.height * shape.row_size()) }
+}
+
+// Each part is read more than once, so this fails if the file changes while `work` runs.
+pub fn Source.while_unchanged<T: Owned, E>(self, work: fn() -> T fails E | io.Error) -> T {
+  match @pixels {
+    :on_disk(file) => file.fail_if_changed(work)
+    :in_memory(_) => work()
+  }
+}
