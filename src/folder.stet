@@ -104,14 +104,18 @@ table png_kind(format: Format) -> png.Kind {
 
 // Writes a band's planes, and its alternating rows and columns.
 pub fn Pictures.write_layers(self, number: Size, band: Picture) -> LayerChecksums {
-  var checksums = List<u32>()
+  var checksums = List.filled(@planes.size + @phases.size, u32(0))
   split = planes.split(band)
-  for (id, file) in @planes {
-    checksums.push(file.write_piece(number, (y, edit row) => row.copy_from(split.row(id, y))))
-  }
 
-  for (phase, file) in @phases {
-    checksums.push(file.write_piece(number, (y, edit row) => phase.fill_row(band, y, edit row)))
+  // Writes to one file take turns, so neighboring bands begin with different files.
+  for step in 0..checksums.size {
+    i = (step + 5 * number) % checksums.size
+    checksums[i] = if @planes.get(i) is some((id, file)) {
+      file.write_piece(number, (y, edit row) => row.copy_from(split.row(id, y)))
+    } else {
+      (phase, file) = @phases[i - @planes.size]
+      file.write_piece(number, (y, edit row) => phase.fill_row(band, y, edit row))
+    }
   }
 
   checksums

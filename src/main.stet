@@ -66,7 +66,7 @@ fn inspect(original: Source, path: Path) {
     original.while_unchanged(() => { inspection.run(original, bands.of(original.shape), out) })
 
   folder.save_report(out, text)
-  folder.save_manifest(out, original, digest)
+  folder.save_manifest(out, original, digest.sha256)
   io.write_stdout(text)
 }
 

@@ -1,9 +1,14 @@
 // These tests run the real main on a simulated machine.
+import codec
+import sha256
 import server/scenarios {
   CommandResult, check_all_or_nothing, check_concurrent, read_file, read_file_bytes, run_command,
   write_file,
 }
 import ./png
+import ./region_map
+import ./regions
+import ./report
 import ./samples
 
 const small_ppm = "P6\n# from a camera\n2 2\n255\nabcdefghijkl"
@@ -34,6 +39,39 @@ test "raw pixels come back whole" with scenarios {
     expect run_command("inspect noise --size 37x3 --format {format.name} -o out").exit_code == 0
     expect run_command("join out -o back") == CommandResult {}
     expect saved("back") == pixels
+  })
+}
+
+// This is read from the disk in parts, and has three bands, the last of them one row high.
+fn large_pgm() -> List<u8> {
+  concat(["P5 8200 65 255\n", List.filled_by(8200 * 65, i => u8((i * i / 7) % 251))])
+}
+
+test "a large file comes back whole, and is reported on as if it had been read whole"
+    with scenarios {
+  set_time_limit(120s)
+  file = large_pgm()
+  whole = picture.from_netpbm(file)
+  surveyed = samples.survey_of(whole)
+  found = regions.find(surveyed)
+  findings = report.word_findings(surveyed, found)
+  with_tool(() => {
+    write_file("in.pgm", file)
+    expect run_command("inspect in.pgm -o out").stdout
+      == report.write(whole.shape, codec.hex(sha256.sha256(file)), findings)
+    header = png.Header { width: 8200, height: 65, kind: :indexed }
+    expect png.read(saved("out/map.png"), header)
+      == region_map.draw(whole, 0, surveyed, found).pixels
+    expect run_command("join out -o back") == CommandResult {}
+    expect saved("back") == file
+  })
+}
+
+test "a large file of the wrong size is refused" with scenarios {
+  with_tool(() => {
+    write_file("in.pgm", "P5 300 300 255\n" + "a".repeat(89_999))
+    expect run_command("inspect in.pgm -o out")
+      == refusal(1, "300x300 gray takes 90000 bytes of pixels, but there are 89999")
   })
 }
 

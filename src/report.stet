@@ -1,6 +1,6 @@
 // Words the report. It gives counts and says what differs, and draws no conclusion from them.
 import ./levels { Levels }
-import ./picture { Format }
+import ./picture { Format, Shape }
 import ./region_map
 import ./regions { Finding, LineCounts, Region }
 import ./signs { Aspect, Pattern }
@@ -13,15 +13,20 @@ pub const caveat = """
 
   """
 
-pub fn write(survey: Survey, found: [Region], digest: Str) -> Text {
+// `findings` is what `word_findings` returned, which needn't wait for the digest.
+pub fn write(shape: Shape, digest: Str, findings: Str) -> Text {
   claim result.ends_with(caveat)
 
-  var out = "Picture: {survey.grid.shape.description()}\nSHA-256: {digest}\n\n"
+  "Picture: {shape.description()}\nSHA-256: {digest}\n\n{findings}\n{region_map.legend}\n{caveat}"
+}
+
+pub fn word_findings(survey: Survey, found: [Region]) -> Text {
+  var out = ""
   add_tile_counts(edit out, survey.standings)
   add_usual(edit out, survey)
   if found.is_empty() { out.add("\nNo region was found to differ from the rest.\n") }
   for i, region in found { add_region(edit out, survey, i + 1, region) }
-  "{out}\n{region_map.legend}\n{caveat}"
+  out
 }
 
 fn add_tile_counts(edit out: Text, standings: [Standing]) {

@@ -2,7 +2,7 @@ import ./samples { History, survey_of }
 
 fn report_on(plan: Str, format: Format = :gray) -> Text {
   found = survey_of(samples.collage(plan, format))
-  write(found, regions.find(found), "ab12")
+  write(found.grid.shape, "ab12", word_findings(found, regions.find(found)))
 }
 
 test "a whole report" {

@@ -1,0 +1,145 @@
+// Works out a file's SHA-256 while other work goes on. A hash can't be shared among cores, and
+// takes longer than all the rest of an inspection does on the others. So one core does nothing
+// else, and the others read the file for it between their own jobs.
+import cores
+import tasks
+import ./fingerprint { Fingerprint, Hasher, segment_size }
+import ./source { Source }
+
+// How many segments may be read ahead of the hash. They have to last while a band is worked on.
+const read_ahead = 12
+
+const has_room = tasks.Notify.new()
+
+// `taken` counts the segments that the hash has reached, and `claimed` those that are at least
+// being read. `ready` has the ones that are waiting. The hash pauses when no job is left.
+pub type Progress {
+  paused: Hasher = Hasher.new(),
+  segments: Size,
+  taken: Size = 0,
+  claimed: Size = 0,
+  ready: Map<Size, List<u8>> = Map(),
+  jobs_left: Int = 0,
+}
+
+pub locked port Hashing = Progress {
+  resume,
+  pause,
+  end_job,
+  is_running,
+  is_running_low,
+  claim_segment,
+  hand_in,
+  take_segment,
+}
+
+pub fn start(file: Source) -> Progress { Progress { segments: file.size().ceil_div(segment_size) } }
+
+// Returns `job(x)` for each item, like `cores.map`, and hashes the file for as long as that takes.
+pub fn map<T: Any, R: Copy + Owned, E: Copy>(
+  file: Source,
+  items: [T],
+  job: concurrent fn(T) -> R fails E,
+) -> List<R> {
+  hasher = Hashing.resume(items.size)
+
+  // The first item hashes, and the last reads for it, once a core has no job left to take.
+  results = cores.map(List.filled_by(items.size + 2, i => i - 1), i => {
+    if i < 0 {
+      hash(file, hasher)
+    } else if i == items.size {
+      keep_reading(file)
+    } else {
+      read_segments(file)
+      result = job(items[i])
+      Hashing.end_job()
+      return some(result)
+    }
+
+    none
+  })
+
+  var done = List<R>()
+  for result in take results {
+    if take result is some(value) { done.push(value) }
+  }
+
+  done
+}
+
+// Hashes the rest of the file.
+pub fn finish(file: Source) -> Fingerprint {
+  hasher = Hashing.resume(1)
+  _ = cores.map([true, false], is_first => if is_first {
+    hash(file, hasher)
+  } else {
+    keep_reading(file)
+  })
+
+  Hashing.resume(0).finish()
+}
+
+// This never waits. If a segment isn't ready, it reads that itself.
+fn hash(file: Source, take hasher: Hasher) {
+  var running = hasher
+  while Hashing.take_segment() is some((number, ready)) {
+    running.add_segment(take ready else read_segment(file, number))
+  }
+
+  Hashing.pause(running)
+}
+
+fn keep_reading(file: Source) {
+  while has_room.wait_until(() => Hashing.is_running_low() or not Hashing.is_running())
+      and Hashing.is_running() {
+    read_segments(file)
+  }
+}
+
+fn read_segments(file: Source) {
+  while Hashing.claim_segment() is some(number) {
+    Hashing.hand_in(number, read_segment(file, number))
+  }
+}
+
+fn read_segment(file: Source, number: Size) -> List<u8> {
+  file.read(number * segment_size, min(segment_size, file.size() - number * segment_size))
+}
+
+fn Progress.resume(edit self, jobs: Size) -> Hasher {
+  @jobs_left = jobs
+  @paused
+}
+
+fn Progress.pause(edit self, take hasher: Hasher) {
+  @paused = hasher
+  has_room.wake_all()
+}
+
+fn Progress.end_job(edit self) { @jobs_left -= 1 }
+fn Progress.is_running(self) -> Bool { @jobs_left > 0 and @taken < @segments }
+
+fn Progress.is_running_low(self) -> Bool {
+  @claimed < @segments and @claimed - @taken <= read_ahead / 2
+}
+
+// Returns the number of a segment for the caller to read and hand in.
+fn Progress.claim_segment(edit self) -> Size? {
+  if @claimed >= min(@segments, @taken + read_ahead) { return none }
+  @claimed += 1
+  @claimed - 1
+}
+
+fn Progress.hand_in(edit self, number: Size, take bytes: List<u8>) {
+  if number >= @taken { @ready.put(number, bytes) }
+}
+
+// Returns the next segment's number, and its bytes if they're ready.
+fn Progress.take_segment(edit self) -> (Size, List<u8>?)? {
+  if not @is_running() { return none }
+  number = @taken
+  @taken += 1
+  @claimed = max(@claimed, @taken)
+  if @is_running_low() { has_room.wake_all() }
+  (number, @ready.swap_remove(number))
+}
