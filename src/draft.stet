@@ -1,10 +1,12 @@
 // A new file that any core can write to, in any order. As with `io.save_new`, it's hidden until
 // it's whole, and never replaces a file.
 import io
-import system { Disk, FileId }
+import system { Disk, FileId, OpenFile }
+import tasks
 
 // A draft that's dropped before it's published is removed.
-pub unique type Draft { pub readonly file: io.File, id: FileId } cleanup Disk.unlink(id)
+pub unique type Draft { pub readonly file: io.File, id: FileId, parent: OpenFile? = none }
+  cleanup Disk.unlink(id)
 
 // Keep the folder open for as long as the draft.
 pub fn create(folder: io.Folder, name: Str) -> Draft {
@@ -12,6 +14,32 @@ pub fn create(folder: io.Folder, name: Str) -> Draft {
     :ok(handle) => Draft { id: handle.id(), file: io.File.of(handle, folder.name_of(name)) }
     :failed(reason) => fail folder.error(name, reason)
   }
+}
+
+pub fn create_at(path: Path) -> Draft {
+  name = path.name() else fail io.error(path, :invalid)
+  if path.display().ends_with("/") { fail io.error(path, :invalid) }
+  match Disk.open_to_change(:path(path)) {
+    :ok(parent) => match Disk.draft(parent, name.bytes, :nothing, none) {
+      :ok(handle) => Draft { id: handle.id(), file: io.File.of(handle, path.display()), parent }
+      :failed(reason) => fail io.error(path, reason)
+    }
+    :failed(reason) => fail io.error(path, reason)
+  }
+}
+
+// Runs `fill`, and then syncs the file. The disk is slower than the cores, so it's also synced
+// again and again meanwhile. Each of those runs to its end, so that the last is a new one.
+pub fn Draft.fill_and_sync<E>(self, fill: fn() fails E | io.Error) {
+  tasks.cancel_when(
+    fill,
+    () => while tasks.sleep(500us) is :woke {
+      // After a failure, every later write or sync fails too.
+      tasks.uncanceled(forever, () => @file.sync()) catch _ { return }
+    },
+  )
+
+  @file.sync()
 }
 
 // Gives the file its name. This syncs nothing.

@@ -6,6 +6,7 @@ import json { Json }
 import sha256
 import ./alternating { Phase }
 import ./bands { Bands }
+import ./fingerprint { Fingerprint }
 import ./png_draft { PngDraft }
 import ./source { Source }
 import ./picture { Format, Picture, Shape }
@@ -14,9 +15,11 @@ import ./png
 import ./region_map { Canvas }
 
 // What `join` needs besides the planes. `sha256` is of the whole original file, in hex.
-data Manifest { shape: Shape, header: List<u8>, sha256: Text }
+pub data Manifest { shape: Shape, header: List<u8>, sha256: Text }
 
 Manifest is Json { is_saved = true }
+
+pub fn Manifest.fingerprint(self) -> Fingerprint { Fingerprint { sha256: @sha256 } }
 
 pub type Unjoinable = bad_manifest | bad_plane(name: Text, png.Damage) | not_the_original
 
@@ -38,17 +41,17 @@ pub fn reserve(folder: io.Folder) -> io.Lock {
   lock
 }
 
-pub fn fingerprint(header: [u8], pixels: [u8]) -> Text {
+fn sha256_of(header: [u8], pixels: [u8]) -> Text {
   var hash = sha256.Sha256.new()
   hash.add(header)
   codec.hex(hash.digest_with(pixels))
 }
 
-fn plane_name(shape: Shape, id: PlaneId) -> Text {
+pub fn plane_name(shape: Shape, id: PlaneId) -> Text {
   "{shape.format.channel_name(id.channel)}-{id.bit}.png"
 }
 
-fn plane_layout(bands: Bands) -> png.Layout {
+pub fn plane_layout(bands: Bands) -> png.Layout {
   png.Layout { header: plane_header(bands.shape), piece_rows: bands.rows }
 }
 
@@ -141,14 +144,17 @@ pub fn save_manifest(folder: io.Folder, source: Source, digest: Str) {
   folder.save("manifest.json", json.encode(manifest) + "\n")
 }
 
-// Returns the file that the folder's planes were split from.
-pub fn recombine(folder: io.Folder) -> Picture {
-  manifest = json.decode<Manifest>(folder.read("manifest.json")) catch json.Error(_) {
+pub fn read_manifest(folder: io.Folder) -> Manifest {
+  json.decode<Manifest>(folder.read("manifest.json")) catch json.Error(_) {
     fail Unjoinable.bad_manifest
   }
+}
 
+// Returns the file that the folder's planes were split from. This is the plain way, which has the
+// whole picture in memory, and takes planes however they're cut into chunks.
+pub fn recombine(folder: io.Folder, manifest: Manifest) -> Picture {
   pixels = read_planes(folder, manifest.shape).join()
-  if fingerprint(manifest.header, pixels) != manifest.sha256 { fail Unjoinable.not_the_original }
+  if sha256_of(manifest.header, pixels) != manifest.sha256 { fail Unjoinable.not_the_original }
   Picture { shape: manifest.shape, header: manifest.header, pixels }
 }
 

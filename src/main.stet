@@ -6,6 +6,7 @@ import ./bands
 import ./draft
 import ./folder
 import ./inspection
+import ./joining
 import ./picture { Format, Shape, Side }
 import ./source { Source }
 
@@ -70,9 +71,16 @@ fn inspect(original: Source, path: Path) {
   io.write_stdout(text)
 }
 
-fn join(from: Path, out: Path) {
-  original = folder.recombine(io.Folder.open_to_read(from))
-  io.save_new(out, original.header + original.pixels)
+fn join(path: Path, out: Path) {
+  from = io.Folder.open_to_read(path)
+  manifest = folder.read_manifest(from)
+  if joining.draft_original(from, manifest, bands.of(manifest.shape), out) is some(joined) {
+    joined.publish()
+    io.sync_parent(out)
+  } else {
+    original = folder.recombine(from, manifest)
+    io.save_new(out, original.header + original.pixels)
+  }
 }
 
 fn run(command: Command) {

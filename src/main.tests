@@ -136,6 +136,7 @@ test "no file is overwritten" with scenarios {
       == refusal(2, "\"out\": the folder isn't empty")
     expect run_command("inspect in.ppm -o in.raw").exit_code == 2
     expect run_command("join out -o in.raw").exit_code == 2
+    expect run_command("join out -o back/").exit_code == 2 and read_file("back") is none
     expect read_file("in.raw") == "abcdef"
   })
 }

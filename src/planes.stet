@@ -54,17 +54,17 @@ pub fn split(picture: Picture) -> Planes {
 // Returns the pixels that the planes were split from.
 pub fn Planes.join(self) -> List<u8> {
   row_size = @shape.row_size()
-  stride = row_stride(@shape)
+  stride = plane_stride(@shape)
   var pixels = List.filled(@shape.height * row_size, u8(0))
-  pixels.parallel_chunks(row_size, (start, edit row) => {
-    y = start / row_size
-    plane_rows = @bytes[y * stride..(y + 1) * stride]
+  for y in 0..@shape.height {
+    plane_rows = @bytes.chunk(y, row_stride(@shape))
+    edit row = pixels.chunk(y, row_size)
     match @shape.format {
-      :gray => join_row<1>(plane_rows, plane_stride(@shape), edit row)
-      :rgb => join_row<3>(plane_rows, plane_stride(@shape), edit row)
-      :rgba => join_row<4>(plane_rows, plane_stride(@shape), edit row)
+      :gray => join_row<1>(plane_rows, stride, edit row)
+      :rgb => join_row<3>(plane_rows, stride, edit row)
+      :rgba => join_row<4>(plane_rows, stride, edit row)
     }
-  })
+  }
 
   pixels
 }

@@ -123,6 +123,45 @@ fn frame(edit batch: [u8], size: Size) {
   }
 }
 
+// Passes each row of a piece to `use_row`, and returns the piece's checksum. Returns none unless
+// the bytes are just what `piece` makes of those rows. It uses `bytes` as scratch space.
+pub fn Layout.read_piece(self, number: Size, edit bytes: [u8], use_row: fn(Size, [u8])) -> u32? {
+  (rows, batch_rows, line_size) = (@rows_in(number), @header.batch_rows(), @header.line_size())
+  if bytes.size != @header.size_of(rows) { return none }
+  var checksum = u32(1)
+  for top in 0..rows by batch_rows {
+    count = min(batch_rows, rows - top)
+    edit batch = bytes[@header.size_of(top)..@header.size_of(top + count)]
+    if not unframe(edit batch, count * line_size) { return none }
+    lines = batch[frame_start..frame_start + count * line_size]
+    checksum = adler32(checksum, lines)
+    for i in 0..count {
+      if lines[i * line_size] != 0 { return none }
+      use_row(top + i, lines.chunk(i, line_size)[1..])
+    }
+  }
+
+  checksum
+}
+
+// Undoes `frame`, or returns false if a chunk isn't as that leaves it.
+fn unframe(edit batch: [u8], size: Size) -> Bool {
+  require batch.size == framed_size(size)
+
+  for i in 0..size.ceil_div(max_block_size) {
+    edit rest = batch[i * max_block_size..]
+    block_size = min(max_block_size, size - i * max_block_size)
+    chunk = rest[i * frame_size..(i + 1) * frame_size + block_size]
+    if not chunk.starts_with(chunk_start(u16(block_size))) { return false }
+    if chunk.be32(chunk.size - 4) != crc.crc32(0, chunk[4..chunk.size - 4]) { return false }
+    if i > 0 {
+      rest.copy_items(i * frame_size + frame_start, frame_start, block_size)
+    }
+  }
+
+  true
+}
+
 fn chunk_start(block_size: u16) -> List<u8> {
   concat([(u32(block_size) + 5).be_bytes(), "IDAT", block_header(block_size, is_last: false)])
 }

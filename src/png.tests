@@ -133,3 +133,24 @@ test "a bad stream is refused even if its chunks are valid" {
   stream[at] ^= 0x01
   expect read_stream(stream) fails _
 }
+
+test "a piece is read back by itself" {
+  width = each(1, 300, 65_534, 65_535, 140_000)
+  layout = Layout { header: Header { width, height: 5, kind: :gray }, piece_rows: 3 }
+  rows = List.filled_by(2 * width, i => u8(i % 251))
+  (bytes, checksum) = layout.piece(1, (y, edit row) => row.copy_from(rows.chunk(y, width)))
+  var piece = copy bytes, found = List<u8>()
+  expect layout.read_piece(1, edit piece, (_, row) => found.extend(row)) == checksum
+  expect found == rows
+}
+
+test "any changed byte of a piece is noticed, and so is a filter whose chunk is valid" {
+  layout = Layout { header: tiny, piece_rows: 2 }
+  bytes = layout.piece(0, (_, edit row) => row.fill(0xa0)).0
+  var changed = copy bytes, filtered = List<u8>()
+  changed[each(0..bytes.size)] ^= 0x10
+  add_chunk(edit filtered, "IDAT", concat([block_header(4, is_last: false), [u8(0), 0xa0, 2, 0]]))
+  expect filtered.size == bytes.size
+  expect layout.read_piece(0, edit changed, (_, _) => {}) is none
+  expect layout.read_piece(0, edit filtered, (_, _) => {}) is none
+}
