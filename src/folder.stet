@@ -14,12 +14,15 @@ import ./planes { PlaneId, Planes }
 import ./png
 import ./region_map { Canvas }
 
-// What `join` needs besides the planes. `sha256` is of the whole original file, in hex.
-pub data Manifest { shape: Shape, header: List<u8>, sha256: Text }
+// What `join` needs besides the planes. `sha256` is of the whole original file, in hex. A small
+// file has no checkpoints, and nor has any that an earlier version inspected.
+pub data Manifest { shape: Shape, header: List<u8>, sha256: Text, checkpoints: List<u8>? = none }
 
 Manifest is Json { is_saved = true }
 
-pub fn Manifest.fingerprint(self) -> Fingerprint { Fingerprint { sha256: @sha256 } }
+pub fn Manifest.fingerprint(self) -> Fingerprint {
+  Fingerprint { sha256: @sha256, checkpoints: @checkpoints else [] }
+}
 
 pub type Unjoinable = bad_manifest | bad_plane(name: Text, png.Damage) | not_the_original
 
@@ -139,8 +142,15 @@ pub fn Pictures.publish(self, layers: [LayerChecksums], map: [u32]) {
 pub fn save_report(folder: io.Folder, text: Str) { folder.save("report.txt", text) }
 
 // Save this last, so that it's only there if the run finished.
-pub fn save_manifest(folder: io.Folder, source: Source, digest: Str) {
-  manifest = Manifest { shape: source.shape, header: source.header, sha256: digest }
+pub fn save_manifest(folder: io.Folder, source: Source, digest: Fingerprint) {
+  checkpoints = if digest.checkpoints.is_empty() { none } else { some(digest.checkpoints) }
+  manifest = Manifest {
+    shape: source.shape,
+    header: source.header,
+    sha256: digest.sha256,
+    checkpoints,
+  }
+
   folder.save("manifest.json", json.encode(manifest) + "\n")
 }
 

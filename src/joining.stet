@@ -4,7 +4,6 @@ import cores
 import io
 import ./bands { Bands }
 import ./draft { Draft }
-import ./fingerprint
 import ./folder { Manifest }
 import ./planes { PlaneId, Planes }
 
@@ -21,7 +20,7 @@ fn joined_draft(from: io.Folder, manifest: Manifest, cut: Bands, out: Path) -> D
   joined.fill_and_sync(() => {
     joined.file.write_at(0, manifest.header)
     write_pixels(files, cut, joined.file, manifest.header.size)
-    if not fingerprint.matches(joined.file, manifest.fingerprint()) { fail GaveUp {} }
+    if not manifest.fingerprint().matches(joined.file) { fail GaveUp {} }
   })
 
   joined

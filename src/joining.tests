@@ -15,7 +15,7 @@ fn thin_bands(picture: Picture) -> Bands { Bands { shape: picture.shape, rows: 3
 fn inspected(picture: Picture) -> io.Folder {
   out = io.Folder.open_or_create("planes")
   original = Source.of(picture)
-  folder.save_manifest(out, original, inspection.run(original, thin_bands(picture), out).1.sha256)
+  folder.save_manifest(out, original, inspection.run(original, thin_bands(picture), out).1)
   out
 }
 

@@ -67,7 +67,7 @@ fn inspect(original: Source, path: Path) {
     original.while_unchanged(() => { inspection.run(original, bands.of(original.shape), out) })
 
   folder.save_report(out, text)
-  folder.save_manifest(out, original, digest.sha256)
+  folder.save_manifest(out, original, digest)
   io.write_stdout(text)
 }
 
