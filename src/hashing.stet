@@ -12,13 +12,15 @@ const read_ahead = 12
 const has_room = tasks.Notify.new()
 
 // `taken` counts the segments that the hash has reached, and `claimed` those that are at least
-// being read. `ready` has the ones that are waiting. The hash pauses when no job is left.
+// being read. `ready` has the ones that are waiting, and `spare` the buffers to use again. The hash
+// pauses when no job is left.
 pub type Progress {
   paused: Hasher = Hasher.new(),
   segments: Size,
   taken: Size = 0,
   claimed: Size = 0,
   ready: Map<Size, List<u8>> = Map(),
+  spare: List<List<u8>> = [],
   jobs_left: Int = 0,
 }
 
@@ -29,6 +31,7 @@ pub locked port Hashing = Progress {
   is_running,
   is_running_low,
   claim_segment,
+  spare_buffer,
   hand_in,
   take_segment,
 }
@@ -67,6 +70,12 @@ pub fn map<T: Any, R: Copy + Owned, E: Copy>(
   done
 }
 
+// The same, for one job.
+pub fn run<R: Copy + Owned, E: Copy>(file: Source, job: concurrent fn() -> R fails E) -> R {
+  var results = map(file, [0], _ => job())
+  results.pop() else panic("a job has a result")
+}
+
 // Hashes the rest of the file.
 pub fn finish(file: Source) -> Fingerprint {
   hasher = Hashing.resume(1)
@@ -81,9 +90,10 @@ pub fn finish(file: Source) -> Fingerprint {
 
 // This never waits. If a segment isn't ready, it reads that itself.
 fn hash(file: Source, take hasher: Hasher) {
-  var running = hasher
-  while Hashing.take_segment() is some((number, ready)) {
-    running.add_segment(take ready else read_segment(file, number))
+  var running = hasher, segment = List<u8>()
+  while Hashing.take_segment(edit segment) is some((number, is_read)) {
+    if not is_read { read_segment(file, number, edit segment) }
+    running.add_segment(segment)
   }
 
   Hashing.pause(running)
@@ -98,12 +108,17 @@ fn keep_reading(file: Source) {
 
 fn read_segments(file: Source) {
   while Hashing.claim_segment() is some(number) {
-    Hashing.hand_in(number, read_segment(file, number))
+    var segment = Hashing.spare_buffer()
+    read_segment(file, number, edit segment)
+    Hashing.hand_in(number, segment)
   }
 }
 
-fn read_segment(file: Source, number: Size) -> List<u8> {
-  file.read(number * segment_size, min(segment_size, file.size() - number * segment_size))
+fn read_segment(file: Source, number: Size, edit buffer: List<u8>) {
+  size = min(segment_size, file.size() - number * segment_size)
+  buffer.grow_to(size, 0)
+  buffer.truncate(size)
+  file.read(number * segment_size, edit buffer)
 }
 
 fn Progress.resume(edit self, jobs: Size) -> Hasher {
@@ -130,16 +145,21 @@ fn Progress.claim_segment(edit self) -> Size? {
   @claimed - 1
 }
 
+fn Progress.spare_buffer(edit self) -> List<u8> { @spare.pop() else [] }
+
 fn Progress.hand_in(edit self, number: Size, take bytes: List<u8>) {
-  if number >= @taken { @ready.put(number, bytes) }
+  if number >= @taken { @ready.put(number, bytes) } else { @spare.push(bytes) }
 }
 
-// Returns the next segment's number, and its bytes if they're ready.
-fn Progress.take_segment(edit self) -> (Size, List<u8>?)? {
+// Returns the next segment's number, and whether it was ready. If so, it takes the place of
+// `buffer`.
+fn Progress.take_segment(edit self, edit buffer: List<u8>) -> (Size, Bool)? {
   if not @is_running() { return none }
   number = @taken
   @taken += 1
   @claimed = max(@claimed, @taken)
   if @is_running_low() { has_room.wake_all() }
-  (number, @ready.swap_remove(number))
+  ready = @ready.swap_remove(number) else return (number, false)
+  @spare.push(replace(edit buffer, ready))
+  (number, true)
 }

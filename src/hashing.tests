@@ -27,6 +27,7 @@ test "the hash and the results are the same however the cores take turns" {
 // Plays the cores' parts by hand, in any order. `reading` has the segments that were claimed.
 test "each segment reaches the hash once, in order, with its own bytes" (steps: List<u8>) {
   var progress = Progress { segments: 30 }, reading = List<Size>(), next = 0
+  var buffer = List<u8>()
   _ = progress.resume(1)
   for step in steps {
     match step % 4 {
@@ -35,8 +36,8 @@ test "each segment reaches the hash once, in order, with its own bytes" (steps: 
         number = reading.remove(Int(step / 4) % reading.size)
         progress.hand_in(number, [u8(number)])
       }
-      else => if progress.take_segment() is some((number, ready)) {
-        expect number == next and (ready else [u8(next)]) == [u8(next)]
+      else => if progress.take_segment(edit buffer) is some((number, is_read)) {
+        expect number == next and (not is_read or buffer == [u8(next)])
         next += 1
       } else {
         expect next == 30

@@ -10,33 +10,49 @@ import ./regions
 import ./report
 import ./source { Source }
 import ./survey
-import ./tiles
+import ./levels { Levels }
+import ./tiles { Grid, Lines, Tile }
 
-// Saves the PNG files in `out`, and returns the report. Every step goes through `hashing.map`, even
-// one that's a single job, so that the hash never stands still.
+// The picture's tiles, which each band puts straight in their places.
+type TileList { tiles: List<Tile> }
+
+locked port Measured = TileList { put, take_all }
+
+fn TileList.put(edit self, first: Size, measured: [Tile]) {
+  @tiles[first..first + measured.size].copy_from(measured)
+}
+
+fn TileList.take_all(edit self) -> List<Tile> { replace(edit @tiles, []) }
+
+// Saves the PNG files in `out`, and returns the report. Every step goes through `hashing`, even one
+// that's a single job, so that the hash never stands still.
 pub fn run(original: Source, bands: Bands, out: io.Folder) -> (Text, Fingerprint) {
-  with Hashing = hashing.start(original) {
+  grid = Grid { shape: original.shape }
+  blank = Tile { columns: Lines { count: 1 }, rows: Lines { count: 1 }, levels: [Levels {}; 3] }
+  with Hashing = hashing.start(original),
+      Measured = TileList { tiles: List.filled(grid.across() * grid.down(), blank) } {
     pictures = Pictures.create(out, bands)
-    parts = hashing.map(original, bands.numbers(), number => {
+    layer_checksums = hashing.map(original, bands.numbers(), number => {
       band = original.band(bands, number)
-      (tiles.measure(band), pictures.write_layers(number, band))
+      Measured.put(bands.top(number) / tiles.side * grid.across(), tiles.measure(band))
+      pictures.write_layers(number, band)
     })
 
-    [(surveyed, found)] = hashing.map(original, [0], _ => {
-      surveyed = survey.of(original.shape, parts.flat_map(part => part.0))
+    (surveyed, found) = hashing.run(original, () => {
+      surveyed = survey.of(original.shape, Measured.take_all())
       found = regions.find(surveyed)
       (surveyed, found)
-    }) else panic("one job has one result")
+    })
 
     map_checksums = hashing.map(original, bands.numbers(), number => {
       canvas = region_map.draw(original.band(bands, number), bands.top(number), surveyed, found)
       pictures.write_map(number, canvas)
     })
 
-    [findings] = hashing.map(original, [0], _ => {
-      pictures.publish(parts.map(part => part.1), map_checksums)
+    findings = hashing.run(original, () => {
+      pictures.publish(layer_checksums, map_checksums)
       report.word_findings(surveyed, found)
-    }) else panic("one job has one result")
+    })
 
     digest = hashing.finish(original)
     (report.write(original.shape, digest.sha256, findings), digest)

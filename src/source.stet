@@ -48,23 +48,26 @@ fn read_whole(take reader: io.Reader, raw_shape: Shape?) -> Source {
 
 pub fn Source.size(self) -> Size { @header.size + @shape.height * @shape.row_size() }
 
-// Returns a part of the file, which may include the header.
-pub fn Source.read(self, at: Size, size: Size) -> List<u8> {
-  require at + size <= @size()
+// Fills `part` with the file's bytes from `at` on, which may include the header.
+pub fn Source.read(self, at: Size, edit part: [u8]) {
+  require at + part.size <= @size()
 
   match @pixels {
-    :on_disk(file) => file.read_exact(at, size) else fail file.error(:changed)
-    :in_memory(pixels) => concat([
-      @header[min(at, @header.size)..min(at + size, @header.size)],
-      pixels[max(at - @header.size, 0)..max(at + size - @header.size, 0)],
-    ])
+    :on_disk(file) => if file.read_at(at, edit part) < part.size { fail file.error(:changed) }
+    :in_memory(pixels) => {
+      of_header = @header[min(at, @header.size)..min(at + part.size, @header.size)]
+      part[..of_header.size].copy_from(of_header)
+      edit rest = part[of_header.size..]
+      rest.copy_from(pixels[max(at - @header.size, 0)..][..rest.size])
+    }
   }
 }
 
 pub fn Source.band(self, bands: Bands, number: Size) -> Picture {
   shape = bands.shape_of(number)
-  at = @header.size + bands.top(number) * shape.row_size()
-  Picture { shape, pixels: @read(at, shape.height * shape.row_size()) }
+  var pixels = List.filled(shape.height * shape.row_size(), u8(0))
+  @read(@header.size + bands.top(number) * shape.row_size(), edit pixels)
+  Picture { shape, pixels }
 }
 
 // Each part is read more than once, so this fails if the file changes while `work` runs.
