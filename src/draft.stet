@@ -2,7 +2,6 @@
 // it's whole, and never replaces a file.
 import io
 import system { Disk, FileId, OpenFile }
-import tasks
 
 // A draft that's dropped before it's published is removed.
 pub unique type Draft { pub readonly file: io.File, id: FileId, parent: OpenFile? = none }
@@ -28,18 +27,11 @@ pub fn create_at(path: Path) -> Draft {
   }
 }
 
-// Runs `fill`, and then syncs the file. The disk is slower than the cores, so it's also synced
-// again and again meanwhile. Each of those runs to its end, so that the last is a new one.
-pub fn Draft.fill_and_sync<E>(self, fill: fn() fails E | io.Error) {
-  tasks.cancel_when(
-    fill,
-    () => while tasks.sleep(500us) is :woke {
-      // After a failure, every later write or sync fails too.
-      tasks.uncanceled(forever, () => @file.sync()) catch _ { return }
-    },
-  )
+// Setting room aside makes the writes quicker. If the disk can't, they'll say what's wrong, if any.
+pub fn Draft.reserve(self, size: Size) {
+  require size > 0
 
-  @file.sync()
+  _ = Disk.reserve(@file.handle, 0, size)
 }
 
 // Gives the file its name. This syncs nothing.

@@ -41,22 +41,36 @@ pub fn Hasher.finish(self) -> Fingerprint {
   Fingerprint { sha256: codec.hex(@hash.digest()), checkpoints: @checkpoints }
 }
 
-// Whether the file has this SHA-256. Checkpoints that are missing or wrong only cost time.
-pub fn Fingerprint.matches(self, file: io.File) -> Bool {
-  if @matches_by_checkpoints(file) { return true }
+// Whether the file has this SHA-256. Checkpoints that are missing or wrong only cost time. If the
+// work is spread over the cores, one of them first runs `meanwhile`.
+pub fn Fingerprint.matches(self, file: io.File, meanwhile: concurrent fn() fails io.Error) -> Bool {
+  if @matches_by_checkpoints(file, meanwhile) { return true }
   var hash = Sha256.new()
   file.read_with(chunk => hash.add(chunk))
   codec.hex(hash.digest()) == @sha256
 }
 
-fn Fingerprint.matches_by_checkpoints(self, file: io.File) -> Bool {
+fn Fingerprint.matches_by_checkpoints(
+  self,
+  file: io.File,
+  meanwhile: concurrent fn() fails io.Error,
+) -> Bool {
   size = file.size()
   segments = size / segment_size
   if @checkpoints.size != segments * checkpoint_size { return false }
 
-  firsts = List.filled_by(segments.ceil_div(lanes), group => Size(group * lanes))
-  verdicts = cores.map(firsts, first => @segments_match(file, first, min(lanes, segments - first)))
-  if verdicts.has(false) { return false }
+  if segments > 0 {
+    verdicts = cores.map(List.filled_by(1 + segments.ceil_div(lanes), i => i - 1), group => {
+      if group >= 0 {
+        return @segments_match(file, group * lanes, min(lanes, segments - group * lanes))
+      }
+
+      meanwhile()
+      true
+    })
+
+    if verdicts.has(false) { return false }
+  }
 
   rest = file.read_exact(segments * segment_size, size % segment_size) else return false
   hash = resume(@state_before(segments), segments * segment_size) else return false

@@ -20,7 +20,7 @@ test "a file matches by its checkpoints, wherever it ends" {
   bytes = some_bytes(each(1, segment_size - 1, segment_size, (lanes + 1) * segment_size + 1))
   found = fingerprint_of(bytes)
   expect found.sha256 == codec.hex(sha256.sha256(bytes))
-  expect found.matches_by_checkpoints(file_of(bytes))
+  expect found.matches_by_checkpoints(file_of(bytes), () => {})
 }
 
 test "a changed file doesn't match, even with checkpoints that were made to fit" {
@@ -33,7 +33,7 @@ test "a changed file doesn't match, even with checkpoints that were made to fit"
   // The first checkpoints are the changed file's, and the others are the original's.
   cut = each(0..=2) * checkpoint_size
   checkpoints = concat([changed.checkpoints[..cut], original.checkpoints[cut..]])
-  expect not Fingerprint { ..original, checkpoints }.matches(file_of(bytes))
+  expect not Fingerprint { ..original, checkpoints }.matches(file_of(bytes), () => {})
 }
 
 test "a change is noticed in the last lane, and in the group after it" {
@@ -41,11 +41,11 @@ test "a change is noticed in the last lane, and in the group after it" {
   var bytes = some_bytes((lanes + 1) * segment_size)
   original = fingerprint_of(bytes)
   bytes[each(lanes, lanes + 1) * segment_size - 1] ^= 1
-  expect not original.matches(file_of(bytes))
+  expect not original.matches(file_of(bytes), () => {})
 }
 
 test "the right file matches, though its checkpoints are missing or wrong" {
   bytes = some_bytes(segment_size + 5)
   checkpoints = List.filled(each(0, 31, 32, 64), u8(7))
-  expect Fingerprint { ..fingerprint_of(bytes), checkpoints }.matches(file_of(bytes))
+  expect Fingerprint { ..fingerprint_of(bytes), checkpoints }.matches(file_of(bytes), () => {})
 }

@@ -17,19 +17,27 @@ pub fn draft_original(from: io.Folder, manifest: Manifest, cut: Bands, out: Path
 fn joined_draft(from: io.Folder, manifest: Manifest, cut: Bands, out: Path) -> Draft {
   files = planes.all_ids(cut.shape).map(id => (id, open_plane(from, cut, id)))
   joined = draft.create_at(out)
-  joined.fill_and_sync(() => {
-    joined.file.write_at(0, manifest.header)
-    write_pixels(files, cut, joined.file, manifest.header.size)
-    if not manifest.fingerprint().matches(joined.file) { fail GaveUp {} }
-  })
+  joined.reserve(manifest.header.size + cut.shape.height * cut.shape.row_size())
+  joined.file.write_at(0, manifest.header)
+  write_pixels(files, cut, joined.file, manifest.header.size)
 
+  // The last bands go to the disk while the file is read back, which leaves little for the next
+  // sync.
+  if not manifest.fingerprint().matches(joined.file, () => joined.file.sync()) { fail GaveUp {} }
+  joined.file.sync()
   joined
 }
 
+// The disk is about as slow as all the rest, so a core stops to sync after some of the bands. More
+// often than this, or near the end, it would hold up the others.
+fn is_time_to_sync(number: Size, count: Size) -> Bool { number % 48 == 16 and number + 32 < count }
+
 fn write_pixels(files: [(PlaneId, io.File)], cut: Bands, out: io.File, start: Size) {
-  checksums = cores.map(cut.numbers(), number => {
+  numbers = cut.numbers()
+  checksums = cores.map(numbers, number => {
     (band, band_checksums) = read_band(files, cut, number)
     out.write_at(start + cut.top(number) * cut.shape.row_size(), band.join())
+    if is_time_to_sync(number, numbers.size) { out.sync() }
     band_checksums
   })
 
