@@ -7,6 +7,7 @@ import codec
 import cores
 import io
 import sha256 { Sha256 }
+import ./file_parts
 import ./sha_lanes { State, block_size, lanes }
 
 // Saved checkpoints are of no use if this changes.
@@ -89,7 +90,7 @@ fn Fingerprint.segments_match(self, file: io.File, first: Size, count: Size) -> 
   for at in 0..segment_size by step_size {
     for lane in 0..count {
       edit part = parts.chunk(lane, step_size + block_size)[..step_size]
-      if file.read_at((first + lane) * segment_size + at, edit part) < step_size { return false }
+      if not file_parts.read(file, (first + lane) * segment_size + at, edit part) { return false }
     }
 
     sha_lanes.add_blocks(edit states, parts, step_size / block_size)

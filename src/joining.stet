@@ -4,6 +4,7 @@ import cores
 import io
 import ./bands { Bands }
 import ./draft { Draft }
+import ./file_parts
 import ./folder { Manifest }
 import ./planes { PlaneId, Planes }
 
@@ -66,7 +67,7 @@ fn read_band(files: [(PlaneId, io.File)], cut: Bands, number: Size) -> (Planes, 
   var band = Planes.blank(cut.shape_of(number)), checksums = List<u32>()
   var piece = List.filled(end - start, u8(0))
   for (id, file) in files {
-    if file.read_at(start, edit piece) < piece.size { fail GaveUp {} }
+    if not file_parts.read(file, start, edit piece) { fail GaveUp {} }
     checksum = layout.read_piece(number, edit piece, (y, row) => band.row(id, y).copy_from(row))
     checksums.push(checksum else fail GaveUp {})
   }

@@ -1,6 +1,7 @@
 // The file that's inspected. A large one stays on the disk, and is read a part at a time.
 import io
 import ./bands { Bands }
+import ./file_parts
 import ./picture { Picture, Shape }
 
 // A file of up to this size is read whole. That includes those in /proc and /sys, whose sizes are
@@ -53,7 +54,7 @@ pub fn Source.read(self, at: Size, edit part: [u8]) {
   require at + part.size <= @size()
 
   match @pixels {
-    :on_disk(file) => if file.read_at(at, edit part) < part.size { fail file.error(:changed) }
+    :on_disk(file) => if not file_parts.read(file, at, edit part) { fail file.error(:changed) }
     :in_memory(pixels) => {
       of_header = @header[min(at, @header.size)..min(at + part.size, @header.size)]
       part[..of_header.size].copy_from(of_header)
