@@ -1,5 +1,6 @@
 // Cuts a picture into tiles, and measures each one. Only colors are measured, and not alpha.
 import masks
+import parallel
 import ./levels { Levels }
 import ./picture { Picture, Shape }
 
@@ -40,25 +41,34 @@ pub fn Grid.area(self, index: Size) -> Area {
   Area { left, top, width: min(side, @shape.width - left), height: min(side, @shape.height - top) }
 }
 
+// A usual band has far fewer tiles than this, and the other cores are busy with bands of their own.
+const many_tiles = 4096
+
 pub fn measure(picture: Picture) -> List<Tile> {
   grid = Grid { shape: picture.shape }
-  List.filled_by(grid.across() * grid.down(), index => match picture.shape.format {
-    :gray => measure_tile<1>(picture, grid.area(index))
-    :rgb => measure_tile<3>(picture, grid.area(index))
-    :rgba => measure_tile<4>(picture, grid.area(index))
-  })
+  count = grid.across() * grid.down()
+  if count < many_tiles {
+    return List.filled_by(count, index => measure_at(picture, grid.area(index)))
+  }
+
+  parallel.filled_by(count, index => measure_at(picture, grid.area(index)))
+}
+
+fn measure_at(picture: Picture, area: Area) -> Tile {
+  match picture.shape.format {
+    :gray => measure_tile<1>(picture, area)
+    :rgb => measure_tile<3>(picture, area)
+    :rgba => measure_tile<4>(picture, area)
+  }
 }
 
 // Here and below, n is the number of channels.
 fn measure_tile<n>(picture: Picture, area: Area) -> Tile {
   stride = picture.shape.row_size()
   pixels = picture.pixels[area.top * stride + area.left * n..]
-  if area.height == side and area.left + side < picture.shape.width {
-    return measure_window<n>(pixels, stride, area)
-  }
+  if area.left + side < picture.shape.width { return measure_window<n>(pixels, stride, area) }
 
-  // A tile at the edge is padded with copies of its last column and row, which add no level and no
-  // step.
+  // A tile at the right edge is padded with copies of its last column, which add no level or step.
   var padded = [u8(0); side * (side + 1) * n]
   for y in 0..area.height {
     edit row = padded.chunk(y, (side + 1) * n)
@@ -66,21 +76,18 @@ fn measure_tile<n>(picture: Picture, area: Area) -> Tile {
     for i in area.width * n..row.size { row[i] = row[i - n] }
   }
 
-  for y in area.height..side {
-    padded.copy_items((y - 1) * (side + 1) * n, y * (side + 1) * n, (side + 1) * n)
-  }
-
   measure_window<n>(padded, (side + 1) * n, area)
 }
 
-// Measures a whole tile whose rows begin `stride` bytes apart. Each row has to be followed by one
-// more pixel, which is read so that the loops have a fixed length, but changes nothing.
+// Measures a tile of the full width, whose rows begin `stride` bytes apart. Each row has to be
+// followed by one more pixel, which is read so that the loops have a fixed length, but changes
+// nothing.
 simd fn measure_window<n>(pixels: [u8], stride: Size, area: Area) -> Tile {
   var lane_steps = [[u8(0); side]; n], rows = Lines { count: area.height }
   var is_seen = [[u8(0); 256]; max_colors]
-  for y in 0..side {
+  for y in 0..area.height {
     row = pixels[y * stride..][..(side + 1) * n]
-    below = pixels[min(y + 1, side - 1) * stride..][..side * n]
+    below = pixels[min(y + 1, area.height - 1) * stride..][..side * n]
     var steps_down = [u8(0); side]
     for part in 0..n {
       for k in 0..side {
