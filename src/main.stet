@@ -4,6 +4,7 @@ import io
 import system
 import ./bands
 import ./draft
+import ./fingerprint
 import ./folder
 import ./inspection
 import ./joining
@@ -72,6 +73,11 @@ fn inspect(original: Source, path: Path) {
 }
 
 fn join(path: Path, out: Path) {
+  // A draft gets its name only after its SHA-256 has matched.
+  claim before draft.Draft.publish(_) {
+    last fingerprint.Fingerprint.matches(_, _, _) returned true
+  }
+
   from = io.Folder.open_to_read(path)
   manifest = folder.read_manifest(from)
   if joining.draft_original(from, manifest, bands.of(manifest.shape), out) is some(joined) {

@@ -77,6 +77,9 @@ const digits = ascii_set("0123456789")
 
 // Returns the picture's shape and the header's size.
 pub fn read_header(file: [u8]) -> (Shape, Size) {
+  claim never panics
+  claim if succeeds { result.1 <= file.size }
+
   format: Format = match file {
     ['P', '5', ..] => :gray
     ['P', '6', ..] => :rgb

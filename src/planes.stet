@@ -166,7 +166,7 @@ inline fn split_block(samples: [u8; block_pixels]) -> [u64; 8] {
 }
 
 inline fn join_block(words: [u64; 8]) -> [u8; block_pixels] {
-  tested claim every k in 0..block_pixels { holds_sample(words, k, result[k]) }
+  claim every k in 0..block_pixels { holds_sample(words, k, result[k]) }
 
   var turned = [u8(0); block_pixels], samples = [u8(0); block_pixels]
   for bit in 0..8 {

@@ -130,7 +130,7 @@ simd fn shade_row<n>(pixels: [u8], edit row: [u8]) {
 
 // Green counts twice. A gray pixel gives its one sample for all three.
 inline fn shade(red: u8, green: u8, blue: u8) -> u8 {
-  tested claim result == (Int(red) + 2 * Int(green) + Int(blue)) / (4 * 256 / shades)
+  claim result == (Int(red) + 2 * Int(green) + Int(blue)) / (4 * 256 / shades)
 
   mean(mean(red, blue), green) / (256 / shades)
 }

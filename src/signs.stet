@@ -74,9 +74,27 @@ pub fn Showings.informative_count(self) -> Size {
 
 // Returns what each of the tiles shows in one aspect.
 pub fn Showings.of(measured: [Tile], aspect: Aspect) -> Showings {
+  claim result.size() == measured.size
+  claim every i, tile in measured {
+    if tile.is_flat() { result.at(i).size == 0 }
+  }
+
   var showings = Showings {}, numbers = Map<List<Pattern>, u16>(), number = u16(0)
   showings.list_numbers.reserve(measured.size)
-  for tile in measured {
+  for index, tile in measured {
+    invariant showings.list_numbers.size == index
+    invariant showings.lists.is_empty() or number < showings.lists.size
+    invariant every list: List<Pattern> {
+      if numbers.get(list) is some(known) {
+        known < showings.lists.size and showings.lists[known].size == list.size
+      }
+    }
+
+    invariant every i in 0..index {
+      showings.list_numbers[i] < showings.lists.size
+        and if measured[i].is_flat() { showings.at(i).size == 0 }
+    }
+
     // A tile usually shows the same as the one before.
     shown = patterns(tile, aspect)
     if showings.lists.is_empty() or showings.lists[number] != shown {
