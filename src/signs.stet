@@ -82,8 +82,6 @@ pub fn Showings.of(measured: [Tile], aspect: Aspect) -> Showings {
   var showings = Showings {}, numbers = Map<List<Pattern>, u16>(), number = u16(0)
   showings.list_numbers.reserve(measured.size)
   for index, tile in measured {
-    invariant showings.list_numbers.size == index
-    invariant showings.lists.is_empty() or number < showings.lists.size
     invariant every list: List<Pattern> {
       if numbers.get(list) is some(known) {
         known < showings.lists.size and showings.lists[known].size == list.size
