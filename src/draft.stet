@@ -3,7 +3,7 @@
 import io
 import system { Disk, FileId, OpenFile }
 
-// A draft that's dropped before it's published is removed.
+// A draft that's dropped before it's published is removed. After that, the cleanup does nothing.
 pub unique type Draft { pub readonly file: io.File, id: FileId, parent: OpenFile? = none }
   cleanup Disk.unlink(id)
 
@@ -27,7 +27,7 @@ pub fn create_at(path: Path) -> Draft {
   }
 }
 
-// Setting room aside makes the writes quicker. If the disk can't, they'll say what's wrong, if any.
+// Setting room aside makes the writes quicker. A failure is left for them to report.
 pub fn Draft.reserve(self, size: Size) {
   require size > 0
 

@@ -7,12 +7,12 @@ import sha256
 import ./alternating { Phase }
 import ./bands { Bands }
 import ./fingerprint { Fingerprint }
-import ./png_draft { PngDraft }
-import ./source { Source }
 import ./picture { Format, Picture, Shape }
 import ./planes { PlaneId, Planes }
 import ./png
+import ./png_draft { PngDraft }
 import ./region_map { Canvas }
+import ./source { Source }
 
 // What `join` needs besides the planes. `sha256` is of the whole original file, in hex. A small
 // file has no checkpoints, and nor has any that an earlier version inspected.

@@ -5,12 +5,12 @@ import ./bands { Bands }
 import ./fingerprint { Fingerprint }
 import ./folder { Pictures }
 import ./hashing { Hashing }
+import ./levels { Levels }
 import ./region_map
 import ./regions
 import ./report
 import ./source { Source }
 import ./survey
-import ./levels { Levels }
 import ./tiles { Grid, Lines, Tile }
 
 // The picture's tiles, which each band puts straight in their places.

@@ -67,3 +67,11 @@ test "whatever fails, what's joined is the original" {
 
   if io.exists("back") { expect io.read("back") == picture.pixels }
 }
+
+test "a joined file survives a power cut" {
+  picture = samples.noise(9, 70, :gray, 1)
+  expect join_in_bands(inspected(picture), thin_bands(picture)) == picture.pixels
+  io.sync_parent("back")
+  Disk.restart(each(0..9))
+  expect io.read("back") == picture.pixels
+}

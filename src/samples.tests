@@ -4,7 +4,7 @@ import ./picture { Format, Picture, Shape }
 import ./survey { Survey }
 import ./tiles
 
-// Wide enough for two whole blocks or tiles, and part of a third.
+// Wide enough for a whole block or two whole tiles, and part of the next.
 pub type SmallSide = Int where 1 <= it <= 70
 
 // `sample` is given x, y and the channel.

@@ -3,6 +3,8 @@
 that it writes with a PNG decoder that shares nothing with it. Then runs it on pictures of that
 size that were stretched as a whole."""
 import filecmp
+import hashlib
+import json
 import os
 import random
 import re
@@ -83,6 +85,22 @@ for top, row_name in enumerate(["even", "odd"]):
             assert [row[channel::3] for row in phase] == expected
 
 assert read_png("out/map.png")[:2] == (WIDTH, HEIGHT)
+
+# A pipe is read whole, and has to give the same answers.
+pixels = b"".join(rows)
+assert hashlib.sha256(pixels).hexdigest() in report
+piped = [os.environ["PROGRAM"], "inspect", "-", "--size", f"{WIDTH}x{HEIGHT}", "--out", "piped"]
+assert subprocess.check_output(piped, input=pixels).decode() == report
+assert filecmp.cmp("out/map.png", "piped/map.png", shallow=False)
+
+# Earlier versions saved no checkpoints.
+with open("out/manifest.json") as file:
+    manifest = json.load(file)
+del manifest["checkpoints"]
+with open("out/manifest.json", "w") as file:
+    json.dump(manifest, file)
+run("join", "out", "--out", "again.rgb")
+assert filecmp.cmp("in.rgb", "again.rgb", shallow=False)
 
 
 def report_on_slope(levels):

@@ -1,0 +1,25 @@
+import system { FakeDisk }
+import ./png
+import ./samples
+
+with Fs, Disk, FileInfo, FileControl = FakeDisk.new()
+
+test "whatever fails, a PNG file that has its name is whole" {
+  picture = samples.noise(9, 70, :gray, 1)
+  out = io.Folder.open_or_create("out")
+  simulate(() => {
+    _ = run(Source.of(picture), Bands { shape: picture.shape, rows: 32 }, out) catch _ {}
+  })
+
+  names: List<(Text, png.Kind)> = [
+    ("planes/gray-0.png", :one_bit),
+    ("planes/gray-7.png", :one_bit),
+    ("map.png", :indexed),
+  ]
+  for (name, kind) in names {
+    if out.exists(name) {
+      header = png.Header { width: 9, height: 70, kind }
+      expect png.read(out.read(name), header).size == 70 * header.row_size()
+    }
+  }
+}
