@@ -18,11 +18,11 @@ Build it with `stet release -o out/bitplanes`. It reads binary PGM and PPM files
 | map.png | The picture with those regions tinted and numbered, and flat tiles hatched |
 | planes/red-0.png and so on | One bit of one channel, white where it's set. Bit 0 is the lowest |
 | alternating/even-rows-odd-columns.png and so on | Every other row and column. Where pixels were doubled, the four look the same |
-| manifest.json | The file's shape, header and SHA-256, for `join` |
+| manifest.json | The file's shape, header and SHA-256, for `join`. It also has the hash's state after every 128 KB, so that `join` can check it on all cores |
 
 `join` recombines the planes into the original file, byte for byte. The exit code is 0 whatever was found, 1 for a picture or planes that can't be used, and 2 for a wrong command or a file that can't be read or written.
 
-A 24-megapixel RGB picture takes about 0.12 s and 170 MB on four cores. The PNG files aren't compressed, so the folder is about 2.3 times the size of such a picture.
+On four cores, a 24-megapixel RGB picture takes about 50 ms and 12 MB to inspect, most of that time being its SHA-256, and 25 ms and 8 MB to join. A file is handled a band of rows at a time, but one that comes through a pipe is held in memory. So are planes that an earlier version wrote, which take about 0.12 s and 160 MB to join. The PNG files aren't compressed, so the folder is about 2.3 times the size of such a picture.
 
 ## What it looks for
 
@@ -40,11 +40,11 @@ Proved:
 - A tile that was measured as flat is marked flat, shows no pattern and is never flagged.
 - A tile is flagged exactly when one of its comparisons says that it differs. Each flagged tile is in exactly one region, and no other tile is in any.
 - A tile doesn't differ in a color's depth if a stretch that it shows fits that color in every tile that isn't flat. Which levels a stretch makes, and which stretches a tile shows, are only tested.
-- The vector code that splits 32 samples into planes is undone by the code that joins them.
-- Reading a PGM or PPM file's contents can't crash, and a file that's accepted keeps every byte.
+- The vector code that splits 64 samples into planes is undone by the code that joins them.
+- Reading a PGM or PPM file's header can't crash. Nor can reading a whole file from memory, and one that's accepted keeps every byte. Reading a file of over 64 KB from the disk, a part at a time, is only tested.
 - `inspect` saves nothing until its check of the folder has passed.
 - The report ends by saying that it isn't a verdict.
 
-Checked on every run: `join` writes a file only if it has the SHA-256 that `inspect` recorded.
+Checked on every run: `join` leaves a file only if it has the SHA-256 that `inspect` recorded. Where it joins in bands, it's proved that the file gets its name only after that check has passed. The hash and the check themselves are only tested.
 
-Only tested: splitting and joining whole pictures, the alternating rows and columns, measuring tiles, recognizing the signs, choosing the usual pattern and comparing a tile with it, which files are accepted, which tiles touch, the counts and the rest of the report's wording, the map, the PNG files, and that no file is overwritten. The vector code is compared with plain loops, and the reading of depth with a slow model. That a picture stretched in one way has only tiles of a smaller depth flagged for depth is tested on drawn pictures, in all four ways.
+Only tested: cutting a picture into bands and putting their results together, splitting and joining whole pictures, the alternating rows and columns, measuring tiles, recognizing the signs, choosing the usual pattern and comparing a tile with it, which files are accepted, which tiles touch, the counts and the rest of the report's wording, the map, the PNG files, and that no file is overwritten. The vector code is compared with plain loops, and the reading of depth with a slow model. That a picture stretched in one way has only tiles of a smaller depth flagged for depth is tested on drawn pictures, in all four ways.
