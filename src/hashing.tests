@@ -2,9 +2,9 @@ import codec
 import sha256
 import ./picture { Picture, Shape }
 
-// More segments than are read ahead, and part of another.
-fn long_file() -> Picture {
-  shape = Shape { width: segment_size + 1, height: read_ahead + 2, format: :gray }
+// This many whole segments, and part of another.
+fn file_of(segments: Size) -> Picture {
+  shape = Shape { width: segment_size + 1, height: segments, format: :gray }
   var pixels = List.filled(shape.width * shape.height, u8(0))
   for y in 0..shape.height { pixels[y * shape.width] = u8(y + 1) }
   Picture { shape, header: "P5 header".bytes, pixels }
@@ -12,7 +12,15 @@ fn long_file() -> Picture {
 
 test "the hash and the results are the same however the cores take turns" {
   set_time_limit(120s)
-  picture = long_file()
+  check_in_any_order(file_of(1))
+}
+
+test "the same goes for more segments than are read ahead" {
+  set_time_limit(120s)
+  check_in_any_order(file_of(read_ahead + 2))
+}
+
+fn check_in_any_order(picture: Picture) {
   expected = codec.hex(sha256.sha256(picture.header + picture.pixels))
   file = source.Source.of(picture)
   simulate(() => {
