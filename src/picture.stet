@@ -44,6 +44,11 @@ pub fn Shape.row_size(self) -> Size { @width * @format.channels }
 // This is an i128 because a header can ask for more bytes than an Int holds.
 pub fn Shape.byte_count(self) -> i128 { i128(@row_size()) * i128(@height) }
 
+// One channel of one pixel, among pixels that have this shape.
+pub spec fn Shape.sample(self, pixels: [u8], x: Int, y: Int, channel: Int) -> u8 {
+  pixels.get(y * @row_size() + x * @format.channels + channel) else 0
+}
+
 pub fn Shape.description(self) -> Text { "{@width}x{@height} {@format.name}" }
 
 pub fn Picture.row(self, y: Size) -> [u8] {
