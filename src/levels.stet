@@ -2,6 +2,10 @@
 
 pub data Levels { words: [u64; 4] = [0; 4] }
 
+pub spec fn Levels.has(self, level: u8) -> Bool {
+  has_bit(@words[Int(level) / 64], Int(level) % 64)
+}
+
 pub fn Levels.where_true(is_member: fn(u8) -> Bool) -> Levels {
   var levels = Levels {}
   for level in 0..256 {

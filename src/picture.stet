@@ -55,6 +55,10 @@ pub fn Picture.row(self, y: Size) -> [u8] {
   @pixels[y * @shape.row_size()..(y + 1) * @shape.row_size()]
 }
 
+pub spec fn Picture.sample(self, x: Int, y: Int, channel: Int) -> u8 {
+  @shape.sample(@pixels, x, y, channel)
+}
+
 pub fn from_raw(take pixels: List<u8>, shape: Shape) -> Picture {
   claim succeeds == ((old pixels).size == shape.byte_count())
   claim if succeeds {
