@@ -1,4 +1,6 @@
 // Recognizes a color that was stretched to eight bits from fewer, by the levels that it takes.
+part proofs/depth
+
 import ./levels { Levels }
 
 // How many of the eight bits carry nothing of their own.
@@ -20,7 +22,59 @@ const min_levels = 4
 // of evidence. This asks for a fit that random levels would give about once in 4,096 tries.
 const min_evidence = 12
 
+pub spec fn Stretch.low_bits(self) -> Int {
+  match self {
+    :copied(bits) | :constant(bits, _) | :rounded(bits) | :rounded_down(bits) => bits
+  }
+}
+
+// The level that this stretch turns a value into, which has the bits that aren't low.
+pub spec fn Stretch.level_of(self, value: Int) -> Int {
+  depth = 8 - @low_bits()
+  largest = (1 << depth) - 1
+  match self {
+    // The value is written eight times in a row, and the first eight bits are kept.
+    :copied(_) => (value * (((1 << (8 * depth)) - 1) / largest)) >> (8 * depth - 8)
+    :constant(bits, fill) => (value << bits) + fill
+    :rounded(_) => (2 * value * 255 + largest) / (2 * largest)
+    :rounded_down(_) => value * 255 / largest
+  }
+}
+
+// A constant that doesn't fit in the low bits is no stretch.
+pub spec fn Stretch.is_valid(self) -> Bool {
+  if self is :constant(bits, fill) { fill < 1 << bits }
+}
+
+pub spec fn Stretch.makes(self, level: u8) -> Bool {
+  opaque
+  @is_valid() and any value in 0..1 << (8 - @low_bits()) { @level_of(value) == level }
+}
+
+pub spec fn Stretch.fits(self, levels: Levels) -> Bool {
+  every level: u8 {
+    if levels.has(level) { @makes(level) }
+  }
+}
+
+// A stretch from a smaller depth fits these levels.
+pub spec fn Stretch.is_outdone(self, levels: Levels) -> Bool {
+  any smaller: Stretch { smaller.low_bits() > @low_bits() and smaller.fits(levels) }
+}
+
+// Whether a tile with these levels shows the stretch. This has its own copy of NOTES.md's numbers.
+pub spec fn shows(levels: Levels, stretch: Stretch) -> Bool {
+  levels.count() >= 4
+    and stretch.low_bits() * (levels.count() - 1) >= 12
+    and stretch.fits(levels)
+    and not stretch.is_outdone(levels)
+}
+
 pub fn Stretch.allows(self, level: u8) -> Bool {
+  claim result == @makes(level)
+
+  proof only_one_value(self, level)
+  proof makes_by_high_bits(self, level)
   match self {
     :copied(bits) => low_part(level, bits) == level >> (8 - bits)
     :constant(bits, value) => low_part(level, bits) == value
@@ -29,7 +83,11 @@ pub fn Stretch.allows(self, level: u8) -> Bool {
   }
 }
 
-fn low_part(level: u8, bits: LowBits) -> u8 { level & (u8(0xff) >> (8 - bits)) }
+fn low_part(level: u8, bits: LowBits) -> u8 {
+  claim result == Int(level) % (1 << bits) by { cases bits }
+
+  level & (u8(0xff) >> (8 - bits))
+}
 
 // Scaling a value up to 255 leaves it in the high bits. So this scales the only value that could
 // have made the level.
@@ -37,9 +95,24 @@ fn scaled(level: u8, bits: LowBits, rounding: Round) -> Int {
   Int(level >> bits).mul_div(255, 255 >> bits, rounding) else panic("a level fits in an Int")
 }
 
-const allowed_levels: Map<Stretch, Levels> = Map.of(all_stretches(), stretch => {
-  (stretch, Levels.where_true(level => stretch.allows(level)))
-})
+type LevelTable { by_stretch: Map<Stretch, Levels> }
+  claim every stretch, levels in @by_stretch { stretch.makes_just(levels) }
+
+const allowed_levels = LevelTable.new()
+
+fn LevelTable.new() -> LevelTable {
+  LevelTable { by_stretch: Map.of(all_stretches(), stretch => (stretch, stretch.levels())) }
+}
+
+fn Stretch.levels(self) -> Levels {
+  claim @makes_just(result)
+
+  Levels.where_true(level => @allows(level))
+}
+
+spec fn Stretch.makes_just(self, levels: Levels) -> Bool {
+  every level: u8 { levels.has(level) == @makes(level) }
+}
 
 fn all_stretches() -> List<Stretch> {
   var stretches = List<Stretch>()
@@ -53,19 +126,40 @@ fn all_stretches() -> List<Stretch> {
 
 // Returns how many of the levels this stretch couldn't have made.
 pub fn Stretch.misfits(self, levels: Levels) -> Size {
-  levels.count_outside(allowed_levels.get(self) else panic("a constant fits in its bits"))
+  claim (result == 0) == @fits(levels)
+  claim result == range_list(0, 256).count(i => levels.has(u8(i)) and not @makes(u8(i)))
+
+  allowed = allowed_levels.by_stretch.get(self) else panic("a constant fits in its bits")
+  prove @makes_just(allowed)
+  proof levels.within_by_level(allowed)
+  levels.count_outside(allowed)
 }
 
 // Finds the smallest depth that fits all of a tile's levels, and every stretch from it that does.
 pub fn read(levels: Levels) -> Reading {
+  claim every stretch: Stretch {
+    (result is :stretched(shown) and shown.has(stretch)) == shows(levels, stretch)
+  }
+
+  claim if result is :stretched(shown) { shown.size > 0 }
+  claim (result is :full_depth)
+    == (levels.count() >= 4 and every stretch: Stretch { not stretch.fits(levels) })
+
   count = levels.count()
   if count < min_levels { return :unclear }
 
   // In every stretch the high bits decide the lowest. That settles most tiles of a photograph.
-  if levels.has_twins() { return :full_depth }
+  if levels.has_twins() {
+    prove every stretch: Stretch { not stretch.fits(levels) } by { twins_misfit(stretch, levels) }
+    return :full_depth
+  }
 
   sample = levels.lowest() else panic("there are levels")
   for bits in reverse 1..8 {
+    invariant every stretch: Stretch {
+      if stretch.low_bits() >= bits { not stretch.fits(levels) }
+    }
+
     candidates = [
       Stretch.copied(bits),
       :constant(bits, low_part(sample, bits)),
@@ -74,6 +168,13 @@ pub fn read(levels: Levels) -> Reading {
     ]
 
     fitting = candidates.filter(stretch => stretch.misfits(levels) == 0)
+    prove every stretch: Stretch {
+      fitting.has(stretch) == (stretch.low_bits() == bits and stretch.fits(levels))
+    } by {
+      only_one_value(stretch, sample)
+      makes_by_high_bits(stretch, sample)
+    }
+
     if fitting.is_empty() { continue }
     return if bits * (count - 1) >= min_evidence { :stretched(fitting) } else { :unclear }
   }

@@ -33,7 +33,7 @@ test "one level that doesn't fit rules a stretch out" {
 }
 
 test "no stretch makes two levels that differ only in their lowest bit" {
-  for _, levels in allowed_levels { expect not levels.has_twins() }
+  for _, levels in allowed_levels.by_stretch { expect not levels.has_twins() }
 }
 
 test "too few levels say nothing" {

@@ -1,4 +1,5 @@
 // The set of values that one color takes, with a bit for each of the 256.
+part proofs/levels
 
 pub data Levels { words: [u64; 4] = [0; 4] }
 
@@ -7,23 +8,53 @@ pub spec fn Levels.has(self, level: u8) -> Bool {
 }
 
 pub fn Levels.where_true(is_member: fn(u8) -> Bool) -> Levels {
+  claim every level: u8 { result.has(level) == is_member(level) }
+
   var levels = Levels {}
   for level in 0..256 {
-    if is_member(u8(level)) { levels.words[level / 64] |= u64(1) << (level % 64) }
+    invariant every done: u8 { levels.has(done) == (done < level and is_member(done)) }
+
+    if is_member(u8(level)) { levels.add(u8(level)) }
   }
 
   levels
 }
 
-pub fn Levels.count(self) -> Size { @words.sum(word => word.count_ones()) }
+fn Levels.add(edit self, level: u8) {
+  claim every other: u8 { @has(other) == ((old self).has(other) or other == level) }
+
+  proof set_bit_if(@words[Int(level) / 64], Int(level) % 64, true)
+  @words[Int(level) / 64] |= u64(1) << (Int(level) % 64)
+}
+
+pub fn Levels.count(self) -> Size {
+  claim result == range_list(0, 256).count(level => @has(u8(level)))
+
+  proof count_by_level(self)
+  @words.sum(word => word.count_ones())
+}
 
 pub fn Levels.lowest(self) -> u8? {
+  claim if result is some(level) { @has(level) }
+
   at = try @words.find_where(word => word != 0)
   u8(at * 64 + @words[at].trailing_zeros())
 }
 
 // Whether any two of the levels differ only in their lowest bit.
 pub fn Levels.has_twins(self) -> Bool {
+  claim if result {
+    any level: u8 { @has(level) and @has(level ^ 1) }
+  }
+
+  prove every i in 0..4 {
+    if (@words[i] & (@words[i] >> 1) & 0x5555_5555_5555_5555) != 0 {
+      any level: u8 { @has(level) and @has(level ^ 1) }
+    }
+  } by {
+    twin_in_word(self, i)
+  }
+
   @words.any(word => (word & (word >> 1) & 0x5555_5555_5555_5555) != 0)
 }
 
@@ -32,6 +63,7 @@ pub spec fn Levels.is_within(self, other: Levels) -> Bool {
 }
 
 pub fn Levels.add_all(edit self, other: Levels) {
+  claim every level: u8 { @has(level) == ((old self).has(level) or other.has(level)) }
   claim every bound: Levels {
     @is_within(bound) == ((old self).is_within(bound) and other.is_within(bound))
   }
@@ -41,8 +73,11 @@ pub fn Levels.add_all(edit self, other: Levels) {
 
 // Returns how many of these levels aren't in `other`.
 pub fn Levels.count_outside(self, other: Levels) -> Size {
+  claim result == range_list(0, 256).count(i => @has(u8(i)) and not other.has(u8(i)))
   claim (result == 0) == @is_within(other)
 
+  proof count_outside_by_level(self, other)
+  proof none_outside(self, other)
   var count = 0
   for i in 0..4 { count += (@words[i] & ~other.words[i]).count_ones() }
   count
