@@ -70,6 +70,10 @@ pub spec fn shows(levels: Levels, stretch: Stretch) -> Bool {
     and not stretch.is_outdone(levels)
 }
 
+pub spec fn has_full_depth(levels: Levels) -> Bool {
+  levels.count() >= 4 and every stretch: Stretch { not stretch.fits(levels) }
+}
+
 pub fn Stretch.allows(self, level: u8) -> Bool {
   claim result == @makes(level)
 
@@ -142,8 +146,7 @@ pub fn read(levels: Levels) -> Reading {
   }
 
   claim if result is :stretched(shown) { shown.size > 0 }
-  claim (result is :full_depth)
-    == (levels.count() >= 4 and every stretch: Stretch { not stretch.fits(levels) })
+  claim (result is :full_depth) == has_full_depth(levels)
 
   count = levels.count()
   if count < min_levels { return :unclear }

@@ -1,4 +1,6 @@
 // What a tile shows, in a form that's the same for stretched colors and for repeated pixels.
+part proofs/signs
+
 import ./depth { Stretch }
 import ./picture { Format }
 import ./repeats { Scale }
@@ -15,9 +17,24 @@ pub fn aspects(format: Format) -> List<Aspect> {
   List.filled_by(format.colors, color => Aspect.depth(color)) + [:columns, :rows]
 }
 
+// A flat tile shows nothing. Any other shows just the stretches that its levels do, and only in
+// that color's depth.
+pub spec fn are_shown_by(shown: [Pattern], tile: Tile, aspect: Aspect) -> Bool {
+  opaque
+  if tile.is_flat() { return shown.size == 0 }
+  :depth(color) = aspect else return every pattern in shown { pattern is not :stretched(_) }
+  levels = tile.levels.get(color) else return false
+  (every stretch: Stretch {
+    shown.has(:stretched(stretch)) == depth.shows(levels, stretch)
+  })
+    and shown.has(:no_sign) == depth.has_full_depth(levels)
+    and every pattern in shown { pattern is not :enlarged(_) }
+}
+
 // Returns each pattern that would explain the tile, and none if the tile can't tell.
 pub fn patterns(tile: Tile, aspect: Aspect) -> List<Pattern> {
   claim if tile.is_flat() { result.is_empty() }
+  claim are_shown_by(result, tile, aspect)
 
   if tile.is_flat() { return [] }
   match aspect {
@@ -28,6 +45,13 @@ pub fn patterns(tile: Tile, aspect: Aspect) -> List<Pattern> {
 }
 
 fn depth_patterns(reading: depth.Reading) -> List<Pattern> {
+  claim every stretch: Stretch {
+    result.has(:stretched(stretch)) == (reading is :stretched(all) and all.has(stretch))
+  }
+
+  claim result.has(:no_sign) == (reading is :full_depth)
+  claim every pattern in result { pattern is not :enlarged(_) }
+
   match reading {
     :unclear => []
     :full_depth => [:no_sign]
@@ -45,6 +69,9 @@ fn repeat_patterns(reading: repeats.Reading) -> List<Pattern> {
 
 // Whether this pattern could have made a tile that shows those.
 pub fn Pattern.explains(self, shown: [Pattern]) -> Bool {
+  claim if shown.has(self) { result }
+  claim if self is not :enlarged(_) { result == shown.has(self) }
+
   shown.any(other => match (self, other) {
     (:enlarged(a), :enlarged(b)) => a.agrees_with(b)
     else => self == other
@@ -64,6 +91,7 @@ table tie_rank(pattern: Pattern) -> Int {
 // What each of many tiles shows. There are few different lists of patterns, however many tiles
 // there are, so each list is kept once, in the order that they were met.
 pub type Showings { lists: List<List<Pattern>> = [], list_numbers: List<u16> = [] }
+  claim every number in @list_numbers { number < @lists.size }
 
 pub fn Showings.size(self) -> Size { @list_numbers.size }
 pub fn Showings.at(self, index: Size) -> [Pattern] { @lists[@list_numbers[index]] }
@@ -79,18 +107,20 @@ pub fn Showings.of(measured: [Tile], aspect: Aspect) -> Showings {
     if tile.is_flat() { result.at(i).size == 0 }
   }
 
+  claim every i, tile in measured { are_shown_by(result.at(i), tile, aspect) }
+
   var showings = Showings {}, numbers = Map<List<Pattern>, u16>(), number = u16(0)
   showings.list_numbers.reserve(measured.size)
   for index, tile in measured {
     invariant every list: List<Pattern> {
       if numbers.get(list) is some(known) {
-        known < showings.lists.size and showings.lists[known].size == list.size
+        known < showings.lists.size and identical(showings.lists[known], list)
       }
     }
 
     invariant every i in 0..index {
       showings.list_numbers[i] < showings.lists.size
-        and if measured[i].is_flat() { showings.at(i).size == 0 }
+        and are_shown_by(showings.at(i), measured[i], aspect)
     }
 
     // A tile usually shows the same as the one before.
@@ -106,26 +136,121 @@ pub fn Showings.of(measured: [Tile], aspect: Aspect) -> Showings {
   showings
 }
 
+pub spec fn Showings.shows(self, index: Int, pattern: Pattern) -> Bool {
+  0 <= index < @size() and @at(index).has(pattern)
+}
+
+pub spec fn Showings.is_explained(self, index: Int, pattern: Pattern) -> Bool {
+  0 <= index < @size() and pattern.explains(@at(index))
+}
+
+// One of these tiles shows the choice, and none shows a pattern that explains more of them. A tile
+// that shows nothing has no part in either.
+pub spec fn Showings.is_commonest(self, choice: Pattern?, among: [Size]) -> Bool {
+  opaque
+  (if choice is some(chosen) {
+    any i in among { @shows(i, chosen) }
+  })
+    and every i in among {
+      every rival: Pattern {
+        if @shows(i, rival) {
+          choice is some(chosen) and @votes(rival, among) <= @votes(chosen, among)
+        }
+      }
+    }
+}
+
+pub spec fn Showings.votes(self, pattern: Pattern, among: [Size]) -> Int {
+  among.count(i => @is_explained(i, pattern))
+}
+
 // Returns the pattern that explains the most of the tiles in `among`.
 pub fn Showings.commonest(self, among: [Size]) -> Pattern? {
+  claim @is_commonest(result, among)
+
   var counts = List.filled(@lists.size, 0), met = List<u16>()
-  for index in among {
+  for done, index in among {
+    invariant counts.size == @lists.size and every count in counts { count >= 0 }
+    invariant every number in met { number < @lists.size and counts[number] > 0 }
+    invariant every number: u16 {
+      if number < @lists.size { met.count_of(number) == Int(counts[number] > 0) }
+    }
+
+    invariant every i in among[..done] { i < @size() and met.has(@list_numbers[i]) }
+    invariant every number in met {
+      any i in among { i < @size() and @list_numbers[i] == number }
+    }
+
+    invariant every pattern: Pattern {
+      met_votes(pattern, @lists, met, counts) == @votes(pattern, among[..done])
+    }
+
     number = @list_numbers[index]
+    spec (met_before, counts_before) = (met, counts)
     if counts[number] == 0 { met.push(number) }
     counts[number] += 1
+    prove every pattern: Pattern {
+      met_votes(pattern, @lists, met, counts)
+        == met_votes(pattern, @lists, met_before, counts_before)
+          + Int(pattern.explains(@lists[number]))
+    } by {
+      one_more_vote(pattern, @lists, met_before, counts_before, number)
+    }
   }
 
-  commonest(met.map(number => (@lists[number][..], counts[number])))
+  tally = met.map(number => (@lists[number][..], counts[number]))
+  prove every pattern: Pattern {
+    tally_votes(pattern, tally) == met_votes(pattern, @lists, met, counts)
+  } by {
+    same_votes(pattern, tally, @lists, met, counts)
+  }
+
+  commonest(tally)
 }
 
 // Given how many tiles show each list of patterns, returns the pattern that explains the most of
 // them. A tie goes by `tie_rank`, and then to the first.
 fn commonest(tally: [([Pattern], Int)]) -> Pattern? {
+  claim if result is some(chosen) {
+    any entry in tally { entry.0.has(chosen) }
+  }
+
+  claim every entry in tally {
+    every rival in entry.0 {
+      tally_votes(rival, tally)
+        <= if result is some(chosen) { tally_votes(chosen, tally) } else { 0 }
+    }
+  }
+
   var best: Pattern? = none, best_count = 0
-  for (candidates, _) in tally {
-    for candidate in candidates {
+  for done, (candidates, _) in tally {
+    invariant if best is some(chosen) {
+      best_count == tally_votes(chosen, tally) and any entry in tally { entry.0.has(chosen) }
+    } else {
+      best_count == 0
+    }
+
+    invariant every entry in tally[..done] {
+      every rival in entry.0 { tally_votes(rival, tally) <= best_count }
+    }
+
+    for tried, candidate in candidates {
+      invariant if best is some(chosen) {
+        best_count == tally_votes(chosen, tally) and any entry in tally { entry.0.has(chosen) }
+      } else {
+        best_count == 0
+      }
+
+      invariant every entry in tally[..done] {
+        every rival in entry.0 { tally_votes(rival, tally) <= best_count }
+      }
+
+      invariant every rival in candidates[..tried] { tally_votes(rival, tally) <= best_count }
+
       var count = 0
-      for (others, tile_count) in tally {
+      for added, (others, tile_count) in tally {
+        invariant count == tally_votes(candidate, tally[..added])
+
         if candidate.explains(others) { count += tile_count }
       }
 
