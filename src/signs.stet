@@ -13,7 +13,19 @@ pub type Pattern = no_sign | stretched(Stretch) | enlarged(Scale)
 
 pub fn Aspect.is_depth(self) -> Bool { self is :depth(_) }
 
+// Where it is in `aspects`. A color that the format doesn't have is nowhere.
+pub spec fn Aspect.position(self, format: Format) -> Int {
+  match self {
+    :depth(color) => if color < format.colors { color } else { -1 }
+    :columns => format.colors
+    :rows => format.colors + 1
+  }
+}
+
 pub fn aspects(format: Format) -> List<Aspect> {
+  claim result.size == format.colors + 2
+  claim every k, aspect in result { aspect.position(format) == k }
+
   List.filled_by(format.colors, color => Aspect.depth(color)) + [:columns, :rows]
 }
 
@@ -146,7 +158,7 @@ pub spec fn Showings.is_explained(self, index: Int, pattern: Pattern) -> Bool {
 
 // One of these tiles shows the choice, and none shows a pattern that explains more of them. A tile
 // that shows nothing has no part in either.
-pub spec fn Showings.is_commonest(self, choice: Pattern?, among: [Size]) -> Bool {
+pub spec fn Showings.is_commonest(self, choice: Pattern?, among: [Int]) -> Bool {
   opaque
   (if choice is some(chosen) {
     any i in among { @shows(i, chosen) }
@@ -160,7 +172,7 @@ pub spec fn Showings.is_commonest(self, choice: Pattern?, among: [Size]) -> Bool
     }
 }
 
-pub spec fn Showings.votes(self, pattern: Pattern, among: [Size]) -> Int {
+pub spec fn Showings.votes(self, pattern: Pattern, among: [Int]) -> Int {
   among.count(i => @is_explained(i, pattern))
 }
 

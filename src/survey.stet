@@ -1,9 +1,12 @@
 // Compares each tile with what most of the picture shows.
+part proofs/survey
+
 import parallel
+import ./depth { Stretch }
 import ./levels { Levels }
-import ./picture { Shape }
+import ./picture { Picture, Shape }
 import ./signs { Aspect, Pattern, Showings }
-import ./tiles { Grid, Tile }
+import ./tiles { Area, Grid, Tile }
 
 pub data Comparison {
   aspect: Aspect,
@@ -16,18 +19,53 @@ pub data Comparison {
 // its depth or about its repeats. So it can't be called like the rest.
 pub type Standing = flat | unclear | usual | odd_depth | odd_repeats | odd_both
 
-pub data Survey {
-  grid: Grid,
-  tiles: List<Tile>,
-  comparisons: List<Comparison>,
-  standings: List<Standing>,
+pub type Survey {
+  pub readonly grid: Grid,
+  pub readonly tiles: List<Tile>,
+  pub readonly comparisons: List<Comparison>,
+  pub readonly standings: List<Standing>,
 }
+  claim @standings.size == @tiles.size
+  // Each color's depth is compared once, and so are the columns and the rows.
+  claim @comparisons.size == @grid.shape.format.colors + 2
+  claim every k, comparison in @comparisons { comparison.aspect.position(@grid.shape.format) == k }
+  claim every comparison in @comparisons { comparison.is_of(@tiles) }
+  // A flat tile is marked. A tile is flagged exactly when it differs in some aspect.
+  claim every i, tile in @tiles { (@standings[i] is :flat) == tile.is_flat() }
+  claim every i, standing in @standings {
+    standing.is_flagged() == any each in @comparisons { each.finds_odd(i) }
+  }
+  claim every i, standing in @standings {
+    (standing is :odd_depth | :odd_both)
+      == any each in @comparisons { each.aspect.is_depth() and each.finds_odd(i) }
+  }
 
 pub fn Standing.is_flagged(self) -> Bool { self is :odd_depth | :odd_repeats | :odd_both }
+
+// It has what each of these tiles shows, what most of them do, and the levels that they have.
+pub spec fn Comparison.is_of(self, measured: [Tile]) -> Bool {
+  @shown.size() == measured.size
+    and (every i, tile in measured { signs.are_shown_by(@shown.at(i), tile, @aspect) })
+    and @shown.is_commonest(@usual, range_list(0, measured.size))
+    and if @aspect is :depth(color) { are_all_levels(@all_levels, measured, color) }
+}
+
+// The tile shows something, but neither the usual pattern nor a stretch that fits every tile.
+pub spec fn Comparison.finds_odd(self, index: Int) -> Bool {
+  0 <= index < @shown.size()
+    and @shown.at(index).size > 0
+    and @usual is some(usual)
+    and not @shown.is_explained(index, usual)
+    and every pattern in @shown.at(index) {
+      if pattern is :stretched(stretch) { not stretch.fits(@all_levels) }
+    }
+}
 
 pub fn Comparison.is_informative(self, index: Size) -> Bool { not @shown.at(index).is_empty() }
 
 pub fn Comparison.differs(self, index: Size) -> Bool {
+  claim result == @finds_odd(index)
+
   @is_informative(index)
     and @usual is some(usual)
     and not usual.explains(@shown.at(index))
@@ -42,68 +80,122 @@ fn Comparison.could_make_all(self, pattern: Pattern) -> Bool {
 
 // `measured` has every tile of a picture with this shape.
 pub fn of(shape: Shape, take measured: List<Tile>) -> Survey {
-  claim result.standings.size == result.tiles.size
-
-  // A flat tile is marked, and shows no pattern that could be counted.
-  claim every i, tile in result.tiles { (result.standings[i] is :flat) == tile.is_flat() }
-  claim every comparison in result.comparisons { ignores_flat(comparison, result.tiles) }
-
-  // A tile is flagged exactly when it differs in some aspect.
-  claim every i, standing in result.standings {
-    standing.is_flagged() == result.comparisons.any(each => each.differs(i))
-  }
+  claim result.grid.shape == shape and result.tiles == old measured
 
   comparisons = parallel.map(signs.aspects(shape.format), aspect => compare(measured, aspect))
   standings = List.filled_by(measured.size, i => standing(measured[i], i, comparisons))
   Survey { grid: Grid { shape }, tiles: measured, comparisons, standings }
 }
 
-spec fn ignores_flat(comparison: Comparison, measured: [Tile]) -> Bool {
-  comparison.shown.size() == measured.size and every i, tile in measured {
-    if tile.is_flat() { comparison.shown.at(i).size == 0 }
+// Rule 2 of NOTES.md. A tile is marked as flat exactly when its pixels are. It's then not flagged,
+// shows no pattern, and has no vote on the usual one.
+pub proof fn flat_is_no_evidence(survey: Survey, picture: Picture, index: Size) {
+  require tiles.describe(survey.tiles, picture),
+    survey.grid.shape == picture.shape,
+    index < survey.tiles.size
+  claim (survey.standings[index] is :flat) == tiles.is_flat_in(picture, survey.grid.area(index))
+  claim if survey.standings[index] is :flat {
+    every comparison in survey.comparisons {
+      comparison.shown.at(index).size == 0
+        and not comparison.finds_odd(index)
+        and every pattern: Pattern { not comparison.shown.is_explained(index, pattern) }
+    }
+  }
+
+  tiles.flatness_is_the_pixels(survey.tiles[index], picture, survey.grid.area(index))
+}
+
+// Rule 7 of NOTES.md. If each color of the whole picture was made by a stretch, a tile is flagged
+// for depth only if a stretch from a smaller depth could have made one of its colors.
+pub proof fn one_stretch_is_no_patch(
+  survey: Survey,
+  picture: Picture,
+  stretches: [Stretch],
+  index: Size,
+) {
+  require tiles.describe(survey.tiles, picture),
+    survey.grid.shape == picture.shape,
+    index < survey.tiles.size
+  require stretches.size == picture.shape.format.colors
+  require every color, stretch in stretches { is_made_by(picture, color, stretch) }
+  claim if survey.standings[index] is :odd_depth | :odd_both {
+    any color, stretch in stretches {
+      fits_smaller_depth(picture, survey.grid.area(index), color, stretch)
+    }
+  }
+
+  prove every each in survey.comparisons {
+    if each.aspect is :depth(color) and each.finds_odd(index) {
+      color < stretches.size
+        and fits_smaller_depth(picture, survey.grid.area(index), color, stretches[color])
+    }
+  } by {
+    if each.aspect is :depth(color) {
+      fits_every_tile(survey.tiles, picture, color, stretches[color])
+      odd_tile_is_outdone(each, survey.tiles, color, stretches[color], index)
+      outdone_in_pixels(
+        survey.tiles[index],
+        picture,
+        survey.grid.area(index),
+        color,
+        stretches[color],
+      )
+    }
+  }
+}
+
+pub spec fn is_made_by(picture: Picture, color: Int, stretch: Stretch) -> Bool {
+  every y in 0..picture.shape.height {
+    every x in 0..picture.shape.width { stretch.makes(picture.sample(x, y, color)) }
+  }
+}
+
+pub spec fn fits_smaller_depth(picture: Picture, area: Area, color: Int, than: Stretch) -> Bool {
+  any smaller: Stretch {
+    smaller.low_bits() > than.low_bits() and every level: u8 {
+      if tiles.has_level(picture, area, color, level) { smaller.makes(level) }
+    }
   }
 }
 
 fn compare(measured: [Tile], aspect: Aspect) -> Comparison {
-  claim ignores_flat(result, measured)
+  claim result.aspect == aspect and result.is_of(measured)
 
   // A tile differs in depth only if each stretch that it shows misfits some tile that isn't flat.
   claim every i in 0..measured.size {
     every pattern in result.shown.at(i) {
-      if aspect is :depth(color) and pattern is :stretched(stretch) and result.differs(i) {
-        any tile in measured {
-          not tile.is_flat() and stretch.misfits(tile.levels[color]) > 0
-        }
+      if aspect is :depth(color) and pattern is :stretched(stretch) and result.finds_odd(i) {
+        any tile in measured { not tile.is_flat() and not stretch.fits(tile.levels[color]) }
       }
     }
   }
 
   shown = Showings.of(measured, aspect)
+  every_tile = List.filled_by(measured.size, i => Size(i))
+  prove every_tile == range_list(0, measured.size)
   Comparison {
     aspect,
-    usual: shown.commonest(List.filled_by(measured.size, i => Size(i))),
+    usual: shown.commonest(every_tile),
     shown,
     all_levels: all_levels(measured, aspect),
   }
 }
 
-spec fn are_within(measured: [Tile], color: Size, bound: Levels) -> Bool {
-  every tile in measured {
-    tile.is_flat() or tile.levels.get(color) is some(levels) and levels.is_within(bound)
+// These are exactly the levels of the tiles that aren't flat.
+pub spec fn are_all_levels(all: Levels, measured: [Tile], color: Size) -> Bool {
+  every level: u8 {
+    all.has(level) == any tile in measured { not tile.is_flat() and tile.has(color, level) }
   }
 }
 
 fn all_levels(measured: [Tile], aspect: Aspect) -> Levels {
-  // These are exactly the levels of the tiles that aren't flat.
-  claim if aspect is :depth(color) {
-    every bound: Levels {
-      result.is_within(bound) == are_within(measured, color, bound)
-    }
-  }
+  claim if aspect is :depth(color) { are_all_levels(result, measured, color) }
 
   var levels = Levels {}
   :depth(color) = aspect else return levels
-  for tile in measured {
+  for done, tile in measured {
+    invariant are_all_levels(levels, measured[..done], color)
+
     if not tile.is_flat() { levels.add_all(tile.levels[color]) }
   }
 
@@ -111,6 +203,13 @@ fn all_levels(measured: [Tile], aspect: Aspect) -> Levels {
 }
 
 fn standing(tile: Tile, index: Size, comparisons: [Comparison]) -> Standing {
+  claim (result is :flat) == tile.is_flat()
+  claim if not tile.is_flat() {
+    result.is_flagged() == (any each in comparisons { each.finds_odd(index) })
+      and (result is :odd_depth | :odd_both)
+        == any each in comparisons { each.aspect.is_depth() and each.finds_odd(index) }
+  }
+
   if tile.is_flat() { return :flat }
 
   in_depth = comparisons.any(each => each.aspect.is_depth() and each.differs(index))

@@ -28,6 +28,10 @@ pub data Tile { columns: Lines, rows: Lines, levels: [Levels; max_colors] }
 
 pub fn Tile.is_flat(self) -> Bool { @columns.sharp_changes == 0 and @rows.sharp_changes == 0 }
 
+pub spec fn Tile.has(self, color: Int, level: u8) -> Bool {
+  @levels.get(color) is some(levels) and levels.has(level)
+}
+
 // A rectangle of pixels.
 pub data Area { left: Size, top: Size, width: Size, height: Size }
 

@@ -1,0 +1,64 @@
+// The steps from a picture's pixels to its tiles' levels and back, for `one_stretch_is_no_patch`.
+part of survey
+
+proof fn fits_every_tile(measured: [Tile], picture: Picture, color: Size, stretch: Stretch) {
+  require tiles.describe(measured, picture), color < 3, is_made_by(picture, color, stretch)
+  claim every tile in measured { stretch.fits(tile.levels[color]) }
+
+  prove every i, tile in measured { stretch.fits(tile.levels[color]) } by {
+    fits_tile(tile, picture, Grid { shape: picture.shape }.area(i), color, stretch)
+  }
+}
+
+proof fn fits_tile(tile: Tile, picture: Picture, area: Area, color: Size, stretch: Stretch) {
+  require tile.describes(picture, area),
+    area.is_tile_of(picture.shape),
+    color < 3,
+    is_made_by(picture, color, stretch)
+  claim stretch.fits(tile.levels[color])
+
+  prove every y in 0..area.height {
+    every x in 0..area.width { stretch.makes(tiles.level_at(picture, area, x, y, color)) }
+  }
+}
+
+proof fn odd_tile_is_outdone(
+  comparison: Comparison,
+  measured: [Tile],
+  color: Size,
+  stretch: Stretch,
+  index: Size,
+) {
+  require comparison.is_of(measured),
+    comparison.aspect == :depth(color),
+    color < 3,
+    comparison.finds_odd(index)
+  require every tile in measured { stretch.fits(tile.levels[color]) }
+  claim stretch.is_outdone(measured[index].levels[color])
+
+  levels = measured[index].levels[color]
+  shown = comparison.shown.at(index)
+  prove signs.are_shown_by(shown, measured[index], :depth(color))
+  prove stretch.fits(comparison.all_levels) and stretch.fits(levels)
+  prove not shown.has(:stretched(stretch)) and shown.has(shown[0])
+  prove shown[0] is :stretched(_)
+  if shown[0] is :stretched(other) {
+    prove depth.shows(levels, other) and not depth.shows(levels, stretch)
+    prove other.low_bits() > stretch.low_bits()
+  }
+}
+
+proof fn outdone_in_pixels(
+  tile: Tile,
+  picture: Picture,
+  area: Area,
+  color: Size,
+  stretch: Stretch,
+) {
+  require tile.describes(picture, area), color < 3, stretch.is_outdone(tile.levels[color])
+  claim fits_smaller_depth(picture, area, color, stretch)
+
+  prove every level: u8 {
+    tile.levels[color].has(level) == tiles.has_level(picture, area, color, level)
+  }
+}
