@@ -3,6 +3,11 @@ import ./samples { History, survey_of }
 
 fn regions_in(plan: Str) -> List<Region> { find(survey_of(samples.collage(plan))) }
 
+// All of each finding but the field that only proofs have, which `==` refuses.
+fn compared(findings: [Finding]) -> List<(Aspect, Pattern, Size, Size, Counts)> {
+  findings.map(each => (each.aspect, each.pattern, each.tiles, each.pixels, each.counts))
+}
+
 test "tiles join at corners but not around an edge, and the largest region is first" {
   found = regions_in("...z|z...|.z..")
   expect found.map(region => region.members) == [[4, 9], [3]]
@@ -28,7 +33,8 @@ test "a region's counts, worked by hand" {
     counts: :levels(sixteenths),
   }
 
-  expect region.findings == [zeroed, doubled, Finding { ..doubled, aspect: :rows }]
+  expect compared(region.findings)
+    == compared([zeroed, doubled, Finding { ..doubled, aspect: :rows }])
 }
 
 test "a region at the picture's edge has only the pixels that are there" {
