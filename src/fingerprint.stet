@@ -24,6 +24,10 @@ const saved_size_at = 34
 // `sha256` is in hex. A checkpoint is eight words, each with its high byte first.
 pub data Fingerprint { sha256: Text, checkpoints: List<u8> = [] }
 
+pub spec fn is_hex(text: [u8]) -> Bool {
+  every byte in text { byte is '0'..='9' | 'a'..='f' }
+}
+
 pub type Hasher { hash: Sha256, checkpoints: List<u8> = [] }
 
 pub fn Hasher.new() -> Hasher { Hasher { hash: Sha256.new() } }
@@ -39,6 +43,8 @@ pub fn Hasher.add_segment(edit self, bytes: [u8]) {
 }
 
 pub fn Hasher.finish(self) -> Fingerprint {
+  claim is_hex(result.sha256)
+
   Fingerprint { sha256: codec.hex(@hash.digest()), checkpoints: @checkpoints }
 }
 

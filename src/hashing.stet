@@ -78,6 +78,8 @@ pub fn run<R: Copy + Owned, E: Copy>(file: Source, job: concurrent fn() -> R fai
 
 // Hashes the rest of the file.
 pub fn finish(file: Source) -> Fingerprint {
+  claim if succeeds { fingerprint.is_hex(result.sha256) }
+
   hasher = Hashing.resume(1)
   _ = cores.map([true, false], is_first => if is_first {
     hash(file, hasher)

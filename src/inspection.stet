@@ -27,6 +27,10 @@ fn TileList.take_all(edit self) -> List<Tile> { replace(edit @tiles, []) }
 // Saves the PNG files in `out`, and returns the report. Every step goes through `hashing`, even one
 // that's a single job, so that the hash never stands still.
 pub fn run(original: Source, bands: Bands, out: io.Folder) -> (Text, Fingerprint) {
+  claim if succeeds {
+    report.gives_no_verdict(result.0) and result.0.ends_with(report.caveat)
+  }
+
   grid = Grid { shape: original.shape }
   blank = Tile { columns: Lines { count: 1 }, rows: Lines { count: 1 }, levels: [Levels {}; 3] }
   with Hashing = hashing.start(original),

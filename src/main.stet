@@ -9,6 +9,7 @@ import ./folder
 import ./inspection
 import ./joining
 import ./picture { Format, Shape, Side }
+import ./report
 import ./source { Source }
 
 // Separates a picture into bit planes, and finds regions with stretched colors or repeated pixels.
@@ -61,6 +62,10 @@ fn inspect(original: Source, path: Path) {
   // Nothing is saved until the folder has been locked and found to be empty.
   claim before io.Folder.save(_, _) { folder.reserve returned _ }
   claim before draft.create(_, _) { folder.reserve returned _ }
+
+  // Neither the report that's saved nor the one that's printed gives a verdict.
+  claim before folder.save_report(_, text) { report.gives_no_verdict(text) }
+  claim before io.write_stdout(text) { report.gives_no_verdict(text) }
 
   out = io.Folder.open_or_create(path)
   _lock = folder.reserve(out)

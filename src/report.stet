@@ -1,4 +1,7 @@
 // Words the report. It gives counts and says what differs, and draws no conclusion from them.
+part proofs/report
+
+import ./fingerprint { is_hex }
 import ./levels { Levels }
 import ./picture { Format, Shape }
 import ./region_map
@@ -13,57 +16,164 @@ pub const caveat = """
 
   """
 
-// `findings` is what `word_findings` returned, which needn't wait for the digest.
-pub fn write(shape: Shape, digest: Str, findings: Str) -> Text {
-  claim result.ends_with(caveat)
-
-  "Picture: {shape.description()}\nSHA-256: {digest}\n\n{findings}\n{region_map.legend}\n{caveat}"
+// Whether any of the words that would give a verdict passes the test.
+pub spec fn any_verdict(test: fn([u8]) -> Bool) -> Bool {
+  test("genuine")
+    or test("fake")
+    or test("authentic")
+    or test("forge")
+    or test("tamper")
+    or test("original")
+    or test("real")
 }
 
-pub fn word_findings(survey: Survey, found: [Region]) -> Text {
-  var out = ""
-  add_tile_counts(edit out, survey.standings)
-  add_usual(edit out, survey)
-  if found.is_empty() { out.add("\nNo region was found to differ from the rest.\n") }
-  for i, region in found { add_region(edit out, survey, i + 1, region) }
-  out
+// Rule 5 of NOTES.md. None of those words is in the text, in capitals or as part of a longer one.
+pub spec fn gives_no_verdict(text: [u8]) -> Bool {
+  every at in 0..text.size {
+    not any_verdict(word => at + word.size <= text.size and agrees_at(text, at, word))
+  }
 }
 
-fn add_tile_counts(edit out: Text, standings: [Standing]) {
-  out.add("{counted(standings.size, "tile")} of up to {tiles.side}x{tiles.side} pixels:\n")
-  out.add("  {standings.count(each => each is :flat)} flat, uninformative and never counted\n")
-  out.add("  {standings.count(each => each is :unclear)} with too little detail to tell\n")
-  out.add("  {standings.count(each => each is :usual)} like most of the picture\n")
-  out.add("  {standings.count(each => each.is_flagged())} unlike it\n")
+// If the word were put at `at`, it would agree with all of the text that it covers.
+pub spec fn agrees_at(text: [u8], at: Int, word: [u8]) -> Bool {
+  every k in max(0, -at)..min(word.size, text.size - at) { text[at + k].lower_ascii() == word[k] }
 }
 
-fn add_usual(edit out: Text, survey: Survey) {
-  out.add("\nMost of the picture:\n")
+// The body of a report, which needn't wait for the digest.
+pub type Findings { pub readonly text: Text }
+  claim is_safe(@text)
+
+pub fn write(shape: Shape, digest: Str, findings: Findings) -> Text {
+  claim result.ends_with(caveat) and result.contains(findings.text)
+  claim if is_hex(digest) { gives_no_verdict(result) }
+
+  text = "Picture: {shape.description()}\n{digest_line(digest)}\n{findings.text}\n{region_map.legend}\n{caveat}"
+  proof safe_gives_no_verdict(text)
+  text
+}
+
+fn digest_line(digest: Str) -> Text {
+  claim if is_hex(digest) { is_safe(result) }
+
+  "SHA-256: {digest}\n"
+}
+
+pub fn word_findings(survey: Survey, found: [Region]) -> Findings {
+  // Rule 4 of NOTES.md: each region is there, with its number and its counts.
+  claim every i, region in found { result.text.contains(word_region(survey, i + 1, region)) }
+
+  var text = word_tile_counts(survey.standings) + "\nMost of the picture:\n"
   for comparison in survey.comparisons {
-    out.add("  {aspect_name(survey.grid.shape.format, comparison.aspect)}: ")
-    if regions.usual_finding(survey, comparison) is some(finding) {
-      informative = counted(comparison.shown.informative_count(), "informative tile")
-      out.add("{heading(finding)}\n    {finding.tiles} of {informative}, {counts(finding, none)}\n")
-    } else {
-      out.add("no tile is informative\n")
-    }
+    invariant is_safe(text)
+
+    text.add(word_usual(survey, comparison))
   }
+
+  if found.is_empty() { text.add("\nNo region was found to differ from the rest.\n") }
+  for i, region in found {
+    invariant is_safe(text)
+    invariant every done in 0..i { text.contains(word_region(survey, done + 1, found[done])) }
+
+    add_part(edit text, word_region(survey, i + 1, region))
+  }
+
+  Findings { text }
 }
 
-fn add_region(edit out: Text, survey: Survey, number: Int, region: Region) {
-  area = region.bounds
-  out.add("\nRegion {number}: {counted(region.members.size, "tile")}")
-  out.add(" within x {area.left} to {area.left + area.width - 1}")
-  out.add(", y {area.top} to {area.top + area.height - 1}\n")
-
-  for finding in region.findings {
-    usual = survey.comparisons.first_where(each => each.aspect == finding.aspect)?.usual
-    out.add("  {aspect_name(survey.grid.shape.format, finding.aspect)}: {heading(finding)}\n")
-    out.add("    {counted(finding.tiles, "tile")}, {counts(finding, usual)}\n")
+// The proofs need to be told that adding to a text loses nothing from it.
+fn add_part(edit text: Text, part: Str) {
+  claim text == old text + part and text.contains(part)
+  claim every earlier: Text {
+    if (old text).contains(earlier) { text.contains(earlier) }
   }
+
+  text.add(part)
+}
+
+fn word_tile_counts(standings: [Standing]) -> Text {
+  claim is_safe(result)
+
+  var text = "{counted(standings.size, "tile")} of up to {tiles.side}x{tiles.side} pixels:\n"
+  prove is_safe(text)
+  add_tally(
+    edit text,
+    standings.count(each => each is :flat),
+    "flat, uninformative and never counted\n",
+  )
+  add_tally(
+    edit text,
+    standings.count(each => each is :unclear),
+    "with too little detail to tell\n",
+  )
+  add_tally(edit text, standings.count(each => each is :usual), "like most of the picture\n")
+  add_tally(edit text, standings.count(each => each.is_flagged()), "unlike it\n")
+  text
+}
+
+fn add_tally(edit text: Text, count: Size, kind: Str) {
+  proved require is_safe(text), is_safe(kind)
+  claim is_safe(text)
+
+  text.add("  {count} {kind}")
+}
+
+fn word_usual(survey: Survey, comparison: Comparison) -> Text {
+  claim is_safe(result)
+
+  name = aspect_name(survey.grid.shape.format, comparison.aspect)
+  finding =
+    regions.usual_finding(survey, comparison) else return "  {name}: no tile is informative\n"
+  informative = counted(comparison.shown.informative_count(), "informative tile")
+  var text = "  {name}: {heading(finding)}\n"
+  prove is_safe(text)
+  text.add("    {finding.tiles} of {informative}, ")
+  prove is_safe(text)
+  text.add("{counted(finding.pixels, "pixel")}; {details(finding, none)}\n")
+  text
+}
+
+fn word_region(survey: Survey, number: Int, region: Region) -> Text {
+  claim is_safe(result)
+  claim every finding in region.findings { result.contains(word_finding(survey, finding)) }
+
+  area = region.bounds
+  var text = "\nRegion {number}: {counted(region.members.size, "tile")}"
+  text.add(" within x {span(area.left, area.width)}, y {span(area.top, area.height)}\n")
+  for i, finding in region.findings {
+    invariant is_safe(text)
+    invariant every done in 0..i { text.contains(word_finding(survey, region.findings[done])) }
+
+    add_part(edit text, word_finding(survey, finding))
+  }
+
+  text
+}
+
+fn span(first: Size, size: Size) -> Text {
+  claim is_safe(result)
+
+  "{first} to {first + size - 1}"
+}
+
+fn word_finding(survey: Survey, finding: Finding) -> Text {
+  claim is_safe(result)
+  claim result.contains(
+    "\n    {counted(finding.tiles, "tile")}, {counted(finding.pixels, "pixel")}; "
+  )
+
+  usual = survey.comparisons.first_where(each => each.aspect == finding.aspect)?.usual
+  var text = "  {aspect_name(survey.grid.shape.format, finding.aspect)}: {heading(finding)}"
+  add_part(
+    edit text,
+    "\n    {counted(finding.tiles, "tile")}, {counted(finding.pixels, "pixel")}; ",
+  )
+  add_part(edit text, "{details(finding, usual)}\n")
+  text
 }
 
 fn aspect_name(format: Format, aspect: Aspect) -> Str {
+  claim is_safe(result)
+
   match aspect {
     :depth(color) => format.channel_name(color)
     :columns => "columns"
@@ -72,6 +182,8 @@ fn aspect_name(format: Format, aspect: Aspect) -> Str {
 }
 
 fn heading(finding: Finding) -> Text {
+  claim is_safe(result)
+
   match finding.counts {
     :levels(_) => depth_heading(finding.pattern)
     :lines(lines) => repeat_heading(finding.pattern, lines)
@@ -79,12 +191,14 @@ fn heading(finding: Finding) -> Text {
 }
 
 fn depth_heading(pattern: Pattern) -> Text {
+  claim is_safe(result)
+
   :stretched(stretch) = pattern else return "no sign of stretched depth"
   match stretch {
     :copied(1) => "the lowest bit copies the highest, as if stretched from 7 bits"
     :copied(bits) => "the low {bits} bits copy the high bits, as if stretched from {8 - bits} bits"
     :constant(1, value) => "the lowest bit is always {value}, as if stretched from 7 bits"
-    :constant(bits, value) => "the low {bits} bits are always {value.to_radix(2, bits)}, as if stretched from {8 - bits} bits"
+    :constant(bits, value) => "the low {bits} bits are always {figure(value.to_radix(2, bits))}, as if stretched from {8 - bits} bits"
     :rounded(bits) => "the levels are scaled and rounded, as if stretched from {8 - bits} bits"
     :rounded_down(bits) =>
       "the levels are scaled and rounded down, as if stretched from {8 - bits} bits"
@@ -92,32 +206,42 @@ fn depth_heading(pattern: Pattern) -> Text {
 }
 
 fn repeat_heading(pattern: Pattern, lines: LineCounts) -> Text {
+  claim is_safe(result)
+
   if pattern is not :enlarged(_) { return "no sign of repeated pixels" }
   factor = F64(lines.lines_in_runs) / F64(lines.runs)
-  "repeated regularly, as if enlarged about {factor.to_fixed(1)} times"
+  "repeated regularly, as if enlarged about {figure(factor.to_fixed(1))} times"
 }
 
 // `usual` is the pattern that the finding differs from, if any.
-fn counts(finding: Finding, usual: Pattern?) -> Text {
-  details = match finding.counts {
+fn details(finding: Finding, usual: Pattern?) -> Text {
+  claim is_safe(result)
+
+  match finding.counts {
     :levels(levels) => level_counts(levels, finding.pattern, usual)
     :lines(lines) => line_counts(lines)
   }
-
-  "{counted(finding.pixels, "pixel")}; {details}"
 }
 
 fn level_counts(levels: Levels, pattern: Pattern, usual: Pattern?) -> Text {
+  claim is_safe(result)
+
   var text = counted(levels.count(), "level")
   if pattern is :stretched(stretch) { text.add(", {levels.count() - stretch.misfits(levels)} fit") }
-  if usual is some(:stretched(stretch)) {
-    text.add("; the rest of the picture's pattern can't make {stretch.misfits(levels)} of them")
-  }
-
+  prove is_safe(text)
+  if usual is some(:stretched(stretch)) { text.add(misfit_note(stretch.misfits(levels))) }
   text
 }
 
+fn misfit_note(count: Size) -> Text {
+  claim is_safe(result)
+
+  "; the rest of the picture's pattern can't make {count} of them"
+}
+
 fn line_counts(lines: LineCounts) -> Text {
+  claim is_safe(result)
+
   var text = "{lines.identical} of {lines.pairs} neighboring pairs identical"
   if lines.runs > 0 {
     text.add("; {lines.lines_in_runs} lines in {lines.runs} whole runs")
@@ -126,4 +250,17 @@ fn line_counts(lines: LineCounts) -> Text {
   text
 }
 
-fn counted(count: Int, noun: Str) -> Text { "{count} {noun}{if count == 1 { "" } else { "s" }}" }
+// std's claims don't say what `to_radix` and `to_fixed` write, so it's checked as the program runs.
+fn figure(digits: Str) -> Str {
+  require every byte in digits.bytes { byte is '0'..='9' | '.' }
+  claim result == digits and is_safe(result)
+
+  digits
+}
+
+fn counted(count: Int, noun: Str) -> Text {
+  claim result.starts_with("{count} {noun}")
+  claim if is_safe(noun) { is_safe(result) }
+
+  "{count} {noun}{if count == 1 { "" } else { "s" }}"
+}
