@@ -3,12 +3,16 @@
 // A checkpoint is the hash's state after a whole segment of the file. If each segment leads from
 // the checkpoint before it to its own, and the rest of the file leads from the last one to the
 // digest, then that is the file's SHA-256. So no checkpoint is taken on trust.
+part proofs/fingerprint
+
 import codec
 import cores
 import io
 import sha256 { Sha256 }
+import system
 import ./file_parts
 import ./sha_lanes { State, block_size, lanes }
+import ./sha_standard
 
 // Saved checkpoints are of no use if this changes.
 pub const segment_size = 1 << 17
@@ -16,6 +20,7 @@ const checkpoint_size = 32
 
 // How much of each segment is in memory at a time, as it's checked.
 const step_size = 1 << 14
+const step_blocks = step_size / block_size
 
 // Where `Sha256.save_state` has the state's words, and the number of bytes that have been added.
 const saved_words_at = 2
@@ -48,13 +53,73 @@ pub fn Hasher.finish(self) -> Fingerprint {
   Fingerprint { sha256: codec.hex(@hash.digest()), checkpoints: @checkpoints }
 }
 
+// The digest is std's SHA-256 of the contents, or is what std's hash ends with when it takes over
+// from the standard's state after their whole segments. That the two agree is only tested.
+pub spec fn is_digest_of(digest: Str, contents: [u8]) -> Bool {
+  digest == codec.hex_of(sha256.sha256_of(contents)) or is_resumed_digest_of(digest, contents)
+}
+
+pub spec fn is_resumed_digest_of(digest: Str, contents: [u8]) -> Bool {
+  whole = contents.size.round_down(segment_size)
+  state = sha_standard.after_blocks(sha_lanes.first_state, contents, 0, whole / block_size)
+  whole <= 1 << 56
+    and resume(state, whole) is some(hash)
+    and digest == codec.hex_of(hash.digest_after(contents[whole..]))
+}
+
 // Whether the file has this SHA-256. Checkpoints that are missing or wrong only cost time. If the
 // work is spread over the cores, one of them first runs `meanwhile`.
 pub fn Fingerprint.matches(self, file: io.File, meanwhile: concurrent fn() fails io.Error) -> Bool {
-  if @matches_by_checkpoints(file, meanwhile) { return true }
-  var hash = Sha256.new()
-  file.read_with(chunk => hash.add(chunk))
-  codec.hex(hash.digest()) == @sha256
+  claim never uses files except [files.read, meanwhile]
+
+  // No checkpoints, however they were made, can get another file accepted.
+  claim every contents: List<u8> {
+    if succeeds and result and file_parts.holds(file.name, contents) {
+      is_digest_of(@sha256, contents)
+    }
+  }
+
+  @matches_by_checkpoints(file, meanwhile) or digest_in_order(file) == @sha256
+}
+
+fn digest_in_order(file: io.File) -> Text {
+  claim every contents: List<u8> {
+    if succeeds and io.holds(file.name, contents) {
+      result == codec.hex_of(sha256.sha256_of(contents))
+    }
+  }
+
+  var input = file.reader(), hash = Sha256.new()
+  while input.fill(1) > 0 {
+    invariant input.name == file.name and input.end == system.no_limit
+    invariant every contents: List<u8> {
+      if io.holds(file.name, contents) {
+        input.position() <= contents.size and hash.has_input(contents[..input.position()])
+      }
+    }
+
+    spec earlier = hash
+    hash.add(input.buffered())
+    prove every contents: List<u8> {
+      if io.holds(file.name, contents) {
+        hash.has_input(contents[..input.position() + input.buffered().size])
+      }
+    } by {
+      hash.add_appends_input(earlier, contents[..input.position()], input.buffered())
+      prove contents[..input.position()] + input.buffered()
+        == contents[..input.position() + input.buffered().size]
+    }
+
+    input.skip(input.buffered().size)
+  }
+
+  prove every contents: List<u8> {
+    if io.holds(file.name, contents) { hash.digest_spec() == sha256.sha256_of(contents) }
+  } by {
+    hash.digest_matches_spec(contents)
+  }
+
+  codec.hex(hash.digest())
 }
 
 fn Fingerprint.matches_by_checkpoints(
@@ -62,21 +127,24 @@ fn Fingerprint.matches_by_checkpoints(
   file: io.File,
   meanwhile: concurrent fn() fails io.Error,
 ) -> Bool {
+  claim every contents: List<u8> {
+    if succeeds and result and file_parts.holds(file.name, contents) {
+      is_resumed_digest_of(@sha256, contents)
+    }
+  }
+
   size = file.size()
   segments = size / segment_size
   if @checkpoints.size != segments * checkpoint_size { return false }
 
-  if segments > 0 {
-    verdicts = cores.map(List.filled_by(1 + segments.ceil_div(lanes), i => i - 1), group => {
-      if group >= 0 {
-        return @segments_match(file, group * lanes, min(lanes, segments - group * lanes))
-      }
-
-      meanwhile()
-      true
-    })
-
-    if verdicts.has(false) { return false }
+  if segments > 0 and not @all_segments_match(file, segments, meanwhile) { return false }
+  prove every contents: List<u8> {
+    if file_parts.holds(file.name, contents) {
+      @checkpoint(segments)
+        == sha_standard.after_blocks(sha_lanes.first_state, contents, 0, segments * segment_blocks)
+    }
+  } by {
+    groups_link_up(self, contents, segments)
   }
 
   rest = file.read_exact(segments * segment_size, size % segment_size) else return false
@@ -84,32 +152,158 @@ fn Fingerprint.matches_by_checkpoints(
   codec.hex(hash.digest_with(rest)) == @sha256
 }
 
+fn Fingerprint.all_segments_match(
+  self,
+  file: io.File,
+  segments: Size,
+  meanwhile: concurrent fn() fails io.Error,
+) -> Bool {
+  claim every contents: List<u8> {
+    if succeeds and result and file_parts.holds(file.name, contents) {
+      every group in 0..segments.ceil_div(lanes) {
+        @links_all(contents, group * lanes, min(lanes, segments - group * lanes))
+      }
+    }
+  }
+
+  groups = List.filled_by(1 + segments.ceil_div(lanes), i => i - 1)
+  verdicts = cores.map(groups, group => {
+    if group >= 0 {
+      return @segments_match(file, group * lanes, min(lanes, segments - group * lanes))
+    }
+
+    meanwhile()
+    true
+  })
+
+  prove every contents: List<u8> {
+    if file_parts.holds(file.name, contents) {
+      every Fingerprint.segments_match(_, _, first, count) returned is_linked {
+        not is_linked or @links_all(contents, first, count)
+      }
+    }
+  }
+
+  prove every i, group in groups {
+    if group >= 0 and verdicts[i] {
+      Fingerprint.segments_match(
+        first: group * lanes,
+        count: min(lanes, segments - group * lanes),
+      ) returned true
+    }
+  }
+
+  prove every group in 0..segments.ceil_div(lanes) { groups[group + 1] == group }
+  not verdicts.has(false)
+}
+
 // Whether each of `count` segments in a row leads from one checkpoint to the next.
 fn Fingerprint.segments_match(self, file: io.File, first: Size, count: Size) -> Bool {
   require count <= lanes
+  claim every contents: List<u8> {
+    if succeeds and result and file_parts.holds(file.name, contents) {
+      @links_all(contents, first, count)
+    }
+  }
 
   var states = [sha_lanes.first_state; lanes]
-  for lane in 0..count { states[lane] = @state_before(first + lane) }
+  for lane in 0..count {
+    invariant every done in 0..lane { states[done] == @checkpoint(first + done) }
+
+    states[lane] = @state_before(first + lane)
+  }
 
   // The spare block after each lane's part keeps them from competing for one set of the cache.
   var parts = List.filled(lanes * (step_size + block_size), u8(0))
-  for at in 0..segment_size by step_size {
-    for lane in 0..count {
-      edit part = parts.chunk(lane, step_size + block_size)[..step_size]
-      if not file_parts.read(file, (first + lane) * segment_size + at, edit part) { return false }
+  for step in 0..segment_size / step_size {
+    invariant parts.size == lanes * (step_size + block_size)
+    invariant every contents: List<u8> {
+      if file_parts.holds(file.name, contents) {
+        every lane in 0..count {
+          states[lane] == @state_within(contents, first + lane, step * step_blocks)
+        }
+      }
     }
 
-    sha_lanes.add_blocks(edit states, parts, step_size / block_size)
+    if not read_step(file, first * segment_size + step * step_size, count, edit parts) {
+      return false
+    }
+
+    spec earlier = states
+    sha_lanes.add_blocks(edit states, parts, step_blocks)
+    prove every contents: List<u8> {
+      if file_parts.holds(file.name, contents) {
+        every lane in 0..count {
+          states[lane] == @state_within(contents, first + lane, (step + 1) * step_blocks)
+        }
+      }
+    } by {
+      prove every lane in 0..count {
+        states[lane] == @state_within(contents, first + lane, (step + 1) * step_blocks)
+      } by {
+        more_blocks(
+          @checkpoint(first + lane),
+          contents,
+          (first + lane) * segment_size,
+          step * step_blocks,
+          parts,
+          lane * (step_size + block_size),
+          step_blocks,
+        )
+      }
+    }
   }
 
   for lane in 0..count {
+    invariant every done in 0..lane { states[done] == @checkpoint(first + done + 1) }
+
     if states[lane] != @state_before(first + lane + 1) { return false }
   }
 
   true
 }
 
+// Reads `step_size` bytes for each of the first lanes, a segment apart in the file.
+fn read_step(file: io.File, at: Size, count: Size, edit parts: [u8]) -> Bool {
+  claim every contents: List<u8> {
+    if succeeds and result and file_parts.holds(file.name, contents) {
+      every lane in 0..count {
+        are_same_bytes(
+          contents,
+          at + lane * segment_size,
+          parts,
+          lane * (step_size + block_size),
+          step_size,
+        )
+      }
+    }
+  }
+
+  for lane in 0..count {
+    invariant every contents: List<u8> {
+      if file_parts.holds(file.name, contents) {
+        every done in 0..lane {
+          are_same_bytes(
+            contents,
+            at + done * segment_size,
+            parts,
+            done * (step_size + block_size),
+            step_size,
+          )
+        }
+      }
+    }
+
+    edit part = parts.chunk(lane, step_size + block_size)[..step_size]
+    if not file_parts.read(file, at + lane * segment_size, edit part) { return false }
+  }
+
+  true
+}
+
 fn Fingerprint.state_before(self, segment: Size) -> State {
+  claim result == @checkpoint(segment)
+
   var state = sha_lanes.first_state
   if segment == 0 { return state }
   for i in 0..8 {
