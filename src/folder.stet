@@ -45,8 +45,13 @@ pub fn reserve(folder: io.Folder) -> io.Lock {
 }
 
 fn sha256_of(header: [u8], pixels: [u8]) -> Text {
+  claim result == codec.hex_of(sha256.sha256_of(header + pixels))
+
   var hash = sha256.Sha256.new()
+  spec empty = hash
   hash.add(header)
+  proof hash.add_appends_input(empty, [], header)
+  proof hash.digest_after_matches_spec(header, pixels)
   codec.hex(hash.digest_with(pixels))
 }
 
@@ -163,6 +168,10 @@ pub fn read_manifest(folder: io.Folder) -> Manifest {
 // Returns the file that the folder's planes were split from. This is the plain way, which has the
 // whole picture in memory, and takes planes however they're cut into chunks.
 pub fn recombine(folder: io.Folder, manifest: Manifest) -> Picture {
+  claim if succeeds {
+    codec.hex_of(sha256.sha256_of(result.header + result.pixels)) == manifest.sha256
+  }
+
   pixels = read_planes(folder, manifest.shape).join()
   if sha256_of(manifest.header, pixels) != manifest.sha256 { fail Unjoinable.not_the_original }
   Picture { shape: manifest.shape, header: manifest.header, pixels }

@@ -1,6 +1,8 @@
 // The command line of bitplanes, the picture bit plane inspector.
 import cli
+import codec
 import io
+import sha256
 import system
 import ./bands
 import ./draft
@@ -78,10 +80,38 @@ fn inspect(original: Source, path: Path) {
 }
 
 fn join(path: Path, out: Path) {
-  // A draft gets its name only after its SHA-256 has matched.
-  claim before draft.Draft.publish(_) {
-    last fingerprint.Fingerprint.matches(_, _, _) returned true
+  // A draft gets its name only after it has matched the manifest's SHA-256, and isn't written to
+  // once that check has begun.
+  claim before draft.Draft.publish(joined) {
+    any folder.read_manifest(_) returned manifest {
+      last fingerprint.Fingerprint.matches(expected, file, _) returned true
+        and expected.sha256 == manifest.sha256
+        and file.name == joined.file.name
+    }
   }
+
+  claim before io.File.write_at(_, _, _) { fingerprint.Fingerprint.matches never called }
+
+  // The plain way saves only bytes that have that SHA-256.
+  claim before io.save_new(_, bytes, _) {
+    any folder.read_manifest(_) returned manifest {
+      codec.hex_of(sha256.sha256_of(bytes)) == manifest.sha256
+    }
+  }
+
+  // It succeeds only by one of those two, and has no other way to make a file.
+  claim if succeeds { draft.Draft.publish returned _ or io.save_new returned _ }
+  claim never uses files except [
+    files.read,
+    draft.create_at,
+    draft.Draft.reserve,
+    draft.Draft.publish,
+    io.File.write_at,
+    io.File.sync,
+    io.save_new,
+    io.sync_parent,
+    system.Disk.unlink,
+  ]
 
   from = io.Folder.open_to_read(path)
   manifest = folder.read_manifest(from)
