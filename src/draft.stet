@@ -9,6 +9,9 @@ pub unique type Draft { pub readonly file: io.File, id: FileId, parent: OpenFile
 
 // Keep the folder open for as long as the draft.
 pub fn create(folder: io.Folder, name: Str) -> Draft {
+  claim never uses files except [files.read, Disk.draft, Disk.unlink]
+  claim before Disk.draft(_, _, replaces, _) { replaces is :nothing }
+
   match Disk.draft(folder.handle, name, :nothing, none) {
     :ok(handle) => Draft { id: handle.id(), file: io.File.of(handle, folder.name_of(name)) }
     :failed(reason) => fail folder.error(name, reason)
@@ -16,6 +19,9 @@ pub fn create(folder: io.Folder, name: Str) -> Draft {
 }
 
 pub fn create_at(path: Path) -> Draft {
+  claim never uses files except [files.read, Disk.open_to_change, Disk.draft, Disk.unlink]
+  claim before Disk.draft(_, _, replaces, _) { replaces is :nothing }
+
   name = path.name() else fail io.error(path, :invalid)
   if path.display().ends_with("/") { fail io.error(path, :invalid) }
   match Disk.open_to_change(:path(path)) {

@@ -144,7 +144,7 @@ pub fn Pictures.publish(self, layers: [LayerChecksums], map: [u32]) {
   @map.publish(map)
 }
 
-pub fn save_report(folder: io.Folder, text: Str) { folder.save("report.txt", text) }
+pub fn save_report(folder: io.Folder, text: Str) { folder.save_new("report.txt", text) }
 
 // Save this last, so that it's only there if the run finished.
 pub fn save_manifest(folder: io.Folder, source: Source, digest: Fingerprint) {
@@ -156,7 +156,7 @@ pub fn save_manifest(folder: io.Folder, source: Source, digest: Fingerprint) {
     checkpoints,
   }
 
-  folder.save("manifest.json", json.encode(manifest) + "\n")
+  folder.save_new("manifest.json", json.encode(manifest) + "\n")
 }
 
 pub fn read_manifest(folder: io.Folder) -> Manifest {

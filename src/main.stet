@@ -14,6 +14,26 @@ import ./picture { Format, Shape, Side }
 import ./report
 import ./source { Source }
 
+// Rule 6 of NOTES.md. A file can only be made as a draft or by `save_new`, and neither replaces
+// one. No other file can be opened for writing, so the writes and the unlink only reach drafts.
+claim never uses files except [
+  files.read,
+  io.Folder.open_or_create,
+  io.Folder.make_folders,
+  io.Folder.subfolder,
+  io.Folder.lock,
+  draft.create,
+  draft.create_at,
+  draft.Draft.reserve,
+  draft.Draft.publish,
+  system.Disk.unlink,
+  io.File.write_at,
+  io.File.sync,
+  io.sync_parent,
+  io.save_new,
+  io.Folder.save_new,
+]
+
 // Separates a picture into bit planes, and finds regions with stretched colors or repeated pixels.
 type Command =
   | inspect(picture: cli.FileOrDash, Inspect)  // write a picture's planes, map and report
@@ -62,7 +82,7 @@ fn Inspect.raw_shape(self) -> Shape? {
 
 fn inspect(original: Source, path: Path) {
   // Nothing is saved until the folder has been locked and found to be empty.
-  claim before io.Folder.save(_, _) { folder.reserve returned _ }
+  claim before io.Folder.save_new(_, _) { folder.reserve returned _ }
   claim before draft.create(_, _) { folder.reserve returned _ }
 
   // Neither the report that's saved nor the one that's printed gives a verdict.
