@@ -4,9 +4,11 @@ import system { Disk }
 
 // Every read of the file with this name, so far, has agreed with `contents`.
 pub spec fn holds(name: Str, contents: [u8]) -> Bool {
-  io.holds(name, contents) and every read(file, at, part) returned is_whole {
-    file.name != name or not is_whole or is_part(contents, at, part)
-  }
+  io.holds(name, contents)
+    and (every io.File.stat(file) returned stat { file.name != name or stat.size == contents.size })
+    and every read(file, at, part) returned is_whole {
+      file.name != name or not is_whole or is_part(contents, at, part)
+    }
 }
 
 pub spec fn is_part(whole: [u8], at: Int, part: [u8]) -> Bool {

@@ -13,13 +13,42 @@ pub type Source { pub readonly shape: Shape, pub readonly header: List<u8>, pixe
 
 type Pixels = in_memory(List<u8>) | on_disk(io.File)
 
+// The source is a file with these contents. For one on the disk, that's as far as its reads show.
+pub spec fn Source.has(self, contents: [u8]) -> Bool { @fits(contents) and @has_read(contents) }
+
+// The header and the shape account for every byte of the contents.
+pub spec fn Source.fits(self, contents: [u8]) -> Bool {
+  contents.size == @header.size + @shape.byte_count()
+    and contents[..@header.size] == @header
+    and if @pixels is :in_memory(pixels) { pixels == contents[@header.size..] }
+}
+
+pub spec fn Source.has_read(self, contents: [u8]) -> Bool {
+  if @pixels is :on_disk(file) { file_parts.holds(file.name, contents) }
+}
+
 pub fn Source.of(take picture: Picture) -> Source {
+  claim result.pixels is :in_memory(_) and result.fits((old picture).header + (old picture).pixels)
+
   Picture { shape, header, pixels } = take picture
   Source { shape, header, pixels: :in_memory(pixels) }
 }
 
 // Opens standard input if there's no path. `raw_shape` is for pixels that have no header.
 pub fn open(path: Path?, raw_shape: Shape?) -> Source {
+  claim never uses files except [files.read]
+
+  // A file that's accepted keeps every byte, whether it's read whole or left on the disk.
+  claim if succeeds and result.pixels is :in_memory(_) {
+    any io.Reader.read_all(_, _) returned contents { result.fits(contents) }
+  }
+
+  claim every contents: List<u8> {
+    if succeeds and result.pixels is :on_disk(_) and result.has_read(contents) {
+      result.fits(contents)
+    }
+  }
+
   opened = if path is some(named) { io.open(named) } else { io.open_stdin() }
   some(file) = take opened else return read_whole(io.stdin(), raw_shape)
   (shape, header) = peek(file, raw_shape) else return read_whole(file.into_reader(), raw_shape)
@@ -29,6 +58,18 @@ pub fn open(path: Path?, raw_shape: Shape?) -> Source {
 // Returns the shape and the header of a large file that's plainly valid. Any other is read whole,
 // which also finds out what's wrong with it.
 fn peek(file: io.File, raw_shape: Shape?) -> (Shape, List<u8>)? {
+  claim every contents: List<u8> {
+    if succeeds and result is some((shape, header)) and file_parts.holds(file.name, contents) {
+      contents.size == header.size + shape.byte_count()
+        and contents[..header.size] == header
+        and match raw_shape {
+          some(given) => shape == given and header.size == 0
+          none => contents.size > first_read
+            and picture.read_header(contents[..first_read]) == (shape, header.size)
+        }
+    }
+  }
+
   stat = file.stat()
   if stat.kind is not :file or stat.size <= first_read { return none }
   start = try file.read_exact(0, first_read)
@@ -42,6 +83,11 @@ fn peek(file: io.File, raw_shape: Shape?) -> (Shape, List<u8>)? {
 }
 
 fn read_whole(take reader: io.Reader, raw_shape: Shape?) -> Source {
+  claim if succeeds {
+    result.pixels is :in_memory(_)
+      and any io.Reader.read_all(_, _) returned contents { result.fits(contents) }
+  }
+
   file = reader.read_all()
   shape = raw_shape else return Source.of(picture.from_netpbm(file))
   Source.of(picture.from_raw(file, shape))
@@ -52,6 +98,10 @@ pub fn Source.size(self) -> Size { @header.size + @shape.height * @shape.row_siz
 // Fills `part` with the file's bytes from `at` on, which may include the header.
 pub fn Source.read(self, at: Size, edit part: [u8]) {
   require at + part.size <= @size()
+  claim never uses files except [files.read]
+  claim every contents: List<u8> {
+    if succeeds and @has(contents) { file_parts.is_part(contents, at, part) }
+  }
 
   match @pixels {
     :on_disk(file) => if not file_parts.read(file, at, edit part) { fail file.error(:changed) }
@@ -64,7 +114,18 @@ pub fn Source.read(self, at: Size, edit part: [u8]) {
   }
 }
 
+pub spec fn Source.is_picture(self, whole: Picture) -> Bool {
+  whole.shape == @shape and whole.header == @header and @has(whole.header + whole.pixels)
+}
+
 pub fn Source.band(self, bands: Bands, number: Size) -> Picture {
+  claim never uses files except [files.read]
+  claim every whole: Picture {
+    if succeeds and @is_picture(whole) and bands.shape == @shape {
+      bands.is_band(result, number, whole)
+    }
+  }
+
   shape = bands.shape_of(number)
   var pixels = List.filled(shape.height * shape.row_size(), u8(0))
   @read(@header.size + bands.top(number) * shape.row_size(), edit pixels)
