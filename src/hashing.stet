@@ -39,15 +39,20 @@ pub locked port Hashing = Progress {
 pub fn start(file: Source) -> Progress { Progress { segments: file.size().ceil_div(segment_size) } }
 
 // Returns `job(x)` for each item, like `cores.map`, and hashes the file for as long as that takes.
-pub fn map<T: Any, R: Copy + Owned, E: Copy>(
+// It's inline so that a caller's proof can see that each job is run.
+pub inline fn map<T: Any, R: Copy + Owned, E: Copy>(
   file: Source,
   items: [T],
   job: concurrent fn(T) -> R fails E,
 ) -> List<R> {
+  claim if succeeds { result.size == items.size }
+
   hasher = Hashing.resume(items.size)
 
   // The first item hashes, and the last reads for it, once a core has no job left to take.
-  results = cores.map(List.filled_by(items.size + 2, i => i - 1), i => {
+  places = List.filled_by(items.size + 2, i => i - 1)
+  prove every i in 0..items.size { places[i + 1] == i }
+  results = cores.map(places, i => {
     if i < 0 {
       hash(file, hasher)
     } else if i == items.size {
@@ -62,8 +67,12 @@ pub fn map<T: Any, R: Copy + Owned, E: Copy>(
     none
   })
 
+  spec all = results
+  prove every k, result in all { (result is not none) == (1 <= k <= items.size) }
   var done = List<R>()
-  for result in take results {
+  for k, result in take results {
+    invariant done.size == (k - 1).clamp(0, items.size)
+
     if take result is some(value) { done.push(value) }
   }
 

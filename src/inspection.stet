@@ -3,26 +3,17 @@
 import io
 import ./bands { Bands }
 import ./fingerprint { Fingerprint }
-import ./folder { Pictures }
+import ./folder { LayerChecksums, Pictures }
 import ./hashing { Hashing }
-import ./levels { Levels }
 import ./region_map
 import ./regions
 import ./report
 import ./source { Source }
 import ./survey
-import ./tiles { Grid, Lines, Tile }
-
-// The picture's tiles, which each band puts straight in their places.
-type TileList { tiles: List<Tile> }
+import ./tile_list { TileList }
+import ./tiles
 
 locked port Measured = TileList { put, take_all }
-
-fn TileList.put(edit self, first: Size, measured: [Tile]) {
-  @tiles[first..first + measured.size].copy_from(measured)
-}
-
-fn TileList.take_all(edit self) -> List<Tile> { replace(edit @tiles, []) }
 
 // Saves the PNG files in `out`, and returns the report. Every step goes through `hashing`, even one
 // that's a single job, so that the hash never stands still.
@@ -31,17 +22,9 @@ pub fn run(original: Source, bands: Bands, out: io.Folder) -> (Text, Fingerprint
     report.gives_no_verdict(result.0) and result.0.ends_with(report.caveat)
   }
 
-  grid = Grid { shape: original.shape }
-  blank = Tile { columns: Lines { count: 1 }, rows: Lines { count: 1 }, levels: [Levels {}; 3] }
-  with Hashing = hashing.start(original),
-      Measured = TileList { tiles: List.filled(grid.across() * grid.down(), blank) } {
+  with Hashing = hashing.start(original), Measured = TileList.new(bands) {
     pictures = Pictures.create(out, bands)
-    layer_checksums = hashing.map(original, bands.numbers(), number => {
-      band = original.band(bands, number)
-      Measured.put(bands.top(number) / tiles.side * grid.across(), tiles.measure(band))
-      pictures.write_layers(number, band)
-    })
-
+    layer_checksums = inspect_bands(original, bands, pictures)
     (surveyed, found) = hashing.run(original, () => {
       surveyed = survey.of(original.shape, Measured.take_all())
       found = regions.find(surveyed)
@@ -61,4 +44,36 @@ pub fn run(original: Source, bands: Bands, out: io.Folder) -> (Text, Fingerprint
     digest = hashing.finish(original)
     (report.write(original.shape, digest.sha256, findings), digest)
   }
+}
+
+fn inspect_bands(original: Source, bands: Bands, pictures: Pictures) -> List<LayerChecksums> {
+  // No band is left out.
+  claim if succeeds {
+    every band in bands.numbers() { inspect_band(number: band) returned _ }
+  }
+
+  hashing.map(original, bands.numbers(), number => inspect_band(original, bands, number, pictures))
+}
+
+fn inspect_band(
+  original: Source,
+  bands: Bands,
+  number: Size,
+  pictures: Pictures,
+) -> LayerChecksums {
+  // The tiles and the layers that go in a band's places are made from the pixels that were read for
+  // it.
+  claim before Measured.put(place, measured, band) {
+    place == number and tiles.describe(measured, band) and Source.band(number: number) returned band
+  }
+
+  claim before Pictures.write_layers(_, place, band) {
+    place == number and Source.band(number: number) returned band
+  }
+
+  claim if succeeds { Measured.put called and Pictures.write_layers returned _ }
+
+  band = original.band(bands, number)
+  Measured.put(number, tiles.measure(band), proof_only(band))
+  pictures.write_layers(number, band)
 }

@@ -23,3 +23,15 @@ test "whatever fails, a PNG file that has its name is whole" {
     }
   }
 }
+
+test "the report is the whole picture's, however the cores take turns with its bands" {
+  set_time_limit(120s)
+  picture = samples.collage(".z|. |2.")
+  surveyed = samples.survey_of(picture)
+  findings = report.word_findings(surveyed, regions.find(surveyed))
+  out = io.Folder.open_or_create("out")
+  simulate(only: [], () => {
+    (text, digest) = run(Source.of(picture), Bands { shape: picture.shape, rows: 32 }, out)
+    expect text == report.write(picture.shape, digest.sha256, findings)
+  })
+}
