@@ -1,5 +1,6 @@
 // These tests run the real main on a simulated machine.
 import codec
+import json
 import sha256
 import server/scenarios {
   CommandResult, check_all_or_nothing, check_concurrent, read_file, read_file_bytes, run_command,
@@ -126,6 +127,44 @@ test "planes that were damaged or swapped make no picture" with scenarios {
     write_file("out/manifest.json", "[")
     expect run_command("join out -o back") == refusal(1, "manifest.json is damaged")
     expect read_file("back") is none
+  })
+}
+
+// Changes to a manifest that leave it valid JSON. The picture is 9 by 2, and gray.
+type Tampering =
+  | width(Side)
+  | height(Side)
+  | format(Format)
+  | header(List<u8>)
+  | sha256(Text)
+  | checkpoints(List<u8>)
+
+test "whatever a manifest says, join gives the original or a message" (change: Tampering)
+    with scenarios {
+  pixels = samples.noise(9, 2, :gray, 1).pixels
+  with_tool(() => {
+    write_file("noise", pixels)
+    expect run_command("inspect noise --size 9x2 --format gray -o out").exit_code == 0
+    written = json.decode<folder.Manifest>(saved("out/manifest.json"))
+    var manifest = copy written
+    match change {
+      :width(width) => manifest.shape.width = width
+      :height(height) => manifest.shape.height = height
+      :format(format) => manifest.shape.format = format
+      :header(header) => manifest.header = header
+      :sha256(digest) => manifest.sha256 = digest
+      :checkpoints(checkpoints) => manifest.checkpoints = checkpoints
+    }
+
+    write_file("out/manifest.json", json.encode(manifest))
+    result = run_command("join out -o back")
+    if manifest == written or change is :checkpoints(_) {
+      expect result == CommandResult {} and saved("back") == pixels
+    } else {
+      // Another format's planes have other names, and so are missing.
+      expect result.exit_code == if change is :format(_) { 2 } else { 1 }
+      expect result.stderr.starts_with("bitplanes: ") and read_file_bytes("back") is none
+    }
   })
 }
 

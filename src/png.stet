@@ -180,10 +180,13 @@ fn add_chunk(edit file: List<u8>, name: [u8], contents: [u8]) {
 
 // Returns the rows, one after another, of a file with this header, however it was cut into pieces.
 pub fn read(file: [u8], header: Header) -> List<u8> fails Damage {
+  claim never panics
+  claim if succeeds { result.size == header.height * header.row_size() }
+
   var lines = unpack(image_data(file, header))
   row_size = header.row_size()
   line_size = 1 + row_size
-  if lines.size != header.height * line_size { fail :wrong_shape }
+  if lines.size != i128(header.height) * i128(line_size) { fail :wrong_shape }
   for y in 0..header.height {
     if lines[y * line_size] != 0 { fail :resaved }
     lines.copy_items(y * line_size + 1, y * row_size, row_size)
