@@ -1,3 +1,5 @@
+import random
+
 const busy = Lines { count: 32, changes: 0x7fff_ffff, sharp_changes: 0x7fff_ffff }
 
 // Lines are the same where their letters are.
@@ -72,6 +74,89 @@ test "different factors are told apart" {
       (:enlarged(a), :enlarged(b)) =
         (read_enlarged(percent, 5), read_enlarged(other, 64)) else panic("both are found")
       expect a.agrees_with(b) == (percent == other)
+    }
+  }
+}
+
+// A slow model of `read`, from NOTES.md. `runs` has each run's length, with the two that the
+// tile's edges cut.
+fn plain_reading(runs: [Int], sharp_changes: Int, crossing_changes: Int) -> Reading {
+  changes = runs.size - 1
+
+  // Sixteen different lines in a row have 14 runs of one line between their ends.
+  for first in 1..runs.size - 14 {
+    if runs[first..first + 14].all(run => run == 1) { return :no_repeats }
+  }
+
+  if runs.size < 5 or crossing_changes < 3 or 2 * sharp_changes < changes { return :unclear }
+  whole = runs[1..changes]
+  lines = whole.sum()
+  if lines - whole.size < 4 or lines > 7 * whole.size { return :unclear }
+  if [runs[0], runs[changes]].any(cut => (cut - 1) * whole.size > lines) { return :unclear }
+  for count in 1..whole.size {
+    spans = List.filled_by(whole.size - count + 1, i => whole[i..i + count].sum())
+    if spans.any(a => spans.any(b => a - b > 1)) { return :unclear }
+  }
+
+  :enlarged(Scale { runs: whole.size, lines })
+}
+
+// The first `sharp_changes` of the changes are sharp.
+fn lines_with(runs: [Int], sharp_changes: Int) -> Lines {
+  var lines = Lines { count: runs.sum() }
+  for i in 1..runs.size {
+    bit = u32(1) << (runs[..i].sum() - 1)
+    lines.changes |= bit
+    if i <= sharp_changes { lines.sharp_changes |= bit }
+  }
+
+  lines
+}
+
+fn check_against_model(runs: [Int], sharp_changes: Int, crossing_changes: Int) {
+  crossing = lines_with(List.filled(crossing_changes + 1, 1), 0)
+  expect read(lines_with(runs, sharp_changes), crossing)
+    == plain_reading(runs, sharp_changes, crossing_changes)
+}
+
+test "every way to cut 15 lines into runs reads as the model does" {
+  for cuts in 0..1 << 14 {
+    var runs: List<Int> = [1]
+    for i in 0..14 {
+      if (cuts >> i) & 1 == 1 { runs.push(1) } else { runs[runs.size - 1] += 1 }
+    }
+
+    check_against_model(runs, runs.size - 1, 3)
+  }
+}
+
+test "runs that are nearly regular read as the model does, at each limit" (seed: u64) {
+  var rng = random.new(seed)
+  for _ in 0..200 {
+    (usual, rarity) = (1 + rng.below(8), 2 + rng.below(12))
+    var runs: List<Int> = [1 + rng.below(usual + 2)]
+    while runs.sum() < 32 {
+      runs.push(min(32 - runs.sum(), usual + Int(rng.below(rarity) == 0) + Int(rng.below(30) == 0)))
+    }
+
+    sharp_changes = min(runs.size - 1, (runs.size - 2) / 2 + rng.below(3))
+    check_against_model(runs, sharp_changes, 2 + rng.below(3))
+  }
+}
+
+test "two scales agree if some factor is less than a line away from each" {
+  for runs in 3..=6 {
+    for lines in runs..=30 {
+      for other_runs in 3..=6 {
+        for other_lines in other_runs..=30 {
+          // Factors are counted in 120ths. The ends of each range are whole 60ths.
+          lowest = max((lines - 1) * 120 / runs, (other_lines - 1) * 120 / other_runs) + 1
+          fits_both = (lowest * runs - lines * 120).abs() < 120
+            and (lowest * other_runs - other_lines * 120).abs() < 120
+          expect Scale { runs, lines }.agrees_with(Scale { runs: other_runs, lines: other_lines })
+            == fits_both
+        }
+      }
     }
   }
 }

@@ -48,3 +48,10 @@ test "keeping each list once changes nothing" (histories: [History; 6], picks: L
     expect showings.commonest(among) == commonest_of(among.map(i => shown[i]))
   }
 }
+
+test "stripes aren't an enlargement, whichever way they run" {
+  is_upright = each(true, false)
+  stripes = samples.draw(32, 32, :gray, (x, y, _) => u8((if is_upright { x } else { y }) / 2 * 10))
+  tile = tiles.measure(stripes)[0]
+  expect patterns(tile, :columns).is_empty() and patterns(tile, :rows).is_empty()
+}

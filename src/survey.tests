@@ -42,6 +42,14 @@ test "a tile with too few levels to judge isn't called like the rest" {
   expect survey_of(picture).standings == [:usual, :unclear]
 }
 
+test "nor is one with too few changes to judge its repeats" {
+  picture = samples.draw(64, 32, :gray, (x, y, channel) => {
+    if x < 32 { History.untouched.sample(x, y, channel) } else { u8(x / 4 + y / 16 * 100) }
+  })
+
+  expect survey_of(picture).standings == [:usual, :unclear]
+}
+
 test "one stretched color is enough, and alpha isn't a color" {
   odd_channel = each(0..4)
   picture = samples.draw(96, 32, :rgba, (x, y, channel) => {
