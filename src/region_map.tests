@@ -27,6 +27,15 @@ test "a region is outlined, but not between its tiles" {
   expect canvas.row(31)[96..160].all(pixel => pixel == Ink.orange.lightest())
 }
 
+test "each region has the number that the report gives it" {
+  picture = samples.collage("..z..zz.")
+  drawn = map_of(picture)
+  var labeled = copy drawn
+  labeled.label("1", Area { left: 160, top: 0, width: 32, height: 32 }, 2)
+  labeled.label("2", Area { left: 64, top: 0, width: 32, height: 32 }, 2)
+  expect labeled.pixels == drawn.pixels
+}
+
 test "a label is moved in from the edge" {
   var canvas = Canvas {
     shape: Shape { width: 10, height: 7, format: :gray },

@@ -134,6 +134,7 @@ pub fn find(survey: Survey) -> List<Region> {
     result.count(region => region.members.has(i)) == if standing.is_flagged() { 1 } else { 0 }
   }
 
+  claim every i in 1..result.size { result[i - 1].members.size >= result[i].members.size }
   claim every region in result { region.has_its_counts(survey) }
   claim every region in result { are_bounds(region.bounds, survey.grid, region.members) }
 
@@ -149,6 +150,8 @@ pub fn find(survey: Survey) -> List<Region> {
     invariant every i in 0..is_flagged.size {
       found.count(region => region.members.has(i)) == groups[..done].count(group => group.has(i))
     }
+
+    invariant found.size == done and every i in 0..done { found[i].members.size == groups[i].size }
 
     found.push(region_of(survey, members))
   }
@@ -267,23 +270,41 @@ fn around(index: Size, across: Size, tile_count: Size) -> List<Size> {
   near
 }
 
-// The area has all of each member.
+// The area is the smallest that has all of each member.
 pub spec fn are_bounds(area: Area, grid: Grid, members: [Size]) -> Bool {
-  every index in members {
-    if grid.area(index) returns tile {
-      area.left <= tile.left
-        and tile.left + tile.width <= area.left + area.width
-        and area.top <= tile.top
-        and tile.top + tile.height <= area.top + area.height
-    }
-  }
+  (every i in members {
+    area.left <= grid.area(i).left
+      and grid.area(i).right() <= area.right()
+      and area.top <= grid.area(i).top
+      and grid.area(i).bottom() <= area.bottom()
+  })
+    and (any i in members { grid.area(i).left == area.left })
+    and (any i in members { grid.area(i).right() == area.right() })
+    and (any i in members { grid.area(i).top == area.top })
+    and (any i in members { grid.area(i).bottom() == area.bottom() })
 }
 
 fn bounds(grid: Grid, members: [Size]) -> Area {
   claim are_bounds(result, grid, members)
 
   var left = grid.shape.width, top = grid.shape.height, right = 0, bottom = 0
-  for index in members {
+  for done, index in members {
+    invariant if done == 0 {
+      left == grid.shape.width and top == grid.shape.height and right == 0 and bottom == 0
+    }
+
+    invariant every i in members[..done] {
+      left <= grid.area(i).left
+        and grid.area(i).right() <= right
+        and top <= grid.area(i).top
+        and grid.area(i).bottom() <= bottom
+    }
+
+    invariant done == 0 or any i in members { grid.area(i).left == left }
+    invariant done == 0 or any i in members { grid.area(i).right() == right }
+    invariant done == 0 or any i in members { grid.area(i).top == top }
+    invariant done == 0 or any i in members { grid.area(i).bottom() == bottom }
+
     area = grid.area(index)
     (left, right) = (min(left, area.left), max(right, area.left + area.width))
     (top, bottom) = (min(top, area.top), max(bottom, area.top + area.height))

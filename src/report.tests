@@ -1,8 +1,14 @@
+import ./picture { Picture }
 import ./samples { History, survey_of }
 
 fn report_on(plan: Str, format: Format = :gray) -> Text {
   found = survey_of(samples.collage(plan, format))
   write(found.grid.shape, "ab12", word_findings(found, regions.find(found)))
+}
+
+fn findings_on(picture: Picture) -> Text {
+  found = survey_of(picture)
+  word_findings(found, regions.find(found)).text
 }
 
 test "a whole report" {
@@ -54,6 +60,35 @@ test "a region is counted against a stretch that the rest has" {
   // Of the multiples of 16, only 0 and 16 have low bits that copy their high ones.
   expect report_on("ccz")
     .contains("16 levels, 16 fit; the rest of the picture's pattern can't make 14 of them")
+}
+
+test "a finding names its own color, and is counted against that color's pattern" {
+  // Red has five bits and then zeros, and the other colors four, except in the last tile's blue.
+  picture = samples.draw(96, 32, :rgb, (x, y, channel) => {
+    mask: u8 = if channel == 0 { 0xf8 } else if channel == 2 and x >= 64 { 0xff } else { 0xf0 }
+    History.untouched.sample(x, y, channel) & mask
+  })
+
+  levels = Set.of(List.filled_by(1024, i => samples.sample_at(picture, 64 + i % 32, i / 32, 2)))
+  expected = """
+    Region 1: 1 tile within x 64 to 95, y 0 to 31
+      blue: no sign of stretched depth
+        1 tile, 1024 pixels; {levels.size} levels; the rest of the picture's pattern can't make {levels.count(level => level % 16 != 0)} of them
+
+    """
+
+  text = findings_on(picture)
+  expect text.ends_with(expected)
+  expect text.contains("  red: the low 3 bits are always 000")
+    and text.contains("  green: the low 4 bits")
+}
+
+test "a factor that isn't whole is given to one place" {
+  picture =
+    samples.draw(32, 32, :gray, (x, y, _) => History.untouched.sample(x * 2 / 3, y * 2 / 5, 0))
+  text = findings_on(picture)
+  expect text.contains("columns: repeated regularly, as if enlarged about 1.5 times")
+  expect text.contains("rows: repeated regularly, as if enlarged about 2.5 times")
 }
 
 test depth_heading {

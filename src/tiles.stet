@@ -35,6 +35,9 @@ pub spec fn Tile.has(self, color: Int, level: u8) -> Bool {
 // A rectangle of pixels.
 pub data Area { left: Size, top: Size, width: Size, height: Size }
 
+pub spec fn Area.right(self) -> Int { @left + @width }
+pub spec fn Area.bottom(self) -> Int { @top + @height }
+
 pub spec fn Area.is_tile_of(self, shape: Shape) -> Bool {
   @left < shape.width
     and @width == min(side, shape.width - @left)
