@@ -26,3 +26,10 @@ test "a file that another program saves during the run isn't overwritten" {
 
   for name in ["map.png", "report.txt", "manifest.json"] { expect out.read(name) == "mine".bytes }
 }
+
+test "a manifest keeps its checkpoints" (checkpoints: List<u8>) {
+  out = io.Folder.open_or_create("out")
+  digest = Fingerprint { sha256: "ab", checkpoints }
+  save_manifest(out, Source.of(samples.noise(1, 1, :gray, 1)), digest)
+  expect read_manifest(out).fingerprint() == digest
+}

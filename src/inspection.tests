@@ -35,3 +35,39 @@ test "the report is the whole picture's, however the cores take turns with its b
     expect text == report.write(picture.shape, digest.sha256, findings)
   })
 }
+
+test "each saved layer has its own pixels, in every band" {
+  picture = samples.noise(5, 70, :rgba, 1)
+  out = io.Folder.open_or_create("out")
+  _ = run(Source.of(picture), Bands { shape: picture.shape, rows: 32 }, out)
+
+  for channel, name in ["red", "green", "blue", "alpha"] {
+    for bit in 0..8 {
+      rows = png.read(out.read("planes/{name}-{bit}.png"), png.Header {
+        width: 5,
+        height: 70,
+        kind: :one_bit,
+      })
+
+      for y in 0..70 {
+        for x in 0..5 {
+          expect (rows[y] >> (7 - x)) & 1 == (samples.sample_at(picture, x, y, channel) >> bit) & 1
+        }
+      }
+    }
+  }
+
+  for top, rows in ["even", "odd"] {
+    for left, columns in ["even", "odd"] {
+      header = png.Header { width: 3 - left, height: 35, kind: :rgba }
+      expected = samples.draw(
+        3 - left,
+        35,
+        :rgba,
+        (x, y, channel) => samples.sample_at(picture, 2 * x + left, 2 * y + top, channel),
+      )
+      expect png.read(out.read("alternating/{rows}-rows-{columns}-columns.png"), header)
+        == expected.pixels
+    }
+  }
+}

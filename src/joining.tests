@@ -75,3 +75,9 @@ test "a joined file survives a power cut" {
   Disk.restart(each(0..9))
   expect io.read("back") == picture.pixels
 }
+
+// If it gave up, the plain way would hide the fault.
+test "joining in bands doesn't give up on many of them" {
+  picture = Picture { ..samples.noise(3, 60 * 32 + 1, :gray, 1), header: "head".bytes }
+  expect join_in_bands(inspected(picture), thin_bands(picture)) == picture.header + picture.pixels
+}

@@ -85,6 +85,10 @@ fn inspect(original: Source, path: Path) {
   claim before io.Folder.save_new(_, _) { folder.reserve returned _ }
   claim before draft.create(_, _) { folder.reserve returned _ }
 
+  // The manifest is saved last, and only if the input didn't change while its parts were read.
+  claim before folder.save_manifest(_, _, _) { folder.save_report returned _ }
+  claim before folder.save_report(_, _) { Source.while_unchanged returned _ }
+
   // Neither the report that's saved nor the one that's printed gives a verdict.
   claim before folder.save_report(_, text) { report.gives_no_verdict(text) }
   claim before io.write_stdout(text) { report.gives_no_verdict(text) }
@@ -111,6 +115,14 @@ fn join(path: Path, out: Path) {
   }
 
   claim before io.File.write_at(_, _, _) { fingerprint.Fingerprint.matches never called }
+
+  // That name is synced, as `save_new`'s is.
+  claim if succeeds {
+    after draft.Draft.publish(_) returned _ { io.sync_parent returned _ }
+  }
+
+  // Bands that weren't cut as `inspect` cuts them would quietly leave every file to the plain way.
+  claim before joining.draft_original(_, manifest, cut, _) { cut == bands.of(manifest.shape) }
 
   // The plain way saves only bytes that have that SHA-256.
   claim before io.save_new(_, bytes, _) {
