@@ -60,7 +60,7 @@ pub spec fn is_digest_of(digest: Str, contents: [u8]) -> Bool {
 }
 
 pub spec fn is_resumed_digest_of(digest: Str, contents: [u8]) -> Bool {
-  whole = contents.size.round_down(segment_size)
+  whole = contents.size / segment_size * segment_size
   state = sha_standard.after_blocks(sha_lanes.first_state, contents, 0, whole / block_size)
   whole <= 1 << 56
     and resume(state, whole) is some(hash)

@@ -270,18 +270,26 @@ fn around(index: Size, across: Size, tile_count: Size) -> List<Size> {
   near
 }
 
+pub spec fn area_of(grid: Grid, index: Size) -> Area {
+  if index < grid.across() * grid.down() {
+    grid.area(index)
+  } else {
+    Area { left: 0, top: 0, width: 0, height: 0 }
+  }
+}
+
 // The area is the smallest that has all of each member.
 pub spec fn are_bounds(area: Area, grid: Grid, members: [Size]) -> Bool {
   (every i in members {
-    area.left <= grid.area(i).left
-      and grid.area(i).right() <= area.right()
-      and area.top <= grid.area(i).top
-      and grid.area(i).bottom() <= area.bottom()
+    area.left <= area_of(grid, i).left
+      and area_of(grid, i).right() <= area.right()
+      and area.top <= area_of(grid, i).top
+      and area_of(grid, i).bottom() <= area.bottom()
   })
-    and (any i in members { grid.area(i).left == area.left })
-    and (any i in members { grid.area(i).right() == area.right() })
-    and (any i in members { grid.area(i).top == area.top })
-    and (any i in members { grid.area(i).bottom() == area.bottom() })
+    and (any i in members { area_of(grid, i).left == area.left })
+    and (any i in members { area_of(grid, i).right() == area.right() })
+    and (any i in members { area_of(grid, i).top == area.top })
+    and (any i in members { area_of(grid, i).bottom() == area.bottom() })
 }
 
 fn bounds(grid: Grid, members: [Size]) -> Area {
@@ -294,16 +302,16 @@ fn bounds(grid: Grid, members: [Size]) -> Area {
     }
 
     invariant every i in members[..done] {
-      left <= grid.area(i).left
-        and grid.area(i).right() <= right
-        and top <= grid.area(i).top
-        and grid.area(i).bottom() <= bottom
+      left <= area_of(grid, i).left
+        and area_of(grid, i).right() <= right
+        and top <= area_of(grid, i).top
+        and area_of(grid, i).bottom() <= bottom
     }
 
-    invariant done == 0 or any i in members { grid.area(i).left == left }
-    invariant done == 0 or any i in members { grid.area(i).right() == right }
-    invariant done == 0 or any i in members { grid.area(i).top == top }
-    invariant done == 0 or any i in members { grid.area(i).bottom() == bottom }
+    invariant done == 0 or any i in members { area_of(grid, i).left == left }
+    invariant done == 0 or any i in members { area_of(grid, i).right() == right }
+    invariant done == 0 or any i in members { area_of(grid, i).top == top }
+    invariant done == 0 or any i in members { area_of(grid, i).bottom() == bottom }
 
     area = grid.area(index)
     (left, right) = (min(left, area.left), max(right, area.left + area.width))

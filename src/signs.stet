@@ -106,7 +106,13 @@ pub type Showings { lists: List<List<Pattern>> = [], list_numbers: List<u16> = [
   claim every number in @list_numbers { number < @lists.size }
 
 pub fn Showings.size(self) -> Size { @list_numbers.size }
-pub fn Showings.at(self, index: Size) -> [Pattern] { @lists[@list_numbers[index]] }
+
+pub fn Showings.at(self, index: Size) -> [Pattern] {
+  require index < @size()
+  claim never panics
+
+  @lists[@list_numbers[index]]
+}
 
 pub fn Showings.informative_count(self) -> Size {
   @list_numbers.count(number => not @lists[number].is_empty())

@@ -52,7 +52,9 @@ pub fn Grid.across(self) -> Size { @shape.width.ceil_div(side) }
 pub fn Grid.down(self) -> Size { @shape.height.ceil_div(side) }
 
 pub fn Grid.area(self, index: Size) -> Area {
-  claim if index < @across() * @down() { result.is_tile_of(@shape) }
+  require index < @across() * @down()
+  claim never panics
+  claim result.is_tile_of(@shape)
 
   left = index % @across() * side
   top = index / @across() * side
