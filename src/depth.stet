@@ -77,7 +77,6 @@ pub spec fn has_full_depth(levels: Levels) -> Bool {
 pub fn Stretch.allows(self, level: u8) -> Bool {
   claim result == @makes(level)
 
-  proof only_one_value(self, level)
   proof makes_by_high_bits(self, level)
   match self {
     :copied(bits) => low_part(level, bits) == level >> (8 - bits)
@@ -88,7 +87,7 @@ pub fn Stretch.allows(self, level: u8) -> Bool {
 }
 
 fn low_part(level: u8, bits: LowBits) -> u8 {
-  claim result == Int(level) % (1 << bits) by { cases bits }
+  claim result == Int(level) % (1 << bits)
 
   level & (u8(0xff) >> (8 - bits))
 }

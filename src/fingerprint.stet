@@ -9,7 +9,6 @@ import codec
 import cores
 import io
 import sha256 { Sha256 }
-import system
 import ./file_parts
 import ./sha_lanes { State, block_size, lanes }
 import ./sha_standard
@@ -91,25 +90,13 @@ fn digest_in_order(file: io.File) -> Text {
 
   var input = file.reader(), hash = Sha256.new()
   while input.fill(1) > 0 {
-    invariant input.name == file.name and input.end == system.no_limit
     invariant every contents: List<u8> {
       if io.holds(file.name, contents) {
         input.position() <= contents.size and hash.has_input(contents[..input.position()])
       }
     }
 
-    spec earlier = hash
     hash.add(input.buffered())
-    prove every contents: List<u8> {
-      if io.holds(file.name, contents) {
-        hash.has_input(contents[..input.position() + input.buffered().size])
-      }
-    } by {
-      hash.add_appends_input(earlier, contents[..input.position()], input.buffered())
-      prove contents[..input.position()] + input.buffered()
-        == contents[..input.position() + input.buffered().size]
-    }
-
     input.skip(input.buffered().size)
   }
 
@@ -207,16 +194,11 @@ fn Fingerprint.segments_match(self, file: io.File, first: Size, count: Size) -> 
   }
 
   var states = [sha_lanes.first_state; lanes]
-  for lane in 0..count {
-    invariant every done in 0..lane { states[done] == @checkpoint(first + done) }
-
-    states[lane] = @state_before(first + lane)
-  }
+  for lane in 0..count { states[lane] = @state_before(first + lane) }
 
   // The spare block after each lane's part keeps them from competing for one set of the cache.
   var parts = List.filled(lanes * (step_size + block_size), u8(0))
   for step in 0..segment_size / step_size {
-    invariant parts.size == lanes * (step_size + block_size)
     invariant every contents: List<u8> {
       if file_parts.holds(file.name, contents) {
         every lane in 0..count {
@@ -255,8 +237,6 @@ fn Fingerprint.segments_match(self, file: io.File, first: Size, count: Size) -> 
   }
 
   for lane in 0..count {
-    invariant every done in 0..lane { states[done] == @checkpoint(first + done + 1) }
-
     if states[lane] != @state_before(first + lane + 1) { return false }
   }
 
@@ -280,20 +260,6 @@ fn read_step(file: io.File, at: Size, count: Size, edit parts: [u8]) -> Bool {
   }
 
   for lane in 0..count {
-    invariant every contents: List<u8> {
-      if file_parts.holds(file.name, contents) {
-        every done in 0..lane {
-          are_same_bytes(
-            contents,
-            at + done * segment_size,
-            parts,
-            done * (step_size + block_size),
-            step_size,
-          )
-        }
-      }
-    }
-
     edit part = parts.chunk(lane, step_size + block_size)[..step_size]
     if not file_parts.read(file, at + lane * segment_size, edit part) { return false }
   }

@@ -48,9 +48,7 @@ fn sha256_of(header: [u8], pixels: [u8]) -> Text {
   claim result == codec.hex_of(sha256.sha256_of(header + pixels))
 
   var hash = sha256.Sha256.new()
-  spec empty = hash
   hash.add(header)
-  proof hash.add_appends_input(empty, [], header)
   proof hash.digest_after_matches_spec(header, pixels)
   codec.hex(hash.digest_with(pixels))
 }

@@ -23,7 +23,6 @@ pub fn Levels.where_true(is_member: fn(u8) -> Bool) -> Levels {
 fn Levels.add(edit self, level: u8) {
   claim every other: u8 { @has(other) == ((old self).has(other) or other == level) }
 
-  proof set_bit_if(@words[Int(level) / 64], Int(level) % 64, true)
   @words[Int(level) / 64] |= u64(1) << (Int(level) % 64)
 }
 
@@ -45,14 +44,6 @@ pub fn Levels.lowest(self) -> u8? {
 pub fn Levels.has_twins(self) -> Bool {
   claim if result {
     any level: u8 { @has(level) and @has(level ^ 1) }
-  }
-
-  prove every i in 0..4 {
-    if (@words[i] & (@words[i] >> 1) & 0x5555_5555_5555_5555) != 0 {
-      any level: u8 { @has(level) and @has(level ^ 1) }
-    }
-  } by {
-    twin_in_word(self, i)
   }
 
   @words.any(word => (word & (word >> 1) & 0x5555_5555_5555_5555) != 0)

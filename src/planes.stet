@@ -177,7 +177,6 @@ inline fn split_pixels<n>(block: [u8], index: Size, stride: Stride, edit plane_r
   claim keeps_words(old plane_rows, plane_rows, stride, n * 8, index)
 
   for channel in 0..n {
-    invariant keeps_words(old plane_rows, plane_rows, stride, n * 8, index)
     invariant every done in 0..channel {
       every k in 0..block_pixels {
         holds_in_words(plane_rows, stride, done, index, k, block[k * n + done])
@@ -189,7 +188,6 @@ inline fn split_pixels<n>(block: [u8], index: Size, stride: Stride, edit plane_r
     words = split_block(samples)
     spec earlier = plane_rows
     for bit in 0..8 {
-      invariant keeps_words(old plane_rows, plane_rows, stride, n * 8, index)
       invariant every plane in 0..channel * 8 {
         word_at(plane_rows, stride, plane, index) == word_at(earlier, stride, plane, index)
       }

@@ -143,10 +143,6 @@ pub fn find(survey: Survey) -> List<Region> {
   groups.sort_by_int(members => -members.size)
   var found = List<Region>()
   for done, members in groups {
-    invariant every region in found {
-      region.has_its_counts(survey) and are_bounds(region.bounds, survey.grid, region.members)
-    }
-
     invariant every i in 0..is_flagged.size {
       found.count(region => region.members.has(i)) == groups[..done].count(group => group.has(i))
     }
@@ -181,16 +177,7 @@ fn region_of(survey: Survey, members: [Size]) -> Region {
       }
     }
 
-    found = differences(survey, comparison, members)
-    prove every k, each in survey.comparisons {
-      every i in members {
-        times_counted(found, each.aspect, i) == Int(k == done and each.finds_odd(i))
-      }
-    } by {
-      prove k == done or each.aspect != comparison.aspect
-    }
-
-    findings.append(found)
+    findings.append(differences(survey, comparison, members))
   }
 
   prove every i in members {
@@ -299,13 +286,6 @@ fn bounds(grid: Grid, members: [Size]) -> Area {
   for done, index in members {
     invariant if done == 0 {
       left == grid.shape.width and top == grid.shape.height and right == 0 and bottom == 0
-    }
-
-    invariant every i in members[..done] {
-      left <= area_of(grid, i).left
-        and area_of(grid, i).right() <= right
-        and top <= area_of(grid, i).top
-        and area_of(grid, i).bottom() <= bottom
     }
 
     invariant done == 0 or any i in members { area_of(grid, i).left == left }

@@ -63,16 +63,11 @@ pub fn word_findings(survey: Survey, found: [Region]) -> Findings {
   claim every i, region in found { result.text.contains(word_region(survey, i + 1, region)) }
 
   var text = word_tile_counts(survey.standings) + "\nMost of the picture:\n"
-  for comparison in survey.comparisons {
-    invariant is_safe(text)
-
-    text.add(word_usual(survey, comparison))
-  }
+  for comparison in survey.comparisons { text.add(word_usual(survey, comparison)) }
 
   if found.is_empty() { text.add("\nNo region was found to differ from the rest.\n") }
   for i, region in found {
     invariant is_safe(text)
-    invariant every done in 0..i { text.contains(word_region(survey, done + 1, found[done])) }
 
     add_part(edit text, word_region(survey, i + 1, region))
   }
@@ -94,7 +89,6 @@ fn word_tile_counts(standings: [Standing]) -> Text {
   claim is_safe(result)
 
   var text = "{counted(standings.size, "tile")} of up to {tiles.side}x{tiles.side} pixels:\n"
-  prove is_safe(text)
   add_tally(
     edit text,
     standings.count(each => each is :flat),

@@ -112,13 +112,6 @@ inline fn add_block(edit state: [Row; 8], messages: [u8], number: Size) {
       spec (working_before, schedule_before) = (working, schedule)
       round(edit working, i, round_constants[quarter * 16 + i], schedule[i])
       if quarter < 3 { extend(edit schedule, i) }
-      prove every k in 0..lanes {
-        lane_of(working, k, i + 1) == sha_standard.after_rounds(
-          lane_of(state, k, 0),
-          block_of(messages, k, number),
-          quarter * 16 + i + 1,
-        )
-      }
 
       prove if quarter < 3 {
         every k in 0..lanes {
@@ -172,12 +165,6 @@ inline fn first_words(messages: [u8], number: Size) -> [Row; 16] {
 
   var words = [[u32(0); 16]; lanes], schedule = [[u32(0); lanes]; 16]
   for lane in 0..lanes {
-    invariant every k in 0..lane {
-      block_of(messages, k, number).size == block_size and every i in 0..16 {
-        words[k][i] == block_of(messages, k, number).load_be32(4 * i)
-      }
-    }
-
     block = messages[lane * (messages.size / lanes) + number * block_size..][..block_size]
     for i in 0..16 { words[lane][i] = block.load_be32(4 * i) }
   }

@@ -189,7 +189,6 @@ pub fn Showings.commonest(self, among: [Size]) -> Pattern? {
   var counts = List.filled(@lists.size, 0), met = List<u16>()
   for done, index in among {
     invariant counts.size == @lists.size and every count in counts { count >= 0 }
-    invariant every number in met { number < @lists.size and counts[number] > 0 }
     invariant every number: u16 {
       if number < @lists.size { met.count_of(number) == Int(counts[number] > 0) }
     }
@@ -219,8 +218,6 @@ pub fn Showings.commonest(self, among: [Size]) -> Pattern? {
   tally = met.map(number => (@lists[number][..], counts[number]))
   prove every pattern: Pattern {
     tally_votes(pattern, tally) == met_votes(pattern, @lists, met, counts)
-  } by {
-    same_votes(pattern, tally, @lists, met, counts)
   }
 
   commonest(tally)
@@ -242,16 +239,6 @@ fn commonest(tally: [([Pattern], Int)]) -> Pattern? {
 
   var best: Pattern? = none, best_count = 0
   for done, (candidates, _) in tally {
-    invariant if best is some(chosen) {
-      best_count == tally_votes(chosen, tally) and any entry in tally { entry.0.has(chosen) }
-    } else {
-      best_count == 0
-    }
-
-    invariant every entry in tally[..done] {
-      every rival in entry.0 { tally_votes(rival, tally) <= best_count }
-    }
-
     for tried, candidate in candidates {
       invariant if best is some(chosen) {
         best_count == tally_votes(chosen, tally) and any entry in tally { entry.0.has(chosen) }

@@ -133,13 +133,6 @@ pub proof fn one_stretch_is_no_patch(
     if each.aspect is :depth(color) {
       fits_every_tile(survey.tiles, picture, color, stretches[color])
       odd_tile_is_outdone(each, survey.tiles, color, stretches[color], index)
-      outdone_in_pixels(
-        survey.tiles[index],
-        picture,
-        survey.grid.area(index),
-        color,
-        stretches[color],
-      )
     }
   }
 }
@@ -171,11 +164,9 @@ fn compare(measured: [Tile], aspect: Aspect) -> Comparison {
   }
 
   shown = Showings.of(measured, aspect)
-  every_tile = List.filled_by(measured.size, i => Size(i))
-  prove every_tile == range_list(0, measured.size)
   Comparison {
     aspect,
-    usual: shown.commonest(every_tile),
+    usual: shown.commonest(List.filled_by(measured.size, i => Size(i))),
     shown,
     all_levels: all_levels(measured, aspect),
   }
@@ -193,9 +184,7 @@ fn all_levels(measured: [Tile], aspect: Aspect) -> Levels {
 
   var levels = Levels {}
   :depth(color) = aspect else return levels
-  for done, tile in measured {
-    invariant are_all_levels(levels, measured[..done], color)
-
+  for tile in measured {
     if not tile.is_flat() { levels.add_all(tile.levels[color]) }
   }
 

@@ -135,9 +135,6 @@ pub spec fn describe(measured: [Tile], picture: Picture) -> Bool {
 pub proof fn flatness_is_the_pixels(tile: Tile, picture: Picture, area: Area) {
   require tile.describes(picture, area)
   claim tile.is_flat() == is_flat_in(picture, area)
-
-  is_zero(tile.columns.sharp_changes)
-  is_zero(tile.rows.sharp_changes)
 }
 
 pub fn measure(picture: Picture) -> List<Tile> {
@@ -197,13 +194,7 @@ inline fn pad_row<n>(pixels: [u8], edit row: [u8]) {
   }
 
   row[..pixels.size].copy_from(pixels)
-  for i in pixels.size..row.size {
-    invariant if pixels.size % n == 0 and pixels.size > 0 {
-      every done in 0..i { row[done] == pixels[min(done, pixels.size - n + done % n)] }
-    }
-
-    row[i] = row[i - n]
-  }
+  for i in pixels.size..row.size { row[i] = row[i - n] }
 }
 
 // Measures a tile of the full width, whose rows begin `stride` bytes apart. Each row has to be
@@ -215,7 +206,6 @@ simd fn measure_window<n>(pixels: [u8], stride: Size, area: Area) -> Tile {
   var lane_steps = [[u8(0); side]; n], rows = Lines { count: area.height }
   var is_seen = [[u8(0); 256]; max_colors]
   for y in 0..area.height {
-    invariant rows.count == area.height
     invariant marks_rows(rows.changes, pixels, stride, n, min(y, area.height - 1), 0)
     invariant marks_rows(rows.sharp_changes, pixels, stride, n, min(y, area.height - 1), 2)
     invariant every part in 0..n {
@@ -287,22 +277,8 @@ inline fn add_steps<n>(row: [u8], below: [u8], edit lane_steps: [[u8; side]; n])
   var steps_down = [u8(0); side]
   for part in 0..n {
     invariant every k in 0..side { steps_down[k] == step_down(row, below, k, part) }
-    invariant every p in 0..n {
-      every k in 0..side {
-        lane_steps[p][k]
-          == if p < part {
-            max(Int((old lane_steps)[p][k]), gap(row[p * side + k], row[p * side + k + n]))
-          } else {
-            Int((old lane_steps)[p][k])
-          }
-      }
-    }
 
     for k in 0..side {
-      invariant every j in 0..side {
-        steps_down[j] == step_down(row, below, j, if j < k { part + 1 } else { part })
-      }
-
       invariant every p in 0..n {
         every j in 0..side {
           lane_steps[p][j]
@@ -334,8 +310,6 @@ inline fn has_step_over<n>(limit: u8, steps_down: [u8; side]) -> Bool {
 
   // Alpha is in the same lanes of each part, so it can be dropped now.
   color_lanes: u32 = if n > max_colors { 0x7777_7777 } else { 0xffff_ffff }
-  proof without_alpha(steps_over(limit, steps_down))
-  proof is_zero(steps_over(limit, steps_down) & color_lanes)
   (steps_over(limit, steps_down) & color_lanes) != 0
 }
 
@@ -374,6 +348,7 @@ inline fn steps_by_column<n>(lane_steps: [[u8; side]; n]) -> [u8; side] {
 
   var column_steps = [u8(0); side]
   for color in 0..min(n, max_colors) {
+    // Each column has its largest step in the colors so far.
     invariant every x in 0..side { column_steps[x] == step_across(lane_steps, x, color) }
 
     for x in 0..side {

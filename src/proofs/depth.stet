@@ -9,8 +9,6 @@ proof fn only_one_value(stretch: Stretch, level: u8) {
   if stretch.is_valid() {
     prove every value in 0..1 << (8 - stretch.low_bits()) {
       stretch.level_of(value) >> stretch.low_bits() == value
-    } by {
-      cases stretch.low_bits()
     }
   }
 }
@@ -40,22 +38,8 @@ proof fn makes_by_high_bits(stretch: Stretch, level: u8) {
     }
   }
 
-  if stretch is :constant(bits, fill) {
-    prove (stretch.is_valid() and stretch.level_of(Int(level) >> bits) == level)
-        == (Int(level) % (1 << bits) == fill) by {
-      cases bits
-    }
-  }
-
   if stretch is :rounded(bits) {
     prove Int(level >> bits).mul_div(255, 255 >> bits, :half_up)
-        == stretch.level_of(Int(level) >> bits) by {
-      cases bits
-    }
-  }
-
-  if stretch is :rounded_down(bits) {
-    prove Int(level >> bits).mul_div(255, 255 >> bits, :floor)
         == stretch.level_of(Int(level) >> bits) by {
       cases bits
     }
@@ -69,8 +53,6 @@ proof fn twins_misfit(stretch: Stretch, levels: Levels) {
   prove every level: u8 { not (stretch.makes(level) and stretch.makes(level ^ 1)) } by {
     only_one_value(stretch, level)
     only_one_value(stretch, level ^ 1)
-    prove Int(level) >> stretch.low_bits() == Int(level ^ 1) >> stretch.low_bits() by {
-      cases stretch.low_bits()
-    }
+    prove Int(level) >> stretch.low_bits() == Int(level ^ 1) >> stretch.low_bits()
   }
 }

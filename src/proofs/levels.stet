@@ -1,42 +1,10 @@
 // The code works on words, and the claims are about levels.
 part of levels
 
-proof fn twin_in_word(levels: Levels, i: Int) {
-  require 0 <= i < 4, (levels.words[i] & (levels.words[i] >> 1) & 0x5555_5555_5555_5555) != 0
-  claim any level: u8 { levels.has(level) and levels.has(level ^ 1) }
-
-  word = levels.words[i]
-  k = (word & (word >> 1) & 0x5555_5555_5555_5555).trailing_zeros()
-  prove 0 <= k < 64 and k % 2 == 0 and has_bit(word, k) and has_bit(word, k + 1)
-  level = u8(i * 64 + k)
-  prove levels.has(level) and levels.has(level ^ 1)
-}
-
 pub proof fn Levels.within_by_level(self, other: Levels) {
   claim @is_within(other) == every level: u8 {
     if @has(level) { other.has(level) }
   }
-
-  prove every i in 0..4 {
-    ((@words[i] & ~other.words[i]) == 0) == every k in 0..64 {
-      if has_bit(@words[i], k) { has_bit(other.words[i], k) }
-    }
-  } by {
-    within_by_bit(@words[i], other.words[i])
-  }
-
-  prove every i in 0..4 {
-    every k in 0..64 {
-      @has(u8(i * 64 + k)) == has_bit(@words[i], k)
-        and other.has(u8(i * 64 + k)) == has_bit(other.words[i], k)
-    }
-  }
-}
-
-proof fn within_by_bit(word: u64, other: u64) {
-  claim ((word & ~other) == 0) == every k in 0..64 {
-    if has_bit(word, k) { has_bit(other, k) }
-  } by bits
 }
 
 proof fn count_by_bit(word: u64) {
@@ -62,6 +30,7 @@ proof fn count_by_level(levels: Levels) {
       + levels.words[3].count_ones()
     == range_list(0, 256).count(level => levels.has(u8(level)))
 
+  // Each word is counted by itself.
   count_by_word(levels, 0)
   count_by_word(levels, 1)
   count_by_word(levels, 2)

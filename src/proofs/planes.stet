@@ -92,7 +92,6 @@ proof fn row_shows(planes: Planes, pixels: [u8], x: Int, y: Size, id: PlaneId) {
   bit_of_plane(plane_rows, stride, id.channel * 8 + id.bit, x)
   sample = planes.shape.sample(pixels, x, y, id.channel)
   prove holds_in_words(plane_rows, stride, id.channel, x / block_pixels, x % block_pixels, sample)
-  prove has_bit(sample, id.bit) == ((sample & (u8(1) << id.bit)) != 0)
 }
 
 proof fn rows_show(planes: Planes, pixels: [u8]) {
@@ -135,7 +134,6 @@ proof fn show_one_byte(planes: Planes, a: [u8], b: [u8], i: Int) {
   }
 
   prove every bit in 0..8 { has_bit(a[i], bit) == has_bit(b[i], bit) }
-  same_bits(a[i], b[i])
 }
 
 proof fn copy_shows_row(planes: Planes, copies: Planes, pixels: [u8], y: Size) {

@@ -25,11 +25,6 @@ proof fn joined_is_safe(a: [u8], b: [u8]) {
       agrees_with_parts(a, b, at, "tamper")
       agrees_with_parts(a, b, at, "original")
       agrees_with_parts(a, b, at, "real")
-      prove if at < a.size - 1 {
-        not any_verdict(word => agrees_at(a, at, word))
-      } else {
-        not any_verdict(word => agrees_at(b, at - a.size, word))
-      }
     }
   }
 }

@@ -32,24 +32,3 @@ spec fn tally_votes(pattern: Pattern, tally: [([Pattern], Int)]) -> Int {
   (shown, count) = tally.last() else return 0
   tally_votes(pattern, tally[..tally.size - 1]) + if pattern.explains(shown) { count } else { 0 }
 }
-
-proof fn same_votes(
-  pattern: Pattern,
-  tally: [([Pattern], Int)],
-  lists: [List<Pattern>],
-  met: [u16],
-  counts: [Int],
-) {
-  require tally.size == met.size, counts.size == lists.size
-  require every i, number in met {
-    number < lists.size
-      and identical(tally[i].0, lists[number][..])
-      and tally[i].1 == counts[number]
-  }
-
-  claim tally_votes(pattern, tally) == met_votes(pattern, lists, met, counts)
-
-  if met.size > 0 {
-    same_votes(pattern, tally[..met.size - 1], lists, met[..met.size - 1], counts)
-  }
-}

@@ -16,10 +16,6 @@ proof fn fits_tile(tile: Tile, picture: Picture, area: Area, color: Size, stretc
     color < 3,
     is_made_by(picture, color, stretch)
   claim stretch.fits(tile.levels[color])
-
-  prove every y in 0..area.height {
-    every x in 0..area.width { stretch.makes(tiles.level_at(picture, area, x, y, color)) }
-  }
 }
 
 proof fn odd_tile_is_outdone(
@@ -38,27 +34,14 @@ proof fn odd_tile_is_outdone(
 
   levels = measured[index].levels[color]
   shown = comparison.shown.at(index)
-  prove signs.are_shown_by(shown, measured[index], :depth(color))
+
   prove stretch.fits(comparison.all_levels) and stretch.fits(levels)
-  prove not shown.has(:stretched(stretch)) and shown.has(shown[0])
-  prove shown[0] is :stretched(_)
+
+  // The stretch fits every tile, so an odd tile doesn't show it.
+  prove not shown.has(:stretched(stretch))
+
+  // The tile shows some other stretch, and that can only be because its depth is smaller.
   if shown[0] is :stretched(other) {
     prove depth.shows(levels, other) and not depth.shows(levels, stretch)
-    prove other.low_bits() > stretch.low_bits()
-  }
-}
-
-proof fn outdone_in_pixels(
-  tile: Tile,
-  picture: Picture,
-  area: Area,
-  color: Size,
-  stretch: Stretch,
-) {
-  require tile.describes(picture, area), color < 3, stretch.is_outdone(tile.levels[color])
-  claim fits_smaller_depth(picture, area, color, stretch)
-
-  prove every level: u8 {
-    tile.levels[color].has(level) == tiles.has_level(picture, area, color, level)
   }
 }

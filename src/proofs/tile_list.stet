@@ -56,10 +56,8 @@ proof fn place_in_band(bands: Bands, number: Size, band: Picture, whole: Picture
   row = index / across
   prove number * bands.rows == number * high * tiles.side
   prove row < Grid { shape: bands.shape }.down()
-  prove part.down() == min(high, Grid { shape: bands.shape }.down() - number * high)
   prove (row / high == number) == (0 <= row - number * high < part.down())
   prove at == (row - number * high) * across + index % across
-  prove (0 <= at < across * part.down()) == (0 <= row - number * high < part.down())
   prove if at >= 0 {
     at / across == row - number * high and at % across == index % across
   }
@@ -123,9 +121,6 @@ proof fn same_sample(
     0 <= y < band.shape.height,
     0 <= color < band.shape.format.colors
   claim band.sample(x, y, color) == whole.sample(x, y + number * bands.rows, color)
-
-  prove 0 <= x * band.shape.format.channels + color < band.shape.row_size()
-  prove 0 <= y * band.shape.row_size() + x * band.shape.format.channels + color < band.pixels.size
 }
 
 proof fn same_description(tile: Tile, a: Picture, in_a: Area, b: Picture, in_b: Area) {

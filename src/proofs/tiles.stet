@@ -119,12 +119,7 @@ proof fn lanes_cover_row(row: [u8], below: [u8], steps: [u8; side], n: Int, limi
       }
     } by {
       i = x * n + color
-      prove step_down(row, below, i % side, n) <= limit by { cases n }
-      prove 0 <= i / side < n by { cases n }
-      prove gap(
-        row.get(i / side * side + i % side) else 0,
-        below.get(i / side * side + i % side) else 0,
-      ) <= limit
+      prove step_down(row, below, i % side, n) <= limit
     }
   }
 
@@ -133,13 +128,6 @@ proof fn lanes_cover_row(row: [u8], below: [u8], steps: [u8; side], n: Int, limi
       every part in 0..n {
         n > max_colors and k % 4 == 3
           or gap(row.get(part * side + k) else 0, below.get(part * side + k) else 0) <= limit
-      }
-    } by {
-      i = part * side + k
-      prove 0 <= i / n < side and 0 <= i % n < n and i / n * n + i % n == i by { cases n }
-      prove if n == 4 { i % n == k % 4 }
-      prove if i % n < max_colors {
-        gap(row.get(i / n * n + i % n) else 0, below.get(i / n * n + i % n) else 0) <= limit
       }
     }
   }
@@ -230,9 +218,6 @@ proof fn same_column(
           0
         }
     }
-  } by {
-    prove byte_at(pixels, stride, (x + 1) * n + color, y)
-      == level_at(picture, area, min(x + 1, area.width - 1), y, color)
   }
 }
 
@@ -247,9 +232,6 @@ proof fn same_row(
 ) {
   require is_window_on(pixels, stride, n, picture, area), 0 <= y < area.height - 1
   claim is_calm_row(pixels, stride, n, y, limit) == is_like_next_row(picture, area, y, limit)
-
-  prove is_row_of_window(pixels, stride, n, picture, area, y)
-    and is_row_of_window(pixels, stride, n, picture, area, y + 1)
 }
 
 proof fn same_level(
@@ -264,14 +246,4 @@ proof fn same_level(
   require is_window_on(pixels, stride, n, picture, area), 0 <= color
   claim is_in_window(pixels, stride, n, area.height, color, level)
     == has_level(picture, area, color, level)
-}
-
-proof fn without_alpha(mask: u32) {
-  claim every k in 0..32 {
-    has_bit(mask & 0x7777_7777, k) == (has_bit(mask, k) and k % 4 != 3)
-  } by bits
-}
-
-proof fn is_zero(mask: u32) {
-  claim (mask == 0) == every k in 0..32 { not has_bit(mask, k) } by bits
 }
