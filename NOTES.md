@@ -27,6 +27,7 @@
 - A PGM or PPM file with anything after its pixels is refused. Neither side of a picture may reach 2^31, which is PNG's limit.
 - A picture with one row or one column has no files for its odd ones.
 - If a file of over 64 KB changes while it's being inspected, `inspect` fails with exit code 2 and saves no report or manifest.
+- If another program saves a file in the folder during `inspect`, under a name that `inspect` needs, that file is kept and `inspect` fails with exit code 2.
 - Checkpoints in manifest.json that are missing or don't fit only make `join` slower. It's the SHA-256 that decides.
 - `join` refuses a plane that another program has compressed, and never replaces a file.
 - manifest.json is saved last, so `join` refuses the folder of a run that didn't finish. Remove that folder to try again. The PNG files aren't synced, so a power cut can lose them.

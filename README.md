@@ -36,15 +36,36 @@ Both signs have to be exact. So lossy compression or smooth resizing can hide th
 
 ## What's proved, and what isn't
 
-Proved:
-- A tile that was measured as flat is marked flat, shows no pattern and is never flagged.
-- A tile is flagged exactly when one of its comparisons says that it differs. Each flagged tile is in exactly one region, and no other tile is in any.
-- A tile doesn't differ in a color's depth if a stretch that it shows fits that color in every tile that isn't flat. Which levels a stretch makes, and which stretches a tile shows, are only tested.
-- The vector code that splits 64 samples into planes is undone by the code that joins them.
-- Reading a PGM or PPM file's header can't crash. Nor can reading a whole file from memory, and one that's accepted keeps every byte. Reading a file of over 64 KB from the disk, a part at a time, is only tested.
-- `inspect` saves nothing until its check of the folder has passed.
-- The report ends by saying that it isn't a verdict.
+A proof covers every input on which the code returns. It rules out a crash only where this says so.
 
-Checked on every run: `join` leaves a file only if it has the SHA-256 that `inspect` recorded. Where it joins in bands, it's proved that the file gets its name only after that check has passed. The hash and the check themselves are only tested.
+**The planes**
+- Proved: for a picture or a band of any size and format, each plane has its bit of each pixel, and joining the planes, or copies of their rows, gives exactly those pixels. Each row is in one band.
+- Proved: a file that's accepted is its header and then its pixels, with no byte left over, whether it's read whole or stays on the disk. Each band is read from its own rows. For a file on the disk, this assumes that it doesn't change meanwhile. `inspect` checks that on every run.
+- Checked on every run: `join` leaves a file only if it has the SHA-256 in the manifest. It's proved that neither way of saving gets around that check, and that no checkpoints can change which file passes it. The 16-lane hash is proved equal to SHA-256's steps as src/sha_standard.stet writes them out.
+- Only tested: that those steps agree with std's hash, which finishes the digest, and that `inspect` records the right digest. So are writing and reading the PNG files, and putting the joined bands together. A fault in those two can't get a wrong file past the check.
 
-Only tested: cutting a picture into bands and putting their results together, splitting and joining whole pictures, the alternating rows and columns, measuring tiles, recognizing the signs, choosing the usual pattern and comparing a tile with it, which files are accepted, which tiles touch, the counts and the rest of the report's wording, the map, the PNG files, and that no file is overwritten. The vector code is compared with plain loops, and the reading of depth with a slow model. That a picture stretched in one way has only tiles of a smaller depth flagged for depth is tested on drawn pictures, in all four ways.
+**Tiles**
+- Proved: a tile's levels, and which of its lines change, are those of its pixels. It's marked flat exactly when no neighboring pixels in it differ by more than 2 in any color. It's then never flagged, shows no pattern, has no vote on what's usual, and is in no finding's counts.
+- Proved: every band is measured, and its tiles land where the whole picture's would. That no band is missing when they're read is also checked on every run.
+- Only tested: that the cores hand those tiles on to the comparison, and its results to the map and the report.
+
+**What differs**
+- Proved: which levels each of the four ways makes from each depth, and which stretches a tile shows.
+- Proved: if each color of a picture was stretched in one way from one depth, a tile is flagged for depth only if a smaller depth fits one of its colors.
+- Proved: the usual pattern is one that a tile shows, and none that's shown explains more tiles. A tile is flagged exactly when, in some color's depth or its columns or its rows, it shows something, the usual pattern doesn't explain that, and it shows no stretch that fits every tile that isn't flat.
+- Only tested: recognizing repeated pixels and whether two factors agree, both against slow models, how ties are broken, and whether a tile that isn't flagged is like the rest or has too little detail.
+
+**Regions**
+- Proved: each flagged tile is in exactly one region, and no other tile is in any. Regions go from the largest to the smallest, and each one's bounds are the smallest that hold its tiles.
+- Proved: each region has at least one finding. A finding's tiles, pixels, levels and lines are the totals of some of the region's own tiles, and each way in which a tile differs is counted once.
+- Only tested: which tiles touch.
+
+**The report**
+- Proved: neither the printed nor the saved report has "genuine", "fake", "authentic", "forge", "tamper", "original" or "real", in any case or within a longer word. It ends by saying that it isn't a verdict. This rests on a check, on every run, that two kinds of number are written with digits alone. A verdict in other words wouldn't be noticed.
+- Proved: the wording has each finding of each region that it's given, with its counts of tiles and pixels.
+- Only tested: the rest of the report's words and numbers, the map, and the alternating rows and columns.
+
+**Your files**
+- Proved: a file is only made by calls that refuse a name which is taken, and no other file is written to. `inspect` saves nothing until its check of the folder has passed, and saves the manifest after the report.
+- Proved: reading a PGM or PPM file from memory can't crash, nor can parsing its header, or decoding a plane in the plain way.
+- Only tested: which files are accepted, and that other damage gets a message and not a crash, such as to a manifest or to planes that are joined in bands.
