@@ -36,12 +36,15 @@ pub fn create_at(path: Path) -> Draft {
 // Setting room aside makes the writes quicker. A failure is left for them to report.
 pub fn Draft.reserve(self, size: Size) {
   require size > 0
+  claim never uses files except [Disk.reserve]
 
   _ = Disk.reserve(@file.handle, 0, size)
 }
 
 // Gives the file its name. This syncs nothing.
 pub fn Draft.publish(self) {
+  claim never uses files except [Disk.publish]
+
   match Disk.publish(@file.handle, even_if_canceled: false, stays_open: false) {
     :done => {}
     :failed(reason) => fail @file.error(reason)
