@@ -69,10 +69,10 @@ pub fn TileList.put(edit self, number: Size, measured: [Tile], band: ProofOnly<P
 fn TileList.is_complete(self) -> Bool { not @is_in.has(false) }
 
 pub fn TileList.take_all(edit self) -> List<Tile> {
-  require @is_complete()
   claim every whole: Picture {
     if (old self).is_from(whole) { tiles.describe(result, whole) }
   }
 
+  if not @is_complete() { panic("every band has been measured") }
   replace(edit @tiles, [])
 }
