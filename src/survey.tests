@@ -138,3 +138,16 @@ test "each color may have been stretched from a depth of its own" {
 
   expect survey_of(picture).standings == [:usual, :usual, :usual]
 }
+
+// Draws a row of tiles that were enlarged to these percentages, and cuts it off at `width`.
+fn enlarged_row(percents: [Int], width: Int) -> Picture {
+  samples.draw(width, 4, :gray, (x, y, _) => {
+    History.untouched.sample(x * 100 / percents[x / 32], y, 0)
+  })
+}
+
+test "a narrow tile at the edge doesn't hide a part that was enlarged by another factor" {
+  // The last tile has 7 lines in 3 runs, which either factor could have made.
+  expect survey_of(enlarged_row([250, 250, 200, 250, 250, 250], 171)).standings
+    == [:usual, :usual, :odd_repeats, :usual, :usual, :usual]
+}
