@@ -151,3 +151,29 @@ test "a narrow tile at the edge doesn't hide a part that was enlarged by another
   expect survey_of(enlarged_row([250, 250, 200, 250, 250, 250], 171)).standings
     == [:usual, :usual, :odd_repeats, :usual, :usual, :usual]
 }
+
+type Percent = Int where 150 <= it <= 500
+
+// The first two tiles are pasted. If they stand out beside each whole tile of the rest, they do so
+// in the picture too, wherever its edge falls.
+test "a part with another factor is flagged at any width" (usual: Percent, change: u8) {
+  pasted = usual * (80 + Int(change) % 45) / 100
+  percents = List.filled_by(12, i => if i < 2 { pasted } else { usual })
+  measured = tiles.measure(enlarged_row(percents, 12 * 32))
+  scales = measured.map(tile => signs.patterns(tile, :columns))
+  if scales[..2].any(own => scales[2..].any(other => other[0].explains(own))) { return }
+
+  for width in 11 * 32..=12 * 32 {
+    for i, standing in survey_of(enlarged_row(percents, width)).standings {
+      expect (standing is :odd_repeats | :odd_both) == (i < 2)
+    }
+  }
+}
+
+test "a picture that was enlarged as a whole has no part that differs in repeats" (
+  percent: Percent,
+  edge: u8,
+) {
+  picture = enlarged_row(List.filled(12, percent), 11 * 32 + Int(edge) % 32)
+  expect not survey_of(picture).standings.any(each => each is :odd_repeats | :odd_both)
+}
