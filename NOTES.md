@@ -20,6 +20,7 @@
 - A color says nothing about depth unless it has at least 4 levels in the tile. A stretch of k bits also needs k × (levels − 1) to be at least 12.
 - An enlargement needs at least 3 whole runs of identical lines and 4 repeats in the tile, at least 3 changes in the other direction, and a step of more than 2 in at least half of its changes. Sixteen different lines in a row count as no enlargement.
 - Two parts that were enlarged by the same factor don't differ, even if their grids don't line up.
+- If the rest was enlarged, it's the most tiles that one factor could have made. Other tiles are compared with the count of lines and runs that has the most runs behind it among those. So factors that are closer than a tile can measure, such as 6 and 6.3, may not differ.
 - A tile that was stretched from the same depth as the rest, but in another way, differs if the rest's way can't make its levels.
 - Where patterns explain equally many tiles, the rest is taken to have no sign, or else copied or constant bits, or else rounded levels, or else levels that were rounded down. Between copied and constant bits, the one that's met first wins.
 - A tile is called like the rest only if both its depth and its repeats can be judged. It can be flagged on either alone.

@@ -52,8 +52,9 @@ A proof covers every input on which the code returns. It rules out a crash only 
 **What differs**
 - Proved: which levels each of the four ways makes from each depth, and which stretches a tile shows.
 - Proved: if each color of a picture was stretched in one way from one depth, a tile is flagged for depth only if a smaller depth fits one of its colors.
-- Proved: the usual pattern is one that a tile shows, and none that's shown explains more tiles. A tile is flagged exactly when, in some color's depth or its columns or its rows, it shows something, the usual pattern doesn't explain that, and it shows no stretch that fits every tile that isn't flat.
-- Only tested: recognizing repeated pixels and whether two factors agree, both against slow models, how ties are broken, and whether a tile that isn't flagged is like the rest or has too little detail.
+- Proved: no pattern that's shown gets more tiles' votes than the winner. The usual pattern is one that a tile shows, and it explains every tile that voted for the winner. For repeats, any two of those tiles agree on a factor.
+- Proved: a tile is flagged exactly when, in some color's depth or its columns or its rows, it shows something, the usual pattern doesn't explain that, and it shows no stretch that fits every tile that isn't flat.
+- Only tested: recognizing repeated pixels and whether two factors agree, both against slow models, how ties are broken, which of the winning tiles' counts stand for their factor, and whether a tile that isn't flagged is like the rest or has too little detail.
 
 **Regions**
 - Proved: each flagged tile is in exactly one region, and no other tile is in any. Regions go from the largest to the smallest, and each one's bounds are the smallest that hold its tiles.

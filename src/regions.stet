@@ -340,14 +340,15 @@ pub fn usual_finding(survey: Survey, comparison: Comparison) -> Finding? {
   claim if result is some(finding) {
     comparison.usual == finding.pattern
       and finding.adds_up(survey, comparison)
-      and finding.tiles == comparison.shown.votes(finding.pattern, range_list(0, survey.tiles.size))
+      and finding.tiles == range_list(0, survey.tiles.size)
+        .count(i => comparison.shown.is_explained(i, finding.pattern))
       and every i in finding.counted { comparison.shown.is_explained(i, finding.pattern) }
   }
 
   pattern = try comparison.usual
   every_tile = List.filled_by(survey.tiles.size, i => Size(i))
   prove every_tile == range_list(0, survey.tiles.size)
-  prove comparison.shown.votes(pattern, every_tile)
+  prove range_list(0, survey.tiles.size).count(i => comparison.shown.is_explained(i, pattern))
     == every_tile.filter(i => comparison.shown.is_explained(i, pattern)).size
   count(survey, comparison, pattern, every_tile)
 }

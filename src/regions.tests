@@ -47,6 +47,16 @@ test "a region at the picture's edge has only the pixels that are there" {
   expect region.findings.map(finding => finding.pixels) == [400]
 }
 
+test "a vague tile doesn't merge the counts of two factors in a region" {
+  percents = [100, 100, 100, 100, 200, 250, 250]
+  picture = samples.draw(6 * 32 + 10, 4, :gray, (x, y, _) => {
+    History.untouched.sample(x * 100 / percents[x / 32], y, 0)
+  })
+
+  [region] = find(survey_of(picture)) else panic("there's one region")
+  expect region.findings.map(finding => finding.tiles).sorted() == [1, 2]
+}
+
 test "the groups in every grid of 4 by 3 are the largest that touch" {
   for bits in 0..1 << 12 {
     is_flagged = List.filled_by(12, i => (bits >> i) & 1 == 1)

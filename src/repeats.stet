@@ -26,6 +26,17 @@ pub fn Scale.agrees_with(self, other: Scale) -> Bool {
     and (other.lines - 1) * @runs < (@lines + 1) * other.runs
 }
 
+// Whether the smallest factor that could have made this could have made the other too.
+pub fn Scale.starts_within(self, other: Scale) -> Bool {
+  (other.lines - 1) * @runs <= (@lines - 1) * other.runs < (other.lines + 1) * @runs
+}
+
+// Two scales can each agree with a vague one, and not with each other. That can't happen here.
+pub proof fn one_factor_makes_both(start: Scale, a: Scale, b: Scale) {
+  require start.starts_within(a), start.starts_within(b)
+  claim a.agrees_with(b)
+}
+
 // `crossing` is the same tile's lines in the other direction.
 pub fn read(lines: Lines, crossing: Lines) -> Reading {
   if has_bits_in_a_row(lines.changes, changes_without_repeats) { return :no_repeats }

@@ -90,6 +90,40 @@ pub fn Pattern.explains(self, shown: [Pattern]) -> Bool {
   })
 }
 
+// In a vote, a scale stands for just one of its factors. Otherwise a vague one would get the votes
+// of two parts that differ.
+pub fn Pattern.stands_for(self, other: Pattern) -> Bool {
+  match (self, other) {
+    (:enlarged(a), :enlarged(b)) => a.starts_within(b)
+    else => self == other
+  }
+}
+
+// Whether a tile that shows those votes for this pattern.
+pub fn Pattern.has_vote_of(self, shown: [Pattern]) -> Bool {
+  claim if shown.has(self) { result }
+  claim if self is not :enlarged(_) { result == shown.has(self) }
+
+  shown.any(other => @stands_for(other))
+}
+
+// Tiles that vote together don't differ: what one of them shows explains each of the others.
+pub proof fn voters_agree(winner: Pattern, chosen: Pattern, shown: [Pattern]) {
+  require winner.stands_for(chosen), winner.has_vote_of(shown)
+  claim chosen.explains(shown)
+
+  prove every other in shown {
+    if (winner, chosen, other) is (:enlarged(start), :enlarged(a), :enlarged(b)) {
+      not start.starts_within(b) or a.agrees_with(b)
+    }
+  } by {
+    if (winner, chosen, other) is (:enlarged(start), :enlarged(a), :enlarged(b))
+        and start.starts_within(b) {
+      repeats.one_factor_makes_both(start, a, b)
+    }
+  }
+}
+
 // The lowest wins a tie. That's `no_sign`, so that it's the half with a sign that stands out.
 table tie_rank(pattern: Pattern) -> Int {
   :no_sign                     => 0
@@ -162,27 +196,35 @@ pub spec fn Showings.is_explained(self, index: Int, pattern: Pattern) -> Bool {
   0 <= index < @size() and pattern.explains(@at(index))
 }
 
-// One of these tiles shows the choice, and none shows a pattern that explains more of them. A tile
-// that shows nothing has no part in either.
+// One of these tiles shows the choice, which has the most votes, or is the scale of a tile that
+// voted for the winner. A tile that shows nothing has no part in either.
 pub spec fn Showings.is_commonest(self, choice: Pattern?, among: [Int]) -> Bool {
   opaque
-  (if choice is some(chosen) {
-    any i in among { @shows(i, chosen) }
-  })
-    and every i in among {
-      every rival: Pattern {
-        if @shows(i, rival) {
-          choice is some(chosen) and @votes(rival, among) <= @votes(chosen, among)
-        }
-      }
+  chosen = choice else return every i in among {
+    every pattern: Pattern { not @shows(i, pattern) }
+  }
+
+  (any i in among { @shows(i, chosen) })
+    and any winner: Pattern { winner.stands_for(chosen) and @is_unbeaten(winner, among) }
+}
+
+pub spec fn Showings.is_unbeaten(self, winner: Pattern, among: [Int]) -> Bool {
+  every i in among {
+    every rival: Pattern {
+      if @shows(i, rival) { @votes(rival, among) <= @votes(winner, among) }
     }
+  }
 }
 
 pub spec fn Showings.votes(self, pattern: Pattern, among: [Int]) -> Int {
-  among.count(i => @is_explained(i, pattern))
+  among.count(i => @is_voter(i, pattern))
 }
 
-// Returns the pattern that explains the most of the tiles in `among`.
+pub spec fn Showings.is_voter(self, index: Int, pattern: Pattern) -> Bool {
+  0 <= index < @size() and pattern.has_vote_of(@at(index))
+}
+
+// Returns the pattern of the most tiles in `among` that could have one history.
 pub fn Showings.commonest(self, among: [Size]) -> Pattern? {
   claim @is_commonest(result, among)
 
@@ -209,7 +251,7 @@ pub fn Showings.commonest(self, among: [Size]) -> Pattern? {
     prove every pattern: Pattern {
       met_votes(pattern, @lists, met, counts)
         == met_votes(pattern, @lists, met_before, counts_before)
-          + Int(pattern.explains(@lists[number]))
+          + Int(pattern.has_vote_of(@lists[number]))
     } by {
       one_more_vote(pattern, @lists, met_before, counts_before, number)
     }
@@ -220,12 +262,31 @@ pub fn Showings.commonest(self, among: [Size]) -> Pattern? {
     tally_votes(pattern, tally) == met_votes(pattern, @lists, met, counts)
   }
 
-  commonest(tally)
+  winner = try most_voted(tally)
+  prove @is_unbeaten(winner, among)
+  typical(winner, tally)
 }
 
-// Given how many tiles show each list of patterns, returns the pattern that explains the most of
-// them. A tie goes by `tie_rank`, and then to the first.
-fn commonest(tally: [([Pattern], Int)]) -> Pattern? {
+// Tiles that share a factor show slightly different scales, and the winner's may be a rare or a
+// vague one. This returns the one with the most runs behind it. Any other pattern stays as it is.
+fn typical(winner: Pattern, tally: [([Pattern], Int)]) -> Pattern {
+  claim winner.stands_for(result)
+  claim result == winner or any entry in tally { entry.0.has(result) }
+
+  var best = winner, most_runs = 0
+  for (shown, tile_count) in tally {
+    [:enlarged(scale)] = shown else continue
+    if winner.has_vote_of(shown) and tile_count * scale.runs > most_runs {
+      (best, most_runs) = (:enlarged(scale), tile_count * scale.runs)
+    }
+  }
+
+  best
+}
+
+// Given how many tiles show each list of patterns, returns the pattern with the most votes. A tie
+// goes by `tie_rank`, and then to the first.
+fn most_voted(tally: [([Pattern], Int)]) -> Pattern? {
   claim if result is some(chosen) {
     any entry in tally { entry.0.has(chosen) }
   }
@@ -256,7 +317,7 @@ fn commonest(tally: [([Pattern], Int)]) -> Pattern? {
       for added, (others, tile_count) in tally {
         invariant count == tally_votes(candidate, tally[..added])
 
-        if candidate.explains(others) { count += tile_count }
+        if candidate.has_vote_of(others) { count += tile_count }
       }
 
       wins_tie = best is some(leader) and tie_rank(candidate) < tie_rank(leader)

@@ -7,7 +7,8 @@ const rounded = Pattern.stretched(:rounded(2))
 const rounded_down = Pattern.stretched(:rounded_down(2))
 
 fn commonest_of(shown: [List<Pattern>]) -> Pattern? {
-  commonest(shown.map(patterns => (patterns[..], 1)))
+  winner = try most_voted(shown.map(patterns => (patterns[..], 1)))
+  typical(winner, shown.map(patterns => (patterns[..], shown.count(each => each == patterns))))
 }
 
 test commonest_of {
@@ -35,7 +36,19 @@ test "a tie between copied and constant bits goes to the first" {
 test "scales that one factor could make are counted together" {
   a = Pattern.enlarged(Scale { runs: 19, lines: 28 })
   b = Pattern.enlarged(Scale { runs: 20, lines: 30 })
-  expect commonest_of([[:no_sign], [a], [b]]) == a
+  expect commonest_of([[:no_sign], [a], [b]]) == b
+}
+
+test "a scale is taken from the bulk of the winner's tiles, and not from a few or from vague ones" {
+  [low, middle, high] = [25, 26, 27].map(lines => Pattern.enlarged(Scale { runs: 5, lines }))
+    else panic("there are three")
+
+  // `high` has the most votes, and would flag `low`, though one factor made that and `middle`.
+  expect commonest_of([[low], [high], [high], [middle], [middle], [middle]]) == middle
+
+  vague = Pattern.enlarged(Scale { runs: 3, lines: 7 })
+  precise = Pattern.enlarged(Scale { runs: 12, lines: 30 })
+  expect commonest_of([[vague], [vague], [precise]]) == precise
 }
 
 test "keeping each list once changes nothing" (histories: [History; 6], picks: List<u8>) {

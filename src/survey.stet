@@ -98,7 +98,10 @@ pub proof fn flat_is_no_evidence(survey: Survey, picture: Picture, index: Size) 
     every comparison in survey.comparisons {
       comparison.shown.at(index).size == 0
         and not comparison.finds_odd(index)
-        and every pattern: Pattern { not comparison.shown.is_explained(index, pattern) }
+        and every pattern: Pattern {
+          not comparison.shown.is_explained(index, pattern)
+            and not comparison.shown.is_voter(index, pattern)
+        }
     }
   }
 

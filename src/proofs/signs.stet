@@ -3,7 +3,9 @@ part of signs
 
 spec fn met_votes(pattern: Pattern, lists: [List<Pattern>], met: [u16], counts: [Int]) -> Int {
   met.sum(
-    number => if number < lists.size and number < counts.size and pattern.explains(lists[number]) {
+    number => if number < lists.size
+        and number < counts.size
+        and pattern.has_vote_of(lists[number]) {
       counts[number]
     } else {
       0
@@ -21,7 +23,7 @@ proof fn one_more_vote(
   require number < lists.size, counts.size == lists.size
   claim met_votes(pattern, lists, met, counts.with_item_at(number, counts[number] + 1))
     == met_votes(pattern, lists, met, counts)
-      + if pattern.explains(lists[number]) { met.count_of(number) } else { 0 }
+      + if pattern.has_vote_of(lists[number]) { met.count_of(number) } else { 0 }
 
   if met.size > 0 {
     one_more_vote(pattern, lists, met[..met.size - 1], counts, number)
@@ -30,5 +32,5 @@ proof fn one_more_vote(
 
 spec fn tally_votes(pattern: Pattern, tally: [([Pattern], Int)]) -> Int {
   (shown, count) = tally.last() else return 0
-  tally_votes(pattern, tally[..tally.size - 1]) + if pattern.explains(shown) { count } else { 0 }
+  tally_votes(pattern, tally[..tally.size - 1]) + if pattern.has_vote_of(shown) { count } else { 0 }
 }
