@@ -36,3 +36,11 @@ test "a large file that changes while it's in use is an error" {
   var part = [u8(0); 9]
   expect opened.read(80_000, edit part) fails io.Error { reason: :changed, .. }
 }
+
+// `inspect` may wait for its folder in between, for as long as another run has that.
+test "so is one that changes after its header was read, and before it's used" {
+  io.save("in.pgm", pgm(0))
+  opened = open("in.pgm", none)
+  io.open_to_write("in.pgm").add("more")
+  expect opened.while_unchanged(() => 0) fails io.Error { reason: :changed, .. }
+}
