@@ -2,6 +2,7 @@
 import codec
 import json
 import sha256
+import sim
 import server/scenarios {
   CommandResult, check_all_or_nothing, check_concurrent, read_file, read_file_bytes, run_command,
   write_file,
@@ -67,6 +68,35 @@ test "a large file comes back whole, and is reported on as if it had been read w
     expect saved("back") == file
   })
 }
+
+// Another program writes the file again in place, before each of the run's file operations in turn.
+test "whenever a large file changes, inspect fails or is about one whole version" with scenarios {
+  set_time_limit(120s)
+  before = concat(["P5 300 220 255\n", List.filled(66_000, u8(1))])
+  after = concat([each("P5 220 300 255\n", "P5 #\n300 220 255\n"), List.filled(66_000, u8(2))])
+  operation = each(1..=last_operation)
+  with_tool(() => {
+    write_file("in.pgm", before)
+    (result, change) = sim.pause_at_file_operation(
+      operation,
+      1m,
+      () => run_command("inspect in.pgm -o out"),
+      _ => write_file("in.pgm", after),
+    )
+
+    if operation == last_operation { expect change is none }  // So no operation was left out.
+    if result.exit_code == 0 {
+      expect run_command("join out -o back") == CommandResult {}
+      expect saved("back") == before or saved("back") == after
+      expect result.stdout.contains(picture.from_netpbm(saved("back")).shape.description())
+    } else {
+      expect result == refusal(2, "\"in.pgm\": it has changed since it was read")
+      expect read_file("out/report.txt") is none and read_file("out/manifest.json") is none
+    }
+  })
+}
+
+const last_operation = 140
 
 test "a large file of the wrong size is refused" with scenarios {
   with_tool(() => {
