@@ -27,7 +27,7 @@
 - Tiles that touch at a corner are in one region. Regions are numbered from the largest, and positions count from 0 at the top left.
 - A PGM or PPM file with anything after its pixels is refused. Neither side of a picture may reach 2^31, which is PNG's limit.
 - A picture with one row or one column has no files for its odd ones.
-- If a file of over 64 KB changes while it's being inspected, `inspect` fails with exit code 2 and saves no report or manifest.
+- If the size or modification time of a file of over 64 KB changes after `inspect` has opened it, and before it has been read for the last time, `inspect` fails with exit code 2 and saves no report or manifest.
 - If another program saves a file in the folder during `inspect`, under a name that `inspect` needs, that file is kept and `inspect` fails with exit code 2.
 - Checkpoints in manifest.json that are missing or don't fit only make `join` slower. It's the SHA-256 that decides.
 - `join` refuses a plane that another program has compressed, and never replaces a file.

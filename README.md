@@ -40,7 +40,7 @@ A proof covers every input on which the code returns. It rules out a crash only 
 
 **The planes**
 - Proved: for a picture or a band of any size and format, each plane has its bit of each pixel, and joining the planes, or copies of their rows, gives exactly those pixels. Each row is in one band.
-- Proved: a file that's accepted is its header and then its pixels, with no byte left over, whether it's read whole or stays on the disk. Each band is read from its own rows. For a file on the disk, this assumes that it doesn't change meanwhile. `inspect` checks that on every run.
+- Proved: a file that's accepted is its header and then its pixels, with no byte left over, whether it's read whole or stays on the disk. Each band is read from its own rows. For a file on the disk, this assumes that it doesn't change meanwhile. `inspect` checks its size and modification time on every run, which misses a change that keeps both.
 - Checked on every run: `join` leaves a file only if it has the SHA-256 in the manifest. It's proved that neither way of saving gets around that check, and that no checkpoints, however they were made, can get another file past it. The 16-lane hash is proved equal to SHA-256's steps as src/sha_standard.stet writes them out.
 - Only tested: that those steps agree with std's hash, which finishes the digest, and that `inspect` records the right digest. So are writing and reading the PNG files, putting the joined bands together, and that the right file passes even with wrong checkpoints.
 

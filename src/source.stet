@@ -11,7 +11,8 @@ const first_read = 1 << 16
 // The file is `header` followed by the pixels.
 pub type Source { pub readonly shape: Shape, pub readonly header: List<u8>, pixels: Pixels }
 
-type Pixels = in_memory(List<u8>) | on_disk(io.File)
+// `opened` is from before the header was read.
+type Pixels = in_memory(List<u8>) | on_disk(io.File, opened: io.Stat)
 
 // The source is a file with these contents. For one on the disk, that's as far as its reads show.
 pub spec fn Source.has(self, contents: [u8]) -> Bool { @fits(contents) and @has_read(contents) }
@@ -24,7 +25,7 @@ pub spec fn Source.fits(self, contents: [u8]) -> Bool {
 }
 
 pub spec fn Source.has_read(self, contents: [u8]) -> Bool {
-  if @pixels is :on_disk(file) { file_parts.holds(file.name, contents) }
+  if @pixels is :on_disk(file, _) { file_parts.holds(file.name, contents) }
 }
 
 pub fn Source.of(take picture: Picture) -> Source {
@@ -44,22 +45,27 @@ pub fn open(path: Path?, raw_shape: Shape?) -> Source {
   }
 
   claim every contents: List<u8> {
-    if succeeds and result.pixels is :on_disk(_) and result.has_read(contents) {
+    if succeeds and result.pixels is :on_disk(_, _) and result.has_read(contents) {
       result.fits(contents)
     }
   }
 
   opened = if path is some(named) { io.open(named) } else { io.open_stdin() }
   some(file) = take opened else return read_whole(io.stdin(), raw_shape)
-  (shape, header) = peek(file, raw_shape) else return read_whole(file.into_reader(), raw_shape)
-  Source { shape, header, pixels: :on_disk(file) }
+  stat = file.stat()
+  (shape, header) =
+    peek(file, stat, raw_shape) else return read_whole(file.into_reader(), raw_shape)
+  Source { shape, header, pixels: :on_disk(file, stat) }
 }
 
 // Returns the shape and the header of a large file that's plainly valid. Any other is read whole,
 // which also finds out what's wrong with it.
-fn peek(file: io.File, raw_shape: Shape?) -> (Shape, List<u8>)? {
+fn peek(file: io.File, stat: io.Stat, raw_shape: Shape?) -> (Shape, List<u8>)? {
   claim every contents: List<u8> {
-    if succeeds and result is some((shape, header)) and file_parts.holds(file.name, contents) {
+    if succeeds
+        and result is some((shape, header))
+        and file_parts.holds(file.name, contents)
+        and stat.size == contents.size {
       contents.size == header.size + shape.byte_count()
         and contents[..header.size] == header
         and match raw_shape {
@@ -70,7 +76,6 @@ fn peek(file: io.File, raw_shape: Shape?) -> (Shape, List<u8>)? {
     }
   }
 
-  stat = file.stat()
   if stat.kind is not :file or stat.size <= first_read { return none }
   start = try file.read_exact(0, first_read)
   (shape, header_size) = match raw_shape {
@@ -104,7 +109,7 @@ pub fn Source.read(self, at: Size, edit part: [u8]) {
   }
 
   match @pixels {
-    :on_disk(file) => if not file_parts.read(file, at, edit part) { fail file.error(:changed) }
+    :on_disk(file, _) => if not file_parts.read(file, at, edit part) { fail file.error(:changed) }
     :in_memory(pixels) => {
       of_header = @header[min(at, @header.size)..min(at + part.size, @header.size)]
       part[..of_header.size].copy_from(of_header)
@@ -132,10 +137,14 @@ pub fn Source.band(self, bands: Bands, number: Size) -> Picture {
   Picture { shape, pixels }
 }
 
-// Each part is read more than once, so this fails if the file changes while `work` runs.
+// Each part is read more than once, so this fails if the file has changed between its opening and
+// the end of `work`. That's judged by its size and its modification time.
 pub fn Source.while_unchanged<T: Owned, E>(self, work: fn() -> T fails E | io.Error) -> T {
-  match @pixels {
-    :on_disk(file) => file.fail_if_changed(work)
-    :in_memory(_) => work()
+  done = work()
+  if @pixels is :on_disk(file, opened) {
+    now = file.stat()
+    if now.size != opened.size or now.modified != opened.modified { fail file.error(:changed) }
   }
+
+  done
 }
