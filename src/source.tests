@@ -44,3 +44,14 @@ test "so is one that changes after its header was read, and before it's used" {
   io.open_to_write("in.pgm").add("more")
   expect opened.while_unchanged(() => 0) fails io.Error { reason: :changed, .. }
 }
+
+fn bytes_read() -> Int {
+  Disk.read_at.calls.sum(call => if call.result is some(:ok(size)) { size } else { 0 })
+    + Disk.read_at_yielding.calls.sum(call => if call.result is some(:ok(size)) { size } else { 0 })
+}
+
+test "a large file that isn't a picture is refused without being read whole" {
+  Fs.files["film"] = List.filled(1_000_000, u8(7))
+  expect open("film", none) fails picture.Unreadable.not_netpbm
+  expect bytes_read() <= first_read
+}
