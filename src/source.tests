@@ -1,6 +1,6 @@
-import system { FakeDisk }
+import system { FakeDisk, FakeStdin }
 
-with Fs, Disk, FileInfo, FileControl = FakeDisk.new()
+with Fs, Disk, FileInfo, FileControl = FakeDisk.new(), Stdin = FakeStdin.new([])
 
 fn pgm(comment_size: Size) -> List<u8> {
   concat([
@@ -54,4 +54,79 @@ test "a large file that isn't a picture is refused without being read whole" {
   Fs.files["film"] = List.filled(1_000_000, u8(7))
   expect open("film", none) fails picture.Unreadable.not_netpbm
   expect bytes_read() <= first_read
+}
+
+// Ways to spoil a file that's "P5 800 500 255\n" and 400,000 pixels, or to misdescribe it.
+type Mistake =
+  | changed_byte(at: u8, to: u8)
+  | other_sides(width: u8, height: u16)
+  | raw_sides(width: u8, height: u16)
+  | extra_digit(at: u8)
+
+fn with_mistake(mistake: Mistake) -> (List<u8>, Shape?) {
+  var header = copy "P5 800 500 255\n".bytes, raw_shape: Shape? = none
+  match mistake {
+    :changed_byte(at, to) => header[Int(at) % header.size] = to
+    :other_sides(width, height) => header = concat(["P5 {width} {height} 255\n"])
+    :raw_sides(width, height) => raw_shape = Shape {
+      width: 1 + Int(width),
+      height: 1 + Int(height),
+      format: :gray,
+    }
+    :extra_digit(at) => header.insert(Int(at) % header.size, '9')
+  }
+
+  (header + List.filled(400_000, u8(7)), raw_shape)
+}
+
+// What's wrong with a file, going by all of it.
+fn problem_with(file: [u8], raw_shape: Shape?) -> picture.Unreadable? {
+  _ = (if raw_shape is some(shape) {
+    picture.from_raw(file, shape)
+  } else {
+    picture.from_netpbm(file)
+  }) catch problem {
+    return problem
+  }
+
+  none
+}
+
+fn message_from_opening(path: Path?, raw_shape: Shape?) -> Text? {
+  _ = open(path, raw_shape) catch picture.Unreadable(problem) { return problem.text() }
+  none
+}
+
+test "whatever is wrong with a large file, its start is enough to say so" (mistake: Mistake) {
+  (file, raw_shape) = with_mistake(mistake)
+  Fs.files["in"] = file
+  expect message_from_opening("in", raw_shape) == problem_with(file, raw_shape)?.text()
+  expect bytes_read() <= first_read
+}
+
+// A pipe is read 64 KB at a time.
+test "a pipe is read no further than the picture that it should have" (mistake: Mistake) {
+  (file, raw_shape) = with_mistake(mistake)
+  Stdin.input = file
+  message = message_from_opening(none, raw_shape)
+  taken = file.size - Stdin.input.size
+  match problem_with(file, raw_shape) {
+    none => expect message is none
+    some(:wrong_size(shape, found)) if found > shape.byte_count() => {
+      expect taken <= shape.byte_count() + 2 * first_read
+      expect message
+        == "{shape.description()} takes {shape.byte_count()} bytes of pixels, but there are more"
+    }
+    some(problem) => {
+      expect message == problem.text()
+      expect problem is :wrong_size(_, _) or taken <= 2 * first_read
+    }
+  }
+}
+
+test "a bad header gets the same message wherever the first read cuts it" {
+  rest = each("300 300 2550\n", "300 300 255x", "300 0 255\n", "300 x", "300 299 255\n")
+  file = concat(["P5 #{"x".repeat(first_read - each(3..20))}\n", rest, List.filled(90_000, u8(1))])
+  Fs.files["in"] = file
+  expect message_from_opening("in", none) == problem_with(file, none)?.text()
 }
