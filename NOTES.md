@@ -26,6 +26,7 @@
 - A tile is called like the rest only if both its depth and its repeats can be judged. It can be flagged on either alone.
 - Tiles that touch at a corner are in one region. Regions are numbered from the largest, and positions count from 0 at the top left.
 - A PGM or PPM file with anything after its pixels is refused. Neither side of a picture may reach 2^31, which is PNG's limit.
+- An input of over 64 KB is refused as soon as its header or its size shows what's wrong. So a pipe with too many bytes is only said to have "more". If the header itself is over 64 KB, the input is read whole first.
 - A picture with one row or one column has no files for its odd ones.
 - If the size or modification time of a file of over 64 KB changes after `inspect` has opened it, and before it has been read for the last time, `inspect` fails with exit code 2 and saves no report or manifest.
 - If another program saves a file in the folder during `inspect`, under a name that `inspect` needs, that file is kept and `inspect` fails with exit code 2.

@@ -69,4 +69,4 @@ A proof covers every input on which the code returns. It rules out a crash only 
 **Your files**
 - Proved: a file is only made by calls that refuse a name which is taken, and no other file is written to. `inspect` saves nothing until its check of the folder has passed, and saves the manifest after the report.
 - Proved: reading a PGM or PPM file from memory can't crash, nor can parsing its header, or decoding a plane in the plain way.
-- Only tested: which files are accepted, and that other damage gets a message and not a crash, such as to a manifest or to planes that are joined in bands.
+- Only tested: which files are accepted, and that other damage gets a message and not a crash, such as to a manifest or to planes that are joined in bands. So is that a large input is refused without being read whole. No proof rules out running out of memory.

@@ -21,7 +21,12 @@ pub Shape is Json
 pub data Picture { shape: Shape, header: List<u8> = [], pixels: List<u8> }
   where pixels.size == shape.byte_count()
 
-pub type Unreadable = not_netpbm | bad_header | not_eight_bits | wrong_size(Shape, found: Size)
+pub type Unreadable =
+  | not_netpbm
+  | bad_header
+  | not_eight_bits
+  | wrong_size(Shape, found: Size)
+  | too_long(Shape)  // A pipe may never end, so its extra bytes aren't counted.
 
 pub Unreadable is Shown {
   fn text(self) -> Text {
@@ -31,6 +36,8 @@ pub Unreadable is Shown {
       :not_eight_bits => "the maximum value isn't 255, so the colors don't have eight bits"
       :wrong_size(shape, found) =>
         "{shape.description()} takes {shape.byte_count()} bytes of pixels, but there are {found}"
+      :too_long(shape) =>
+        "{shape.description()} takes {shape.byte_count()} bytes of pixels, but there are more"
     }
   }
 }
@@ -89,20 +96,39 @@ pub fn read_header(file: [u8]) -> (Shape, Size) {
   claim never panics
   claim if succeeds { result.1 <= file.size }
 
+  var at: Size = 0
+  shape = read_shape(file, edit at)
+  (shape, at)
+}
+
+// Whether more than these first bytes of a file are needed to read its header or to refuse it.
+pub fn ends_in_header(start: [u8]) -> Bool {
+  require start.size >= 2
+
+  var at: Size = 0
+  _ = read_shape(start, edit at) catch _ { return at == start.size }
+  false
+}
+
+// Leaves `at` after the header, or where it found something wrong.
+fn read_shape(file: [u8], edit at: Size) -> Shape {
+  claim if succeeds { at <= file.size }
+
   format: Format = match file {
     ['P', '5', ..] => :gray
     ['P', '6', ..] => :rgb
     else => fail Unreadable.not_netpbm
   }
 
-  var at: Size = 2
+  at = 2
   width = Side.of(read_number(file, edit at)) else fail Unreadable.bad_header
   height = Side.of(read_number(file, edit at)) else fail Unreadable.bad_header
   if read_number(file, edit at) != 255 { fail Unreadable.not_eight_bits }
 
   // Exactly one byte ends the header, since the first pixel may look like whitespace too.
   if at == file.size or not whitespace.has(file[at]) { fail Unreadable.bad_header }
-  (Shape { width, height, format }, at + 1)
+  at += 1
+  Shape { width, height, format }
 }
 
 // Reads a number, and the whitespace or comments that have to come before it.

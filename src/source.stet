@@ -1,5 +1,6 @@
 // The file that's inspected. A large one stays on the disk, and is read a part at a time.
 import io
+import system
 import ./bands { Bands }
 import ./file_parts
 import ./picture { Picture, Shape }
@@ -58,8 +59,8 @@ pub fn open(path: Path?, raw_shape: Shape?) -> Source {
   Source { shape, header, pixels: :on_disk(file, stat) }
 }
 
-// Returns the shape and the header of a large file that's plainly valid. Any other is read whole,
-// which also finds out what's wrong with it.
+// Returns the shape and the header of a large file, or fails with what's wrong with it. Returns
+// none if it has to be read whole.
 fn peek(file: io.File, stat: io.Stat, raw_shape: Shape?) -> (Shape, List<u8>)? {
   claim every contents: List<u8> {
     if succeeds
@@ -78,13 +79,20 @@ fn peek(file: io.File, stat: io.Stat, raw_shape: Shape?) -> (Shape, List<u8>)? {
 
   if stat.kind is not :file or stat.size <= first_read { return none }
   start = try file.read_exact(0, first_read)
-  (shape, header_size) = match raw_shape {
-    some(shape) => (shape, 0)
-    none => picture.read_header(start) catch picture.Unreadable(_) { return none }
+  (shape, header_size) = try read_start(start, raw_shape)
+  if stat.size - header_size != shape.byte_count() {
+    check_unchanged(file, stat)  // The size may be an earlier version's.
+    fail picture.Unreadable.wrong_size(shape, stat.size - header_size)
   }
 
-  if stat.size - header_size != shape.byte_count() { return none }
   (shape, copy start[..header_size])
+}
+
+// Returns the shape and the header's size, or none if the header is longer than `start`.
+inline fn read_start(start: [u8], raw_shape: Shape?) -> (Shape, Size)? {
+  if raw_shape is some(shape) { return (shape, 0) }
+  if picture.ends_in_header(start) { return none }
+  picture.read_header(start)
 }
 
 fn read_whole(take reader: io.Reader, raw_shape: Shape?) -> Source {
@@ -93,9 +101,22 @@ fn read_whole(take reader: io.Reader, raw_shape: Shape?) -> Source {
       and any io.Reader.read_all(_, _) returned contents { result.fits(contents) }
   }
 
-  file = reader.read_all()
+  file = read_enough(reader, raw_shape)
   shape = raw_shape else return Source.of(picture.from_netpbm(file))
   Source.of(picture.from_raw(file, shape))
+}
+
+// Returns all of the input, but fails as soon as a large one is seen not to be the picture.
+fn read_enough(take reader: io.Reader, raw_shape: Shape?) -> List<u8> {
+  claim if succeeds { io.Reader.read_all(_, _) returned result }
+
+  if reader.fill(first_read + 1) <= first_read { return reader.read_all() }
+  start = reader.buffered()[..first_read]
+  (shape, header_size) = read_start(start, raw_shape) else return reader.read_all()
+  size = Size.of(header_size + shape.byte_count()) else system.no_limit
+  reader.read_all(size) catch io.Error { reason: :too_large, .. } {
+    fail picture.Unreadable.too_long(shape)
+  }
 }
 
 pub fn Source.size(self) -> Size { @header.size + @shape.height * @shape.row_size() }
@@ -138,13 +159,14 @@ pub fn Source.band(self, bands: Bands, number: Size) -> Picture {
 }
 
 // Each part is read more than once, so this fails if the file has changed between its opening and
-// the end of `work`. That's judged by its size and its modification time.
+// the end of `work`.
 pub fn Source.while_unchanged<T: Owned, E>(self, work: fn() -> T fails E | io.Error) -> T {
   done = work()
-  if @pixels is :on_disk(file, opened) {
-    now = file.stat()
-    if now.size != opened.size or now.modified != opened.modified { fail file.error(:changed) }
-  }
-
+  if @pixels is :on_disk(file, opened) { check_unchanged(file, opened) }
   done
+}
+
+fn check_unchanged(file: io.File, earlier: io.Stat) {
+  now = file.stat()
+  if now.size != earlier.size or now.modified != earlier.modified { fail file.error(:changed) }
 }

@@ -10,11 +10,12 @@ fn pgm(comment_size: Size) -> List<u8> {
 }
 
 // The header ends well inside the first read, or at each place around its end.
-test "a file on the disk reads as it does in memory, however long its header is" {
+test "a file on the disk or in a pipe reads as it does in memory, however long its header is" {
   file = pgm(if each(true, false) { 0 } else { first_read - each(3..20) })
   io.save("in.pgm", file)
+  Stdin.input = file
   whole = picture.from_netpbm(file)
-  for opened in [open("in.pgm", none), Source.of(whole)] {
+  for opened in [open("in.pgm", none), open(none, none), Source.of(whole)] {
     expect opened.shape == whole.shape and opened.header == whole.header
     expect opened.size() == file.size
     for at in [0, whole.header.size - 4, whole.header.size, file.size - 9] {
@@ -58,6 +59,7 @@ test "a large file that isn't a picture is refused without being read whole" {
 
 // Ways to spoil a file that's "P5 800 500 255\n" and 400,000 pixels, or to misdescribe it.
 type Mistake =
+  | no_mistake
   | changed_byte(at: u8, to: u8)
   | other_sides(width: u8, height: u16)
   | raw_sides(width: u8, height: u16)
@@ -66,6 +68,7 @@ type Mistake =
 fn with_mistake(mistake: Mistake) -> (List<u8>, Shape?) {
   var header = copy "P5 800 500 255\n".bytes, raw_shape: Shape? = none
   match mistake {
+    :no_mistake => {}
     :changed_byte(at, to) => header[Int(at) % header.size] = to
     :other_sides(width, height) => header = concat(["P5 {width} {height} 255\n"])
     :raw_sides(width, height) => raw_shape = Shape {
