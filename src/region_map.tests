@@ -96,3 +96,33 @@ test "drawing a band at a time gives the same map" {
   expect List.filled_by(3, i => draw(parts[i], 32 * i, surveyed, found).pixels).flatten()
     == map_of(Picture { shape, pixels }).pixels
 }
+
+const large = Shape { width: 4000, height: 4000, format: :gray }
+
+// Draws the first 12 rows of tiles of a large picture, in which the tiles at these columns and rows
+// are flagged. Measuring that many pixels would be slow, so its tiles are copies of two.
+fn top_of_large_map(flagged: [(Int, Int)]) -> (Canvas, List<Region>) {
+  [usual, odd] = tiles.measure(samples.collage(".z")) else panic("there are two tiles")
+  var measured = List.filled(125 * 125, usual)
+  for (column, row) in flagged { measured[row * 125 + column] = odd }
+  surveyed = survey.of(large, measured)
+  found = regions.find(surveyed)
+  band = Picture { shape: Shape { ..large, height: 384 }, pixels: List.filled(4000 * 384, u8(99)) }
+  (draw(band, 0, surveyed, found), found)
+}
+
+fn count_in(canvas: Canvas, area: Area, is_counted: fn(u8) -> Bool) -> Int {
+  List
+    .filled_by(
+      area.height,
+      y => canvas.row(area.top + y)[area.left..][..area.width].count(is_counted),
+    )
+    .sum()
+}
+
+fn is_orange(pixel: u8) -> Bool { Ink.orange.darkest() <= pixel <= Ink.orange.lightest() }
+
+test "a small region in a large picture isn't hidden by its number" {
+  (canvas, found) = top_of_large_map([(2, 2), (3, 2), (2, 3), (3, 3)])
+  expect count_in(canvas, found[0].bounds, is_orange) >= 64 * 64 / 2
+}
