@@ -1,5 +1,7 @@
+import random
 import ./picture { Format }
 import ./samples { History, SmallSide, survey_of }
+import ./tiles { LineCount }
 
 fn map_of(picture: Picture) -> Canvas {
   surveyed = survey_of(picture)
@@ -97,32 +99,70 @@ test "drawing a band at a time gives the same map" {
     == map_of(Picture { shape, pixels }).pixels
 }
 
-const large = Shape { width: 4000, height: 4000, format: :gray }
-
-// Draws the first 12 rows of tiles of a large picture, in which the tiles at these columns and rows
-// are flagged. Measuring that many pixels would be slow, so its tiles are copies of two.
-fn top_of_large_map(flagged: [(Int, Int)]) -> (Canvas, List<Region>) {
+// Draws the last 12 rows of tiles of a picture that has 125 by 125, in which those at these columns
+// and rows are flagged. Measuring that many pixels would be slow, so its tiles are copies of two.
+fn end_of_large_map(
+  flagged: [(Int, Int)],
+  last_width: LineCount = 32,
+  last_height: LineCount = 32,
+) -> (Canvas, List<Region>) {
   [usual, odd] = tiles.measure(samples.collage(".z")) else panic("there are two tiles")
   var measured = List.filled(125 * 125, usual)
   for (column, row) in flagged { measured[row * 125 + column] = odd }
-  surveyed = survey.of(large, measured)
+  shape = Shape { width: 124 * 32 + last_width, height: 124 * 32 + last_height, format: :gray }
+  surveyed = survey.of(shape, measured)
   found = regions.find(surveyed)
-  band = Picture { shape: Shape { ..large, height: 384 }, pixels: List.filled(4000 * 384, u8(99)) }
-  (draw(band, 0, surveyed, found), found)
+  end = Shape { ..shape, height: shape.height - 113 * 32 }
+  band = Picture { shape: end, pixels: List.filled(end.width * end.height, u8(99)) }
+  (draw(band, 113 * 32, surveyed, found), found)
 }
 
 fn count_in(canvas: Canvas, area: Area, is_counted: fn(u8) -> Bool) -> Int {
-  List
-    .filled_by(
-      area.height,
-      y => canvas.row(area.top + y)[area.left..][..area.width].count(is_counted),
-    )
-    .sum()
+  var count = 0
+  for y in area.top..area.top + area.height {
+    count += canvas.row(y - canvas.top)[area.left..][..area.width].count(is_counted)
+  }
+
+  count
 }
 
 fn is_orange(pixel: u8) -> Bool { Ink.orange.darkest() <= pixel <= Ink.orange.lightest() }
 
 test "a small region in a large picture isn't hidden by its number" {
-  (canvas, found) = top_of_large_map([(2, 2), (3, 2), (2, 3), (3, 3)])
+  (canvas, found) = end_of_large_map([(2, 115), (3, 115), (2, 116), (3, 116)])
   expect count_in(canvas, found[0].bounds, is_orange) >= 64 * 64 / 2
+}
+
+// Flags some squares of tiles near the bottom right corner, where the last tiles may be slivers.
+test "each region shows its tint, and has a number that stays near it" (
+  seed: u64,
+  last_width: LineCount,
+  last_height: LineCount,
+) {
+  set_time_limit(120s)
+  var rng = random.new(seed), flagged = List<(Int, Int)>()
+  for _ in 0..1 + rng.below(12) {
+    (column, row, side) = (109 + rng.below(16), 114 + rng.below(11), [1, 1, 2, 6][rng.below(4)])
+    for y in row..min(row + side, 125) {
+      for x in column..min(column + side, 125) { flagged.push((x, y)) }
+    }
+  }
+
+  (canvas, found) = end_of_large_map(flagged, last_width, last_height)
+  grid = tiles.Grid { shape: canvas.shape }
+  for region in found {
+    areas = region.members.map(index => grid.area(index))
+    expect 2 * areas.sum(area => count_in(canvas, area, is_orange))
+      >= areas.sum(area => area.width * area.height)
+  }
+
+  numbered = List
+    .filled_by(12 * 125, i => 113 * 125 + i)
+    .filter(index => count_in(canvas, grid.area(index), pixel => pixel >= black) > 0)
+  expect numbered.all(index => found.any(region => is_near(region, index)))
+  expect found.all(region => numbered.any(index => is_near(region, index)))
+}
+
+fn is_near(region: Region, index: Int) -> Bool {
+  region.members.any(i => (i % 125 - index % 125).abs() <= 1 and (i / 125 - index / 125).abs() <= 1)
 }
