@@ -25,6 +25,7 @@
 - Where patterns explain equally many tiles, the rest is taken to have no sign, or else copied or constant bits, or else rounded levels, or else levels that were rounded down. Between copied and constant bits, the one that's met first wins.
 - A tile is called like the rest only if both its depth and its repeats can be judged. It can be flagged on either alone.
 - Tiles that touch at a corner are in one region. Regions are numbered from the largest, and positions count from 0 at the top left.
+- In the map, a region's number is only as large as leaves most of that region to be seen. So in a large picture, a small region's number takes zooming in to read. It goes beside a tile that the picture's edge cuts.
 - A PGM or PPM file with anything after its pixels is refused. Neither side of a picture may reach 2^31, which is PNG's limit.
 - An input of over 64 KB is refused as soon as its header or its size shows what's wrong. So a pipe with too many bytes is only said to have "more". If the header itself is over 64 KB, the input is read whole first.
 - A picture with one row or one column has no files for its odd ones.

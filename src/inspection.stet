@@ -25,14 +25,15 @@ pub fn run(original: Source, bands: Bands, out: io.Folder) -> (Text, Fingerprint
   with Hashing = hashing.start(original), Measured = TileList.new(bands) {
     pictures = Pictures.create(out, bands)
     layer_checksums = inspect_bands(original, bands, pictures)
-    (surveyed, found) = hashing.run(original, () => {
+    (surveyed, found, labels) = hashing.run(original, () => {
       surveyed = survey.of(original.shape, Measured.take_all())
       found = regions.find(surveyed)
-      (surveyed, found)
+      labels = region_map.labels(surveyed, found)
+      (surveyed, found, labels)
     })
 
     map_checksums = hashing.map(original, bands.numbers(), number => {
-      canvas = region_map.draw(original.band(bands, number), bands.top(number), surveyed, found)
+      canvas = region_map.draw(original.band(bands, number), bands.top(number), surveyed, labels)
       pictures.write_map(number, canvas)
     })
 

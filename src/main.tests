@@ -63,7 +63,7 @@ test "a large file comes back whole, and is reported on as if it had been read w
       == report.write(whole.shape, codec.hex(sha256.sha256(file)), findings)
     header = png.Header { width: 8200, height: 65, kind: :indexed }
     expect png.read(saved("out/map.png"), header)
-      == region_map.draw(whole, 0, surveyed, found).pixels
+      == region_map.draw(whole, 0, surveyed, region_map.labels(surveyed, found)).pixels
     expect run_command("join out -o back") == CommandResult {}
     expect saved("back") == file
   })

@@ -57,7 +57,7 @@ fn Canvas.bottom(self) -> Size { @top + @pixels.size / @shape.width }
 pub fn Canvas.row(self, y: Size) -> edit [u8] { @pixels.chunk(y, @shape.width) }
 
 // Draws the part of the map that shows a band, which begins at the picture's row `top`.
-pub fn draw(band: Picture, top: Size, survey: Survey, found: [Region]) -> Canvas {
+pub fn draw(band: Picture, top: Size, survey: Survey, labels: [Label]) -> Canvas {
   require top % tiles.side == 0
 
   shape = survey.grid.shape
@@ -73,11 +73,9 @@ pub fn draw(band: Picture, top: Size, survey: Survey, found: [Region]) -> Canvas
     if survey.standings[index].is_flagged() { canvas.outline(survey, index) }
   }
 
-  // Numbers grow with the picture, to be read when it's shown whole. The first is drawn on top.
-  dot_size = max(2, min(shape.width, shape.height) / 300)
-  for i, region in reverse found {
-    if (region.bounds.top - top).abs() < band.shape.height + label_dots_high * dot_size {
-      canvas.label("{i + 1}", survey.grid.area(region.members[0]), dot_size)
+  for label in labels {
+    if (label.tile.top - top).abs() < band.shape.height + label_dots_high * label.dot_size {
+      canvas.label(label.digits, label.tile, label.dot_size)
     }
   }
 
@@ -186,12 +184,58 @@ const digit_dots: [u16; 10] = [
 ]
 
 const label_dots_high = 7
+const smallest_dot = 2
 
-// Writes digits in white on black at a tile's corner, or further in if they wouldn't fit there.
+// A region's number, and the tile at whose corner it goes.
+pub type Label { digits: Text, tile: Area, dot_size: Size }
+
+pub fn labels(survey: Survey, found: [Region]) -> List<Label> {
+  List.filled_by(found.size, i => label_for(survey, found[i], "{i + 1}"))
+}
+
+// Numbers grow with the picture, to be read when it's shown whole. But one only grows where its
+// region is twice as wide and as high, so that it hides neither that region nor another.
+fn label_for(survey: Survey, region: Region, digits: Str) -> Label {
+  shape = survey.grid.shape
+  for dot_size in reverse smallest_dot + 1..=min(shape.width, shape.height) / 300 {
+    (width, height) = label_size(digits, dot_size)
+    for index in region.members {
+      tile = survey.grid.area(index)
+      if is_all_flagged(survey, Area { ..tile, width: 2 * width, height: 2 * height }) {
+        return Label { digits, tile, dot_size }
+      }
+    }
+  }
+
+  Label { digits, tile: survey.grid.area(region.members[0]), dot_size: smallest_dot }
+}
+
+fn label_size(digits: Str, dot_size: Size) -> (Size, Size) {
+  ((4 * digits.size + 1) * dot_size, label_dots_high * dot_size)
+}
+
+fn is_all_flagged(survey: Survey, area: Area) -> Bool {
+  (right, bottom) = (area.left + area.width, area.top + area.height)
+  if right > survey.grid.shape.width or bottom > survey.grid.shape.height { return false }
+  for row in area.top / tiles.side..bottom.ceil_div(tiles.side) {
+    standings = survey.standings.chunk(row, survey.grid.across())
+    covered = standings[area.left / tiles.side..right.ceil_div(tiles.side)]
+    if not covered.all(standing => standing.is_flagged()) { return false }
+  }
+
+  true
+}
+
+// A label starts where its tile does, or ends there if the picture's edge would cut either of them.
+fn label_start(tile_start: Size, size: Size, edge: Size) -> Size {
+  if tile_start + max(size, tiles.side) <= edge { tile_start } else { max(0, tile_start - size) }
+}
+
+// Writes digits in white on black at a tile's corner.
 fn Canvas.label(edit self, digits: Str, tile: Area, dot_size: Size) {
-  (width, height) = ((4 * digits.size + 1) * dot_size, label_dots_high * dot_size)
-  left = max(0, min(tile.left, @shape.width - width))
-  top = max(0, min(tile.top, @shape.height - height))
+  (width, height) = label_size(digits, dot_size)
+  left = label_start(tile.left, width, @shape.width)
+  top = label_start(tile.top, height, @shape.height)
   @fill(Area { left, top, width, height }, black)
 
   for i, digit in digits.bytes {

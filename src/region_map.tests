@@ -5,7 +5,7 @@ import ./tiles { LineCount }
 
 fn map_of(picture: Picture) -> Canvas {
   surveyed = survey_of(picture)
-  draw(picture, 0, surveyed, regions.find(surveyed))
+  draw(picture, 0, surveyed, labels(surveyed, regions.find(surveyed)))
 }
 
 fn black_pixels(canvas: Canvas, left: Int) -> Int {
@@ -38,13 +38,13 @@ test "each region has the number that the report gives it" {
   expect labeled.pixels == drawn.pixels
 }
 
-test "a label is moved in from the edge" {
+test "a label goes beside a tile that the edge cuts" {
   var canvas = Canvas {
-    shape: Shape { width: 10, height: 7, format: :gray },
-    pixels: List.filled(70, u8(0)),
+    shape: Shape { width: 12, height: 7, format: :gray },
+    pixels: List.filled(84, u8(0)),
   }
 
-  canvas.label("12", Area { left: 8, top: 4, width: 2, height: 3 }, 1)
+  canvas.label("12", Area { left: 10, top: 4, width: 2, height: 3 }, 1)
   art = List.filled_by(7, y => {
     canvas.row(y)
       .map(pixel => if pixel == white { "#" } else if pixel == black { "." } else { " " })
@@ -52,7 +52,7 @@ test "a label is moved in from the edge" {
   })
 
   expect art.join("\n")
-    == " .........\n ..#..###.\n .##....#.\n ..#..###.\n ..#..#...\n .###.###.\n ........."
+    == " .........  \n ..#..###.  \n .##....#.  \n ..#..###.  \n ..#..#...  \n .###.###.  \n .........  "
 }
 
 test "any size can be drawn, and only with the palette" (
@@ -95,7 +95,9 @@ test "drawing a band at a time gives the same map" {
     Picture { shape: Shape { ..shape, height: rows.size / 96 }, pixels: rows }
   })
 
-  expect List.filled_by(3, i => draw(parts[i], 32 * i, surveyed, found).pixels).flatten()
+  expect List
+      .filled_by(3, i => draw(parts[i], 32 * i, surveyed, labels(surveyed, found)).pixels)
+      .flatten()
     == map_of(Picture { shape, pixels }).pixels
 }
 
@@ -114,7 +116,7 @@ fn end_of_large_map(
   found = regions.find(surveyed)
   end = Shape { ..shape, height: shape.height - 113 * 32 }
   band = Picture { shape: end, pixels: List.filled(end.width * end.height, u8(99)) }
-  (draw(band, 113 * 32, surveyed, found), found)
+  (draw(band, 113 * 32, surveyed, labels(surveyed, found)), found)
 }
 
 fn count_in(canvas: Canvas, area: Area, is_counted: fn(u8) -> Bool) -> Int {
@@ -131,6 +133,12 @@ fn is_orange(pixel: u8) -> Bool { Ink.orange.darkest() <= pixel <= Ink.orange.li
 test "a small region in a large picture isn't hidden by its number" {
   (canvas, found) = end_of_large_map([(2, 115), (3, 115), (2, 116), (3, 116)])
   expect count_in(canvas, found[0].bounds, is_orange) >= 64 * 64 / 2
+}
+
+test "a large region has a large number, even if a single tile sticks out at its top" {
+  square = List.filled_by(36, i => (2 + i % 6, 116 + i / 6))
+  (canvas, found) = end_of_large_map(square + [(1, 115)])
+  expect count_in(canvas, found[0].bounds, pixel => pixel >= black) == 5 * 13 * 7 * 13
 }
 
 // Flags some squares of tiles near the bottom right corner, where the last tiles may be slivers.
