@@ -36,6 +36,17 @@ test "the report is the whole picture's, however the cores take turns with its b
   })
 }
 
+test "the saved map is the whole picture's, with each band's tints and numbers" {
+  picture = samples.collage(".z.|.. |2..")
+  surveyed = samples.survey_of(picture)
+  labels = region_map.labels(surveyed, regions.find(surveyed))
+  out = io.Folder.open_or_create("out")
+  _ = run(Source.of(picture), Bands { shape: picture.shape, rows: 32 }, out)
+  expect labels.size == 2
+  expect png.read(out.read("map.png"), png.Header { width: 96, height: 96, kind: :indexed })
+    == region_map.draw(picture, 0, surveyed, labels).pixels
+}
+
 test "each saved layer has its own pixels, in every band" {
   picture = samples.noise(5, 70, :rgba, 1)
   out = io.Folder.open_or_create("out")

@@ -19,6 +19,20 @@ test "each tile has the ink and the marks for its standing" {
   expect [0, 64, 96].map(left => black_pixels(canvas, left)) == [0, 128, 64]
 }
 
+test "each ink has the color that the legend calls it" {
+  colors = palette()
+  shade = each(0..shades)
+  for each_ink in Ink.all {
+    [red, green, blue] = colors.chunk(each_ink.darkest() + shade, 3) else panic("three colors")
+    expect match each_ink {
+      :gray => red == green and green == blue
+      :orange => red > green > blue
+      :blue => blue > green > red
+      :pink => red > blue > green
+    }
+  }
+}
+
 test "a region is outlined, but not between its tiles" {
   canvas = map_of(samples.collage("...zz."))
   outlined = List.filled_by(192, x => x).filter(x => {

@@ -42,10 +42,15 @@ test "a whole report" {
       rows: repeated regularly, as if enlarged about 2.0 times
         1 tile, 1024 pixels; 16 of 31 neighboring pairs identical; 28 lines in 14 whole runs
 
+    In map.png, flat tiles are hatched, and those with too little detail are dotted. Tiles are orange
+    if they differ in depth, blue if they differ in repeated pixels, and pink if they differ in both.
+
+    These are signs of how pixels were processed, and not a verdict on the picture. Screenshots,
+    drawings and ordinary editing leave them too, and lossy compression or smooth resizing erases them.
 
     """
 
-  expect report_on("2... /|...xcz") == "{expected}{region_map.legend}\n{caveat}"
+  expect report_on("2... /|...xcz") == expected
 }
 
 test "a sign that covers the whole picture is reported, though nothing differs" {
