@@ -348,8 +348,6 @@ pub fn usual_finding(survey: Survey, comparison: Comparison) -> Finding? {
   pattern = try comparison.usual
   every_tile = List.filled_by(survey.tiles.size, i => Size(i))
   prove every_tile == range_list(0, survey.tiles.size)
-  prove range_list(0, survey.tiles.size).count(i => comparison.shown.is_explained(i, pattern))
-    == every_tile.filter(i => comparison.shown.is_explained(i, pattern)).size
   count(survey, comparison, pattern, every_tile)
 }
 

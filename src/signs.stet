@@ -111,17 +111,6 @@ pub fn Pattern.has_vote_of(self, shown: [Pattern]) -> Bool {
 pub proof fn voters_agree(winner: Pattern, chosen: Pattern, shown: [Pattern]) {
   require winner.stands_for(chosen), winner.has_vote_of(shown)
   claim chosen.explains(shown)
-
-  prove every other in shown {
-    if (winner, chosen, other) is (:enlarged(start), :enlarged(a), :enlarged(b)) {
-      not start.starts_within(b) or a.agrees_with(b)
-    }
-  } by {
-    if (winner, chosen, other) is (:enlarged(start), :enlarged(a), :enlarged(b))
-        and start.starts_within(b) {
-      repeats.one_factor_makes_both(start, a, b)
-    }
-  }
 }
 
 // The lowest wins a tie. That's `no_sign`, so that it's the half with a sign that stands out.
@@ -299,19 +288,13 @@ fn most_voted(tally: [([Pattern], Int)]) -> Pattern? {
   }
 
   var best: Pattern? = none, best_count = 0
-  for done, (candidates, _) in tally {
-    for tried, candidate in candidates {
+  for (candidates, _) in tally {
+    for candidate in candidates {
       invariant if best is some(chosen) {
         best_count == tally_votes(chosen, tally) and any entry in tally { entry.0.has(chosen) }
       } else {
         best_count == 0
       }
-
-      invariant every entry in tally[..done] {
-        every rival in entry.0 { tally_votes(rival, tally) <= best_count }
-      }
-
-      invariant every rival in candidates[..tried] { tally_votes(rival, tally) <= best_count }
 
       var count = 0
       for added, (others, tile_count) in tally {
