@@ -1,7 +1,9 @@
 # Notes
 
 ## Open questions about the spec
-- **Should a part with more bits than the rest be flagged, if its stretch could have made the rest too?** Take a picture of 4 bits and then zeros, with a part of 5 bits and then zeros. That part differs from most tiles, but the same file could have been stretched from 5 bits as a whole, and then rule 7 forbids the flag. Taken as no, so such a pasted part is missed. It counts as like the rest, and the report's heading is still what most tiles show. This is judged for each color, without the flat tiles.
+- **Should a part with more bits than the rest be flagged, if its stretch could have made the rest too?** Take a picture of 4 bits and then zeros, with a part of 5 bits and then zeros. That part differs from most tiles, but the same file could have been stretched from 5 bits as a whole, and then rule 7 forbids the flag. Taken as no, so such a pasted part is missed. It counts as like the rest, and the report's heading is still what most tiles show. This is judged for each color, without the flat tiles. It's the same for a part of 7 bits and then a zero. The alternative is to keep it unflagged, but give the report a line that counts such tiles.
+- **Should enlargement by more than 7 be found?** Taken as no, since JPEG makes blocks of 8. So a part that was enlarged 8, 10 or 16 times has "too little detail to tell". A tile is too small for three runs of 11 or more, so finding those would take comparing neighboring tiles.
+- **Should `inspect` notice a large file that changes but keeps its size and modification time,** as one that's written through a memory mapping can? Taken as no. It then exits with 0, though its SHA-256 may not be that of the pixels which it examined. If the planes don't have that SHA-256, `join` refuses them. The alternative is a checksum of every read, which costs time. Piping the file in avoids it, since a pipe is read once.
 
 ## Rules that must always hold
 1. The planes recombine into the exact file that I gave. If they can't, I get an error and no picture.
@@ -22,7 +24,7 @@
 - Two parts that were enlarged by the same factor don't differ, even if their grids don't line up.
 - If the rest was enlarged, it's the most tiles that one factor could have made. Other tiles are compared with the count of lines and runs that has the most runs behind it among those. So factors that are closer than a tile can measure, such as 6 and 6.3, may not differ.
 - A tile that was stretched from the same depth as the rest, but in another way, differs if the rest's way can't make its levels.
-- Where patterns explain equally many tiles, the rest is taken to have no sign, or else copied or constant bits, or else rounded levels, or else levels that were rounded down. Between copied and constant bits, the one that's met first wins.
+- Where patterns fit equally many tiles, the rest is taken to have no sign, or else copied or constant bits, or else rounded levels, or else levels that were rounded down. Between copied and constant bits, the one that's met first wins.
 - A tile is called like the rest only if both its depth and its repeats can be judged. It can be flagged on either alone.
 - Tiles that touch at a corner are in one region. Regions are numbered from the largest, and positions count from 0 at the top left.
 - In the map, a region's number is only as large as leaves most of that region to be seen. So in a large picture, a small region's number takes zooming in to read. It goes beside a tile that the picture's edge cuts.
@@ -34,3 +36,4 @@
 - Checkpoints in manifest.json that are missing or don't fit only make `join` slower. It's the SHA-256 that decides.
 - `join` refuses a plane that another program has compressed, and never replaces a file.
 - manifest.json is saved last, so `join` refuses the folder of a run that didn't finish. Remove that folder to try again. The PNG files aren't synced, so a power cut can lose them.
+- A `join` that's killed or interrupted leaves a hidden file beside its output, whose name ends with `.saving~`. The next `join` to that name removes it.

@@ -22,7 +22,7 @@ Build it with `stet release -o out/bitplanes`. It reads binary PGM and PPM files
 
 `join` recombines the planes into the original file, byte for byte. The exit code is 0 whatever was found, 1 for a picture or planes that can't be used, and 2 for a wrong command or a file that can't be read or written.
 
-On four cores, a 24-megapixel RGB picture takes about 50 ms and 12 MB to inspect, most of that time being its SHA-256, and 25 ms and 8 MB to join. A file is handled a band of rows at a time, but one that comes through a pipe is held in memory. So are planes that an earlier version wrote, which take about 0.12 s and 160 MB to join. The PNG files aren't compressed, so the folder is about 2.3 times the size of such a picture.
+On four cores, a 24-megapixel RGB picture takes about 50 ms and 12 MB to inspect, most of that time being its SHA-256, and 25 ms and 8 MB to join. A file is handled a band of rows at a time, but one that comes through a pipe is held in memory. So are planes that an earlier version wrote, which take about 0.12 s and 160 MB to join, and planes that turn out to be damaged. The PNG files aren't compressed, so the folder is about 2.3 times the size of such a picture.
 
 ## What it looks for
 
@@ -54,7 +54,7 @@ A proof covers every input on which the code returns. It rules out a crash only 
 - Proved: if each color of a picture was stretched in one way from one depth, a tile is flagged for depth only if a smaller depth fits one of its colors.
 - Proved: no pattern that's shown gets more tiles' votes than the winner. The usual pattern is one that a tile shows, and it explains every tile that voted for the winner. For repeats, any two of those tiles agree on a factor.
 - Proved: a tile is flagged exactly when, in some color's depth or its columns or its rows, it shows something, the usual pattern doesn't explain that, and it shows no stretch that fits every tile that isn't flat.
-- Only tested: recognizing repeated pixels and whether two factors agree, both against slow models, how ties are broken, which of the winning tiles' counts stand for their factor, and whether a tile that isn't flagged is like the rest or has too little detail.
+- Only tested: recognizing repeated pixels and whether two factors agree, both against slow models, that tiles with one factor vote together, which of their counts stand for that factor, how ties are broken, and whether a tile that isn't flagged is like the rest or has too little detail.
 
 **Regions**
 - Proved: each flagged tile is in exactly one region, and no other tile is in any. Regions go from the largest to the smallest, and each one's bounds are the smallest that hold its tiles.
@@ -62,7 +62,7 @@ A proof covers every input on which the code returns. It rules out a crash only 
 - Only tested: which tiles touch.
 
 **The report**
-- Proved: neither the printed nor the saved report has "genuine", "fake", "authentic", "forge", "tamper", "original" or "real", in any case or within a longer word. It ends by saying that it isn't a verdict. This rests on a check, on every run, that two kinds of number are written with digits alone. A verdict in other words wouldn't be noticed.
+- Proved: neither the printed nor the saved report has "genuine", "fake", "authentic", "forge", "tamper", "original" or "real", in any case or within a longer word. This rests on a check, on every run, that two kinds of number are written with digits alone. A verdict in other words wouldn't be noticed. It's also proved that every report ends with the same caveat. That this says it isn't a verdict is only tested.
 - Proved: the wording has each finding of each region that it's given, with its counts of tiles and pixels.
 - Only tested: the rest of the report's words and numbers, the map, and the alternating rows and columns.
 

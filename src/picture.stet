@@ -104,6 +104,7 @@ pub fn read_header(file: [u8]) -> (Shape, Size) {
 // Whether more than these first bytes of a file are needed to read its header or to refuse it.
 pub fn ends_in_header(start: [u8]) -> Bool {
   require start.size >= 2
+  claim never panics
 
   var at: Size = 0
   _ = read_shape(start, edit at) catch _ { return at == start.size }
