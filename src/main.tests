@@ -224,12 +224,21 @@ test "whatever fails, join leaves the whole picture or none" with scenarios {
   })
 }
 
-// Inspects a picture one pixel high, with a tile for each text, which repeats that text's bytes.
-// Returns the report from its tile counts to its last region.
+// Returns a row of samples with a tile for each text, which repeats that text's bytes.
+fn row_of(tile_levels: [Str]) -> Text {
+  tile_levels.map(levels => copy levels.repeat(32)[..32]).join("")
+}
+
+// Inspects a gray picture that's just such a row.
 fn findings_for(tile_levels: [Str]) -> Text {
-  pixels = tile_levels.map(levels => copy levels.repeat(32)[..32]).join("")
+  pixels = row_of(tile_levels)
   write_file("in.pgm", "P5 {pixels.size} 1 255\n{pixels}")
-  result = run_command("inspect in.pgm --out out")
+  findings_in("in.pgm")
+}
+
+// Inspects a file, and returns the report from its tile counts to its last region.
+fn findings_in(name: Str) -> Text {
+  result = run_command("inspect {name} --out out")
   expect result.exit_code == 0
   (_, some(body)) = result.stdout.cut_text("\n\n") else panic("a report has paragraphs")
   body.cut_text("\n\nIn map.png").0
@@ -420,5 +429,187 @@ test "a rounded tile with too few levels says nothing" with scenarios {
 
   with_tool(() => {
     expect findings_for(["abcdefghijkl", "abcdefghijkl", "9AJR"]) == expected
+  })
+}
+
+test "a pasted part with more bits is found" with scenarios {
+  expected = """
+    3 tiles of up to 32x32 pixels:
+      0 flat, uninformative and never counted
+      0 with too little detail to tell
+      2 like most of the picture
+      1 unlike it
+
+    Most of the picture:
+      gray: the low 4 bits are always 0000, as if stretched from 4 bits
+        2 of 3 informative tiles, 64 pixels; 6 levels, 6 fit
+      columns: no sign of repeated pixels
+        3 of 3 informative tiles, 96 pixels; 0 of 93 neighboring pairs identical
+      rows: no tile is informative
+
+    Region 1: 1 tile within x 64 to 95, y 0 to 0
+      gray: the lowest bit copies the highest, as if stretched from 7 bits
+        1 tile, 32 pixels; 13 levels, 13 fit; the rest of the picture's pattern can't make 12 of them
+    """
+
+  with_tool(() => {
+    expect findings_for([" 0@P`p", " 0@P`p", "BDFHJLNPRTVXZ"]) == expected
+  })
+}
+
+test "13 levels in the rest's tiles together flag a part with one more bit" with scenarios {
+  expected = """
+    3 tiles of up to 32x32 pixels:
+      0 flat, uninformative and never counted
+      0 with too little detail to tell
+      2 like most of the picture
+      1 unlike it
+
+    Most of the picture:
+      gray: the low 2 bits are always 00, as if stretched from 6 bits
+        2 of 3 informative tiles, 64 pixels; 13 levels, 13 fit
+      columns: no sign of repeated pixels
+        3 of 3 informative tiles, 96 pixels; 0 of 93 neighboring pairs identical
+      rows: no tile is informative
+
+    Region 1: 1 tile within x 64 to 95, y 0 to 0
+      gray: the lowest bit copies the highest, as if stretched from 7 bits
+        1 tile, 32 pixels; 13 levels, 13 fit; the rest of the picture's pattern can't make 7 of them
+    """
+
+  with_tool(() => {
+    expect findings_for(["(,048<@", "@DHLPTX", "BDFHJLNPRTVXZ"]) == expected
+  })
+}
+
+test "12 levels in the rest don't" with scenarios {
+  expected = """
+    3 tiles of up to 32x32 pixels:
+      0 flat, uninformative and never counted
+      0 with too little detail to tell
+      3 like most of the picture
+      0 unlike it
+
+    Most of the picture:
+      gray: the low 2 bits are always 00, as if stretched from 6 bits
+        2 of 3 informative tiles, 64 pixels; 12 levels, 12 fit
+      columns: no sign of repeated pixels
+        3 of 3 informative tiles, 96 pixels; 0 of 93 neighboring pairs identical
+      rows: no tile is informative
+
+    No region was found to differ from the rest.
+    """
+
+  with_tool(() => {
+    expect findings_for(["(,048<@", "<@DHLPT", "BDFHJLNPRTVXZ"]) == expected
+  })
+}
+
+test "a flat tile and an unclear one add no levels to the rest" with scenarios {
+  expected = """
+    5 tiles of up to 32x32 pixels:
+      1 flat, uninformative and never counted
+      1 with too little detail to tell
+      3 like most of the picture
+      0 unlike it
+
+    Most of the picture:
+      gray: the low 2 bits are always 00, as if stretched from 6 bits
+        2 of 3 informative tiles, 64 pixels; 12 levels, 12 fit
+      columns: no sign of repeated pixels
+        4 of 4 informative tiles, 128 pixels; 0 of 124 neighboring pairs identical
+      rows: no tile is informative
+
+    No region was found to differ from the rest.
+    """
+
+  with_tool(() => {
+    expect findings_for(["(,048<@", "<@DHLPT", "BDFHJLNPRTVXZ", "d", "hpl"]) == expected
+  })
+}
+
+test "a part with more bits is found where the low bits are ones" with scenarios {
+  expected = """
+    3 tiles of up to 32x32 pixels:
+      0 flat, uninformative and never counted
+      0 with too little detail to tell
+      2 like most of the picture
+      1 unlike it
+
+    Most of the picture:
+      gray: the low 3 bits are always 111, as if stretched from 5 bits
+        2 of 3 informative tiles, 64 pixels; 7 levels, 7 fit
+      columns: no sign of repeated pixels
+        3 of 3 informative tiles, 96 pixels; 0 of 93 neighboring pairs identical
+      rows: no tile is informative
+
+    Region 1: 1 tile within x 32 to 63, y 0 to 0
+      gray: the lowest bit is always 1, as if stretched from 7 bits
+        1 tile, 32 pixels; 13 levels, 13 fit; the rest of the picture's pattern can't make 10 of them
+    """
+
+  with_tool(() => {
+    expect findings_for(["'/7?GOW", "ACEGIKMOQSUWY", "'/7?GOW"]) == expected
+  })
+}
+
+test "each color's own levels decide whether more bits are flagged" with scenarios {
+  expected = """
+    3 tiles of up to 32x32 pixels:
+      0 flat, uninformative and never counted
+      0 with too little detail to tell
+      2 like most of the picture
+      1 unlike it
+
+    Most of the picture:
+      red: the low 4 bits are always 0000, as if stretched from 4 bits
+        2 of 3 informative tiles, 64 pixels; 5 levels, 5 fit
+      green: the low 4 bits are always 0000, as if stretched from 4 bits
+        2 of 3 informative tiles, 64 pixels; 4 levels, 4 fit
+      blue: no sign of stretched depth
+        3 of 3 informative tiles, 96 pixels; 12 levels
+      columns: no sign of repeated pixels
+        3 of 3 informative tiles, 96 pixels; 0 of 93 neighboring pairs identical
+      rows: no tile is informative
+
+    Region 1: 1 tile within x 64 to 95, y 0 to 0
+      red: the lowest bit copies the highest, as if stretched from 7 bits
+        1 tile, 32 pixels; 13 levels, 13 fit; the rest of the picture's pattern can't make 12 of them
+    """
+
+  (red, green) =
+    (row_of(["0@P`p", "0@P`p", "BDFHJLNPRTVXZ"]), row_of(["0@P`", "0@P`", "BDFHJLNPRTVXZ"]))
+  blue = row_of(["abcdefghijkl", "abcdefghijkl", "abcdefghijkl"])
+  pixels = List.filled_by(96 * 3, i => [red, green, blue][i % 3][i / 3])
+  with_tool(() => {
+    write_file("in.ppm", concat(["P6 96 1 255\n", pixels]))
+    expect findings_in("in.ppm") == expected
+  })
+}
+
+test "a tile with another pattern adds no levels to the rest" with scenarios {
+  expected = """
+    4 tiles of up to 32x32 pixels:
+      0 flat, uninformative and never counted
+      0 with too little detail to tell
+      2 like most of the picture
+      2 unlike it
+
+    Most of the picture:
+      gray: the low 4 bits are always 0000, as if stretched from 4 bits
+        2 of 4 informative tiles, 64 pixels; 6 levels, 6 fit
+      columns: no sign of repeated pixels
+        4 of 4 informative tiles, 128 pixels; 0 of 124 neighboring pairs identical
+      rows: no tile is informative
+
+    Region 1: 2 tiles within x 64 to 127, y 0 to 0
+      gray: the low 2 bits are always 00, as if stretched from 6 bits
+        1 tile, 32 pixels; 7 levels, 7 fit; the rest of the picture's pattern can't make 5 of them
+      gray: the lowest bit copies the highest, as if stretched from 7 bits
+        1 tile, 32 pixels; 13 levels, 13 fit; the rest of the picture's pattern can't make 12 of them
+    """
+
+  with_tool(() => {
+    expect findings_for([" 0@P`p", " 0@P`p", "@DHLPTX", "BDFHJLNPRTVXZ"]) == expected
   })
 }

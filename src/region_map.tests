@@ -19,6 +19,22 @@ test "each tile has the ink and the marks for its standing" {
   expect [0, 64, 96].map(left => black_pixels(canvas, left)) == [0, 128, 64]
 }
 
+test "a pasted part with more bits is tinted as differing in depth" {
+  // The picture has five bits and then zeros, and 8 by 6 of its tiles have six.
+  pasted = samples.draw(640, 480, :rgb, (x, y, channel) => {
+    mask: u8 = if 128 <= x < 384 and 96 <= y < 288 { 0xfc } else { 0xf8 }
+    History.untouched.sample(x, y, channel) & mask
+  })
+
+  canvas = map_of(pasted)
+  for y in 0..15 {
+    for x in 0..20 {
+      expect Ink.all[Int(canvas.row(32 * y + 24)[32 * x + 24]) / shades]
+        == if 4 <= x < 12 and 3 <= y < 9 { Ink.orange } else { :gray }
+    }
+  }
+}
+
 test "each ink has the color that the legend calls it" {
   colors = palette()
   shade = each(0..shades)
