@@ -140,6 +140,36 @@ pub proof fn one_stretch_is_no_patch(
   }
 }
 
+// Rule 8 of NOTES.md. A tile that tells its depth in a color, and has a level that the rest's
+// stretch can't make, is flagged. It's let off only if a stretch that it shows could have made the
+// whole picture, and the rest has so few levels that its smaller depth could be chance.
+pub proof fn misfit_is_flagged(survey: Survey, color: Size, rest: Stretch, index: Size) {
+  require color < survey.grid.shape.format.colors, index < survey.tiles.size
+  require survey.comparisons[color].usual == :stretched(rest), not survey.tiles[index].is_flat()
+
+  spec levels = survey.tiles[index].levels[color]
+
+  require depth.has_full_depth(levels) or any own: Stretch { depth.shows(levels, own) }
+  require not rest.fits(levels)
+
+  claim survey.standings[index] is :odd_depth | :odd_both or any own: Stretch {
+    depth.shows(levels, own)
+      and (every tile in survey.tiles { tile.is_flat() or own.fits(tile.levels[color]) })
+      and (rest.low_bits() - own.low_bits()) * (levels_showing(survey.tiles, color, rest) - 1) < 12
+  }
+}
+
+// How many levels a color has in all the tiles that show this stretch.
+pub spec fn levels_showing(measured: [Tile], color: Size, stretch: Stretch) -> Int {
+  range_list(0, 256).count(level => is_level_showing(measured, color, stretch, u8(level)))
+}
+
+pub spec fn is_level_showing(measured: [Tile], color: Size, stretch: Stretch, level: u8) -> Bool {
+  any tile in measured {
+    not tile.is_flat() and tile.has(color, level) and depth.shows(tile.levels[color], stretch)
+  }
+}
+
 pub spec fn is_made_by(picture: Picture, color: Int, stretch: Stretch) -> Bool {
   every y in 0..picture.shape.height {
     every x in 0..picture.shape.width { stretch.makes(picture.sample(x, y, color)) }

@@ -1,5 +1,6 @@
 import random
 import ./picture { Format }
+import ./regions
 import ./samples { Depth, History, Way, survey_of }
 
 table letter(standing: Standing) -> Str {
@@ -94,6 +95,63 @@ test "a picture that was stretched in one way isn't patched" (from: Depth, way: 
     .filled_by(6, _ => samples.some_of(made, edit rng))
     .filter(levels => not fits_smaller_depth(levels, from))
   expect not survey_of(samples.strip(tile_levels + [made])).standings.any(each => each.is_flagged())
+}
+
+// The depth that a tile's levels tell, which is 8 if no stretch fits them.
+fn told_depth(levels: [u8]) -> Int? {
+  count = Set.of(levels).size
+  if count < 4 { return none }
+  for bits in 1..8 {
+    if samples.ways_to_make(levels, bits).is_empty() { continue }
+    return if (8 - bits) * (count - 1) >= 12 { bits } else { none }
+  }
+
+  8
+}
+
+// A slow model of which tiles in a strip differ in depth. It takes the flat tiles from the survey,
+// and the rest's pattern and levels from what the report prints.
+fn plainly_odd(tile_levels: [List<u8>], surveyed: Survey) -> List<Bool> {
+  rest =
+    regions.usual_finding(surveyed, surveyed.comparisons[0]) else return tile_levels.map(_ => false)
+  :levels(rest_levels) = rest.counts else panic("a color has levels")
+  shown = List.filled_by(tile_levels.size, i => {
+    if surveyed.standings[i] is :flat { List<u8>() } else { copy tile_levels[i] }
+  })
+
+  whole = shown.flat_map(levels => copy levels)
+  shown.map(levels => {
+    own_depth = told_depth(levels) else return false
+    :stretched(stretch) = rest.pattern else return own_depth < 8
+    (:copied(bits) | :constant(bits, _) | :rounded(bits) | :rounded_down(bits)) = stretch
+    if own_depth == 8 - bits and levels.all(level => stretch.allows(level)) { return false }
+
+    could_make_all = own_depth < 8 and not samples.ways_to_make(whole, own_depth).is_empty()
+    not could_make_all or (own_depth - (8 - bits)) * (rest_levels.count() - 1) >= 12
+  })
+}
+
+test "a part of any depth is flagged, unless the rest's depth could be chance" (
+  rest: Depth,
+  way: Way,
+  other_way: Way,
+  seed: u64,
+) {
+  var rng = random.new(seed)
+  for pasted in 1..8 {
+    part_levels = (if rng.below(4) == 0 { other_way } else { way }).levels(pasted)
+
+    // The rest keeps to a few levels, so that their count is often near the limit.
+    rest_levels = way.levels(rest).last_items(4 + rng.below(14))
+    var tile_levels = List.filled_by(2 + rng.below(4), _ => samples.some_of(rest_levels, edit rng))
+    for _ in 0..1 + rng.below(2) { tile_levels.push(samples.some_of(part_levels, edit rng)) }
+    tile_levels.push([u8(rng.below(256))])
+    rng.shuffle(edit tile_levels)
+
+    surveyed = survey_of(samples.strip(tile_levels))
+    expect surveyed.standings.map(each => each is :odd_depth | :odd_both)
+      == plainly_odd(tile_levels, surveyed)
+  }
 }
 
 test "a tile isn't flagged because the others happen to fit a smaller depth" {
