@@ -1,18 +1,17 @@
 # Notes
 
 ## Open questions about the spec
-- **Should a part with more bits than the rest be flagged, if its stretch could have made the rest too?** Take a picture of 4 bits and then zeros, with a part of 5 bits and then zeros. That part differs from most tiles, but the same file could have been stretched from 5 bits as a whole, and then rule 7 forbids the flag. Taken as no, so such a pasted part is missed. It counts as like the rest, and the report's heading is still what most tiles show. This is judged for each color, without the flat tiles. It's the same for a part of 7 bits and then a zero. The alternative is to keep it unflagged, but give the report a line that counts such tiles.
-- **Should enlargement by more than 7 be found?** Taken as no, since JPEG makes blocks of 8. So a part that was enlarged 8, 10 or 16 times has "too little detail to tell". A tile is too small for three runs of 11 or more, so finding those would take comparing neighboring tiles.
-- **Should `inspect` notice a large file that changes but keeps its size and modification time,** as one that's written through a memory mapping can? Taken as no. It then exits with 0, though its SHA-256 may not be that of the pixels which it examined. If the planes don't have that SHA-256, `join` refuses them. The alternative is a checksum of every read, which costs time. Piping the file in avoids it, since a pipe is read once.
+None.
 
 ## Rules that must always hold
 1. The planes recombine into the exact file that I gave. If they can't, I get an error and no picture.
-2. A flat tile is marked as uninformative, and never counts as evidence for anything.
+2. A flat tile is marked as uninformative, and never counts as evidence for anything. Its levels never decide whether another tile is flagged.
 3. A part of my picture is flagged only if it differs from the rest, and every tile that differs is in exactly one region.
 4. Every flagged region comes with the counts behind it.
 5. The report never calls my picture genuine or fake.
 6. No file of mine is overwritten, and a damaged input gets a message and not a crash.
-7. If my whole picture was stretched from one depth in one of the four ways, a tile is flagged for depth only if it also fits a smaller depth.
+7. If my whole picture was stretched from one depth in one of the four ways, a tile is flagged for depth only if it also fits a smaller depth, or if the rest shows a smaller depth and (the tile's depth − the rest's depth) × (the rest's levels − 1) is 12 or more.
+8. A tile whose levels the rest's pattern can't make, and whose depth can be told, is flagged. It's let off only if a stretch that it shows could have made that color in every tile that isn't flat, and that product is less than 12.
 
 ## Other rules
 - Raw pixels are 8-bit gray, RGB or RGBA samples, either with no header or in a binary PGM or PPM file. Deeper samples are refused, since the spec has eight planes for each color.
@@ -20,6 +19,8 @@
 - A tile is flat if no pixel differs from the one beside or below it by more than 2, in any color. That covers gentle gradients, which repeat pixels by nature.
 - Alpha is split into planes, but isn't examined. Pixels under a transparent area are examined like any others.
 - A color says nothing about depth unless it has at least 4 levels in the tile. A stretch of k bits also needs k × (levels − 1) to be at least 12.
+- In rules 7 and 8, each color is judged alone, and the rest's depth and levels are those that the report prints under "Most of the picture". So flat tiles, tiles that can't tell that color's depth and tiles with another pattern add no levels. The report has no line for the tiles that are let off.
+- Enlargement by more than 7 isn't looked for.
 - An enlargement needs at least 3 whole runs of identical lines and 4 repeats in the tile, at least 3 changes in the other direction, and a step of more than 2 in at least half of its changes. Sixteen different lines in a row count as no enlargement.
 - Two parts that were enlarged by the same factor don't differ, even if their grids don't line up.
 - If the rest was enlarged, it's the most tiles that one factor could have made. Other tiles are compared with the count of lines and runs that has the most runs behind it among those. So factors that are closer than a tile can measure, such as 6 and 6.3, may not differ.
@@ -31,7 +32,7 @@
 - A PGM or PPM file with anything after its pixels is refused. Neither side of a picture may reach 2^31, which is PNG's limit.
 - An input of over 64 KB is refused as soon as its header or its size shows what's wrong. So a pipe with too many bytes is only said to have "more". If the header itself is over 64 KB, the input is read whole first.
 - A picture with one row or one column has no files for its odd ones.
-- If the size or modification time of a file of over 64 KB changes after `inspect` has opened it, and before it has been read for the last time, `inspect` fails with exit code 2 and saves no report or manifest.
+- If the size or modification time of a file of over 64 KB changes after `inspect` has opened it, and before it has been read for the last time, `inspect` fails with exit code 2 and saves no report or manifest. A change that keeps both needn't be noticed.
 - If another program saves a file in the folder during `inspect`, under a name that `inspect` needs, that file is kept and `inspect` fails with exit code 2.
 - Checkpoints in manifest.json that are missing or don't fit only make `join` slower. It's the SHA-256 that decides.
 - `join` refuses a plane that another program has compressed, and never replaces a file.

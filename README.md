@@ -22,15 +22,19 @@ Build it with `stet release -o out/bitplanes`. It reads binary PGM and PPM files
 
 `join` recombines the planes into the original file, byte for byte. The exit code is 0 whatever was found, 1 for a picture or planes that can't be used, and 2 for a wrong command or a file that can't be read or written.
 
+`inspect` fails if a file of over 64 KB changes its size or modification time while it's being read. A change that keeps both, such as a write through a memory mapping, may not be noticed, and the report's SHA-256 may then not be that of the pixels which were examined. Piping the file in avoids that, since a pipe is read once.
+
 On four cores, a 24-megapixel RGB picture takes about 50 ms and 12 MB to inspect, most of that time being its SHA-256, and 25 ms and 8 MB to join. A file is handled a band of rows at a time, but one that comes through a pipe is held in memory. So are planes that an earlier version wrote, which take about 0.12 s and 160 MB to join, and planes that turn out to be damaged. The PNG files aren't compressed, so the folder is about 2.3 times the size of such a picture.
 
 ## What it looks for
 
-Each tile of 32x32 pixels is compared with what most informative tiles show, in each color's depth, in its columns and in its rows. Differing tiles that touch make a region. A tile doesn't differ in a color's depth if the stretch that it shows could have made that color in every tile that isn't flat.
+Each tile of 32x32 pixels is compared with what most informative tiles show, in each color's depth, in its columns and in its rows. Differing tiles that touch make a region.
 
 - **Stretched depth:** a color has only the levels that a stretch from d bits makes, for d from 2 to 7, in one of four ways. Its low bits are constant, or they copy its high bits, or its levels are `u × 255 / (2^d − 1)` rounded to the nearest, or those rounded down. A tile shows the smallest depth that fits it, in every way that fits, and needs enough different levels for that to be unlikely by chance.
-- **Repeated pixels:** whole columns or rows repeat at regular intervals, as after enlargement by any factor from 1.2 to 7. Blocks of 8 are left out, since JPEG makes them.
+- **Repeated pixels:** whole columns or rows repeat at regular intervals, as after enlargement by any factor from 1.2 to 7. Larger factors aren't looked for, since JPEG makes blocks of 8. So a part that was enlarged 8, 10 or 16 times has "too little detail to tell".
 - **Flat tiles,** in which no neighboring pixels differ by more than 2, are marked as uninformative.
+
+A tile is let off in a color if a stretch that it shows could have made that color in every tile that isn't flat, and the rest's smaller depth, if it has one, could be chance. That's when (the tile's depth − the rest's depth) × (the rest's levels − 1) is less than 12, with the depth and levels that the report prints under "Most of the picture". So **where the rest has too few levels, a part with more bits can still be missed.** It takes 13 levels to be sure of finding a part with one more bit, 7 for two more and 5 for three more.
 
 Both signs have to be exact. So lossy compression or smooth resizing can hide them, and a pasted part has to cover a whole tile. Screenshots and drawings can show them innocently. Other curves, such as gamma or contrast, aren't recognized, and can hide a region or make a false one.
 
@@ -51,9 +55,10 @@ A proof covers every input on which the code returns. It rules out a crash only 
 
 **What differs**
 - Proved: which levels each of the four ways makes from each depth, and which stretches a tile shows.
-- Proved: if each color of a picture was stretched in one way from one depth, a tile is flagged for depth only if a smaller depth fits one of its colors.
+- Proved: if each color of a picture was stretched in one way from one depth, a tile is flagged for depth only if a smaller depth fits one of its colors, or the rest shows a smaller depth in one and the product above is 12 or more.
+- Proved: a tile that isn't flat, tells its depth in a color and has a level that the rest's stretch can't make is flagged for depth, unless it's let off as above. The rest's levels in that product are those of just the tiles that show its stretch, and are as many as the report is given to print.
 - Proved: no pattern that's shown gets more tiles' votes than the winner. The usual pattern is one that a tile shows, and it explains every tile that voted for the winner. For repeats, any two of those tiles agree on a factor.
-- Proved: a tile is flagged exactly when, in some color's depth or its columns or its rows, it shows something, the usual pattern doesn't explain that, and it shows no stretch that fits every tile that isn't flat.
+- Proved: a tile is flagged exactly when, in some color's depth or its columns or its rows, it shows something, the usual pattern doesn't explain that, and it isn't let off.
 - Only tested: recognizing repeated pixels and whether two factors agree, both against slow models, that tiles with one factor vote together, which of their counts stand for that factor, how ties are broken, and whether a tile that isn't flagged is like the rest or has too little detail.
 
 **Regions**

@@ -138,6 +138,20 @@ pub fn Stretch.misfits(self, levels: Levels) -> Size {
   levels.count_outside(allowed)
 }
 
+// Whether this many levels could all fit this stretch by chance, if `maker` made them. Each level
+// after the first is as many bits of evidence as this stretch has more low bits.
+pub fn Stretch.could_fit_by_chance(self, level_count: Size, maker: Stretch) -> Bool {
+  claim result == ((@low_bits() - maker.low_bits()) * (level_count - 1) < 12)
+
+  (maker.depth() - @depth()) * (level_count - 1) < min_evidence
+}
+
+fn Stretch.depth(self) -> Int {
+  match self {
+    :copied(bits) | :constant(bits, _) | :rounded(bits) | :rounded_down(bits) => 8 - bits
+  }
+}
+
 // Finds the smallest depth that fits all of a tile's levels, and every stretch from it that does.
 pub fn read(levels: Levels) -> Reading {
   claim every stretch: Stretch {

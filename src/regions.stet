@@ -1,7 +1,10 @@
 // Joins the tiles that differ into regions, and adds up the counts behind each.
+part proofs/regions
+
+import ./depth
 import ./levels { Levels }
 import ./signs { Aspect, Pattern }
-import ./survey { Comparison, Survey }
+import ./survey { Comparison, Survey, counts_levels_showing, is_level_showing }
 import ./tiles { Area, Grid, Lines }
 
 // The counts for some tiles that one pattern explains. `counted` has those tiles' numbers.
@@ -345,10 +348,20 @@ pub fn usual_finding(survey: Survey, comparison: Comparison) -> Finding? {
       and every i in finding.counted { comparison.shown.is_explained(i, finding.pattern) }
   }
 
+  // The levels that the report prints are the ones that decide whether a tile is let off.
+  claim if comparison.is_of(survey.tiles)
+      and result is some(finding)
+      and finding.pattern is :stretched(_)
+      and finding.counts is :levels(levels) {
+    levels.count() == comparison.usual_level_count
+  }
+
   pattern = try comparison.usual
   every_tile = List.filled_by(survey.tiles.size, i => Size(i))
   prove every_tile == range_list(0, survey.tiles.size)
-  count(survey, comparison, pattern, every_tile)
+  finding = count(survey, comparison, pattern, every_tile)
+  proof usual_levels_agree(survey, comparison, finding)
+  finding
 }
 
 // Adds up those of the candidates that the pattern explains.

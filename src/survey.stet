@@ -10,9 +10,10 @@ import ./tiles { Area, Grid, Tile }
 
 pub data Comparison {
   aspect: Aspect,
-  shown: Showings,     // Each tile's patterns.
-  usual: Pattern?,     // This is none if no tile can tell.
-  all_levels: Levels,  // The color's levels in all tiles that aren't flat. Lines have none.
+  shown: Showings,          // Each tile's patterns.
+  usual: Pattern?,          // This is none if no tile can tell.
+  all_levels: Levels,       // The color's levels in all tiles that aren't flat. Lines have none.
+  usual_level_count: Size,  // How many it has in the tiles that show `usual`, if that's a stretch.
 }
 
 // A tile that's `unclear` isn't flat and doesn't differ, but has too little detail to tell about
@@ -47,18 +48,31 @@ pub spec fn Comparison.is_of(self, measured: [Tile]) -> Bool {
   @shown.size() == measured.size
     and (every i, tile in measured { signs.are_shown_by(@shown.at(i), tile, @aspect) })
     and @shown.is_commonest(@usual, range_list(0, measured.size))
-    and if @aspect is :depth(color) { are_all_levels(@all_levels, measured, color) }
+    and if @aspect is :depth(color) {
+      are_all_levels(@all_levels, measured, color)
+        and if @usual is some(:stretched(rest)) {
+          @usual_level_count == levels_showing(measured, color, rest)
+        }
+    }
 }
 
-// The tile shows something, but neither the usual pattern nor a stretch that fits every tile.
+// The tile shows something, but not the usual pattern. Each stretch that it shows either misfits
+// some tile, or is ruled out by the rest's smaller depth.
 pub spec fn Comparison.finds_odd(self, index: Int) -> Bool {
   0 <= index < @shown.size()
     and @shown.at(index).size > 0
     and @usual is some(usual)
     and not @shown.is_explained(index, usual)
     and every pattern in @shown.at(index) {
-      if pattern is :stretched(stretch) { not stretch.fits(@all_levels) }
+      if pattern is :stretched(stretch) { not stretch.fits(@all_levels) or @rules_out(stretch) }
     }
+}
+
+// The rest shows a smaller depth than this stretch, in too many levels for that to be chance.
+pub spec fn Comparison.rules_out(self, stretch: Stretch) -> Bool {
+  @usual is some(:stretched(rest))
+    and rest.low_bits() > stretch.low_bits()
+    and (rest.low_bits() - stretch.low_bits()) * (@usual_level_count - 1) >= 12
 }
 
 pub fn Comparison.is_informative(self, index: Size) -> Bool { not @shown.at(index).is_empty() }
@@ -69,13 +83,19 @@ pub fn Comparison.differs(self, index: Size) -> Bool {
   @is_informative(index)
     and @usual is some(usual)
     and not usual.explains(@shown.at(index))
-    and not @shown.at(index).any(pattern => @could_make_all(pattern))
+    and not @shown.at(index).any(pattern => @lets_off(pattern))
 }
 
-// A stretch that could have made the whole picture is no sign of a different history, even if most
-// tiles happen to fit a smaller depth too.
-fn Comparison.could_make_all(self, pattern: Pattern) -> Bool {
-  pattern is :stretched(stretch) and stretch.misfits(@all_levels) == 0
+// A stretch that could have made the whole picture is no sign of a different history, so long as
+// it could be chance that most tiles fit a smaller depth too.
+fn Comparison.lets_off(self, pattern: Pattern) -> Bool {
+  :stretched(stretch) = pattern else return false
+  if @usual is some(:stretched(rest))
+      and not rest.could_fit_by_chance(@usual_level_count, stretch) {
+    return false
+  }
+
+  stretch.misfits(@all_levels) == 0
 }
 
 // `measured` has every tile of a picture with this shape.
@@ -109,7 +129,8 @@ pub proof fn flat_is_no_evidence(survey: Survey, picture: Picture, index: Size) 
 }
 
 // Rule 7 of NOTES.md. If each color of the whole picture was made by a stretch, a tile is flagged
-// for depth only if a stretch from a smaller depth could have made one of its colors.
+// for depth only if a stretch from a smaller depth could have made one of its colors, or the rest
+// shows a smaller depth there in too many levels for chance.
 pub proof fn one_stretch_is_no_patch(
   survey: Survey,
   picture: Picture,
@@ -124,13 +145,15 @@ pub proof fn one_stretch_is_no_patch(
   claim if survey.standings[index] is :odd_depth | :odd_both {
     any color, stretch in stretches {
       fits_smaller_depth(picture, survey.grid.area(index), color, stretch)
+        or survey.comparisons[color].rules_out(stretch)
     }
   }
 
   prove every each in survey.comparisons {
     if each.aspect is :depth(color) and each.finds_odd(index) {
       color < stretches.size
-        and fits_smaller_depth(picture, survey.grid.area(index), color, stretches[color])
+        and (fits_smaller_depth(picture, survey.grid.area(index), color, stretches[color])
+          or each.rules_out(stretches[color]))
     }
   } by {
     if each.aspect is :depth(color) {
@@ -156,6 +179,21 @@ pub proof fn misfit_is_flagged(survey: Survey, color: Size, rest: Stretch, index
     depth.shows(levels, own)
       and (every tile in survey.tiles { tile.is_flat() or own.fits(tile.levels[color]) })
       and (rest.low_bits() - own.low_bits()) * (levels_showing(survey.tiles, color, rest) - 1) < 12
+  }
+
+  comparison = survey.comparisons[color]
+  shown = comparison.shown.at(index)
+  prove comparison.aspect == :depth(color)
+  prove signs.are_shown_by(shown, survey.tiles[index], :depth(color))
+  prove shown.size > 0 and not comparison.shown.is_explained(index, :stretched(rest))
+  prove comparison.usual_level_count == levels_showing(survey.tiles, color, rest)
+  if not comparison.finds_odd(index) {
+    prove every pattern in shown {
+      if pattern is :stretched(own) and own.fits(comparison.all_levels) {
+        depth.shows(levels, own)
+          and every tile in survey.tiles { tile.is_flat() or own.fits(tile.levels[color]) }
+      }
+    }
   }
 }
 
@@ -187,22 +225,45 @@ pub spec fn fits_smaller_depth(picture: Picture, area: Area, color: Int, than: S
 fn compare(measured: [Tile], aspect: Aspect) -> Comparison {
   claim result.aspect == aspect and result.is_of(measured)
 
-  // A tile differs in depth only if each stretch that it shows misfits some tile that isn't flat.
+  // A tile differs in depth only if each stretch that it shows misfits some tile that isn't flat,
+  // or is ruled out by the rest.
   claim every i in 0..measured.size {
     every pattern in result.shown.at(i) {
       if aspect is :depth(color) and pattern is :stretched(stretch) and result.finds_odd(i) {
-        any tile in measured { not tile.is_flat() and not stretch.fits(tile.levels[color]) }
+        result.rules_out(stretch)
+          or any tile in measured { not tile.is_flat() and not stretch.fits(tile.levels[color]) }
       }
     }
   }
 
   shown = Showings.of(measured, aspect)
-  Comparison {
-    aspect,
-    usual: shown.commonest(List.filled_by(measured.size, i => Size(i))),
-    shown,
-    all_levels: all_levels(measured, aspect),
+  usual = shown.commonest(List.filled_by(measured.size, i => Size(i)))
+  usual_level_count = if aspect is :depth(color) and usual is some(:stretched(rest)) {
+    count_levels(measured, color, shown, rest)
+  } else {
+    0
   }
+
+  Comparison { aspect, shown, usual, all_levels: all_levels(measured, aspect), usual_level_count }
+}
+
+// `shown` is what the tiles show in this color.
+fn count_levels(measured: [Tile], color: Size, shown: Showings, stretch: Stretch) -> Size {
+  proved require shown.size() == measured.size
+  proved require every i, tile in measured { signs.are_shown_by(shown.at(i), tile, :depth(color)) }
+  claim result == levels_showing(measured, color, stretch)
+
+  var levels = Levels {}
+  for i, tile in measured {
+    invariant every level: u8 {
+      levels.has(level) == is_level_showing(measured[..i], color, stretch, level)
+    }
+
+    if shown.at(i).has(:stretched(stretch)) { levels.add_all(tile.levels[color]) }
+  }
+
+  proof counts_levels_showing(levels, measured, color, stretch)
+  levels.count()
 }
 
 // These are exactly the levels of the tiles that aren't flat.

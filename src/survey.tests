@@ -77,13 +77,30 @@ fn fits_smaller_depth(levels: [u8], stretched_from: Depth) -> Bool {
   false
 }
 
-test "in one stretch, only a smaller depth is flagged" (from: Depth, way: Way, seed: u64) {
+// The depth and the count of levels that the report prints for the rest of a gray picture.
+fn rest_of(surveyed: Survey) -> (Int, Int) {
+  rest = regions.usual_finding(surveyed, surveyed.comparisons[0]) else panic("no tile tells")
+  :levels(levels) = rest.counts else panic("a color has levels")
+  :stretched(stretch) = rest.pattern else return (8, levels.count())
+  (:copied(bits) | :constant(bits, _) | :rounded(bits) | :rounded_down(bits)) = stretch
+  (8 - bits, levels.count())
+}
+
+test "in one stretch, a flag takes a smaller depth in the tile, or beyond chance in the rest" (
+  from: Depth,
+  way: Way,
+  seed: u64,
+) {
   var rng = random.new(seed)
   made = way.levels(from)
   for _ in 0..10 {
     tile_levels = List.filled_by(1 + rng.below(7), _ => samples.some_of(made, edit rng))
-    for i, standing in survey_of(samples.strip(tile_levels)).standings {
-      if standing is :odd_depth | :odd_both { expect fits_smaller_depth(tile_levels[i], from) }
+    surveyed = survey_of(samples.strip(tile_levels))
+    for i, standing in surveyed.standings {
+      if standing is not :odd_depth | :odd_both { continue }
+      (rest_depth, level_count) = rest_of(surveyed)
+      expect fits_smaller_depth(tile_levels[i], from)
+        or (from - rest_depth) * (level_count - 1) >= 12
     }
   }
 }
@@ -112,9 +129,6 @@ fn told_depth(levels: [u8]) -> Int? {
 // A slow model of which tiles in a strip differ in depth. It takes the flat tiles from the survey,
 // and the rest's pattern and levels from what the report prints.
 fn plainly_odd(tile_levels: [List<u8>], surveyed: Survey) -> List<Bool> {
-  rest =
-    regions.usual_finding(surveyed, surveyed.comparisons[0]) else return tile_levels.map(_ => false)
-  :levels(rest_levels) = rest.counts else panic("a color has levels")
   shown = List.filled_by(tile_levels.size, i => {
     if surveyed.standings[i] is :flat { List<u8>() } else { copy tile_levels[i] }
   })
@@ -122,12 +136,12 @@ fn plainly_odd(tile_levels: [List<u8>], surveyed: Survey) -> List<Bool> {
   whole = shown.flat_map(levels => copy levels)
   shown.map(levels => {
     own_depth = told_depth(levels) else return false
-    :stretched(stretch) = rest.pattern else return own_depth < 8
-    (:copied(bits) | :constant(bits, _) | :rounded(bits) | :rounded_down(bits)) = stretch
-    if own_depth == 8 - bits and levels.all(level => stretch.allows(level)) { return false }
+    some(:stretched(rest)) = surveyed.comparisons[0].usual else return own_depth < 8
+    (rest_depth, level_count) = rest_of(surveyed)
+    if own_depth == rest_depth and levels.all(level => rest.allows(level)) { return false }
 
     could_make_all = own_depth < 8 and not samples.ways_to_make(whole, own_depth).is_empty()
-    not could_make_all or (own_depth - (8 - bits)) * (rest_levels.count() - 1) >= 12
+    not could_make_all or (own_depth - rest_depth) * (level_count - 1) >= 12
   })
 }
 
@@ -189,12 +203,15 @@ test "a flat tile's level says nothing about how the picture was stretched" {
 }
 
 test "each color may have been stretched from a depth of its own" {
+  // The first two tiles skip every other level. From 13 levels on, that's too many for chance.
+  level_count = each(12, 13, 16)
   picture = samples.draw(96, 1, :rgb, (x, _, channel) => {
     step = if channel == 1 { 4 } else { 8 }
-    u8(x % 16 * step * if x < 64 { 2 } else { 1 })
+    u8(x % level_count * step * if x < 64 { 2 } else { 1 })
   })
 
-  expect survey_of(picture).standings == [:usual, :usual, :usual]
+  expect survey_of(picture).standings
+    == [:usual, :usual, if level_count == 12 { :usual } else { :odd_depth }]
 }
 
 // Draws a row of tiles that were enlarged to these percentages, and cuts it off at `width`.
