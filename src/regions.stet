@@ -4,7 +4,7 @@ part proofs/regions
 import ./depth
 import ./levels { Levels }
 import ./signs { Aspect, Pattern }
-import ./survey { Comparison, Survey, counts_levels_showing, is_level_showing }
+import ./survey { Comparison, Survey, counts_levels_showing }
 import ./tiles { Area, Grid, Lines }
 
 // The counts for some tiles that one pattern explains. `counted` has those tiles' numbers.

@@ -183,10 +183,8 @@ pub proof fn misfit_is_flagged(survey: Survey, color: Size, rest: Stretch, index
 
   comparison = survey.comparisons[color]
   shown = comparison.shown.at(index)
-  prove comparison.aspect == :depth(color)
   prove signs.are_shown_by(shown, survey.tiles[index], :depth(color))
   prove shown.size > 0 and not comparison.shown.is_explained(index, :stretched(rest))
-  prove comparison.usual_level_count == levels_showing(survey.tiles, color, rest)
   if not comparison.finds_odd(index) {
     prove every pattern in shown {
       if pattern is :stretched(own) and own.fits(comparison.all_levels) {

@@ -17,17 +17,12 @@ proof fn usual_levels_agree(survey: Survey, comparison: Comparison, finding: Fin
   if not comparison.is_of(survey.tiles) { return }
   :stretched(rest) = finding.pattern else return
   :levels(levels) = finding.counts else return
-  prove comparison.aspect.is_depth()
   :depth(color) = comparison.aspect else return
 
   prove are_levels_of(levels, survey, color, finding.counted)
   prove every i, tile in survey.tiles {
     finding.counted.has(i)
       == (not tile.is_flat() and color < 3 and depth.shows(tile.levels[color], rest))
-  }
-
-  prove every level: u8 {
-    levels.has(level) == is_level_showing(survey.tiles, color, rest, level)
   }
 
   counts_levels_showing(levels, survey.tiles, color, rest)

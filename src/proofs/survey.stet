@@ -36,8 +36,6 @@ proof fn odd_tile_is_outdone(
   levels = measured[index].levels[color]
   shown = comparison.shown.at(index)
 
-  prove stretch.fits(comparison.all_levels) and stretch.fits(levels)
-
   // The stretch fits every tile and isn't ruled out, so an odd tile doesn't show it.
   prove not shown.has(:stretched(stretch))
 
