@@ -12,6 +12,8 @@ None.
 6. No file of mine is overwritten, and a damaged input gets a message and not a crash.
 7. If my whole picture was stretched from one depth in one of the four ways, a tile is flagged for depth only if it also fits a smaller depth, or if the rest shows a smaller depth and (the tile's depth − the rest's depth) × (the rest's levels − 1) is 12 or more.
 8. A tile whose levels the rest's pattern can't make, and whose depth can be told, is flagged. It's let off only if a stretch that it shows could have made that color in every tile that isn't flat, and that product is less than 12.
+9. If no tile uses a level that another skips, no tile is flagged for gaps. So gaps that my whole picture shares make no region.
+10. `--gaps` never takes a flag away, and changes neither the planes nor what `join` gives.
 
 ## Other rules
 - Raw pixels are 8-bit gray, RGB or RGBA samples, either with no header or in a binary PGM or PPM file. Deeper samples are refused, since the spec has eight planes for each color.
@@ -26,7 +28,15 @@ None.
 - If the rest was enlarged, it's the most tiles that one factor could have made. Other tiles are compared with the count of lines and runs that has the most runs behind it among those. So factors that are closer than a tile can measure, such as 6 and 6.3, may not differ.
 - A tile that was stretched from the same depth as the rest, but in another way, differs if the rest's way can't make its levels.
 - Where patterns fit equally many tiles, the rest is taken to have no sign, or else copied or constant bits, or else rounded levels, or else levels that were rounded down. Between copied and constant bits, the one that's met first wins.
-- A tile is called like the rest only if both its depth and its repeats can be judged. It can be flagged on either alone.
+- A tile is called like the rest only if both its depth and its repeats can be judged. It can be flagged on either alone, or on its gaps alone.
+- Gaps are only looked for with `--gaps`. Each color is judged alone, and alpha plays no part.
+- A tile uses a level if at least 8 counted pixels have it. A pixel isn't counted if it equals, in every color, the pixel to its left or the one above it, in the same tile.
+- A gap is a run of 1 to 15 levels that none of the tile's pixels has, with a level that it uses directly on each side. A tile with at least 4 gaps skips the levels in them, and one with fewer skips nothing.
+- A flat tile uses and skips nothing. Nor does a tile in a color whose depth gets it flagged. One that rule 8 lets off does, so it can be flagged for gaps. Rules 7 and 8 are only about flags for depth.
+- Of the levels that some tile uses or skips, the rest uses those that at least three times as many tiles use as skip, and skips those that at least three times as many skip as use. The others are unsettled, and are no evidence. Every tile votes, including the one being judged.
+- A tile is flagged for gaps if it skips levels and at least 4 of its gaps each have a level that the rest uses, or if it uses at least 4 levels that the rest skips.
+- The map tints gaps as it does depth, under the same legend. So a tile that differs in gaps and in repeated pixels is pink.
+- With `--gaps`, "Most of the picture" ends with a line for each color, even if its counts are all 0. A region's findings on gaps follow its others, by color, with skipped levels before used ones. Each covers the region's tiles that are flagged in that way and color, with all of their pixels, and lists the lowest eight of the levels in which any of them goes against the rest in that way.
 - Tiles that touch at a corner are in one region. Regions are numbered from the largest, and positions count from 0 at the top left.
 - In the map, a region's number is only as large as leaves most of that region to be seen. So in a large picture, a small region's number takes zooming in to read. It goes beside a tile that the picture's edge cuts.
 - A PGM or PPM file with anything after its pixels is refused. Neither side of a picture may reach 2^31, which is PNG's limit.
