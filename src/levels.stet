@@ -7,6 +7,12 @@ pub spec fn Levels.has(self, level: u8) -> Bool {
   has_bit(@words[Int(level) / 64], Int(level) % 64)
 }
 
+pub fn Levels.contains(self, level: u8) -> Bool {
+  claim result == @has(level)
+
+  (@words[Int(level) / 64] >> (Int(level) % 64)) & 1 == 1
+}
+
 pub fn Levels.where_true(is_member: fn(u8) -> Bool) -> Levels {
   claim every level: u8 { result.has(level) == is_member(level) }
 
@@ -20,7 +26,7 @@ pub fn Levels.where_true(is_member: fn(u8) -> Bool) -> Levels {
   levels
 }
 
-fn Levels.add(edit self, level: u8) {
+pub fn Levels.add(edit self, level: u8) {
   claim every other: u8 { @has(other) == ((old self).has(other) or other == level) }
 
   @words[Int(level) / 64] |= u64(1) << (Int(level) % 64)
@@ -78,6 +84,7 @@ test "a set has the levels that it was made from" (some_levels: List<u8>, more: 
   var levels = Levels.where_true(level => some_levels.has(level))
   other = Levels.where_true(level => more.has(level))
   expect levels.count() == Set.of(some_levels).size
+  expect more.all(level => levels.contains(level) == some_levels.has(level))
   expect levels.lowest() == some_levels.min()
   expect levels.has_twins() == some_levels.any(level => some_levels.has(level ^ 1))
   expect levels.count_outside(other) == Set.of(some_levels).count(level => not more.has(level))

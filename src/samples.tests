@@ -1,5 +1,6 @@
 // Makes pictures for the other modules' tests.
 import random
+import ./levels { Levels }
 import ./picture { Format, Picture, Shape }
 import ./survey { Survey }
 import ./tiles
@@ -83,6 +84,10 @@ pub fn strip(tile_levels: [List<u8>]) -> Picture {
     levels[x % 32 % levels.size]
   })
 }
+
+pub fn all_levels() -> List<u8> { List.filled_by(256, level => u8(level)) }
+
+pub fn listed(levels: Levels) -> List<u8> { all_levels().filter(level => levels.contains(level)) }
 
 // How many bits a color had before it was stretched.
 pub type Depth = Int where 1 <= it <= 7

@@ -7,7 +7,7 @@ import ./levels { Levels }
 import ./picture { Picture, Shape }
 
 pub const side = 32
-const max_colors = 3
+pub const max_colors = 3
 
 // A step is sharp if it's larger than this, and a tile is flat if it has no sharp step.
 const gentle_step = 2

@@ -1,0 +1,51 @@
+// A slow model of the rules for gaps, from NOTES.md's words. It shares nothing with the code.
+import arrays
+import ./picture { Picture }
+import ./samples
+
+// `gaps` has the levels in each gap, and is empty if the tile skips nothing.
+pub data PlainUsage { used: List<u8> = [], gaps: List<List<u8>> = [] }
+
+pub fn PlainUsage.skipped(self) -> List<u8> { @gaps.flat_map(gap => copy gap) }
+
+fn colors_at(picture: Picture, x: Int, y: Int) -> [u8; 3] {
+  if picture.shape.format is :gray { return [samples.sample_at(picture, x, y, 0); 3] }
+  arrays.map([0, 1, 2], color => samples.sample_at(picture, x, y, color))
+}
+
+fn usage_at(picture: Picture, left: Int, top: Int, color: Int) -> PlainUsage {
+  var is_there = [false; 256], counted = [0; 256]
+  for y in top..min(top + 32, picture.shape.height) {
+    for x in left..min(left + 32, picture.shape.width) {
+      pixel = colors_at(picture, x, y)
+      is_there[Int(pixel[color])] = true
+      if x > left and pixel == colors_at(picture, x - 1, y) { continue }
+      if y > top and pixel == colors_at(picture, x, y - 1) { continue }
+      counted[Int(pixel[color])] += 1
+    }
+  }
+
+  used = samples.all_levels().filter(level => counted[Int(level)] >= 8)
+  var gaps = List<List<u8>>()
+  for below in used {
+    for size in 1..=min(15, 254 - Int(below)) {
+      run = List.filled_by(size, i => u8(Int(below) + 1 + i))
+      if run.all(level => not is_there[Int(level)]) and used.has(u8(Int(below) + size + 1)) {
+        gaps.push(run)
+      }
+    }
+  }
+
+  if gaps.size < 4 { gaps.clear() }
+  PlainUsage { used, gaps }
+}
+
+// Returns each tile's usage of one color, in reading order.
+pub fn usages(picture: Picture, color: Int) -> List<PlainUsage> {
+  var all = List<PlainUsage>()
+  for top in 0..picture.shape.height by 32 {
+    for left in 0..picture.shape.width by 32 { all.push(usage_at(picture, left, top, color)) }
+  }
+
+  all
+}
