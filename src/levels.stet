@@ -68,6 +68,14 @@ pub fn Levels.add_all(edit self, other: Levels) {
   for i in 0..4 { @words[i] |= other.words[i] }
 }
 
+pub fn Levels.shared_with(self, other: Levels) -> Levels {
+  claim every level: u8 { result.has(level) == (@has(level) and other.has(level)) }
+
+  var shared = Levels {}
+  for i in 0..4 { shared.words[i] = @words[i] & other.words[i] }
+  shared
+}
+
 // Returns how many of these levels aren't in `other`.
 pub fn Levels.count_outside(self, other: Levels) -> Size {
   claim result == range_list(0, 256).count(i => @has(u8(i)) and not other.has(u8(i)))
@@ -88,6 +96,7 @@ test "a set has the levels that it was made from" (some_levels: List<u8>, more: 
   expect levels.lowest() == some_levels.min()
   expect levels.has_twins() == some_levels.any(level => some_levels.has(level ^ 1))
   expect levels.count_outside(other) == Set.of(some_levels).count(level => not more.has(level))
+  expect levels.shared_with(other).count() == Set.of(some_levels).count(level => more.has(level))
 
   levels.add_all(other)
   expect levels.count() == Set.of(some_levels + more).size
