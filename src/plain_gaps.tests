@@ -2,6 +2,7 @@
 import arrays
 import ./picture { Picture }
 import ./samples
+import ./survey { Survey }
 
 // `gaps` has the levels in each gap, and is empty if the tile skips nothing.
 pub data PlainUsage { used: List<u8> = [], gaps: List<List<u8>> = [] }
@@ -48,4 +49,47 @@ pub fn usages(picture: Picture, color: Int) -> List<PlainUsage> {
   }
 
   all
+}
+
+// One color's tiles, and the rest's levels.
+pub data PlainColor {
+  tiles: List<PlainUsage>,
+  used: List<u8> = [],
+  skipped: List<u8> = [],
+  unsettled: List<u8> = [],
+}
+
+pub fn PlainColor.skips_used(self, index: Size) -> Bool {
+  @tiles[index].gaps.count(gap => gap.any(level => @used.has(level))) >= 4
+}
+
+pub fn PlainColor.uses_skipped(self, index: Size) -> Bool {
+  @tiles[index].used.count(level => @skipped.has(level)) >= 4
+}
+
+// It takes the flat tiles, and those that are flagged for depth, from a survey without gaps.
+pub fn judge(picture: Picture, without: Survey) -> List<PlainColor> {
+  List.filled_by(picture.shape.format.colors, color => {
+    var plain = PlainColor { tiles: usages(picture, color) }
+    for i, standing in without.standings {
+      if standing is :flat or without.comparisons[color].differs(i) {
+        plain.tiles[i] = PlainUsage {}
+      }
+    }
+
+    uses = plain.tiles.flat_map(tile => copy tile.used)
+    skips = plain.tiles.flat_map(tile => tile.skipped())
+    for level in Set.of(uses + skips).keys().sorted() {
+      (using, skipping) = (uses.count(each => each == level), skips.count(each => each == level))
+      if using >= 3 * skipping {
+        plain.used.push(level)
+      } else if skipping >= 3 * using {
+        plain.skipped.push(level)
+      } else {
+        plain.unsettled.push(level)
+      }
+    }
+
+    plain
+  })
 }

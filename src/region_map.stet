@@ -26,10 +26,10 @@ pub const legend = """
   """
 
 table ink(standing: Standing) -> Ink {
-  :flat or :unclear or :usual => :gray
-  :odd_depth                  => :orange
-  :odd_repeats                => :blue
-  :odd_both                   => :pink
+  :flat or :unclear or :usual        => :gray
+  :odd_depth or :odd_gaps            => :orange
+  :odd_repeats                       => :blue
+  :odd_both or :odd_gaps_and_repeats => :pink
 }
 
 fn Ink.darkest(self) -> u8 { u8(Int(self) * shades) }

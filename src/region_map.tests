@@ -19,6 +19,14 @@ test "each tile has the ink and the marks for its standing" {
   expect [0, 64, 96].map(left => black_pixels(canvas, left)) == [0, 128, 64]
 }
 
+test "gaps are tinted as depth is" {
+  picture = samples.collage("-^---w--2-")
+  canvas = draw(picture, 0, samples.survey_with_gaps(picture), [])
+  inks = List.filled_by(10, i => Ink.all[Int(canvas.row(24)[32 * i + 24]) / shades])
+  expect inks == [:gray, :orange, :gray, :gray, :gray, :pink, :gray, :gray, :blue, :gray]
+  expect canvas.row(0)[32..64].all(pixel => pixel == Ink.orange.lightest())
+}
+
 test "a pasted part with more bits is tinted as differing in depth" {
   // The picture has five bits and then zeros, and 8 by 6 of its tiles have six.
   pasted = samples.draw(640, 480, :rgb, (x, y, channel) => {

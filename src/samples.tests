@@ -1,5 +1,6 @@
 // Makes pictures for the other modules' tests.
 import random
+import ./gaps
 import ./levels { Levels }
 import ./picture { Format, Picture, Shape }
 import ./survey { Survey }
@@ -41,6 +42,9 @@ pub table History | letter: u8 {
   tripled         | '3'
   doubled_rows    | '='
   zeroed_doubled  | 'b'
+  dim             | '-'  // Forty levels in a row.
+  raised          | '^'  // The same range, after its contrast was raised 1.5 times.
+  raised_doubled  | 'w'  // Only the columns are doubled.
 }
 
 pub fn History.sample(self, x: Int, y: Int, channel: Int) -> u8 {
@@ -55,6 +59,9 @@ pub fn History.sample(self, x: Int, y: Int, channel: Int) -> u8 {
     :tripled => speck(x / 3, y / 3, channel)
     :doubled_rows => speck(x, y / 2, channel)
     :zeroed_doubled => speck(x / 2, y / 2, channel) & 0xf0
+    :dim => 100 + speck(x, y, channel) % 40
+    :raised => 100 + speck(x, y, channel) % 27 * 3 / 2
+    :raised_doubled => History.raised.sample(x / 2, y, channel)
   }
 }
 
@@ -129,3 +136,32 @@ pub fn some_of(levels: [u8], edit rng: random.Rng) -> List<u8> {
 }
 
 pub fn survey_of(picture: Picture) -> Survey { survey.of(picture.shape, tiles.measure(picture)) }
+
+pub fn survey_with_gaps(picture: Picture) -> Survey {
+  var surveyed = survey_of(picture)
+  surveyed.compare_gaps(gaps.measure(picture))
+  surveyed
+}
+
+// Draws a row of tiles, of which the last is cut. In each color, most tiles keep to one set of
+// levels and the others to another. Some are flat, enlarged or show a smaller depth.
+pub fn patchwork(format: Format, seed: u64) -> Picture {
+  var rng = random.new(seed)
+  sets = List.filled_by(2 * format.channels, _ => {
+    (first, percent) = (60 + rng.below(6), [100, 100, 130, 150, 200, 250][rng.below(6)])
+    List.filled_by(8 + rng.below(12), i => u8(first + i * percent / 100))
+  })
+
+  count = 2 + rng.below(9)
+  choices = List.filled_by(count * format.channels, _ => Int(rng.below(5) == 0))
+  kinds = List.filled_by(count, _ => rng.below(10))
+  offset = rng.below(1000)
+  draw(32 * count - rng.below(12), 8, format, (x, y, channel) => {
+    levels = sets[2 * channel + choices[x / 32 * format.channels + channel]]
+    match kinds[x / 32] {
+      0 => u8(60 + 2 * (x % 32 + y))
+      1 => levels[speck(x / 2, y + offset, channel) % levels.size]
+      else => levels[speck(x, y + offset, channel) % levels.size]
+    }
+  })
+}

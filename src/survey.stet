@@ -3,6 +3,8 @@ part proofs/survey
 
 import parallel
 import ./depth { Stretch }
+import ./gap_vote { Vote }
+import ./gaps { TileUsage, Usage }
 import ./levels { Levels }
 import ./picture { Picture, Shape }
 import ./signs { Aspect, Pattern, Showings }
@@ -17,13 +19,23 @@ pub data Comparison {
 }
 
 // A tile that's `unclear` isn't flat and doesn't differ, but has too little detail to tell about
-// its depth or about its repeats. So it can't be called like the rest.
-pub type Standing = flat | unclear | usual | odd_depth | odd_repeats | odd_both
+// its depth or about its repeats. So it can't be called like the rest. One that differs in depth is
+// `odd_depth` or `odd_both`, whatever its gaps.
+pub type Standing =
+  | flat
+  | unclear
+  | usual
+  | odd_depth
+  | odd_repeats
+  | odd_both
+  | odd_gaps
+  | odd_gaps_and_repeats
 
 pub type Survey {
   pub readonly grid: Grid,
   pub readonly tiles: List<Tile>,
   pub readonly comparisons: List<Comparison>,
+  pub readonly gap_votes: List<Vote> = [],  // One for each color, if gaps were looked for.
   pub readonly standings: List<Standing>,
 }
   claim @standings.size == @tiles.size
@@ -31,17 +43,27 @@ pub type Survey {
   claim @comparisons.size == @grid.shape.format.colors + 2
   claim every k, comparison in @comparisons { comparison.aspect.position(@grid.shape.format) == k }
   claim every comparison in @comparisons { comparison.is_of(@tiles) }
-  // A flat tile is marked. A tile is flagged exactly when it differs in some aspect.
+  claim @gap_votes.size == 0 or @gap_votes.size == @grid.shape.format.colors
+  claim every vote in @gap_votes { vote.usages.size == @tiles.size }
+  // A flat tile uses and skips nothing.
+  claim every vote in @gap_votes {
+    every i, tile in @tiles {
+      if tile.is_flat() { vote.usages[i] == Usage {} }
+    }
+  }
+  // A flat tile is marked. A tile is flagged exactly when it differs in some aspect, or in gaps.
   claim every i, tile in @tiles { (@standings[i] is :flat) == tile.is_flat() }
   claim every i, standing in @standings {
-    standing.is_flagged() == any each in @comparisons { each.finds_odd(i) }
+    standing.is_flagged()
+      == ((any each in @comparisons { each.finds_odd(i) })
+        or any vote in @gap_votes { vote.finds_odd(i) })
   }
   claim every i, standing in @standings {
     (standing is :odd_depth | :odd_both)
       == any each in @comparisons { each.aspect.is_depth() and each.finds_odd(i) }
   }
 
-pub fn Standing.is_flagged(self) -> Bool { self is :odd_depth | :odd_repeats | :odd_both }
+pub fn Standing.is_flagged(self) -> Bool { self is not :flat | :unclear | :usual }
 
 // It has what each of these tiles shows, what most of them do, and the levels that they have.
 pub spec fn Comparison.is_of(self, measured: [Tile]) -> Bool {
@@ -101,14 +123,60 @@ fn Comparison.lets_off(self, pattern: Pattern) -> Bool {
 // `measured` has every tile of a picture with this shape.
 pub fn of(shape: Shape, take measured: List<Tile>) -> Survey {
   claim result.grid.shape == shape and result.tiles == old measured
+  claim result.gap_votes.size == 0
 
   comparisons = parallel.map(signs.aspects(shape.format), aspect => compare(measured, aspect))
   standings = List.filled_by(measured.size, i => standing(measured[i], i, comparisons))
   Survey { grid: Grid { shape }, tiles: measured, comparisons, standings }
 }
 
+// Also flags the tiles whose gaps differ. `measured` has every tile's usage.
+pub fn Survey.compare_gaps(edit self, measured: [TileUsage]) {
+  require measured.size == @tiles.size, @gap_votes.is_empty()
+  claim @grid == old @grid and @tiles == old @tiles and identical(@comparisons, old @comparisons)
+  claim @gap_votes.size == @grid.shape.format.colors
+
+  // Every tile votes as it was measured, unless it's flat or flagged for that color's depth.
+  claim every color, vote in @gap_votes {
+    every i, tile in @tiles {
+      is_left_out = tile.is_flat() or @comparisons[color].finds_odd(i)
+      vote.usages[i] == if is_left_out { Usage {} } else { measured[i][color] }
+    }
+  }
+
+  // Rule 10 of NOTES.md. No flag is taken away, and a tile that isn't flagged stays as it was.
+  claim every i, earlier in old @standings {
+    @standings[i].is_flagged() or @standings[i] == earlier and not earlier.is_flagged()
+  }
+
+  votes = parallel.filled_by(@grid.shape.format.colors, color => {
+    vote_on_gaps(@tiles, measured, color, @comparisons[color])
+  })
+
+  @standings = List.filled_by(@standings.size, i => {
+    if votes.any(vote => vote.differs(i)) { with_odd_gaps(@standings[i]) } else { @standings[i] }
+  })
+
+  @gap_votes = votes
+}
+
+// A depth that gets a tile flagged already explains its gaps in that color.
+fn vote_on_gaps(all: [Tile], measured: [TileUsage], color: Size, in_depth: Comparison) -> Vote {
+  gap_vote.among(List.filled_by(all.size, i => {
+    if all[i].is_flat() or in_depth.differs(i) { Usage {} } else { measured[i][color] }
+  }))
+}
+
+table with_odd_gaps(earlier: Standing) -> Standing {
+  :flat                                 => :flat
+  :unclear or :usual or :odd_gaps       => :odd_gaps
+  :odd_repeats or :odd_gaps_and_repeats => :odd_gaps_and_repeats
+  :odd_depth                            => :odd_depth
+  :odd_both                             => :odd_both
+}
+
 // Rule 2 of NOTES.md. A tile is marked as flat exactly when its pixels are. It's then not flagged,
-// shows no pattern, and has no vote on the usual one.
+// shows no pattern, and has no vote on the usual one, or on any level.
 pub proof fn flat_is_no_evidence(survey: Survey, picture: Picture, index: Size) {
   require tiles.describe(survey.tiles, picture),
     survey.grid.shape == picture.shape,
@@ -123,6 +191,10 @@ pub proof fn flat_is_no_evidence(survey: Survey, picture: Picture, index: Size) 
             and not comparison.shown.is_voter(index, pattern)
         }
     }
+  }
+
+  claim if survey.standings[index] is :flat {
+    every vote in survey.gap_votes { vote.usages[index] == Usage {} and not vote.finds_odd(index) }
   }
 
   tiles.flatness_is_the_pixels(survey.tiles[index], picture, survey.grid.area(index))

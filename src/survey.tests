@@ -1,15 +1,18 @@
 import random
 import ./picture { Format }
+import ./plain_gaps
 import ./regions
-import ./samples { Depth, History, Way, survey_of }
+import ./samples { Depth, History, Way, listed, survey_of, survey_with_gaps }
 
 table letter(standing: Standing) -> Str {
-  :flat        => " "
-  :unclear     => "?"
-  :usual       => "."
-  :odd_depth   => "D"
-  :odd_repeats => "R"
-  :odd_both    => "B"
+  :flat                 => " "
+  :unclear              => "?"
+  :usual                => "."
+  :odd_depth            => "D"
+  :odd_repeats          => "R"
+  :odd_both             => "B"
+  :odd_gaps             => "G"
+  :odd_gaps_and_repeats => "W"
 }
 
 fn standings(plan: Str, format: Format = :gray) -> Text {
@@ -251,4 +254,83 @@ test "a picture that was enlarged as a whole has no part that differs in repeats
 ) {
   picture = enlarged_row(List.filled(12, percent), 11 * 32 + Int(edge) % 32)
   expect not survey_of(picture).standings.any(each => each is :odd_repeats | :odd_both)
+}
+
+fn standings_with_gaps(plan: Str, format: Format = :gray) -> Text {
+  surveyed = survey_with_gaps(samples.collage(plan, format))
+  surveyed.standings.map(standing => letter(standing)).join("")
+}
+
+test "a raised contrast only stands out if gaps are looked for" {
+  plan = "-------^wzb2 x"
+  expect standings(plan, each(Format.all)) == "........RDBR ?"
+  expect standings_with_gaps(plan, each(Format.all)) == ".......GWDBR ?"
+}
+
+test standings_with_gaps {
+  "^^^-"  => "...G"  // It's the untouched part that differs from the rest.
+  "--^"   => "..."   // Two votes against one settle nothing.
+  "^^^^"  => "...."
+  "^^^w"  => "...R"
+  "--^//" => "...  "
+}
+
+test "a flat tile has no vote on levels, and isn't flagged for its gaps" {
+  // The slope has every other level.
+  picture = samples.draw(128, 32, :gray, (x, y, channel) => {
+    if x < 96 { History.dim.sample(x, y, channel) } else { u8(100 + 2 * (x - 96 + y)) }
+  })
+
+  expect gaps.measure(picture)[3][0].skipped.count() >= 4
+  surveyed = survey_with_gaps(picture)
+  expect surveyed.standings == [:usual, :usual, :usual, :flat]
+  expect surveyed.gap_votes.map(vote => (vote.used.count(), vote.skipped.count())) == [(40, 0)]
+}
+
+test "a flag for depth explains a tile's gaps in that color, and in no other" {
+  picture = samples.draw(128, 32, :rgb, (x, y, channel) => {
+    level = History.dim.sample(x, y, channel)
+    if x < 96 {
+      level
+    } else {
+      [level & 0xfc, History.raised.sample(x, y, channel), level][channel]
+    }
+  })
+
+  surveyed = survey_with_gaps(picture)
+  expect surveyed.standings == [:usual, :usual, :usual, :odd_depth]
+  expect surveyed.gap_votes.map(vote => vote.differs(3)) == [false, true, false]
+}
+
+test "a tile with too little detail to tell about its depth can be flagged for gaps" {
+  // Five even levels are too few to show a stretch from 7 bits.
+  picture = samples.draw(128, 32, :gray, (x, y, channel) => {
+    if x < 96 { History.dim.sample(x, y, channel) } else { u8(100 + (2 * y + x) % 5 * 2) }
+  })
+
+  expect survey_of(picture).standings[3] == :unclear
+  expect survey_with_gaps(picture).standings[3] == :odd_gaps
+}
+
+test "a picture that's the same all over has no gaps that differ" {
+  plan = "{Char(each(History.all).letter)}".repeat(5)
+  expect standings_with_gaps(plan) == standings(plan)
+}
+
+test "the rest and the flags for gaps are the slow model's" (format: Format, seed: u64) {
+  picture = samples.patchwork(format, seed)
+  (without, surveyed) = (survey_of(picture), survey_with_gaps(picture))
+  plain = plain_gaps.judge(picture, without)
+  expect surveyed.gap_votes.map(
+    vote => (listed(vote.used), listed(vote.skipped), listed(vote.unsettled))
+  ) == plain.map(color => (color.used, color.skipped, color.unsettled))
+
+  for i, earlier in without.standings {
+    is_odd = plain.any(color => color.skips_used(i) or color.uses_skipped(i))
+    expect surveyed.standings[i] == match earlier {
+      :usual | :unclear if is_odd => :odd_gaps
+      :odd_repeats if is_odd => :odd_gaps_and_repeats
+      else => earlier
+    }
+  }
 }
