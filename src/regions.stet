@@ -2,6 +2,7 @@
 part proofs/regions
 
 import ./depth
+import ./gap_findings { GapFinding }
 import ./levels { Levels }
 import ./signs { Aspect, Pattern }
 import ./survey { Comparison, Survey, counts_levels_showing }
@@ -30,7 +31,12 @@ pub data LineCounts {
 }
 
 // `members` are tiles' numbers, starting with the first in reading order.
-pub data Region { members: List<Size>, bounds: Area, findings: List<Finding> }
+pub data Region {
+  members: List<Size>,
+  bounds: Area,
+  findings: List<Finding>,
+  gaps: List<GapFinding>,
+}
 
 // The finding's numbers are the totals of the tiles that it counted.
 pub spec fn Finding.adds_up(self, survey: Survey, comparison: Comparison) -> Bool {
@@ -118,8 +124,9 @@ pub spec fn times_counted(findings: [Finding], aspect: Aspect, index: Size) -> I
 // one of its tiles differs is counted once.
 pub spec fn Region.has_its_counts(self, survey: Survey) -> Bool {
   opaque
-  @findings.size > 0
+  @findings.size + @gaps.size > 0
     and has_each_once(@members)
+    and gap_findings.cover(@gaps, survey, @members)
     and (every finding in @findings {
       any comparison in survey.comparisons { finding.is_about(@members, survey, comparison) }
     })
@@ -189,7 +196,8 @@ fn region_of(survey: Survey, members: [Size]) -> Region {
     }
   }
 
-  Region { members, bounds: bounds(survey.grid, members), findings }
+  gaps = gap_findings.among(survey, members)
+  Region { members, bounds: bounds(survey.grid, members), findings, gaps }
 }
 
 // Groups the flagged tiles that touch, at a side or a corner.

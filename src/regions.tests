@@ -1,5 +1,7 @@
+import ./picture { Format }
+import ./plain_gaps
 import ./repeats { Scale }
-import ./samples { History, survey_of }
+import ./samples { History, listed, survey_of, survey_with_gaps }
 
 fn regions_in(plan: Str) -> List<Region> { find(survey_of(samples.collage(plan))) }
 
@@ -88,5 +90,46 @@ test "a region's findings count each of its differing tiles once" (histories: [H
         region.findings.sum(each => if each.aspect == comparison.aspect { each.tiles } else { 0 })
       expect counted == region.members.count(index => comparison.differs(index))
     }
+  }
+}
+
+test "tiles with gaps join a region like any others, and only they are in its counts of gaps" {
+  [region] = find(survey_with_gaps(samples.collage("--z^-|----^"))) else panic("there's one region")
+  expect region.members == [2, 3, 9] and region.findings.map(finding => finding.tiles) == [1]
+
+  thirds = Levels.where_true(level => 100 < level < 140 and level % 3 == 0)
+  expect region.gaps
+    == [GapFinding { color: 0, clash: :skips_used, tiles: 2, pixels: 2048, levels: thirds }]
+}
+
+test "each region has counts, and those for gaps are the slow model's" (format: Format, seed: u64) {
+  picture = samples.patchwork(format, seed)
+  plain = plain_gaps.judge(picture, survey_of(picture))
+  for region in find(survey_with_gaps(picture)) {
+    var expected = List<(Size, Str, Size, Size, List<u8>)>()
+    for color, rest in plain {
+      skipping = region.members.filter(i => rest.skips_used(i))
+      using = region.members.filter(i => rest.uses_skipped(i))
+      for (name, flagged, levels) in [
+        (
+          "skips_used",
+          skipping,
+          rest.used.filter(l => skipping.any(i => rest.tiles[i].skipped().has(l))),
+        ),
+        (
+          "uses_skipped",
+          using,
+          rest.skipped.filter(l => using.any(i => rest.tiles[i].used.has(l))),
+        ),
+      ] {
+        pixels = flagged.sum(i => min(32, picture.shape.width - 32 * i) * picture.shape.height)
+        if not flagged.is_empty() { expected.push((color, name, flagged.size, pixels, levels)) }
+      }
+    }
+
+    expect region.findings.size + region.gaps.size > 0
+    expect region.gaps.map(
+      each => (each.color, each.clash.name, each.tiles, each.pixels, listed(each.levels))
+    ) == expected
   }
 }
