@@ -2,6 +2,8 @@
 part proofs/report
 
 import ./fingerprint { is_hex }
+import ./gap_findings { GapFinding }
+import ./gap_vote { Clash, Vote }
 import ./levels { Levels }
 import ./picture { Format, Shape }
 import ./region_map
@@ -15,6 +17,8 @@ pub const caveat = """
   drawings and ordinary editing leave them too, and lossy compression or smooth resizing erases them.
 
   """
+
+const max_listed_levels = 8
 
 // Whether any of the words that would give a verdict passes the test.
 pub spec fn any_verdict(test: fn([u8]) -> Bool) -> Bool {
@@ -64,6 +68,7 @@ pub fn word_findings(survey: Survey, found: [Region]) -> Findings {
 
   var text = word_tile_counts(survey.standings) + "\nMost of the picture:\n"
   for comparison in survey.comparisons { text.add(word_usual(survey, comparison)) }
+  for color, vote in survey.gap_votes { text.add(word_vote(survey.grid.shape.format, color, vote)) }
 
   if found.is_empty() { text.add("\nNo region was found to differ from the rest.\n") }
   for i, region in found {
@@ -126,9 +131,18 @@ fn word_usual(survey: Survey, comparison: Comparison) -> Text {
   text
 }
 
+fn word_vote(format: Format, color: Size, vote: Vote) -> Text {
+  claim is_safe(result)
+
+  var text = "  {format.channel_name(color)} gaps: levels used {vote.used.count()}, "
+  text.add("skipped {vote.skipped.count()}, unsettled {vote.unsettled.count()}\n")
+  text
+}
+
 fn word_region(survey: Survey, number: Int, region: Region) -> Text {
   claim is_safe(result)
   claim every finding in region.findings { result.contains(word_finding(survey, finding)) }
+  claim every finding in region.gaps { result.contains(word_gaps(survey, finding)) }
 
   area = region.bounds
   var text = "\nRegion {number}: {counted(region.members.size, "tile")}"
@@ -138,6 +152,14 @@ fn word_region(survey: Survey, number: Int, region: Region) -> Text {
     invariant every done in 0..i { text.contains(word_finding(survey, region.findings[done])) }
 
     add_part(edit text, word_finding(survey, finding))
+  }
+
+  for i, finding in region.gaps {
+    invariant is_safe(text)
+    invariant every done in region.findings { text.contains(word_finding(survey, done)) }
+    invariant every done in 0..i { text.contains(word_gaps(survey, region.gaps[done])) }
+
+    add_part(edit text, word_gaps(survey, finding))
   }
 
   text
@@ -162,6 +184,41 @@ fn word_finding(survey: Survey, finding: Finding) -> Text {
     "\n    {counted(finding.tiles, "tile")}, {counted(finding.pixels, "pixel")}; ",
   )
   add_part(edit text, "{details(finding, usual)}\n")
+  text
+}
+
+fn word_gaps(survey: Survey, finding: GapFinding) -> Text {
+  claim is_safe(result)
+  claim result.contains(
+    "\n    {counted(finding.tiles, "tile")}, {counted(finding.pixels, "pixel")}; "
+  )
+
+  color = survey.grid.shape.format.channel_name(finding.color)
+  var text = "  {color} gaps: {clash_heading(finding.clash)}"
+  add_part(
+    edit text,
+    "\n    {counted(finding.tiles, "tile")}, {counted(finding.pixels, "pixel")}; ",
+  )
+  add_part(edit text, "{level_list(finding.levels)}\n")
+  text
+}
+
+table clash_heading(clash: Clash) -> Str {
+  :skips_used   => "skips levels that the rest uses"
+  :uses_skipped => "uses levels that the rest skips"
+}
+
+fn level_list(levels: Levels) -> Text {
+  claim is_safe(result)
+
+  var text = "{counted(levels.count(), "level")}:", listed = 0
+  for level in 0..256 {
+    if not levels.contains(u8(level)) { continue }
+    if listed == max_listed_levels { return text + " ..." }
+    text.add(" {level}")
+    listed += 1
+  }
+
   text
 }
 

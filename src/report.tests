@@ -113,3 +113,47 @@ test "no report gives a verdict" (histories: [History; 4]) {
   expect not verdicts.any(word => text.lower_ascii().contains(word))
   expect text.ends_with(caveat)
 }
+
+fn findings_with_gaps(picture: Picture) -> Text {
+  found = samples.survey_with_gaps(picture)
+  word_findings(found, regions.find(found)).text
+}
+
+test "each color has a line on gaps, even if its counts are all 0" {
+  expected = """
+      rows: no tile is informative
+      red gaps: levels used 0, skipped 0, unsettled 0
+      green gaps: levels used 0, skipped 0, unsettled 0
+      blue gaps: levels used 0, skipped 0, unsettled 0
+
+    No region was found to differ from the rest.
+
+    """
+
+  expect findings_with_gaps(samples.collage(" /", each(:rgb, :rgba))).ends_with(expected)
+}
+
+test "a region's findings on gaps follow its others" {
+  expected = """
+    Region 1: 2 tiles within x 192 to 255, y 0 to 31
+      columns: repeated regularly, as if enlarged about 2.0 times
+        1 tile, 1024 pixels; 16 of 31 neighboring pairs identical; 28 lines in 14 whole runs
+      gray gaps: skips levels that the rest uses
+        2 tiles, 2048 pixels; 13 levels: 102 105 108 111 114 117 120 123 ...
+
+    """
+
+  expect findings_with_gaps(samples.collage("------^w")).ends_with(expected)
+}
+
+test "eight levels are listed at most" {
+  expect level_list(Levels.where_true(level => level < 4 or level > 251))
+    == "8 levels: 0 1 2 3 252 253 254 255"
+  expect level_list(Levels.where_true(level => level < 4 or level > 250))
+    == "9 levels: 0 1 2 3 251 252 253 254 ..."
+}
+
+test "no report on gaps gives a verdict" (format: Format, seed: u64) {
+  text = findings_with_gaps(samples.patchwork(format, seed))
+  expect not verdicts.any(word => text.lower_ascii().contains(word))
+}
