@@ -1,9 +1,10 @@
 // Inspects a picture a band at a time, on all cores. It takes two passes, since the map can't be
-// drawn until every tile has been measured.
+// drawn until every tile has been measured. Looking for gaps takes a third, between those.
 import io
 import ./bands { Bands }
 import ./fingerprint { Fingerprint }
 import ./folder { LayerChecksums, Pictures }
+import ./gaps { TileUsage }
 import ./hashing { Hashing }
 import ./region_map
 import ./regions
@@ -17,7 +18,12 @@ locked port Measured = TileList { put, take_all }
 
 // Saves the PNG files in `out`, and returns the report. Every step goes through `hashing`, even one
 // that's a single job, so that the hash never stands still.
-pub fn run(original: Source, bands: Bands, out: io.Folder) -> (Text, Fingerprint) {
+pub fn run(
+  original: Source,
+  bands: Bands,
+  out: io.Folder,
+  finds_gaps: Bool = false,
+) -> (Text, Fingerprint) {
   claim if succeeds {
     report.gives_no_verdict(result.0) and result.0.ends_with(report.caveat)
   }
@@ -25,8 +31,10 @@ pub fn run(original: Source, bands: Bands, out: io.Folder) -> (Text, Fingerprint
   with Hashing = hashing.start(original), Measured = TileList.new(bands) {
     pictures = Pictures.create(out, bands)
     layer_checksums = inspect_bands(original, bands, pictures)
+    usage = if finds_gaps { some(measure_usage(original, bands)) } else { none }
     (surveyed, found, labels) = hashing.run(original, () => {
-      surveyed = survey.of(original.shape, Measured.take_all())
+      var surveyed = survey.of(original.shape, Measured.take_all())
+      if usage is some(measured) { surveyed.compare_gaps(measured) }
       found = regions.find(surveyed)
       labels = region_map.labels(surveyed, found)
       (surveyed, found, labels)
@@ -45,6 +53,13 @@ pub fn run(original: Source, bands: Bands, out: io.Folder) -> (Text, Fingerprint
     digest = hashing.finish(original)
     (report.write(original.shape, digest.sha256, findings), digest)
   }
+}
+
+// No band cuts a tile, so the bands' tiles in order are the whole picture's.
+fn measure_usage(original: Source, bands: Bands) -> List<TileUsage> {
+  hashing
+    .map(original, bands.numbers(), number => gaps.measure(original.band(bands, number)))
+    .join([])
 }
 
 fn inspect_bands(original: Source, bands: Bands, pictures: Pictures) -> List<LayerChecksums> {

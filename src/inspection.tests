@@ -36,6 +36,25 @@ test "the report is the whole picture's, however the cores take turns with its b
   })
 }
 
+test "with gaps, the report and the map are the whole picture's too" {
+  set_time_limit(120s)
+  picture = samples.collage("-^|--|w-|--")
+  surveyed = samples.survey_with_gaps(picture)
+  found = regions.find(surveyed)
+  findings = report.word_findings(surveyed, found)
+  map = region_map.draw(picture, 0, surveyed, region_map.labels(surveyed, found))
+  expect found.map(region => region.gaps.size) == [1, 1]
+
+  out = io.Folder.open_or_create("out")
+  simulate(only: [], () => {
+    (text, digest) = run(Source.of(picture), Bands { shape: picture.shape, rows: 32 }, out, true)
+    expect text == report.write(picture.shape, digest.sha256, findings)
+  })
+
+  expect png.read(out.read("map.png"), png.Header { width: 64, height: 128, kind: :indexed })
+    == map.pixels
+}
+
 test "the saved map is the whole picture's, with each band's tints and numbers" {
   picture = samples.collage(".z.|.. |2..")
   surveyed = samples.survey_of(picture)

@@ -43,6 +43,7 @@ data Inspect {
   out: cli.File,      // the folder to write, which has to be new or empty
   size: Dimensions?,  // read pixels that have no header, and not a PGM or PPM file
   format: Format?,    // how those pixels are laid out, if it isn't rgb
+  gaps: Bool,         // also find parts whose contrast was raised, by the gaps in their levels
 }
 
 data Join {
@@ -80,7 +81,7 @@ fn Inspect.raw_shape(self) -> Shape? {
   Shape { width: size.width, height: size.height, format: @format else :rgb }
 }
 
-fn inspect(original: Source, path: Path) {
+fn inspect(original: Source, path: Path, finds_gaps: Bool) {
   // Nothing is saved until the folder has been locked and found to be empty.
   claim before io.Folder.save_new(_, _) { folder.reserve returned _ }
   claim before draft.create(_, _) { folder.reserve returned _ }
@@ -95,8 +96,9 @@ fn inspect(original: Source, path: Path) {
 
   out = io.Folder.open_or_create(path)
   _lock = folder.reserve(out)
-  (text, digest) =
-    original.while_unchanged(() => { inspection.run(original, bands.of(original.shape), out) })
+  (text, digest) = original.while_unchanged(() => {
+    inspection.run(original, bands.of(original.shape), out, finds_gaps)
+  })
 
   folder.save_report(out, text)
   folder.save_manifest(out, original, digest)
@@ -159,7 +161,7 @@ fn join(path: Path, out: Path) {
 fn run(command: Command) {
   match command {
     :inspect(file, options) =>
-      inspect(source.open(file.path(), options.raw_shape()), options.out.path())
+      inspect(source.open(file.path(), options.raw_shape()), options.out.path(), options.gaps)
     :join(from, options) => join(from.path(), options.out.path())
   }
 }

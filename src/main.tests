@@ -125,6 +125,25 @@ test "the report is printed and saved, and its findings don't change the exit co
   })
 }
 
+test "only --gaps finds a raised contrast, and it changes no plane or joined file" with scenarios {
+  pixels = samples.collage("---^").pixels
+  with_tool(() => {
+    write_file("collage", pixels)
+    without = run_command("inspect collage --size 128x32 --format gray -o plain").stdout
+    expect without.contains("No region was found") and not without.contains("gaps")
+
+    result = run_command("inspect collage --size 128x32 --format gray --gaps -o out")
+    expect result.exit_code == 0 and read_file("out/report.txt") == result.stdout
+    expect result.stdout.contains("Region 1: 1 tile within x 96 to 127, y 0 to 31\n  gray gaps:")
+
+    for name in List.filled_by(8, bit => "planes/gray-{bit}.png") + ["manifest.json"] {
+      expect saved("out/" + name) == saved("plain/" + name)
+    }
+
+    expect run_command("join out -o back") == CommandResult {} and saved("back") == pixels
+  })
+}
+
 test "a bad picture exits with 1, and a bad command or a missing file with 2" with scenarios {
   with_tool(() => {
     expect run_command("inspect in.raw --size 2x2 -o out")
