@@ -1,0 +1,166 @@
+// The tiles in the owner's cases for `--gaps`. Each is 32 by 4 samples, written as ASCII.
+pub type Swatch =
+  | sixteen         // A to P, with no gap.
+  | combed          // A to N, without C, F, I and L.
+  | fourteen        // A to N, with no gap.
+  | eleven          // A to K, with no gap.
+  | gap_of_15       // Three small gaps, and one from H to X.
+  | gap_of_16       // Three small gaps, and a run from H to Y that is too long.
+  | j_on_7          // Three gaps, and J on too few pixels to end a fourth.
+  | j_on_8          // Four gaps, the last of which ends at J.
+  | stray_i         // The same levels, but one pixel has I.
+  | slope           // A to N in steps of one, which is flat.
+  | combed_higher   // J to W, without L, O, R and U.
+  | sixteen_higher  // d to s, with no gap.
+  | combed_rows_doubled
+  | combed_columns_doubled
+  | seven_bits        // The even levels from @ to X.
+  | green_comb        // A to T, without every third level from C.
+  | other_green_comb  // A to S, without every third level from E.
+  | blue_full         // a to p, with no gap.
+  | blue_comb         // Every third level from b, and a and p.
+  | opaque_alpha
+  | varied_alpha
+
+// Returns the pixels of a picture that's one row of tiles, given each channel's.
+pub fn pixels(channels: [List<Swatch>]) -> Text {
+  var text = ""
+  for y in 0..4 {
+    for x in 0..32 * channels[0].size {
+      for row in channels { text.add(rows(row[x / 32])[y][x % 32..][..1]) }
+    }
+  }
+
+  text
+}
+
+fn rows(swatch: Swatch) -> [Str; 4] {
+  match swatch {
+    :sixteen => [
+      "FPIEICADCMDHECEJFEMBOHDKOMLNJLDN",
+      "BKOIPDJMNCNBCOKPLNJNCNOEJEGIPMOF",
+      "ABIAGFGFDPBMJBGHGFDHOAKAPCLKIKAL",
+      "IACIHGDEPAPHLHBKLBGJGOENLFKHMJFM",
+    ]
+    :combed => [
+      "GMHJMNMGAJGEMDNJGDEGMBEBDBMHKEAN",
+      "ABKGDHEJNDBHDBDEAGAMBDBEBHAKHKNA",
+      "HDANAGKEHENEJEJNHNGBMJNJMAGMAHKJ",
+      "DHKJNJHKMHBDGJEBNKMKGKDKAJAKEBGD",
+    ]
+    :fourteen => [
+      "EJHDGEMAEKJABKBGACKFJBGBJGAJKFCH",
+      "LCENFKFBINDEMBHMHLDGHMHDIDNFIBLD",
+      "AKFJEHILBENINKNALCLFNGMHBCMCALEM",
+      "JFMCIDGALGIJBNIJIHMECKNAGFALDKDC",
+    ]
+    :eleven => [
+      "CFAGFHEIABAJCFCICEFGAKGHEDFDCDCB",
+      "JGIJGEHJGFBAGDEDHDHFEAKCIBDFKBAK",
+      "CKJFHFAKFKGJKHAEGBEBJEAJCDEDHKHB",
+      "BHICEBIAHDIDBCIJEKAGKJGIDJIFICBG",
+    ]
+    :gap_of_15 => [
+      "DXBABHAFBABABXDXAHAFDXADBDFDFHXD",
+      "BDFBDFDAFHFDFBXBDBDHXDHXFADXDBHF",
+      "HXAFHBHDHFHAHAFXBFAXFXFBXFXHXAXD",
+      "BHBHAHFBFXABDXAHXDBABAHAFHDAHXBA",
+    ]
+    :gap_of_16 => [
+      "FYFYHFHDABFYFHBFABFDFDFYABFDAHFH",
+      "HBHDYDYAYAYBDADYDFBYHAHDHDHBFBHF",
+      "BHBFDBADABADYBYBYDFDFHBHDYDFAHYA",
+      "YFYBADFAYHBABHAYDFABDAHAHAHBYBAY",
+    ]
+    :j_on_7 => [
+      "BHFHBHFHFHDBADFADBDJHJHDBDHBABAD",
+      "HADADADAHFHAHBHBFABDBDAHABDAFAFA",
+      "AHABHBFBABFDFAFDBDFJDJDFHDFHJDAH",
+      "BFBFAFAHBJBFDBDAJHDFAFHBFHBFHFDA",
+    ]
+    :j_on_8 => [
+      "DFDFHFDHFHDHFBADAFHDAFDADABAJHFB",
+      "HBHDJAFAHAHJDHDHDHBABHFJFBFBFBHF",
+      "FHBJABAHBHBFAJHBFADBADAFHJBFBADJ",
+      "BADBDHDFDFDBDBDABHADBFDAFHAHAFAB",
+    ]
+    :stray_i => [
+      "BHAHJHJHBABFADABJBJFJFABAHBJBADJ",
+      "DFDFDJDADHDBDJDAFABDBJBADAFAFHBH",
+      "JAHAHFHFHBJDBDJBAFDBJHDHBFDFHJAB",
+      "AJFJAJBHAHFHFAFDJHFDHFABHJFDIDFJ",
+    ]
+    :slope => [
+      "NMLKJIHGFEDCBABCDEFGHIJKLMNMLKJI",
+      "MLKJIHGFEDCBABCDEFGHIJKLMNMLKJIH",
+      "LKJIHGFEDCBABCDEFGHIJKLMNMLKJIHG",
+      "KJIHGFEDCBABCDEFGHIJKLMNMLKJIHGF",
+    ]
+    :combed_higher => [
+      "VJVMVNJSJMTWPVKSMVTMSNVSMSMQJVWK",
+      "PMWVSJQJMSVQKSQKQKSKVPMJSTQWVTNW",
+      "NPNPNMWKVWNWNPNWPQKPSTPMWNTQTJSQ",
+      "WKQTSKTWTPMPTJTJMJPJQNKNQPNTKQJK",
+    ]
+    :sixteen_higher => [
+      "gdfqgngjrkpjoqordiehfqjohfemjrgn",
+      "qmorifnfgjdprmlirqkdghshgoiqdlip",
+      "hfkdhepqlnlsehemjopknqhisnpnfolm",
+      "mkisejlremsmnfjidpklgdprlksoseks",
+    ]
+    :combed_rows_doubled => [
+      "AJMDAGBEAKJKMKGKJEJMJMKDBHDNDBEH",
+      "AJMDAGBEAKJKMKGKJEJMJMKDBHDNDBEH",
+      "NMGNHADGNANAGHDHEJDGMKNBABEHBEBE",
+      "NMGNHADGNANAGHDHEJDGMKNBABEHBEBE",
+    ]
+    :combed_columns_doubled => [
+      "KKBBMMGGBBNNAAMMAADDBBDDAANNDDEE",
+      "GGNNBBEEAABBEEJJDDNNKKAAKKEEBBHH",
+      "JJMMJJMMBBDDNNKKMMEEJJHHAAGGKKNN",
+      "HHGGKKDDJJMMDDJJGGHHEEGGEEHHAAHH",
+    ]
+    :seven_bits => [
+      "PLPJTLBF@PHJF@BPRBNPXTBVTVH@NXDX",
+      "FDXBPVN@FHPFTLFDTNLRBNLRLRDTXR@R",
+      "NLRXBNBRJDHDHJRJF@BL@F@FDHPHVJDP",
+      "DTVTJTHDRVL@VHXN@BVJLTJNXFNVHXPJ",
+    ]
+    :green_comb => [
+      "TEPAEBHSKAPQNQJBKGMGABNSKESMQDAK",
+      "ATADJSNTMNQBMHGJBPQMQDQPBNTDMEJA",
+      "KEGJSNHMJPJMTEQPDJPNGSMQGTNBDHGE",
+      "HGKHJHKDSAPKDABEBDNGETHTSPBKSATH",
+    ]
+    :other_green_comb => [
+      "SFJCFSFJIJGLCJABARGFGLDLSPBMFAML",
+      "PBADCJCFOMPAIMDPRJCBCRFCDODGCBRP",
+      "JPOSOLGLPOROAILDMBJDGBDISIRSRGFG",
+      "FMPCSIOBMAOBSLSGRMRIADALIMIPBJOA",
+    ]
+    :blue_full => [
+      "mkpiohoekeaoiplcmgjckaegnbehohfp",
+      "icfgfbdhdjcjlgklpjehikanakmihnaf",
+      "mjejofbabhfiaclnfmgmdmponigdpbnc",
+      "depgbdkckcjdljemnbignofldpolblha",
+    ]
+    :blue_comb => [
+      "kbnbhebphnhbpkenbhpebepkekbnabak",
+      "bnanepnbnekaeaphnaeaeahpnekbpaba",
+      "khkhahananebahnphekhbepehbepnpap",
+      "behknkpabkpenakbkhbkhknpnkhaphpa",
+    ]
+    :opaque_alpha => [
+      "~~~~~~~~~~~~~~~~~~~~~~~~~~~~~~~~",
+      "~~~~~~~~~~~~~~~~~~~~~~~~~~~~~~~~",
+      "~~~~~~~~~~~~~~~~~~~~~~~~~~~~~~~~",
+      "~~~~~~~~~~~~~~~~~~~~~~~~~~~~~~~~",
+    ]
+    :varied_alpha => [
+      "/-,+.-(.,1/,)0(1.(,*.(0)+)()*)*,",
+      "0*+.01)+(+,+01,-/,/1+0+0.-*-/0-.",
+      ").,*/(1(/).*+/)/.+(/-+*)1,-+(,1(",
+      "+1)()-0.)-(/0-*-*,*10*,-/101*./.",
+    ]
+  }
+}
