@@ -32,6 +32,17 @@ pub spec fn cover(findings: [GapFinding], survey: Survey, members: [Size]) -> Bo
     }
 }
 
+// The same, for the first ways and colors in the report's order.
+spec fn cover_first(findings: [GapFinding], survey: Survey, members: [Size], done: Int) -> Bool {
+  (every finding in findings { finding.tiles > 0 and finding.adds_up(survey, members) })
+    and every color, vote in survey.gap_votes {
+      every clash: Clash {
+        times_found(findings, color, clash)
+          == Int(2 * color + Int(clash) < done and any i in members { vote.finds_clash(i, clash) })
+      }
+    }
+}
+
 pub spec fn times_found(findings: [GapFinding], color: Int, clash: Clash) -> Int {
   findings.count(finding => finding.color == color and finding.clash == clash)
 }
@@ -42,7 +53,11 @@ pub fn among(survey: Survey, members: [Size]) -> List<GapFinding> {
 
   var findings = List<GapFinding>()
   for color in 0..survey.gap_votes.size {
-    for clash in Clash.all {
+    invariant cover_first(findings, survey, members, 2 * color)
+
+    for done, clash in Clash.all {
+      invariant cover_first(findings, survey, members, 2 * color + done)
+
       finding = count(survey, color, clash, members)
       if finding.tiles > 0 { findings.push(finding) }
     }
@@ -55,14 +70,17 @@ fn count(survey: Survey, color: Size, clash: Clash, members: [Size]) -> GapFindi
   claim result.color == color and result.clash == clash and result.adds_up(survey, members)
 
   vote = survey.gap_votes[color]
-  var tiles = 0, pixels = 0, levels = Levels {}
-  for index in members {
+  var finding = GapFinding { color, clash, tiles: 0, pixels: 0, levels: Levels {} }
+  for done, index in members {
+    invariant finding.color == color and finding.clash == clash
+    invariant finding.adds_up(survey, members[..done])
+
     if not vote.flags(index, clash) { continue }
     tile = survey.tiles[index]
-    tiles += 1
-    pixels += tile.columns.count * tile.rows.count
-    levels.add_all(vote.clashing_levels(index, clash))
+    finding.tiles += 1
+    finding.pixels += tile.columns.count * tile.rows.count
+    finding.levels.add_all(vote.clashing_levels(index, clash))
   }
 
-  GapFinding { color, clash, tiles, pixels, levels }
+  finding
 }

@@ -80,7 +80,12 @@ pub fn among(take usages: List<Usage>) -> Vote {
   claim result.usages == old usages
 
   var using = [0; 256], skipping = [0; 256]
-  for usage in usages {
+  for done, usage in usages {
+    invariant every level: u8 {
+      using[Int(level)] == users(usages[..done], level)
+        and skipping[Int(level)] == skippers(usages[..done], level)
+    }
+
     add_votes(usage.used, edit using)
     add_votes(usage.skipped, edit skipping)
   }
@@ -139,6 +144,9 @@ fn count_gaps_with(skipped: Levels, wanted: Levels) -> Int {
 
   var count = 0, is_counted = false
   for level in 0..256 {
+    invariant count == gaps_with(skipped, wanted, level)
+    invariant is_counted == follows_wanted(skipped, wanted, level)
+
     if not skipped.contains(u8(level)) {
       is_counted = false
     } else if wanted.contains(u8(level)) and not is_counted {

@@ -1,5 +1,7 @@
 // Finds the levels that each tile uses, and those that it skips. Raising a part's contrast spreads
 // its levels out, which leaves gaps between them.
+part proofs/gaps
+
 import ./levels { Levels }
 import ./picture { Picture }
 import ./tiles { Area, Grid, level_at, max_colors }
@@ -25,6 +27,7 @@ pub spec fn are_equal(picture: Picture, area: Area, x: Int, y: Int, x2: Int, y2:
 }
 
 pub spec fn is_counted(picture: Picture, area: Area, x: Int, y: Int) -> Bool {
+  opaque
   not (x > 0 and are_equal(picture, area, x, y, x - 1, y))
     and not (y > 0 and are_equal(picture, area, x, y, x, y - 1))
 }
@@ -76,6 +79,7 @@ pub spec fn are_skipped(skipped: Levels, used: Levels, present: Levels) -> Bool 
 
 // It has just the levels that these pixels use, and those that they skip.
 pub spec fn Usage.describes(self, picture: Picture, area: Area, color: Int) -> Bool {
+  opaque
   (every level: u8 { @used.has(level) == is_used(picture, area, color, level) })
     and any present: Levels {
       (every level: u8 {
@@ -112,10 +116,18 @@ fn measure_at(picture: Picture, area: Area) -> TileUsage {
 
   var usage = [Usage {}; max_colors]
   for color in 0..picture.shape.format.colors {
+    invariant every done in 0..color { usage[done].describes(picture, area, done) }
+
     used = Levels.where_true(level => histograms[color][Int(level)] >= min_pixels)
 
     // A pixel that isn't counted has the levels of one that is.
     present = Levels.where_true(level => histograms[color][Int(level)] > 0)
+    prove every level: u8 {
+      present.has(level) == tiles.has_level(picture, area, color, level)
+    } by {
+      counted_if_present(picture, area, color, level)
+    }
+
     usage[color] = Usage { used, skipped: skipped_levels(used, present) }
   }
 
@@ -133,13 +145,26 @@ fn count_pixels<n>(picture: Picture, area: Area) -> [Histogram; max_colors] {
 
   var histograms = [[u16(0); 256]; max_colors]
   for y in 0..area.height {
+    invariant every color in 0..min(n, max_colors) {
+      every level: u8 {
+        histograms[color][Int(level)] == in_rows(picture, area, color, level, y)
+      }
+    }
+
     row = row_of<n>(picture, area, y)
     above = row_of<n>(picture, area, max(y - 1, 0))
     for x in 0..area.width {
+      invariant every color in 0..min(n, max_colors) {
+        every level: u8 {
+          histograms[color][Int(level)]
+            == in_rows(picture, area, color, level, y) + in_row(picture, area, color, level, y, x)
+        }
+      }
+
       is_repeat = x > 0 and have_same_colors<n>(row, x, row, x - 1)
         or y > 0 and have_same_colors<n>(row, x, above, x)
-      if is_repeat { continue }
-      for color in 0..min(n, max_colors) { histograms[color][Int(row[x * n + color])] += 1 }
+      prove is_repeat != is_counted(picture, area, x, y)
+      if not is_repeat { add_pixel<n>(row, x, edit histograms) }
     }
   }
 
@@ -147,16 +172,34 @@ fn count_pixels<n>(picture: Picture, area: Area) -> [Histogram; max_colors] {
 }
 
 inline fn row_of<n>(picture: Picture, area: Area, y: Size) -> [u8] {
+  proved require area.is_tile_of(picture.shape), n == picture.shape.format.channels, y < area.height
+  claim result.size == area.width * n
+  claim every x in 0..area.width {
+    every color in 0..n {
+      result[x * n + color] == level_at(picture, area, x, y, color)
+    }
+  }
+
   picture.row(area.top + y)[area.left * n..][..area.width * n]
 }
 
 inline fn have_same_colors<n>(row: [u8], x: Size, other_row: [u8], other_x: Size) -> Bool {
-  var difference = u8(0)
   for color in 0..min(n, max_colors) {
-    difference |= row[x * n + color] ^ other_row[other_x * n + color]
+    if row[x * n + color] != other_row[other_x * n + color] { return false }
   }
 
-  difference == 0
+  true
+}
+
+inline fn add_pixel<n>(row: [u8], x: Size, edit histograms: [Histogram; max_colors]) {
+  claim every color in 0..min(n, max_colors) {
+    every level: u8 {
+      histograms[color][Int(level)]
+        == (old histograms)[color][Int(level)] + Int(row[x * n + color] == level)
+    }
+  }
+
+  for color in 0..min(n, max_colors) { histograms[color][Int(row[x * n + color])] += 1 }
 }
 
 fn skipped_levels(used: Levels, present: Levels) -> Levels {
@@ -168,12 +211,21 @@ fn skipped_levels(used: Levels, present: Levels) -> Levels {
 
   var in_gaps = Levels {}, count = 0, previous: u8? = none
   for above in 0..256 {
+    invariant if previous is some(below) { below < above and present.has(below) }
+    invariant every level in 0..above {
+      if present.has(u8(level)) { previous is some(below) and level <= below }
+    }
+
+    invariant count == gap_count(used, present, above)
+    invariant every level: u8 { in_gaps.has(level) == is_in_gap(used, present, level, above) }
+
     if not present.contains(u8(above)) { continue }
     if previous is some(below)
         and 1 <= above - below - 1 <= max_gap_size
         and used.contains(below)
         and used.contains(u8(above)) {
-      for level in Int(below) + 1..above { in_gaps.add(u8(level)) }
+      prove is_gap(used, present, below, above)
+      in_gaps.add_between(below, u8(above))
       count += 1
     }
 

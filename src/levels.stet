@@ -26,10 +26,25 @@ pub fn Levels.where_true(is_member: fn(u8) -> Bool) -> Levels {
   levels
 }
 
-pub fn Levels.add(edit self, level: u8) {
+fn Levels.add(edit self, level: u8) {
   claim every other: u8 { @has(other) == ((old self).has(other) or other == level) }
 
   @words[Int(level) / 64] |= u64(1) << (Int(level) % 64)
+}
+
+// Adds the levels that are over `below` and under `above`.
+pub fn Levels.add_between(edit self, below: u8, above: u8) {
+  claim every level: u8 {
+    @has(level) == ((old self).has(level) or below < level < above)
+  }
+
+  for next in Int(below) + 1..Int(above) {
+    invariant every level: u8 {
+      @has(level) == ((old self).has(level) or below < level < next)
+    }
+
+    @add(u8(next))
+  }
 }
 
 pub fn Levels.count(self) -> Size {

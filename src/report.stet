@@ -134,7 +134,8 @@ fn word_usual(survey: Survey, comparison: Comparison) -> Text {
 fn word_vote(format: Format, color: Size, vote: Vote) -> Text {
   claim is_safe(result)
 
-  var text = "  {format.channel_name(color)} gaps: levels used {vote.used.count()}, "
+  var text = "  {aspect_name(format, :depth(color))} gaps: levels used {vote.used.count()}, "
+  prove is_safe(text)
   text.add("skipped {vote.skipped.count()}, unsettled {vote.unsettled.count()}\n")
   text
 }
@@ -193,7 +194,7 @@ fn word_gaps(survey: Survey, finding: GapFinding) -> Text {
     "\n    {counted(finding.tiles, "tile")}, {counted(finding.pixels, "pixel")}; "
   )
 
-  color = survey.grid.shape.format.channel_name(finding.color)
+  color = aspect_name(survey.grid.shape.format, :depth(finding.color))
   var text = "  {color} gaps: {clash_heading(finding.clash)}"
   add_part(
     edit text,
