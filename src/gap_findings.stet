@@ -72,7 +72,6 @@ fn count(survey: Survey, color: Size, clash: Clash, members: [Size]) -> GapFindi
   vote = survey.gap_votes[color]
   var finding = GapFinding { color, clash, tiles: 0, pixels: 0, levels: Levels {} }
   for done, index in members {
-    invariant finding.color == color and finding.clash == clash
     invariant finding.adds_up(survey, members[..done])
 
     if not vote.flags(index, clash) { continue }

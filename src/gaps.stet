@@ -116,8 +116,6 @@ fn measure_at(picture: Picture, area: Area) -> TileUsage {
 
   var usage = [Usage {}; max_colors]
   for color in 0..picture.shape.format.colors {
-    invariant every done in 0..color { usage[done].describes(picture, area, done) }
-
     used = Levels.where_true(level => histograms[color][Int(level)] >= min_pixels)
 
     // A pixel that isn't counted has the levels of one that is.

@@ -38,13 +38,7 @@ pub fn Levels.add_between(edit self, below: u8, above: u8) {
     @has(level) == ((old self).has(level) or below < level < above)
   }
 
-  for next in Int(below) + 1..Int(above) {
-    invariant every level: u8 {
-      @has(level) == ((old self).has(level) or below < level < next)
-    }
-
-    @add(u8(next))
-  }
+  for next in Int(below) + 1..Int(above) { @add(u8(next)) }
 }
 
 pub fn Levels.count(self) -> Size {

@@ -6,7 +6,6 @@ proof fn counted_if_present(picture: Picture, area: Area, color: Int, level: u8)
   claim (in_rows(picture, area, color, level, area.height) > 0)
     == tiles.has_level(picture, area, color, level)
 
-  some_row_has(picture, area, color, level, area.height)
   prove every y in 0..area.height {
     every x in 0..area.width {
       if level_at(picture, area, x, y, color) == level {
