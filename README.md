@@ -1,6 +1,6 @@
 # bitplanes
 
-Separates a picture into single-bit layers, and finds regions that show signs of stretched color depth or of enlargement by repeated pixels. It reports counts, and never says whether a picture is genuine.
+Separates a picture into single-bit layers, and finds regions that show signs of stretched color depth, of enlargement by repeated pixels or, if you ask, of raised contrast. It reports counts, and never says whether a picture is genuine.
 
 ## Running it
 
@@ -8,6 +8,7 @@ Build it with `stet release -o out/bitplanes`. It reads binary PGM and PPM files
 
     out/bitplanes inspect photo.ppm --out photo
     out/bitplanes inspect frame.raw --size 1920x1080 --format rgba --out frame
+    out/bitplanes inspect photo.ppm --gaps --out photo-gaps
     out/bitplanes join photo --out again.ppm
 
 `inspect` prints its report, and fills a new or empty folder:
@@ -24,7 +25,7 @@ Build it with `stet release -o out/bitplanes`. It reads binary PGM and PPM files
 
 `inspect` fails if a file of over 64 KB changes its size or modification time while it's being read. A change that keeps both, such as a write through a memory mapping, may not be noticed, and the report's SHA-256 may then not be that of the pixels which were examined. Piping the file in avoids that, since a pipe is read once.
 
-On four cores, a 24-megapixel RGB picture takes about 50 ms and 12 MB to inspect, most of that time being its SHA-256, and 25 ms and 8 MB to join. A file is handled a band of rows at a time, but one that comes through a pipe is held in memory. So are planes that an earlier version wrote, which take about 0.12 s and 160 MB to join, and planes that turn out to be damaged. The PNG files aren't compressed, so the folder is about 2.3 times the size of such a picture.
+On four cores, a 24-megapixel RGB picture takes about 50 ms and 12 MB to inspect, most of that time being its SHA-256, and 25 ms and 8 MB to join. With `--gaps`, inspecting it takes about 0.13 s and 25 MB. A file is handled a band of rows at a time, but one that comes through a pipe is held in memory. So are planes that an earlier version wrote, which take about 0.12 s and 160 MB to join, and planes that turn out to be damaged. The PNG files aren't compressed, so the folder is about 2.3 times the size of such a picture.
 
 ## What it looks for
 
@@ -36,7 +37,19 @@ Each tile of 32x32 pixels is compared with what most informative tiles show, in 
 
 A tile is let off in a color if a stretch that it shows could have made that color in every tile that isn't flat, and the rest's smaller depth, if it has one, could be chance. That's when (the tile's depth − the rest's depth) × (the rest's levels − 1) is less than 12, with the depth and levels that the report prints under "Most of the picture". So **where the rest has too few levels, a part with more bits can still be missed.** It takes 13 levels to be sure of finding a part with one more bit, 7 for two more and 5 for three more.
 
-Both signs have to be exact. So lossy compression or smooth resizing can hide them, and a pasted part has to cover a whole tile. Screenshots and drawings can show them innocently. Other curves, such as gamma or contrast, aren't recognized, and can hide a region or make a false one.
+Both signs have to be exact. So lossy compression or smooth resizing can hide them, and a pasted part has to cover a whole tile. Screenshots and drawings can show them innocently. Other curves, such as gamma or contrast, aren't recognized as a stretch, and can hide a region or make a false one.
+
+### Raised contrast, with `--gaps`
+
+Use `--gaps` when a part of a photo may have been pasted in and adjusted to match. Raising its contrast spreads its levels out, and leaves gaps between them that the rest doesn't have. The option only adds flags, and changes neither the planes nor what `join` gives.
+
+Each color is judged alone. A tile *uses* a level that at least 8 of its pixels have, not counting those that equal the pixel to their left or above them. A *gap* is a run of 1 to 15 levels that it doesn't have at all, between two that it uses, and a tile with at least 4 gaps *skips* their levels. A flat tile does neither, and nor does a tile in a color whose depth gets it flagged.
+
+The rest uses or skips a level if the tiles vote for that by at least three to one. Otherwise the level is unsettled, and is no evidence. A tile is flagged if 4 of its gaps each have a level that the rest uses, or if it uses 4 levels that the rest skips. The map tints it as it does for depth.
+
+- A curve that only squeezes levels leaves no gaps.
+- Where a part has most of the tiles at its levels, it can be missed, or the others flagged. It can be missed as soon as it has over a quarter of them, since those levels are then unsettled.
+- Drawings and stills from video may show gaps innocently.
 
 ## What's proved, and what isn't
 
@@ -49,7 +62,7 @@ A proof covers every input on which the code returns. It rules out a crash only 
 - Only tested: that those steps agree with std's hash, which finishes the digest, and that `inspect` records the right digest. So are writing and reading the PNG files, putting the joined bands together, and that the right file passes even with wrong checkpoints.
 
 **Tiles**
-- Proved: a tile's levels, and which of its lines change, are those of its pixels. It's marked flat exactly when no neighboring pixels in it differ by more than 2 in any color. It's then never flagged, shows no pattern, has no vote on what's usual, and is in no finding's counts.
+- Proved: a tile's levels, and which of its lines change, are those of its pixels. It's marked flat exactly when no neighboring pixels in it differ by more than 2 in any color. It's then never flagged, shows no pattern, has no vote on what's usual or on any level, and is in no finding's counts.
 - Proved: every band is measured, and its tiles land where the whole picture's would. That no band is missing when they're read is also checked on every run.
 - Only tested: that the cores hand those tiles on to the comparison, and its results to the map and the report.
 
@@ -58,13 +71,19 @@ A proof covers every input on which the code returns. It rules out a crash only 
 - Proved: if each color of a picture was stretched in one way from one depth, a tile is flagged for depth only if a smaller depth fits one of its colors, or the rest shows a smaller depth in one and the product above is 12 or more.
 - Proved: a tile that isn't flat, tells its depth in a color and has a level that the rest's stretch can't make is flagged for depth, unless it's let off as above. The rest's levels in that product are those of just the tiles that show its stretch, and are as many as the report is given to print.
 - Proved: no pattern that's shown gets more tiles' votes than the winner. The usual pattern is one that a tile shows, and it explains every tile that voted for the winner. For repeats, any two of those tiles agree on a factor.
-- Proved: a tile is flagged exactly when, in some color's depth or its columns or its rows, it shows something, the usual pattern doesn't explain that, and it isn't let off.
+- Proved: apart from gaps, a tile is flagged exactly when, in some color's depth or its columns or its rows, it shows something, the usual pattern doesn't explain that, and it isn't let off.
 - Only tested: recognizing repeated pixels and whether two factors agree, both against slow models, that tiles with one factor vote together, which of their counts stand for that factor, how ties are broken, and whether a tile that isn't flagged is like the rest or has too little detail.
+
+**Gaps**
+- Proved: the levels that each tile of a band uses and skips are those that the rules above give for its pixels. Every tile votes with the levels that it's given, unless it's flat or flagged for that color's depth. The rest's used, skipped and unsettled levels follow from those votes, and a tile is flagged for gaps exactly when it goes against them as above.
+- Proved: if no tile uses a level that another skips, no tile is flagged for gaps.
+- Proved: comparing gaps takes no flag away, changes nothing that was found about depth or repeats, and leaves each tile that it doesn't flag counted as it was.
+- Only tested: putting the bands' levels together and handing them to the vote, that only `--gaps` turns this on, and that the saved planes and manifest are the same with it.
 
 **Regions**
 - Proved: each flagged tile is in exactly one region, and no other tile is in any. Regions go from the largest to the smallest, and each one's bounds are the smallest that hold its tiles.
-- Proved: each region has at least one finding. A finding's tiles, pixels, levels and lines are the totals of some of the region's own tiles, and each way in which a tile differs is counted once.
-- Only tested: which tiles touch.
+- Proved: each region has at least one finding. A finding's tiles, pixels, levels and lines are the totals of some of the region's own tiles, and each way in which a tile differs is counted once. A finding on gaps has just the region's tiles that are flagged in its way and color, their pixels, and the levels in which they go against the rest.
+- Only tested: which tiles touch, and the order of a region's findings.
 
 **The report**
 - Proved: neither the printed nor the saved report has "genuine", "fake", "authentic", "forge", "tamper", "original" or "real", in any case or within a longer word. This rests on a check, on every run, that two kinds of number are written with digits alone. A verdict in other words wouldn't be noticed. It's also proved that every report ends with the same caveat. That this says it isn't a verdict is only tested.
