@@ -1,5 +1,4 @@
 // A slow model of the rules for gaps, from NOTES.md's words. It shares nothing with the code.
-import arrays
 import ./picture { Picture }
 import ./samples
 import ./survey { Survey }
@@ -11,7 +10,11 @@ pub fn PlainUsage.skipped(self) -> List<u8> { @gaps.flat_map(gap => copy gap) }
 
 fn colors_at(picture: Picture, x: Int, y: Int) -> [u8; 3] {
   if picture.shape.format is :gray { return [samples.sample_at(picture, x, y, 0); 3] }
-  arrays.map([0, 1, 2], color => samples.sample_at(picture, x, y, color))
+  [
+    samples.sample_at(picture, x, y, 0),
+    samples.sample_at(picture, x, y, 1),
+    samples.sample_at(picture, x, y, 2),
+  ]
 }
 
 fn usage_at(picture: Picture, left: Int, top: Int, color: Int) -> PlainUsage {
