@@ -1,7 +1,7 @@
 # Notes
 
 ## Open questions about the spec
-None.
+- Does the limit of 50 MB with `--gaps` cover a photo that comes through a pipe? It's taken to be about a file. A pipe is held in memory, with or without the option, and 24 megapixels of RGB are 72 MB. Meeting the limit there would take a temporary copy on the disk.
 
 ## Rules that must always hold
 1. The planes recombine into the exact file that I gave. If they can't, I get an error and no picture.
