@@ -1,7 +1,7 @@
 # Notes
 
 ## Open questions about the spec
-- Does the limit of 50 MB with `--gaps` cover a photo that comes through a pipe? It's taken to be about a file. A pipe is held in memory, with or without the option, and 24 megapixels of RGB are 72 MB. Meeting the limit there would take a temporary copy on the disk.
+- Should `--gray` take a picture that has some color, such as a tinted scan? The ticket takes each pixel's red, but planes of the red alone couldn't recombine into that file, which rule 1 forbids. So it's refused, even for one pixel that's one level off. To allow it, either rule 1 has to give way, or the folder has to keep the green and blue too.
 
 ## Rules that must always hold
 1. The planes recombine into the exact file that I gave. If they can't, I get an error and no picture.
@@ -14,9 +14,13 @@
 8. A tile whose levels the rest's pattern can't make, and whose depth can be told, is flagged. It's let off only if a stretch that it shows could have made that color in every tile that isn't flat, and that product is less than 12.
 9. If no tile uses a level that another skips, no tile is flagged for gaps. So gaps that my whole picture shares make no region.
 10. `--gaps` never takes a flag away, and changes neither the planes nor what `join` gives.
+11. With `--gray`, a black-and-white photo gets the same regions and counts as its PGM copy.
 
 ## Other rules
 - Raw pixels are 8-bit gray, RGB or RGBA samples, either with no header or in a binary PGM or PPM file. Deeper samples are refused, since the spec has eight planes for each color.
+- `--gray` takes an RGB picture as a gray one, with each pixel's red as its level. The planes, the alternating pictures, the map and the report are those of its PGM copy, except that the report begins "Picture: 96x4 rgb, taken as gray" and has the SHA-256 of my file. `join` needs no option, and puts each level in all three colors, after my file's header.
+- With `--gray`, a picture in which any pixel's red, green and blue aren't all equal is refused with exit code 1. The message gives the first such pixel, row by row, and nothing is written.
+- `--gray` changes nothing for a picture that's already gray. With `--format rgba` it's a wrong command, with or without `--size`.
 - The rest of a picture is whatever most of its informative tiles show. So in a picture that was enlarged as a whole, it's the part that wasn't enlarged that is flagged.
 - A tile is flat if no pixel differs from the one beside or below it by more than 2, in any color. That covers gentle gradients, which repeat pixels by nature.
 - Alpha is split into planes, but isn't examined. Pixels under a transparent area are examined like any others.
@@ -37,6 +41,7 @@
 - A tile is flagged for gaps if it skips levels and at least 4 of its gaps each have a level that the rest uses, or if it uses at least 4 levels that the rest skips.
 - The map tints gaps as it does depth, under the same legend. So a tile that differs in gaps and in repeated pixels is pink.
 - With `--gaps`, "Most of the picture" ends with a line for each color, even if its counts are all 0. A region's findings on gaps follow its others, by color, with skipped levels before used ones. Each covers the region's tiles that are flagged in that way and color, with all of their pixels, and lists the lowest eight of the levels in which any of them goes against the rest in that way.
+- With `--gaps`, a 24-megapixel photo in a file takes at most 50 MB. One that's piped in may be held in memory.
 - Tiles that touch at a corner are in one region. Regions are numbered from the largest, and positions count from 0 at the top left.
 - In the map, a region's number is only as large as leaves most of that region to be seen. So in a large picture, a small region's number takes zooming in to read. It goes beside a tile that the picture's edge cuts.
 - A PGM or PPM file with anything after its pixels is refused. Neither side of a picture may reach 2^31, which is PNG's limit.
