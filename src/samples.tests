@@ -30,6 +30,11 @@ pub fn sample_at(picture: Picture, x: Int, y: Int, channel: Int) -> u8 {
   picture.pixels[(y * picture.shape.width + x) * picture.shape.format.channels + channel]
 }
 
+// The black-and-white RGB picture that has a gray one's levels.
+pub fn in_rgb(levels: Picture) -> Picture {
+  draw(levels.shape.width, levels.shape.height, :rgb, (x, y, _) => sample_at(levels, x, y, 0))
+}
+
 // What was done to a part of a picture, which starts as noise.
 pub table History | letter: u8 {
   untouched       | '.'
