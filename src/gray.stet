@@ -15,6 +15,15 @@ pub spec fn are_reds(levels: [u8], pixels: [u8]) -> Bool {
   pixels.size == 3 * levels.size and every i in 0..levels.size { levels[i] == pixels[3 * i] }
 }
 
+pub spec fn is_copy(pgm: Picture, rgb: Picture) -> Bool {
+  pgm.shape == Shape { ..rgb.shape, format: :gray } and are_reds(pgm.pixels, rgb.pixels)
+}
+
+// The shape of the picture that a file is taken for.
+pub fn taken_shape(file: Shape, is_taken_as_gray: Bool) -> Shape {
+  if is_taken_as_gray { Shape { ..file, format: :gray } } else { file }
+}
+
 // Returns the number of the first pixel that has any color.
 pub simd fn find_color(pixels: [u8]) -> Size? {
   claim match result {
@@ -33,7 +42,7 @@ pub simd fn find_color(pixels: [u8]) -> Size? {
 
 pub fn from_rgb(rgb: Picture) -> Picture {
   require rgb.shape.format is :rgb
-  claim result.shape == Shape { ..rgb.shape, format: :gray } and are_reds(result.pixels, rgb.pixels)
+  claim is_copy(result, rgb)
 
   Picture { shape: Shape { ..rgb.shape, format: :gray }, pixels: reds(rgb.pixels) }
 }

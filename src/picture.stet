@@ -27,6 +27,7 @@ pub type Unreadable =
   | not_eight_bits
   | wrong_size(Shape, found: Size)
   | too_long(Shape)  // A pipe may never end, so its extra bytes aren't counted.
+  | has_color(x: Size, y: Size)
 
 pub Unreadable is Shown {
   fn text(self) -> Text {
@@ -38,6 +39,8 @@ pub Unreadable is Shown {
         "{shape.description()} takes {shape.byte_count()} bytes of pixels, but there are {found}"
       :too_long(shape) =>
         "{shape.description()} takes {shape.byte_count()} bytes of pixels, but there are more"
+      :has_color(x, y) =>
+        "the pixel at x {x}, y {y} has color, which gray planes would lose. Leave out --gray"
     }
   }
 }

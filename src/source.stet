@@ -3,14 +3,24 @@ import io
 import system
 import ./bands { Bands }
 import ./file_parts
+import ./gray
 import ./picture { Picture, Shape }
 
 // A file of up to this size is read whole. That includes those in /proc and /sys, whose sizes are
 // wrong. A larger one's header is looked for in this many bytes.
 const first_read = 1 << 16
 
-// The file is `header` followed by the pixels.
-pub type Source { pub readonly shape: Shape, pub readonly header: List<u8>, pixels: Pixels }
+// How many pixels are in memory at a time, as a file is searched for color.
+const searched_pixels = 1 << 16
+
+// The file is `header` followed by the pixels. `shape` is the file's, even if it's taken as gray.
+pub type Source {
+  pub readonly shape: Shape,
+  pub readonly header: List<u8>,
+  pub readonly is_taken_as_gray: Bool = false,
+  pixels: Pixels,
+}
+  claim if @is_taken_as_gray { @shape.format is :rgb }
 
 // `opened` is from before the header was read.
 type Pixels = in_memory(List<u8>) | on_disk(io.File, opened: io.Stat)
@@ -144,8 +154,73 @@ pub spec fn Source.is_picture(self, whole: Picture) -> Bool {
   whole.shape == @shape and whole.header == @header and @has(whole.header + whole.pixels)
 }
 
+// From here on, an RGB picture's bands are gray. One that has any color is refused, since its
+// planes couldn't recombine (rule 1 of NOTES.md).
+pub fn Source.take_as_gray(edit self) {
+  require @shape.format is not :rgba
+  claim never uses files except [files.read]
+  claim identical(self, Source { ..old self, is_taken_as_gray: @is_taken_as_gray })
+  claim if succeeds { @is_taken_as_gray == (@shape.format is :rgb) }
+  claim every whole: Picture {
+    if @shape.format is :rgb and @is_picture(whole) {
+      if succeeds { gray.is_black_and_white(whole.pixels) }
+    }
+  }
+
+  if @shape.format is :gray { return }
+  if @while_unchanged(() => @find_color()) is some(first) {
+    fail picture.Unreadable.has_color(first % @shape.width, first / @shape.width)
+  }
+
+  @is_taken_as_gray = true
+}
+
+// Returns the number of the first pixel that has any color.
+fn Source.find_color(self) -> Size? {
+  require @shape.format is :rgb
+  claim every whole: Picture {
+    if succeeds and @is_picture(whole) { (result is none) == gray.is_black_and_white(whole.pixels) }
+  }
+
+  count = @shape.width * @shape.height
+  var buffer = List.filled(3 * min(searched_pixels, count), u8(0)), done: Size = 0
+  while done < count {
+    edit part = buffer[..3 * min(searched_pixels, count - done)]
+    @read(@header.size + 3 * done, edit part)
+    if gray.find_color(part) is some(first) { return done + first }
+    done += part.size / 3
+  }
+
+  none
+}
+
+// The shape of the picture that's inspected, and so of its bands and planes.
+pub fn Source.taken_shape(self) -> Shape { gray.taken_shape(@shape, @is_taken_as_gray) }
+
 pub fn Source.band(self, bands: Bands, number: Size) -> Picture {
   claim never uses files except [files.read]
+  claim every whole: Picture {
+    if succeeds and @is_picture(whole) and not @is_taken_as_gray and bands.shape == @shape {
+      bands.is_band(result, number, whole)
+    }
+  }
+
+  // Rule 11 of NOTES.md: the band is the one that a PGM copy has.
+  claim every whole: Picture, pgm: Picture {
+    if succeeds
+        and @is_picture(whole)
+        and @is_taken_as_gray
+        and gray.is_copy(pgm, whole)
+        and bands.shape == pgm.shape {
+      bands.is_band(result, number, pgm)
+    }
+  }
+
+  if not @is_taken_as_gray { return @read_band(bands, number) }
+  gray.from_rgb(@read_band(Bands { ..bands, shape: @shape }, number))
+}
+
+fn Source.read_band(self, bands: Bands, number: Size) -> Picture {
   claim every whole: Picture {
     if succeeds and @is_picture(whole) and bands.shape == @shape {
       bands.is_band(result, number, whole)

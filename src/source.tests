@@ -1,4 +1,5 @@
 import system { FakeDisk, FakeStdin }
+import ./samples
 
 with Fs, Disk, FileInfo, FileControl = FakeDisk.new(), Stdin = FakeStdin.new([])
 
@@ -132,4 +133,45 @@ test "a bad header gets the same message wherever the first read cuts it" {
   file = concat(["P5 #{"x".repeat(first_read - each(3..20))}\n", rest, List.filled(90_000, u8(1))])
   Fs.files["in"] = file
   expect message_from_opening("in", none) == problem_with(file, none)?.text()
+}
+
+// It has more pixels than are searched for color at a time.
+fn black_and_white_ppm() -> List<u8> {
+  concat(["P6 300 300 255\n", List.filled_by(3 * 90_000, i => u8(i / 3 % 251))])
+}
+
+test "taken as gray, a file on the disk or in a pipe has the bands of its PGM copy" {
+  file = black_and_white_ppm()
+  io.save("in.ppm", file)
+  Stdin.input = file
+  var opened = if each(true, false) { open("in.ppm", none) } else { open(none, none) }
+  opened.take_as_gray()
+  expect opened.size() == file.size
+
+  copied = Source.of(picture.from_netpbm(pgm(0)))
+  expect opened.taken_shape() == copied.shape
+  cut = Bands { shape: copied.shape, rows: 128 }
+  for number in cut.numbers() { expect opened.band(cut, number) == copied.band(cut, number) }
+}
+
+test "a picture can't be taken as gray if one pixel is one level off" {
+  var file = black_and_white_ppm()
+  pixel = each(0, searched_pixels - 1, searched_pixels, 89_999)
+  file[file.size - 3 * (90_000 - pixel) + each(0..3)] ^= 1
+  io.save("in.ppm", file)
+  var opened = open("in.ppm", none)
+  expect opened.take_as_gray() fails picture.Unreadable.has_color(pixel % 300, pixel / 300)
+}
+
+test "color that came after a file was opened is reported as a change" {
+  io.save("in.ppm", black_and_white_ppm())
+  var opened = open("in.ppm", none)
+  io.open_to_write("in.ppm").write_at(270_000, "color, and then more than the file had")
+  expect opened.take_as_gray() fails io.Error { reason: :changed, .. }
+}
+
+test "a gray picture stays as it is" {
+  var opened = Source.of(samples.noise(9, 3, :gray, 1))
+  opened.take_as_gray()
+  expect not opened.is_taken_as_gray and opened.taken_shape() == opened.shape
 }
