@@ -33,7 +33,7 @@ pub fn run(
     layer_checksums = inspect_bands(original, bands, pictures)
     usage = if finds_gaps { some(measure_usage(original, bands)) } else { none }
     (surveyed, found, labels) = hashing.run(original, () => {
-      var surveyed = survey.of(original.shape, Measured.take_all())
+      var surveyed = survey.of(original.taken_shape(), Measured.take_all())
       if usage is some(measured) { surveyed.compare_gaps(measured) }
       found = regions.find(surveyed)
       labels = region_map.labels(surveyed, found)
@@ -51,7 +51,7 @@ pub fn run(
     })
 
     digest = hashing.finish(original)
-    (report.write(original.shape, digest.sha256, findings), digest)
+    (report.write(original.shape, digest.sha256, findings, original.is_taken_as_gray), digest)
   }
 }
 

@@ -1,3 +1,5 @@
+import codec
+import sha256
 import system { FakeDisk }
 import ./png
 import ./samples
@@ -98,6 +100,27 @@ test "each saved layer has its own pixels, in every band" {
       )
       expect png.read(out.read("alternating/{rows}-rows-{columns}-columns.png"), header)
         == expected.pixels
+    }
+  }
+}
+
+test "taken as gray, a picture has its gray copy's files and findings" {
+  levels = samples.collage("-^|z-|w-| 2")
+  (cut, finds_gaps) = (Bands { shape: levels.shape, rows: 32 }, each(false, true))
+  (out, copied) = (io.Folder.open_or_create("out"), io.Folder.open_or_create("copy"))
+  var original = Source.of(samples.in_rgb(levels))
+  original.take_as_gray()
+  (text, digest) = run(original, cut, out, finds_gaps)
+  (expected, _) = run(Source.of(levels), cut, copied, finds_gaps)
+
+  expect digest.sha256 == codec.hex(sha256.sha256(samples.in_rgb(levels).pixels))
+  expect text.lines()[..2] == ["Picture: 64x128 rgb, taken as gray", "SHA-256: {digest.sha256}"]
+  expect text.lines()[2..] == expected.lines()[2..] and text.contains("Region 1")
+  expect out.read("map.png") == copied.read("map.png")
+  for layers in ["planes", "alternating"] {
+    expect out.list_names(layers) == copied.list_names(layers)
+    for name in out.list_names(layers) {
+      expect out.read("{layers}/{name}") == copied.read("{layers}/{name}")
     }
   }
 }

@@ -47,13 +47,26 @@ pub spec fn agrees_at(text: [u8], at: Int, word: [u8]) -> Bool {
 pub type Findings { pub readonly text: Text }
   claim is_safe(@text)
 
-pub fn write(shape: Shape, digest: Str, findings: Findings) -> Text {
+// `shape` and `digest` are the file's.
+pub fn write(
+  shape: Shape,
+  digest: Str,
+  findings: Findings,
+  is_taken_as_gray: Bool = false,
+) -> Text {
   claim result.ends_with(caveat) and result.contains(findings.text)
   claim if is_hex(digest) { gives_no_verdict(result) }
 
-  text = "Picture: {shape.description()}\n{digest_line(digest)}\n{findings.text}\n{region_map.legend}\n{caveat}"
+  opening = picture_line(shape, is_taken_as_gray) + digest_line(digest)
+  text = "{opening}\n{findings.text}\n{region_map.legend}\n{caveat}"
   proof safe_gives_no_verdict(text)
   text
+}
+
+fn picture_line(shape: Shape, is_taken_as_gray: Bool) -> Text {
+  claim is_safe(result)
+
+  "Picture: {shape.description()}{if is_taken_as_gray { ", taken as gray" } else { "" }}\n"
 }
 
 fn digest_line(digest: Str) -> Text {
