@@ -7,6 +7,7 @@ import sha256
 import ./alternating { Phase }
 import ./bands { Bands }
 import ./fingerprint { Fingerprint }
+import ./gray
 import ./picture { Format, Picture, Shape }
 import ./planes { PlaneId, Planes }
 import ./png
@@ -15,13 +16,27 @@ import ./region_map { Canvas }
 import ./source { Source }
 
 // What `join` needs besides the planes. `sha256` is of the whole original file, in hex. A small
-// file has no checkpoints, and nor has any that an earlier version inspected.
-pub data Manifest { shape: Shape, header: List<u8>, sha256: Text, checkpoints: List<u8>? = none }
+// file has no checkpoints, and nor has any that an earlier version inspected. `taken_as` is the
+// planes' format, if that isn't the file's.
+pub data Manifest {
+  shape: Shape,
+  header: List<u8>,
+  sha256: Text,
+  checkpoints: List<u8>? = none,
+  taken_as: Format? = none,
+} where taken_as is none or (taken_as is some(:gray) and shape.format is :rgb)
 
 Manifest is Json { is_saved = true }
 
 pub fn Manifest.fingerprint(self) -> Fingerprint {
   Fingerprint { sha256: @sha256, checkpoints: @checkpoints else [] }
+}
+
+pub fn Manifest.plane_shape(self) -> Shape { gray.taken_shape(@shape, @taken_as is not none) }
+
+// Returns the file's own pixels, for the whole picture's planes or a band's.
+pub fn Manifest.pixels_from(self, planes: Planes) -> List<u8> {
+  if @taken_as is none { planes.join() } else { gray.to_rgb(planes.join()) }
 }
 
 pub type Unjoinable = bad_manifest | bad_plane(name: Text, png.Damage) | not_the_original
@@ -152,6 +167,7 @@ pub fn save_manifest(folder: io.Folder, source: Source, digest: Fingerprint) {
     header: source.header,
     sha256: digest.sha256,
     checkpoints,
+    taken_as: if source.is_taken_as_gray { some(Format.gray) } else { none },
   }
 
   folder.save_new("manifest.json", json.encode(manifest) + "\n")
@@ -170,7 +186,7 @@ pub fn recombine(folder: io.Folder, manifest: Manifest) -> Picture {
     codec.hex_of(sha256.sha256_of(result.header + result.pixels)) == manifest.sha256
   }
 
-  pixels = read_planes(folder, manifest.shape).join()
+  pixels = manifest.pixels_from(read_planes(folder, manifest.plane_shape()))
   if sha256_of(manifest.header, pixels) != manifest.sha256 { fail Unjoinable.not_the_original }
   Picture { shape: manifest.shape, header: manifest.header, pixels }
 }

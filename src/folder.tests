@@ -33,3 +33,30 @@ test "a manifest keeps its checkpoints" (checkpoints: List<u8>) {
   save_manifest(out, Source.of(samples.noise(1, 1, :gray, 1)), digest)
   expect read_manifest(out).fingerprint() == digest
 }
+
+test "a manifest is as earlier versions wrote it, unless its picture was taken as gray" {
+  var original = Source.of(samples.in_rgb(samples.noise(2, 1, :gray, 1)))
+  (plain, taken) = (io.Folder.open_or_create("plain"), io.Folder.open_or_create("taken"))
+  save_manifest(plain, original, Fingerprint { sha256: "ab" })
+  original.take_as_gray()
+  save_manifest(taken, original, Fingerprint { sha256: "ab" })
+
+  start = `{"shape":{"width":2,"height":1,"format":"rgb"},"header":"","sha256":"ab"`
+  expect plain.read_text("manifest.json") == start + "}\n"
+  expect taken.read_text("manifest.json") == start + `,"taken_as":"gray"}` + "\n"
+  expect read_manifest(plain).plane_shape().format is :rgb
+  expect read_manifest(taken).plane_shape().format is :gray
+}
+
+test "a manifest that takes anything but RGB as anything but gray is damaged" {
+  (format, taken_as) = (each(Format.all), each(Format.all))
+  if format is :rgb and taken_as is :gray { return }
+  shape = json.encode(Shape { width: 2, height: 1, format })
+  out = io.Folder.open_or_create("out")
+  out.save(
+    "manifest.json",
+    "\{\"shape\":{shape},\"header\":\"\",\"sha256\":\"\",\"taken_as\":\"{taken_as.name}\"}",
+  )
+
+  expect read_manifest(out) fails Unjoinable.bad_manifest
+}

@@ -18,9 +18,9 @@ pub fn draft_original(from: io.Folder, manifest: Manifest, cut: Bands, out: Path
 fn joined_draft(from: io.Folder, manifest: Manifest, cut: Bands, out: Path) -> Draft {
   files = planes.all_ids(cut.shape).map(id => (id, open_plane(from, cut, id)))
   joined = draft.create_at(out)
-  joined.reserve(manifest.header.size + cut.shape.height * cut.shape.row_size())
+  joined.reserve(manifest.header.size + manifest.shape.height * manifest.shape.row_size())
   joined.file.write_at(0, manifest.header)
-  write_pixels(files, cut, joined.file, manifest.header.size)
+  write_pixels(files, manifest, cut, joined.file)
 
   // The last bands go to the disk while the file is read back, which leaves little for the next
   // sync.
@@ -33,11 +33,12 @@ fn joined_draft(from: io.Folder, manifest: Manifest, cut: Bands, out: Path) -> D
 // often than this, or near the end, it would hold up the others.
 fn is_time_to_sync(number: Size, count: Size) -> Bool { number % 48 == 16 and number + 32 < count }
 
-fn write_pixels(files: [(PlaneId, io.File)], cut: Bands, out: io.File, start: Size) {
+fn write_pixels(files: [(PlaneId, io.File)], manifest: Manifest, cut: Bands, out: io.File) {
   numbers = cut.numbers()
   checksums = cores.map(numbers, number => {
     (band, band_checksums) = read_band(files, cut, number)
-    out.write_at(start + cut.top(number) * cut.shape.row_size(), band.join())
+    at = manifest.header.size + cut.top(number) * manifest.shape.row_size()
+    out.write_at(at, manifest.pixels_from(band))
     if is_time_to_sync(number, numbers.size) { out.sync() }
     band_checksums
   })

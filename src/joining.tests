@@ -39,6 +39,22 @@ test "joining in bands gives what the plain way does" (
   expect folder.recombine(from, folder.read_manifest(from)) == picture
 }
 
+test "either way, gray planes give back an RGB file that was taken as gray" (
+  width: SmallSide,
+  height: SmallSide,
+  header: List<u8>,
+  seed: u64,
+) {
+  levels = samples.noise(width, height, :gray, seed)
+  picture = Picture { ..samples.in_rgb(levels), header }
+  var original = Source.of(picture)
+  original.take_as_gray()
+  from = io.Folder.open_or_create("planes")
+  folder.save_manifest(from, original, inspection.run(original, thin_bands(levels), from).1)
+  expect join_in_bands(from, thin_bands(levels)) == header + picture.pixels
+  expect folder.recombine(from, folder.read_manifest(from)) == picture
+}
+
 test "planes that are cut another way are left to the plain way" {
   picture = samples.noise(9, 70, :gray, 1)
   from = inspected(picture)

@@ -97,7 +97,7 @@ fn inspect(original: Source, path: Path, finds_gaps: Bool) {
   out = io.Folder.open_or_create(path)
   _lock = folder.reserve(out)
   (text, digest) = original.while_unchanged(() => {
-    inspection.run(original, bands.of(original.shape), out, finds_gaps)
+    inspection.run(original, bands.of(original.taken_shape()), out, finds_gaps)
   })
 
   folder.save_report(out, text)
@@ -124,7 +124,9 @@ fn join(path: Path, out: Path) {
   }
 
   // Bands that weren't cut as `inspect` cuts them would quietly leave every file to the plain way.
-  claim before joining.draft_original(_, manifest, cut, _) { cut == bands.of(manifest.shape) }
+  claim before joining.draft_original(_, manifest, cut, _) {
+    cut == bands.of(manifest.plane_shape())
+  }
 
   // The plain way saves only bytes that have that SHA-256.
   claim before io.save_new(_, bytes, _) {
@@ -149,7 +151,7 @@ fn join(path: Path, out: Path) {
 
   from = io.Folder.open_to_read(path)
   manifest = folder.read_manifest(from)
-  if joining.draft_original(from, manifest, bands.of(manifest.shape), out) is some(joined) {
+  if joining.draft_original(from, manifest, bands.of(manifest.plane_shape()), out) is some(joined) {
     joined.publish()
     io.sync_parent(out)
   } else {
