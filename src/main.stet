@@ -44,6 +44,7 @@ data Inspect {
   size: Dimensions?,  // read pixels that have no header, and not a PGM or PPM file
   format: Format?,    // how those pixels are laid out, if it isn't rgb
   gaps: Bool,         // also find parts whose contrast was raised, by the gaps in their levels
+  gray: Bool,         // take a black-and-white RGB picture as gray, and show it once
 }
 
 data Join {
@@ -79,6 +80,12 @@ Dimensions is FromText {
 fn Inspect.raw_shape(self) -> Shape? {
   size = try @size
   Shape { width: size.width, height: size.height, format: @format else :rgb }
+}
+
+fn Inspect.mistake(self) -> LogLine? {
+  if @gray and @format is some(:rgba) { return "--gray can't be used with --format rgba" }
+  if @format is not none and @size is none { return "--format needs --size" }
+  none
 }
 
 fn inspect(original: Source, path: Path, finds_gaps: Bool) {
@@ -162,16 +169,19 @@ fn join(path: Path, out: Path) {
 
 fn run(command: Command) {
   match command {
-    :inspect(file, options) =>
-      inspect(source.open(file.path(), options.raw_shape()), options.out.path(), options.gaps)
+    :inspect(file, options) => {
+      var original = source.open(file.path(), options.raw_shape())
+      if options.gray { original.take_as_gray() }
+      inspect(original, options.out.path(), options.gaps)
+    }
     :join(from, options) => join(from.path(), options.out.path())
   }
 }
 
 fn main() -> u8 {
   command = cli.read<Command>("bitplanes") catch e { return cli.report(e) }
-  if command is :inspect(_, options) and options.format is not none and options.size is none {
-    return cli.report(cli.invalid("bitplanes", "--format needs --size"))
+  if command is :inspect(_, options) and options.mistake() is some(mistake) {
+    return cli.report(cli.invalid("bitplanes", mistake))
   }
 
   run(command) catch e {

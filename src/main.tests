@@ -7,6 +7,7 @@ import server/scenarios {
   CommandResult, check_all_or_nothing, check_concurrent, read_file, read_file_bytes, run_command,
   write_file,
 }
+import ./alternating
 import ./png
 import ./region_map
 import ./regions
@@ -142,6 +143,77 @@ test "only --gaps finds a raised contrast, and it changes no plane or joined fil
     }
 
     expect run_command("join out -o back") == CommandResult {} and saved("back") == pixels
+  })
+}
+
+// The names and contents of the PNG files that a gray picture has.
+fn gray_pictures(out: Str) -> List<(Text, List<u8>?)> {
+  names = List.filled_by(8, bit => "planes/gray-{bit}.png")
+    + alternating.all_phases().map(phase => "alternating/{phase.name()}.png")
+    + ["map.png"]
+  names.map(name => (name, read_file_bytes(out + "/" + name)))
+}
+
+test "with --gray, a black-and-white photo is shown as its PGM copy is, and comes back whole"
+    with scenarios {
+  levels = samples.collage("--^|z-2")
+  header = each("P6\n# scan\n96 64\n255\n", "")
+  file = concat([header, samples.in_rgb(levels).pixels])
+  layout = if header == "" { " --size 96x64" } else { "" }
+  (path, gaps) = (each("photo", "-"), each("", " --gaps"))
+  with_tool(() => {
+    write_file("photo", file)
+    write_file("copy.pgm", concat(["P5 96 64 255\n", levels.pixels]))
+    expected = run_command("inspect copy.pgm{gaps} -o copy").stdout.cut_text("\n\n").1 else ""
+    result = run_command("inspect {path}{layout}{gaps} --gray -o out", input: file)
+    opening = "Picture: 96x64 rgb, taken as gray\nSHA-256: {codec.hex(sha256.sha256(file))}"
+    expect result == CommandResult { stdout: "{opening}\n\n{expected}" }
+    expect read_file("out/report.txt") == result.stdout and expected.contains("Region 1")
+    expect gray_pictures("out") == gray_pictures("copy")
+    expect read_file_bytes("out/planes/red-0.png") is none
+    expect run_command("join out -o back") == CommandResult {} and saved("back") == file
+  })
+}
+
+test "--gray changes nothing for a gray picture" with scenarios {
+  arguments = each("in.pgm", "in.raw --size 3x2 --format gray")
+  with_tool(() => {
+    write_file("in.pgm", "P5 3 2 255\nabcdef")
+    expected = run_command("inspect {arguments} -o plain")
+    expect run_command("inspect {arguments} --gray -o out") == expected and expected.exit_code == 0
+    expect gray_pictures("out") == gray_pictures("plain")
+    expect saved("out/manifest.json") == saved("plain/manifest.json")
+  })
+}
+
+test "--gray refuses a picture with any color, and leaves the folder free" with scenarios {
+  file = "P6 2 2 255\nAAABBB{each("DCC", "CDC", "CCD")}DDD"
+  path = each("tinted.ppm", "-")
+  with_tool(() => {
+    write_file("tinted.ppm", file)
+    expect run_command("inspect {path} --gray -o out", input: file) == refusal(
+      1,
+      "the pixel at x 0, y 1 has color, which gray planes would lose. Leave out --gray",
+    )
+    expect run_command("inspect {path} -o out", input: file).exit_code == 0
+  })
+}
+
+test "--gray with rgba is a wrong command, and nothing is written" with scenarios {
+  size = each(" --size 2x2", "")
+  with_tool(() => {
+    write_file("in.raw", "AAAzBBBzCCCzDDDz")
+    result = run_command("inspect in.raw{size} --format rgba --gray --out out")
+    expect result.exit_code == 2 and result.stdout == "" and result.stderr.contains("rgba")
+    expect run_command("join out -o back") == refusal(2, "\"out\": no such file or folder")
+  })
+}
+
+test "--gray refuses a picture that's cut short" with scenarios {
+  with_tool(() => {
+    write_file("in.ppm", "P6 2 2 255\nAAABBBCCC")
+    expect run_command("inspect in.ppm --gray --out out")
+      == refusal(1, "2x2 rgb takes 12 bytes of pixels, but there are 9")
   })
 }
 
