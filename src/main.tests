@@ -954,3 +954,205 @@ test "each color's gaps are judged alone, and alpha's aren't" with scenarios {
     expect findings_in("- --size 128x4 --format rgba --gaps", input: pixels) == expected
   })
 }
+
+// Returns the report on a file, up to its last region.
+fn report_on(arguments: Str, input: Str = "") -> Text {
+  result = run_command("inspect {arguments}", input: input)
+  expect result.exit_code == 0
+  result.stdout.cut_text("\n\nIn map.png").0
+}
+
+fn in_three_colors(levels: Str) -> Text { levels.char_list().map(c => "{c}{c}{c}").join("") }
+
+test "a finding on depth is given once with --gray, and three times for the joined file without"
+    with scenarios {
+  once = """
+    Picture: 96x4 rgb, taken as gray
+    SHA-256: c38e19845083ba0b627127367c88e8c5e160d8e2f662f1c70dfa7d8d4af89f4d
+
+    3 tiles of up to 32x32 pixels:
+      0 flat, uninformative and never counted
+      0 with too little detail to tell
+      2 like most of the picture
+      1 unlike it
+
+    Most of the picture:
+      gray: no sign of stretched depth
+        2 of 3 informative tiles, 256 pixels; 28 levels
+      columns: no sign of repeated pixels
+        3 of 3 informative tiles, 384 pixels; 0 of 93 neighboring pairs identical
+      rows: no tile is informative
+
+    Region 1: 1 tile within x 32 to 63, y 0 to 3
+      gray: the low 2 bits are always 00, as if stretched from 6 bits
+        1 tile, 128 pixels; 15 levels, 15 fit
+    """
+
+  three_times = """
+    Picture: 96x4 rgb
+    SHA-256: c38e19845083ba0b627127367c88e8c5e160d8e2f662f1c70dfa7d8d4af89f4d
+
+    3 tiles of up to 32x32 pixels:
+      0 flat, uninformative and never counted
+      0 with too little detail to tell
+      2 like most of the picture
+      1 unlike it
+
+    Most of the picture:
+      red: no sign of stretched depth
+        2 of 3 informative tiles, 256 pixels; 28 levels
+      green: no sign of stretched depth
+        2 of 3 informative tiles, 256 pixels; 28 levels
+      blue: no sign of stretched depth
+        2 of 3 informative tiles, 256 pixels; 28 levels
+      columns: no sign of repeated pixels
+        3 of 3 informative tiles, 384 pixels; 0 of 93 neighboring pairs identical
+      rows: no tile is informative
+
+    Region 1: 1 tile within x 32 to 63, y 0 to 3
+      red: the low 2 bits are always 00, as if stretched from 6 bits
+        1 tile, 128 pixels; 15 levels, 15 fit
+      green: the low 2 bits are always 00, as if stretched from 6 bits
+        1 tile, 128 pixels; 15 levels, 15 fit
+      blue: the low 2 bits are always 00, as if stretched from 6 bits
+        1 tile, 128 pixels; 15 levels, 15 fit
+    """
+
+  levels = [
+    "EJHDGEMAEKJABKBGACKFJBGBJGAJKFCH@XxLtLHdDL@hLhld",
+    "lDHPhPHd\\hTp@D`Tghncndklhmhahfnmhnikldlhfcfakdie",
+    "LCENFKFBINDEMBHMHLDGHMHDIDNFIBLDD@TXTXhxPlTHlH`H",
+    "dLT\\PdxtX@`dpHLHijhfdaemgdbcabigmcjcjmcnebcjfbeb",
+    "AKFJEHILBENINKNALCLFNGMHBCMCALEM@xLx\\T\\Xhp`pLptl",
+    "XdxthtPpDx@\\`@`Xnkmkedgecgikeifehlanfljamabdlcbl",
+    "JFMCIDGALGIJBNIJIHMECKNAGFALDKDC\\HPltxt\\l@DPTPdT",
+    "`DXPlDpLhDXp\\t\\`aghiajlgijgbnjgbdmldkmkfafjbkein",
+  ].join("")
+
+  with_tool(() => {
+    write_file("in.ppm", "P6\n# scan 14\n96 4\n255\n{in_three_colors(levels)}")
+    expect report_on("in.ppm --gray --out out") == once
+    expect run_command("join out --out again.ppm") == CommandResult {}
+    expect report_on("again.ppm --out out2") == three_times
+  })
+}
+
+test "gaps are found in piped pixels that are taken as gray" with scenarios {
+  expected = """
+    Picture: 128x4 rgb, taken as gray
+    SHA-256: 598ad90fea8f8cf06c230e666c80f9c318d159cd1d6dff03b0d026a9e3bc201c
+
+    4 tiles of up to 32x32 pixels:
+      0 flat, uninformative and never counted
+      0 with too little detail to tell
+      3 like most of the picture
+      1 unlike it
+
+    Most of the picture:
+      gray: no sign of stretched depth
+        4 of 4 informative tiles, 512 pixels; 14 levels
+      columns: no sign of repeated pixels
+        4 of 4 informative tiles, 512 pixels; 0 of 124 neighboring pairs identical
+      rows: no tile is informative
+      gray gaps: levels used 14, skipped 0, unsettled 0
+
+    Region 1: 1 tile within x 64 to 95, y 0 to 3
+      gray gaps: skips levels that the rest uses
+        1 tile, 128 pixels; 4 levels: 67 70 73 76
+    """
+
+  levels = [
+    "EJHDGEMAEKJABKBGACKFJBGBJGAJKFCHEJHDGEMAEKJABKBGACKFJBGBJGAJKFCH",
+    "GMHJMNMGAJGEMDNJGDEGMBEBDBMHKEANEJHDGEMAEKJABKBGACKFJBGBJGAJKFCH",
+    "LCENFKFBINDEMBHMHLDGHMHDIDNFIBLDLCENFKFBINDEMBHMHLDGHMHDIDNFIBLD",
+    "ABKGDHEJNDBHDBDEAGAMBDBEBHAKHKNALCENFKFBINDEMBHMHLDGHMHDIDNFIBLD",
+    "AKFJEHILBENINKNALCLFNGMHBCMCALEMAKFJEHILBENINKNALCLFNGMHBCMCALEM",
+    "HDANAGKEHENEJEJNHNGBMJNJMAGMAHKJAKFJEHILBENINKNALCLFNGMHBCMCALEM",
+    "JFMCIDGALGIJBNIJIHMECKNAGFALDKDCJFMCIDGALGIJBNIJIHMECKNAGFALDKDC",
+    "DHKJNJHKMHBDGJEBNKMKGKDKAJAKEBGDJFMCIDGALGIJBNIJIHMECKNAGFALDKDC",
+  ].join("")
+
+  with_tool(() => {
+    expect report_on("- --size 128x4 --gray --gaps --out out", in_three_colors(levels)) == expected
+  })
+}
+
+test "flat tiles and repeated columns are found in a picture that's taken as gray" with scenarios {
+  expected = """
+    Picture: 128x4 rgb, taken as gray
+    SHA-256: 2bee626e5be7d5a1def0876e9503ba7ef49aa985c618c9c344048655d79b101a
+
+    4 tiles of up to 32x32 pixels:
+      1 flat, uninformative and never counted
+      0 with too little detail to tell
+      2 like most of the picture
+      1 unlike it
+
+    Most of the picture:
+      gray: no sign of stretched depth
+        3 of 3 informative tiles, 384 pixels; 40 levels
+      columns: no sign of repeated pixels
+        2 of 3 informative tiles, 256 pixels; 0 of 62 neighboring pairs identical
+      rows: no tile is informative
+
+    Region 1: 1 tile within x 96 to 127, y 0 to 3
+      columns: repeated regularly, as if enlarged about 2.0 times
+        1 tile, 128 pixels; 16 of 31 neighboring pairs identical; 28 lines in 14 whole runs
+    """
+
+  levels = [
+    "xxxxxxxxxxxxxxxxxxxxxxxxxxxxxxxxEJHDGEMAEKJABKBGACKFJBGBJGAJKFCH",
+    "ghncndklhmhahfnmhnikldlhfcfakdieUUSSFFBBKKPPZZJJGGMMYYBBNNAANNLL",
+    "xxxxxxxxxxxxxxxxxxxxxxxxxxxxxxxxLCENFKFBINDEMBHMHLDGHMHDIDNFIBLD",
+    "ijhfdaemgdbcabigmcjcjmcnebcjfbebOOCCUUHHDDCCIIHHRRGGJJAAWWIIHHXX",
+    "xxxxxxxxxxxxxxxxxxxxxxxxxxxxxxxxAKFJEHILBENINKNALCLFNGMHBCMCALEM",
+    "nkmkedgecgikeifehlanfljamabdlcblGGEEWWIIPPJJTTFFOOAAFFQQLLDDVVTT",
+    "xxxxxxxxxxxxxxxxxxxxxxxxxxxxxxxxJFMCIDGALGIJBNIJIHMECKNAGFALDKDC",
+    "aghiajlgijgbnjgbdmldkmkfafjbkeinLLMMBBKKSSQQRRXXDDZZKKEECCVVYYEE",
+  ].join("")
+
+  with_tool(() => {
+    write_file("in.ppm", "P6 128 4 255\n{in_three_colors(levels)}")
+    expect report_on("in.ppm --gray --out out") == expected
+  })
+}
+
+test "a PGM file isn't said to be taken as gray" with scenarios {
+  expected = """
+    Picture: 96x4 gray
+    SHA-256: ff5deade1316e0dea058c5b26e473be58350f344cfba49d45f4915fae0fbb526
+
+    3 tiles of up to 32x32 pixels:
+      0 flat, uninformative and never counted
+      0 with too little detail to tell
+      2 like most of the picture
+      1 unlike it
+
+    Most of the picture:
+      gray: no sign of stretched depth
+        2 of 3 informative tiles, 256 pixels; 28 levels
+      columns: no sign of repeated pixels
+        3 of 3 informative tiles, 384 pixels; 0 of 93 neighboring pairs identical
+      rows: no tile is informative
+
+    Region 1: 1 tile within x 0 to 31, y 0 to 3
+      gray: the low 2 bits are always 00, as if stretched from 6 bits
+        1 tile, 128 pixels; 15 levels, 15 fit
+    """
+
+  levels = [
+    "@XxLtLHdDL@hLhldlDHPhPHd\\hTp@D`TEJHDGEMAEKJABKBG",
+    "ACKFJBGBJGAJKFCHghncndklhmhahfnmhnikldlhfcfakdie",
+    "D@TXTXhxPlTHlH`HdLT\\PdxtX@`dpHLHLCENFKFBINDEMBHM",
+    "HLDGHMHDIDNFIBLDijhfdaemgdbcabigmcjcjmcnebcjfbeb",
+    "@xLx\\T\\Xhp`pLptlXdxthtPpDx@\\`@`XAKFJEHILBENINKNA",
+    "LCLFNGMHBCMCALEMnkmkedgecgikeifehlanfljamabdlcbl",
+    "\\HPltxt\\l@DPTPdT`DXPlDpLhDXp\\t\\`JFMCIDGALGIJBNIJ",
+    "IHMECKNAGFALDKDCaghiajlgijgbnjgbdmldkmkfafjbkein",
+  ].join("")
+
+  with_tool(() => {
+    write_file("in.pgm", "P5 96 4 255\n{levels}")
+    expect report_on("in.pgm --gray --out out") == expected
+  })
+}
