@@ -163,7 +163,7 @@ pub fn Source.take_as_gray(edit self) {
   claim if succeeds { @is_taken_as_gray == (@shape.format is :rgb) }
   claim every whole: Picture {
     if @shape.format is :rgb and @is_picture(whole) {
-      if succeeds { gray.is_black_and_white(whole.pixels) }
+      if gray.is_black_and_white(whole.pixels) { never fails picture.Unreadable } else { fails }
     }
   }
 
@@ -185,8 +185,25 @@ fn Source.find_color(self) -> Size? {
   count = @shape.width * @shape.height
   var buffer = List.filled(3 * min(searched_pixels, count), u8(0)), done: Size = 0
   while done < count {
+    invariant every whole: Picture {
+      if @is_picture(whole) {
+        every i in 0..done { gray.is_gray_at(whole.pixels, i) }
+      }
+    }
+
     edit part = buffer[..3 * min(searched_pixels, count - done)]
     @read(@header.size + 3 * done, edit part)
+    prove every whole: Picture {
+      if @is_picture(whole) {
+        every i in done..done + part.size / 3 {
+          gray.is_gray_at(whole.pixels, i) == gray.is_gray_at(part, i - done)
+        }
+      }
+    } by {
+      prove file_parts.is_part(whole.pixels, 3 * done, part)
+      gray.same_in_part(whole.pixels, done, part)
+    }
+
     if gray.find_color(part) is some(first) { return done + first }
     done += part.size / 3
   }
