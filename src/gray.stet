@@ -1,6 +1,5 @@
 // Goes between a black-and-white RGB picture, whose three colors are equal in every pixel, and the
 // gray picture that has each of those levels once.
-import ./file_parts
 import ./picture { Picture, Shape }
 import ./planes
 
@@ -70,13 +69,6 @@ pub simd fn to_rgb(levels: [u8]) -> List<u8> {
   }
 
   pixels
-}
-
-pub proof fn same_in_part(pixels: [u8], first: Size, part: [u8]) {
-  require file_parts.is_part(pixels, 3 * first, part)
-  claim every i in first..first + part.size / 3 {
-    is_gray_at(pixels, i) == is_gray_at(part, i - first)
-  }
 }
 
 // Rule 1 of NOTES.md. The gray planes of a black-and-white picture or band lose nothing.

@@ -199,9 +199,6 @@ fn Source.find_color(self) -> Size? {
           gray.is_gray_at(whole.pixels, i) == gray.is_gray_at(part, i - done)
         }
       }
-    } by {
-      prove file_parts.is_part(whole.pixels, 3 * done, part)
-      gray.same_in_part(whole.pixels, done, part)
     }
 
     if gray.find_color(part) is some(first) { return done + first }
