@@ -9,6 +9,7 @@ Build it with `stet release -o out/bitplanes`. It reads binary PGM and PPM files
     out/bitplanes inspect photo.ppm --out photo
     out/bitplanes inspect frame.raw --size 1920x1080 --format rgba --out frame
     out/bitplanes inspect photo.ppm --gaps --out photo-gaps
+    out/bitplanes inspect scan.ppm --gray --out scan
     out/bitplanes join photo --out again.ppm
 
 `inspect` prints its report, and fills a new or empty folder:
@@ -19,13 +20,23 @@ Build it with `stet release -o out/bitplanes`. It reads binary PGM and PPM files
 | map.png | The picture with those regions tinted and numbered, and flat tiles hatched |
 | planes/red-0.png and so on | One bit of one channel, white where it's set. Bit 0 is the lowest |
 | alternating/even-rows-odd-columns.png and so on | Every other row and column. Where pixels were doubled, the four look the same |
-| manifest.json | The file's shape, header and SHA-256, for `join`. It also has the hash's state after every 128 KB, so that `join` can check it on all cores |
+| manifest.json | The file's shape, header and SHA-256, and whether it was taken as gray, for `join`. It also has the hash's state after every 128 KB, so that `join` can check it on all cores |
 
 `join` recombines the planes into the original file, byte for byte. The exit code is 0 whatever was found, 1 for a picture or planes that can't be used, and 2 for a wrong command or a file that can't be read or written.
 
 `inspect` fails if a file of over 64 KB changes its size or modification time while it's being read. A change that keeps both, such as a write through a memory mapping, may not be noticed, and the report's SHA-256 may then not be that of the pixels which were examined. Piping the file in avoids that, since a pipe is read once.
 
 On four cores, a 24-megapixel RGB picture takes about 50 ms and 12 MB to inspect, most of that time being its SHA-256, and 25 ms and 8 MB to join. With `--gaps`, inspecting it takes about 0.13 s and 25 MB. A file is handled a band of rows at a time, but one that comes through a pipe is held in memory. So are planes that an earlier version wrote, which take about 0.12 s and 160 MB to join, and planes that turn out to be damaged. The PNG files aren't compressed, so the folder is about 2.3 times the size of such a picture.
+
+### Black-and-white photos, with `--gray`
+
+Use `--gray` when a black-and-white photo comes as an RGB file. Without it, each finding on depth or gaps is given three times, which reads like three pieces of evidence, and there are 24 planes where 8 would do.
+
+With it, you get the report, the map, the alternating pictures and the planes (gray-0.png to gray-7.png) that a PGM copy would. Only the report's first two lines differ: they say that the picture was "taken as gray", and give your own file's SHA-256. `join` needs no option, and gives back your RGB file. A 24-megapixel file takes about as long as it does without the option.
+
+**Red, green and blue have to be equal in every pixel.** Gray planes couldn't recombine into a picture with any color, such as a tinted scan or one with a colored stamp. So that's refused with exit code 1 and the place of the first such pixel, and nothing is written. Inspect it without the option.
+
+The option changes nothing for a picture that's already gray, and is a wrong command with `--format rgba`.
 
 ## What it looks for
 
@@ -60,6 +71,11 @@ A proof covers every input on which the code returns. It rules out a crash only 
 - Proved: a file that's accepted is its header and then its pixels, with no byte left over, whether it's read whole or stays on the disk. Each band is read from its own rows. For a file on the disk, this assumes that it doesn't change meanwhile. `inspect` checks its size and modification time on every run, which misses a change that keeps both.
 - Checked on every run: `join` leaves a file only if it has the SHA-256 in the manifest. It's proved that neither way of saving gets around that check, and that no checkpoints, however they were made, can get another file past it. The 16-lane hash is proved equal to SHA-256's steps as src/sha_standard.stet writes them out.
 - Only tested: that those steps agree with std's hash, which finishes the digest, and that `inspect` records the right digest. So are writing and reading the PNG files, putting the joined bands together, and that the right file passes even with wrong checkpoints.
+
+**Taking a picture as gray**
+- Proved: an RGB picture is taken as gray only if red, green and blue are equal in every pixel, and one in which they are is never refused for color. Each band is then the one that its PGM copy has. For a file on the disk, both assume that it doesn't change meanwhile.
+- Proved: splitting such a picture or band into gray planes, joining them and putting each level in all three colors gives exactly its pixels. The check of the SHA-256 above covers these folders too.
+- Only tested: that those bands give the PGM copy's report and files, that the manifest leads `join` to use three colors, which pixel a refusal names and that it writes nothing, and that only `--gray` turns this on.
 
 **Tiles**
 - Proved: a tile's levels, and which of its lines change, are those of its pixels. It's marked flat exactly when no neighboring pixels in it differ by more than 2 in any color. It's then never flagged, shows no pattern, has no vote on what's usual or on any level, and is in no finding's counts.
