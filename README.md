@@ -24,7 +24,7 @@ Build it with `stet release -o out/bitplanes`. It reads binary PGM and PPM files
 
 `join` recombines the planes into the original file, byte for byte. The exit code is 0 whatever was found, 1 for a picture or planes that can't be used, and 2 for a wrong command or a file that can't be read or written.
 
-`inspect` fails if a file of over 64 KB changes its size or modification time while it's being read. A change that keeps both, such as a write through a memory mapping, may not be noticed, and the report's SHA-256 may then not be that of the pixels which were examined. Piping the file in avoids that, since a pipe is read once.
+`inspect` fails if a file of over 64 KB changes its size or modification time while it's being read. A change that keeps both, such as a write through a memory mapping, may not be noticed, and the report's SHA-256 may then not be that of the pixels which were examined. Piping the file in with `cat FILE |` avoids that, since a pipe is read once. `< FILE` doesn't.
 
 On four cores, a 24-megapixel RGB picture takes about 50 ms and 12 MB to inspect, most of that time being its SHA-256, and 25 ms and 8 MB to join. With `--gaps`, inspecting it takes about 0.13 s and 25 MB. A file is handled a band of rows at a time, but one that comes through a pipe is held in memory. So are planes that an earlier version wrote, which take about 0.12 s and 160 MB to join, and planes that turn out to be damaged. The PNG files aren't compressed, so the folder is about 2.3 times the size of such a picture.
 
@@ -64,31 +64,33 @@ The rest uses or skips a level if the tiles vote for that by at least three to o
 
 ## What's proved, and what isn't
 
-A proof covers every input on which the code returns. It rules out a crash only where this says so.
+A proof covers every input on which the code returns. It rules out a crash only where this says so, and never rules out running out of memory.
+
+A picture is worked on in *bands*, which are strips of whole rows. The proofs about reading a file assume that it doesn't change meanwhile. For a large file, `inspect` checks that by its size and modification time, as described above.
 
 **The planes**
 - Proved: for a picture or a band of any size and format, each plane has its bit of each pixel, and joining the planes, or copies of their rows, gives exactly those pixels. Each row is in one band.
-- Proved: a file that's accepted is its header and then its pixels, with no byte left over, whether it's read whole or stays on the disk. Each band is read from its own rows. For a file on the disk, this assumes that it doesn't change meanwhile. `inspect` checks its size and modification time on every run, which misses a change that keeps both.
-- Checked on every run: `join` leaves a file only if it has the SHA-256 in the manifest. It's proved that neither way of saving gets around that check, and that no checkpoints, however they were made, can get another file past it. The 16-lane hash is proved equal to SHA-256's steps as src/sha_standard.stet writes them out.
-- Only tested: that those steps agree with std's hash, which finishes the digest, and that `inspect` records the right digest. So are writing and reading the PNG files, putting the joined bands together, and that the right file passes even with wrong checkpoints.
+- Proved: a file that's accepted is its header and then its pixels, with no byte left over, whether it's read whole or stays on the disk. Each band is read from its own rows.
+- Checked on every run: `join` leaves a file only if it has the SHA-256 in the manifest. It's proved that `join` can't skip that check, and that the hash's saved states, however they were made, can't get another file past it. The fast hash that it uses is proved equal to SHA-256's steps as src/sha_standard.stet writes them out.
+- Only tested: that those steps agree with the standard library's SHA-256, which finishes the hash, and that `inspect` records the right SHA-256. So are writing and reading the PNG files, putting the joined bands together, and that `join` accepts the right file, even if the saved states are wrong.
 
 **Taking a picture as gray**
-- Proved: an RGB picture is taken as gray only if red, green and blue are equal in every pixel, and one in which they are is never refused for color. Each band is then the one that its PGM copy has. For a file on the disk, both assume that it doesn't change meanwhile.
+- Proved: an RGB picture is taken as gray only if red, green and blue are equal in every pixel, and one in which they are is never refused for color. Each band is then the one that its PGM copy has.
 - Proved: splitting such a picture or band into gray planes, joining them and putting each level in all three colors gives exactly its pixels. The check of the SHA-256 above covers these folders too.
 - Only tested: that those bands give the PGM copy's report and files, that the manifest leads `join` to use three colors, which pixel a refusal names and that it writes nothing, and that only `--gray` turns this on.
 
 **Tiles**
-- Proved: a tile's levels, and which of its lines change, are those of its pixels. It's marked flat exactly when no neighboring pixels in it differ by more than 2 in any color. It's then never flagged, shows no pattern, has no vote on what's usual or on any level, and is in no finding's counts.
+- Proved: a tile's levels, and which of its rows and columns repeat the one before, are those of its pixels. It's marked flat exactly when no neighboring pixels in it differ by more than 2 in any color. It's then never flagged, shows no pattern, has no vote on what's usual or on any level, and is in no finding's counts.
 - Proved: every band is measured, and its tiles land where the whole picture's would. That no band is missing when they're read is also checked on every run.
-- Only tested: that the cores hand those tiles on to the comparison, and its results to the map and the report.
+- Only tested: that those tiles are the ones which get compared, and that the results reach the map and the report.
 
 **What differs**
 - Proved: which levels each of the four ways makes from each depth, and which stretches a tile shows.
-- Proved: if each color of a picture was stretched in one way from one depth, a tile is flagged for depth only if a smaller depth fits one of its colors, or the rest shows a smaller depth in one and the product above is 12 or more.
-- Proved: a tile that isn't flat, tells its depth in a color and has a level that the rest's stretch can't make is flagged for depth, unless it's let off as above. The rest's levels in that product are those of just the tiles that show its stretch, and are as many as the report is given to print.
-- Proved: no pattern that's shown gets more tiles' votes than the winner. The usual pattern is one that a tile shows, and it explains every tile that voted for the winner. For repeats, any two of those tiles agree on a factor.
-- Proved: apart from gaps, a tile is flagged exactly when, in some color's depth or its columns or its rows, it shows something, the usual pattern doesn't explain that, and it isn't let off.
-- Only tested: recognizing repeated pixels and whether two factors agree, both against slow models, that tiles with one factor vote together, which of their counts stand for that factor, how ties are broken, and whether a tile that isn't flagged is like the rest or has too little detail.
+- Proved: if each color of a picture was stretched in one way from one depth, a tile is flagged for depth only if a smaller depth fits one of its colors, or the rest shows a smaller depth in one, with too many levels for the tile to be let off. This is only about depth: in a smooth picture, such a stretch can leave tiles that are flagged for repeated pixels.
+- Proved: a tile with a level that the rest's stretch can't make is flagged for depth, unless it's flat, has too few levels to tell that color's depth, or is let off as above. In letting it off, the rest's levels are those of just the tiles that show the rest's stretch.
+- Proved: "the rest" is chosen by a vote among the tiles, and no pattern that a tile shows gets more votes. The rest's pattern is one that a tile shows, and it fits every tile on the winning side. For repeats, any two of those tiles agree on a factor.
+- Proved: apart from gaps, a tile is flagged exactly when it doesn't fit the rest's pattern in a color's depth, its columns or its rows, where it has enough detail to tell and isn't let off.
+- Only tested: finding enlargement. That includes recognizing repeated pixels, telling whether two factors agree, and working out the rest's factor. Breaking ties is only tested too, as is whether a tile that isn't flagged is like the rest or has too little detail.
 
 **Gaps**
 - Proved: the levels that each tile of a band uses and skips are those that the rules above give for its pixels. Every tile votes with the levels that it's given, unless it's flat or flagged for that color's depth. The rest's used, skipped and unsettled levels follow from those votes, and a tile is flagged for gaps exactly when it goes against them as above.
@@ -102,11 +104,11 @@ A proof covers every input on which the code returns. It rules out a crash only 
 - Only tested: which tiles touch, and the order of a region's findings.
 
 **The report**
-- Proved: neither the printed nor the saved report has "genuine", "fake", "authentic", "forge", "tamper", "original" or "real", in any case or within a longer word. This rests on a check, on every run, that two kinds of number are written with digits alone. A verdict in other words wouldn't be noticed. It's also proved that every report ends with the same caveat. That this says it isn't a verdict is only tested.
-- Proved: the wording has each finding of each region that it's given, with its counts of tiles and pixels.
-- Only tested: the rest of the report's words and numbers, the map, and the alternating rows and columns.
+- Proved: neither the printed nor the saved report has "genuine", "fake", "authentic", "forge", "tamper", "original" or "real", in any case or within a longer word. This rests on a check, on every run, that two kinds of number are written with digits alone. A verdict in other words wouldn't be noticed.
+- Proved: the report's text is built with each finding of each region that it's given, with its counts of tiles and pixels. It ends with the same caveat every time.
+- Only tested: that all of that text is printed and saved, what the caveat says, the report's other words and numbers, the map, and the alternating rows and columns.
 
 **Your files**
-- Proved: a file is only made by calls that refuse a name which is taken, and no other file is written to. `inspect` saves nothing until its check of the folder has passed, and saves the manifest after the report.
-- Proved: reading a PGM or PPM file from memory can't crash, nor can parsing its header, or decoding a plane in the plain way.
-- Only tested: which files are accepted, and that other damage gets a message and not a crash, such as to a manifest or to planes that are joined in bands. So is that a large input is refused without being read whole. No proof rules out running out of memory.
+- Proved: a file is only made by calls that refuse a name which is taken, and no other file is written to. `inspect` saves nothing until it has checked the folder, and saves the manifest after the report. That the check refuses a folder which isn't empty is only tested.
+- Proved: no PGM or PPM header can crash the code that parses it, and nor can the rest of such a file, once it's in memory.
+- Only tested: which files are accepted, that a large input is refused without being read whole, and that any other damage gets a message and not a crash. That includes a damaged manifest or plane: `join` has two readers for planes, and only the slower one, which it falls back on, is proved not to crash.
