@@ -217,6 +217,16 @@ test "each color may have been stretched from a depth of its own" {
     == [:usual, :usual, if level_count == 12 { :usual } else { :odd_depth }]
 }
 
+test "a picture whose contrast was doubled isn't flagged where its highlights are clipped" {
+  picture = samples.draw(640, 480, :gray, (x, y, channel) => {
+    level = 20 + x / 6 + Int(History.untouched.sample(x, y, channel)) % 24
+    u8(min(2 * level, 255))
+  })
+
+  expect picture.pixels.has(255)
+  expect survey_of(picture).standings.count(each => each is :usual) == 300
+}
+
 // Draws a row of tiles that were enlarged to these percentages, and cuts it off at `width`.
 fn enlarged_row(percents: [Int], width: Int) -> Picture {
   samples.draw(width, 4, :gray, (x, y, _) => {

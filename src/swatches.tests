@@ -1,4 +1,4 @@
-// The tiles in the owner's cases for `--gaps`. Each is 32 by 4 samples, written as ASCII.
+// The tiles in the owner's cases. Each is 32 by 4 samples, written as ASCII.
 pub type Swatch =
   | sixteen         // A to P, with no gap.
   | combed          // A to N, without C, F, I and L.
@@ -21,17 +21,29 @@ pub type Swatch =
   | blue_comb         // Every third level from b, and a and p.
   | opaque_alpha
   | varied_alpha
+  | odd_from_33     // The odd levels from 33 to 63.
+  | odd_from_41     // The odd levels from 41 to 71.
+  | clipped_to_31   // 0, and the odd levels up to 31.
+  | clipped_to_27   // 0, and the odd levels up to 27.
+  | clipped_with_2  // 0, the odd levels up to 31, and 2.
 
 // Returns the pixels of a picture that's one row of tiles, given each channel's.
 pub fn pixels(channels: [List<Swatch>]) -> Text {
   var text = ""
   for y in 0..4 {
     for x in 0..32 * channels[0].size {
-      for row in channels { text.add(rows(row[x / 32])[y][x % 32..][..1]) }
+      for row in channels {
+        text.push(rows(row[x / 32])[y][x % 32] - written_zero(row[x / 32]))
+      }
     }
   }
 
   text
+}
+
+// The darkest levels aren't printable, so tiles that have them are written with @ for 0.
+fn written_zero(swatch: Swatch) -> u8 {
+  if swatch is :clipped_to_31 | :clipped_to_27 | :clipped_with_2 { '@' } else { 0 }
 }
 
 fn rows(swatch: Swatch) -> [Str; 4] {
@@ -161,6 +173,36 @@ fn rows(swatch: Swatch) -> [Str; 4] {
       "0*+.01)+(+,+01,-/,/1+0+0.-*-/0-.",
       ").,*/(1(/).*+/)/.+(/-+*)1,-+(,1(",
       "+1)()-0.)-(/0-*-*,*10*,-/101*./.",
+    ]
+    :odd_from_33 => [
+      "=);!+?=3;';%)/%/-/'/91+=5'-?1/!%",
+      "#7+'!=5=5759')13+%#3+;59%?)9'7'7",
+      "3-%-)+#-!3/3+391%;/;)?;)91+!9#3#",
+      "/=1?=!-!5;!7#7#7?7-=#-?%?)15159'",
+    ]
+    :odd_from_41 => [
+      "A7;7-9?+?1/5)AEG5+;7G=5+?=91;+;-",
+      ")A1/;3EA5/+=G5A1-5-E)3)?G?1;9C=E",
+      "7571G/G3C=CGC-9ECA/-=EC/A+?1=1+-",
+      "539+7E9);3G3/3EA?-7C7;=)C)9/)?93",
+    ]
+    :clipped_to_31 => [
+      "QCUQC_E[@]E@I@IM@ICWQM]QGAK@G@I[",
+      "I@K@S@SQIYAMAKMOEO@M[SI@SGE_EGC@",
+      "Y_YGAQES@UCOMSU[AWOKU@WKC_K]@WAO",
+      "S[G@]AQWG[UWY]COY@_W]UKE@U@OY@_M",
+    ]
+    :clipped_to_27 => [
+      "ES@S@GW@[@S@YCO@MQW@KE@QWOAUWAIA",
+      "U[Q@M@IU@Q@M@MSWGMYEYSYUKUIQY[GC",
+      "GISUKA@O[@K@A@C@Q@C@W@K@Y@[OC@IY",
+      "@G[GO@AKQEME@SEU@IK[@WGA@OMCICEO",
+    ]
+    :clipped_with_2 => [
+      "SEK[Q[B[]QWGACEUIWSOS[ACW@O@KU[Y",
+      "UGIOGMA@Y]@CG@OSO@YSIS@KMWYO@_CU",
+      "]E]G@C@M@KAU]E@K@W_O@_KY@M_GSAYE",
+      "Q@IAIUMKQG@_EQCQ[MIEI@_@CW@Q]MAU",
     ]
   }
 }
