@@ -138,6 +138,15 @@ pub fn Stretch.misfits(self, levels: Levels) -> Size {
   levels.count_outside(allowed)
 }
 
+// Rule 12 of NOTES.md. Whether or not a tile has 0 and 255, a stretch has as many misfits there.
+pub proof fn clipping_is_no_misfit(stretch: Stretch, levels: Levels, clipped: Levels) {
+  require every level: u8 {
+    if 0 < level < 255 { clipped.has(level) == levels.has(level) }
+  }
+
+  claim stretch.misfits(clipped) == stretch.misfits(levels)
+}
+
 // Whether this many levels could all fit this stretch by chance, if `maker` made them. Each level
 // after the first is as many bits of evidence as this stretch has more low bits.
 pub fn Stretch.could_fit_by_chance(self, level_count: Size, maker: Stretch) -> Bool {

@@ -44,6 +44,18 @@ test "too few levels say nothing" {
   expect read_list([40, 48, 56, 64, 72]) == :stretched([:constant(3, 0)])
 }
 
+test "clipping hides no constant low bits" {
+  bits = each(1..7)
+  fill = u8(each(0..1 << bits))
+  expect read_list(Way.filling(fill).levels(8 - bits) + [0, 255])
+    == :stretched([:constant(bits, fill)])
+}
+
+test "0 and 255 count as levels, but never toward a depth of 1 bit" {
+  expect read_list([0, 44, 52, 60, 255]) == :stretched([:constant(3, 4)])
+  expect read_list([0, 5, 133, 255]) == :stretched([:constant(6, 5)])
+}
+
 test "no part of a stretched picture reads as full depth" (picks: List<u8>, bits: LowBits) {
   all = replicated(8 - bits)
   expect read_list(picks.map(pick => all[Int(pick) % all.size])) != :full_depth

@@ -124,20 +124,24 @@ pub fn Way.levels(self, depth: Depth) -> List<u8> {
   })
 }
 
-// Returns each way that can make all of these levels from a depth.
+// Returns each way that can make all of these levels from a depth. Any of them can make 0 and 255.
 pub fn ways_to_make(levels: [u8], depth: Depth) -> List<Way> {
-  fill = u8(Int(levels[0]) % (1 << (8 - depth)))
+  unclipped = levels.filter(level => level != 0 and level != 255)
+  fill = u8(Int(unclipped.first() else 0) % (1 << (8 - depth)))
   [Way.copying, :filling(fill), :rounding, :rounding_down].filter(way => {
     made = way.levels(depth)
-    levels.all(level => made.has(level))
+    unclipped.all(level => made.has(level))
   })
 }
 
 // Picks a tile's worth of levels. As in a photo, they're from one part of the range. They may skip
-// some, which can make them fit a smaller depth too.
+// some, which can make them fit a smaller depth too, and may be clipped at either end.
 pub fn some_of(levels: [u8], edit rng: random.Rng) -> List<u8> {
   (first, stride) = (rng.below(levels.size), 1 << rng.below(3))
-  List.filled_by(1 + rng.below(32), i => levels[(first + i * stride) % levels.size])
+  var picked = List.filled_by(1 + rng.below(32), i => levels[(first + i * stride) % levels.size])
+  if rng.below(4) == 0 { picked[0] = 0 }
+  if rng.below(4) == 0 { picked[picked.size - 1] = 255 }
+  picked
 }
 
 pub fn survey_of(picture: Picture) -> Survey { survey.of(picture.shape, tiles.measure(picture)) }

@@ -73,7 +73,7 @@ test "adding flat tiles changes nothing about the others" (histories: Histories)
 }
 
 fn fits_smaller_depth(levels: [u8], stretched_from: Depth) -> Bool {
-  for smaller in 1..stretched_from {
+  for smaller in 2..stretched_from {
     if not samples.ways_to_make(levels, smaller).is_empty() { return true }
   }
 
@@ -121,7 +121,7 @@ test "a picture that was stretched in one way isn't patched" (from: Depth, way: 
 fn told_depth(levels: [u8]) -> Int? {
   count = Set.of(levels).size
   if count < 4 { return none }
-  for bits in 1..8 {
+  for bits in 2..8 {
     if samples.ways_to_make(levels, bits).is_empty() { continue }
     return if (8 - bits) * (count - 1) >= 12 { bits } else { none }
   }
