@@ -26,6 +26,7 @@
 - A tile is flat if no pixel differs from the one beside or below it by more than 2, in any color. That covers gentle gradients, which repeat pixels by nature.
 - Alpha is split into planes, but isn't examined. Pixels under a transparent area are examined like any others.
 - A color says nothing about depth unless it has at least 4 levels in the tile. A stretch of k bits also needs k × (levels − 1) to be at least 12.
+- A stretch is from 2 to 7 bits. One with constant low bits can also make 0 and 255, as the other three ways can. Those two count like any level that fits: for a tile's depth, in letting it off and in the report's counts.
 - In rules 7 and 8, each color is judged alone, and the rest's depth and levels are those that the report prints under "Most of the picture". So flat tiles, tiles that can't tell that color's depth and tiles with another pattern add no levels. The report has no line for the tiles that are let off.
 - Enlargement by more than 7 isn't looked for.
 - An enlargement needs at least 3 whole runs of identical lines and 4 repeats in the tile, at least 3 changes in the other direction, and a step of more than 2 in at least half of its changes. Sixteen different lines in a row count as no enlargement.

@@ -42,7 +42,7 @@ The option changes nothing for a picture that's already gray, and is a wrong com
 
 Each tile of 32x32 pixels is compared with what most informative tiles show, in each color's depth, in its columns and in its rows. Differing tiles that touch make a region.
 
-- **Stretched depth:** a color has only the levels that a stretch from d bits makes, for d from 2 to 7, in one of four ways. Its low bits are constant, or they copy its high bits, or its levels are `u × 255 / (2^d − 1)` rounded to the nearest, or those rounded down. A tile shows the smallest depth that fits it, in every way that fits, and needs enough different levels for that to be unlikely by chance.
+- **Stretched depth:** a color has only the levels that a stretch from d bits makes, for d from 2 to 7, in one of four ways. Its low bits are constant, or they copy its high bits, or its levels are `u × 255 / (2^d − 1)` rounded to the nearest, or those rounded down. Every way can also make 0 and 255, so clipped shadows and highlights never count against a stretch. A tile shows the smallest depth that fits it, in every way that fits, and needs enough different levels for that to be unlikely by chance.
 - **Repeated pixels:** whole columns or rows repeat at regular intervals, as after enlargement by any factor from 1.2 to 7. Larger factors aren't looked for, since JPEG makes blocks of 8. So a part that was enlarged 8, 10 or 16 times has "too little detail to tell".
 - **Flat tiles,** in which no neighboring pixels differ by more than 2, are marked as uninformative.
 
@@ -85,7 +85,7 @@ A picture is worked on in *bands*, which are strips of whole rows. The proofs ab
 - Only tested: that those tiles are the ones which get compared, and that the results reach the map and the report.
 
 **What differs**
-- Proved: which levels each of the four ways makes from each depth, and which stretches a tile shows.
+- Proved: which levels each of the four ways makes from each depth, and which stretches a tile shows. Having 0 or 255 never adds to the levels that a stretch can't make.
 - Proved: if each color of a picture was stretched in one way from one depth, a tile is flagged for depth only if a smaller depth fits one of its colors, or the rest shows a smaller depth in one, with too many levels for the tile to be let off. This is only about depth: in a smooth picture, such a stretch can leave tiles that are flagged for repeated pixels.
 - Proved: a tile with a level that the rest's stretch can't make is flagged for depth, unless it's flat, has too few levels to tell that color's depth, or is let off as above. In letting it off, the rest's levels are those of just the tiles that show the rest's stretch.
 - Proved: "the rest" is chosen by a vote among the tiles, and no pattern that a tile shows gets more votes. The rest's pattern is one that a tile shows, and it fits every tile on the winning side. For repeats, any two of those tiles agree on a factor.

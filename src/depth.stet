@@ -3,12 +3,12 @@ part proofs/depth
 
 import ./levels { Levels }
 
-// How many of the eight bits carry nothing of their own.
-pub type LowBits = Int where 1 <= it <= 7
+// How many of the eight bits carry nothing of their own. That leaves a depth of 2 to 7.
+pub type LowBits = Int where 1 <= it <= 6
 
 pub type Stretch =
   | copied(LowBits)  // The low bits are the same as the highest ones.
-  | constant(LowBits, value: u8)  // They have one value in every pixel.
+  | constant(LowBits, value: u8)  // They have one value in every pixel that isn't clipped.
   | rounded(LowBits)  // The high bits were scaled up to 255, and rounded to the nearest.
   | rounded_down(LowBits)  // The same, but rounded down.
 
@@ -46,9 +46,11 @@ pub spec fn Stretch.is_valid(self) -> Bool {
   if self is :constant(bits, fill) { fill < 1 << bits }
 }
 
+// Any stretch can make 0 and 255, since levels that would go beyond those are clipped to them.
 pub spec fn Stretch.makes(self, level: u8) -> Bool {
   opaque
-  @is_valid() and any value in 0..1 << (8 - @low_bits()) { @level_of(value) == level }
+  level is 0 | 255
+    or @is_valid() and any value in 0..1 << (8 - @low_bits()) { @level_of(value) == level }
 }
 
 pub spec fn Stretch.fits(self, levels: Levels) -> Bool {
@@ -80,7 +82,7 @@ pub fn Stretch.allows(self, level: u8) -> Bool {
   proof makes_by_high_bits(self, level)
   match self {
     :copied(bits) => low_part(level, bits) == level >> (8 - bits)
-    :constant(bits, value) => low_part(level, bits) == value
+    :constant(bits, value) => low_part(level, bits) == value or level is 0 | 255
     :rounded(bits) => level == scaled(level, bits, :half_up)
     :rounded_down(bits) => level == scaled(level, bits, :floor)
   }
@@ -119,7 +121,7 @@ spec fn Stretch.makes_just(self, levels: Levels) -> Bool {
 
 fn all_stretches() -> List<Stretch> {
   var stretches = List<Stretch>()
-  for bits in 1..8 {
+  for bits in 1..7 {
     stretches.extend([:copied(bits), :rounded(bits), :rounded_down(bits)])
     for value in 0..1 << bits { stretches.push(:constant(bits, u8(value))) }
   }
@@ -173,14 +175,16 @@ pub fn read(levels: Levels) -> Reading {
   count = levels.count()
   if count < min_levels { return :unclear }
 
-  // In every stretch the high bits decide the lowest. That settles most tiles of a photograph.
-  if levels.has_twins() {
+  // In every stretch the high bits decide the lowest, unless a level is clipped. That settles most
+  // tiles of a photograph.
+  unclipped = levels.without_ends()
+  if unclipped.has_twins() {
     prove every stretch: Stretch { not stretch.fits(levels) } by { twins_misfit(stretch, levels) }
     return :full_depth
   }
 
-  sample = levels.lowest() else panic("there are levels")
-  for bits in reverse 1..8 {
+  sample = unclipped.lowest() else panic("only two levels can be clipped")
+  for bits in reverse 1..7 {
     invariant every stretch: Stretch {
       if stretch.low_bits() >= bits { not stretch.fits(levels) }
     }

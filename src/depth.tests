@@ -32,8 +32,8 @@ test "one level that doesn't fit rules a stretch out" {
   expect read_list([100, 101, 102, 103]) == :full_depth
 }
 
-test "no stretch makes two levels that differ only in their lowest bit" {
-  for _, levels in allowed_levels.by_stretch { expect not levels.has_twins() }
+test "no stretch makes two levels that differ only in their lowest bit, unless one is clipped" {
+  for _, levels in allowed_levels.by_stretch { expect not levels.without_ends().has_twins() }
 }
 
 test "too few levels say nothing" {
@@ -56,8 +56,8 @@ test "0 and 255 count as levels, but never toward a depth of 1 bit" {
   expect read_list([0, 5, 133, 255]) == :stretched([:constant(6, 5)])
 }
 
-test "no part of a stretched picture reads as full depth" (picks: List<u8>, bits: LowBits) {
-  all = replicated(8 - bits)
+test "no part of a stretched picture reads as full depth" (picks: List<u8>, depth: Depth) {
+  (all, bits) = (replicated(depth), 8 - depth)
   expect read_list(picks.map(pick => all[Int(pick) % all.size])) != :full_depth
   expect read_list(picks.map(pick => pick >> bits << bits)) != :full_depth
 }
@@ -75,10 +75,10 @@ table stretch_of(way: Way, bits: LowBits) -> Stretch {
   :rounding_down | _ => :rounded_down(bits)
 }
 
-test "each stretch allows just the levels that its way makes" {
-  (depth, way) = (each(1..8), each(Way.copying, :filling(1), :rounding, :rounding_down))
+test "each stretch allows just the levels that its way makes, and 0 and 255" {
+  (depth, way) = (each(2..8), each(Way.copying, :filling(1), :rounding, :rounding_down))
   expect List.filled_by(256, i => u8(i)).filter(level => stretch_of(way, 8 - depth).allows(level))
-    == way.levels(depth)
+    == Set.of(way.levels(depth) + [0, 255]).keys().sorted()
 }
 
 // A slow model of `read`, for levels that are all different.

@@ -55,6 +55,12 @@ pub fn Levels.lowest(self) -> u8? {
   u8(at * 64 + @words[at].trailing_zeros())
 }
 
+pub fn Levels.without_ends(self) -> Levels {
+  claim every level: u8 { result.has(level) == (@has(level) and 0 < level < 255) }
+
+  Levels { words: [@words[0] & ~u64(1), @words[1], @words[2], @words[3] & ~(u64(1) << 63)] }
+}
+
 // Whether any two of the levels differ only in their lowest bit.
 pub fn Levels.has_twins(self) -> Bool {
   claim if result {
@@ -103,6 +109,7 @@ test "a set has the levels that it was made from" (some_levels: List<u8>, more: 
   expect levels.count() == Set.of(some_levels).size
   expect more.all(level => levels.contains(level) == some_levels.has(level))
   expect levels.lowest() == some_levels.min()
+  expect levels.without_ends().count() == Set.of(some_levels).count(level => 0 < level < 255)
   expect levels.has_twins() == some_levels.any(level => some_levels.has(level ^ 1))
   expect levels.count_outside(other) == Set.of(some_levels).count(level => not more.has(level))
   expect levels.shared_with(other).count() == Set.of(some_levels).count(level => more.has(level))

@@ -78,7 +78,7 @@ test "a finding names its own color, and is counted against that color's pattern
   expected = """
     Region 1: 1 tile within x 64 to 95, y 0 to 31
       blue: no sign of stretched depth
-        1 tile, 1024 pixels; {levels.size} levels; the rest of the picture's pattern can't make {levels.count(level => level % 16 != 0)} of them
+        1 tile, 1024 pixels; {levels.size} levels; the rest of the picture's pattern can't make {levels.count(level => level % 16 != 0 and level != 255)} of them
 
     """
 

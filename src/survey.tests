@@ -223,8 +223,10 @@ test "a picture whose contrast was doubled isn't flagged where its highlights ar
     u8(min(2 * level, 255))
   })
 
+  // The last column of tiles has only the 8 levels from 242 up, which are too few to tell.
   expect picture.pixels.has(255)
-  expect survey_of(picture).standings.count(each => each is :usual) == 300
+  expect survey_of(picture).standings
+    == List.filled_by(300, i => if i % 20 == 19 { Standing.unclear } else { :usual })
 }
 
 // Draws a row of tiles that were enlarged to these percentages, and cuts it off at `width`.

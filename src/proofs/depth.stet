@@ -4,7 +4,8 @@ part of depth
 // Every stretch leaves its value in the high bits.
 proof fn only_one_value(stretch: Stretch, level: u8) {
   claim stretch.makes(level)
-    == (stretch.is_valid() and stretch.level_of(Int(level) >> stretch.low_bits()) == level)
+    == (level is 0 | 255
+      or stretch.is_valid() and stretch.level_of(Int(level) >> stretch.low_bits()) == level)
 
   if stretch.is_valid() {
     prove every value in 0..1 << (8 - stretch.low_bits()) {
@@ -19,7 +20,7 @@ proof fn makes_by_high_bits(stretch: Stretch, level: u8) {
   }
 
   claim if stretch is :constant(bits, fill) {
-    stretch.makes(level) == (Int(level) % (1 << bits) == fill)
+    stretch.makes(level) == (Int(level) % (1 << bits) == fill or level is 0 | 255)
   }
 
   claim if stretch is :rounded(bits) {
@@ -47,10 +48,15 @@ proof fn makes_by_high_bits(stretch: Stretch, level: u8) {
 }
 
 proof fn twins_misfit(stretch: Stretch, levels: Levels) {
-  require any level: u8 { levels.has(level) and levels.has(level ^ 1) }
+  require any level: u8 {
+    1 < level < 254 and levels.has(level) and levels.has(level ^ 1)
+  }
+
   claim not stretch.fits(levels)
 
-  prove every level: u8 { not (stretch.makes(level) and stretch.makes(level ^ 1)) } by {
+  prove every level: u8 {
+    not (1 < level < 254 and stretch.makes(level) and stretch.makes(level ^ 1))
+  } by {
     only_one_value(stretch, level)
     only_one_value(stretch, level ^ 1)
     prove Int(level) >> stretch.low_bits() == Int(level ^ 1) >> stretch.low_bits()
