@@ -1244,3 +1244,68 @@ test "a clipped tile with any other misfit is flagged" with scenarios {
     expect report_on("in.pgm --out out") == expected
   })
 }
+
+test "a pattern that rests on under half of the tiles gets a caution" with scenarios {
+  expected = """
+    Picture: 224x4 gray
+    SHA-256: 5d023df3d9a9b3278bdad0a29c9f3ea47c3c2ed08c0a4a3a8ebcee6fcac794ae
+
+    7 tiles of up to 32x32 pixels:
+      0 flat, uninformative and never counted
+      4 with too little detail to tell
+      2 like most of the picture
+      1 unlike it
+
+    Most of the picture:
+      gray: no sign of stretched depth
+        2 of 3 informative tiles, 256 pixels; 30 levels
+        caution: this rests on only 2 of the 7 tiles that aren't flat
+      columns: no sign of repeated pixels
+        7 of 7 informative tiles, 896 pixels; 0 of 217 neighboring pairs identical
+      rows: no tile is informative
+
+    Region 1: 1 tile within x 192 to 223, y 0 to 3
+      gray: the low 3 bits are always 000, as if stretched from 5 bits
+        1 tile, 128 pixels; 5 levels, 5 fit
+    """
+
+  with_tool(() => {
+    write_row([
+      :eights_from_32,
+      :eights_from_40,
+      :twenty_from_60,
+      :twenty_from_70,
+      :eights_from_48,
+      :eights_from_56,
+      :five_eights,
+    ])
+    expect report_on("in.pgm --out out") == expected
+  })
+}
+
+test "one that rests on exactly half of those that aren't flat gets none" with scenarios {
+  expected = """
+    Picture: 192x4 gray
+    SHA-256: 55e948a6a1f505b9b5a57438acaaeb06db9d38c6e9335aed8a86747f64221d95
+
+    6 tiles of up to 32x32 pixels:
+      2 flat, uninformative and never counted
+      2 with too little detail to tell
+      2 like most of the picture
+      0 unlike it
+
+    Most of the picture:
+      gray: no sign of stretched depth
+        2 of 2 informative tiles, 256 pixels; 30 levels
+      columns: no sign of repeated pixels
+        4 of 4 informative tiles, 512 pixels; 0 of 124 neighboring pairs identical
+      rows: no tile is informative
+
+    No region was found to differ from the rest.
+    """
+
+  with_tool(() => {
+    write_row([:blank, :twenty_from_60, :eights_from_32, :eights_from_40, :twenty_from_70, :blank])
+    expect report_on("in.pgm --out out") == expected
+  })
+}

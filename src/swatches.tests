@@ -26,6 +26,14 @@ pub type Swatch =
   | clipped_to_31   // 0, and the odd levels up to 31.
   | clipped_to_27   // 0, and the odd levels up to 27.
   | clipped_with_2  // 0, the odd levels up to 31, and 2.
+  | eights_from_32  // Four multiples of 8, which are too few to tell.
+  | eights_from_40
+  | eights_from_48
+  | eights_from_56
+  | five_eights  // 64 to 96, which is enough.
+  | twenty_from_60  // Twenty levels in a row.
+  | twenty_from_70
+  | blank
 
 // Returns the pixels of a picture that's one row of tiles, given each channel's.
 pub fn pixels(channels: [List<Swatch>]) -> Text {
@@ -203,6 +211,54 @@ fn rows(swatch: Swatch) -> [Str; 4] {
       "UGIOGMA@Y]@CG@OSO@YSIS@KMWYO@_CU",
       "]E]G@C@M@KAU]E@K@W_O@_KY@M_GSAYE",
       "Q@IAIUMKQG@_EQCQ[MIEI@_@CW@Q]MAU",
+    ]
+    :eights_from_32 => [
+      "0 0 ( ( ( 0 8 0 (8(080(0 0 8 0 (",
+      " ( 08080 (80 8(8 (8( 8 8080 8(80",
+      "(08(08(808(8(08(0 08(0(0(0 0 8(8",
+      "8( 0( 8( (8 8( 8(8( 8(0 0 080 0(",
+    ]
+    :eights_from_40 => [
+      "@(8(0(8(08@0@0@080(0(@(@(0(@0@8(",
+      "(@0@8@08@(8@8@8@08@(0(@80@0(@0(0",
+      "8080(8@080(8@80(@0808@(@(0(8(@08",
+      "@808@08@080(0(808(@8(8@(8(@(@(8(",
+    ]
+    :eights_from_48 => [
+      "0@0H0H0H8@8@H@08@8@8H8H08H@08@80",
+      "@0H@H@H0H0@080H@8080@H0H0@0H08@8",
+      "8@0H@0@H0H0@0@80H8H8H8H8@8H8@0H@",
+      "08H08@808@H0@80H@H@08H8@8H8@8H@H",
+    ]
+    :eights_from_56 => [
+      "@H@8H8P8@P8PH@8P8P@P8HP@P@H8HPHP",
+      "H@8@8P8PH@PHP8@H@8H8P8HPH8@H@HPH",
+      "P8H8@H@8@8@8@PH@PHP@8P8@P@P8P8@8",
+      "@H@HP8H@H@H@8H8P8P8P@HPH8H@P@HPH",
+    ]
+    :five_eights => [
+      "HXP`@`@`P@P@HXH`H`P`XPX@P@`@`@H`",
+      "@H@XHXPX`PXP@H`H@H`X`XPXHPXPX`P@",
+      "`PH@P`X@H`P`P@H`HXH`HPHPX`PXP@HP",
+      "@H`X`@HXPHXH@X@P@`@H`X@XHX@PXP@H",
+    ]
+    :twenty_from_60 => [
+      "L@C>MNBKHE<IFHLCOLHBI@DKGMGJD?@C",
+      "<GJDG=AM=MNJN=A>JBAE<NO=EI><NLC<",
+      "CDL>BK@>F>L@BDOADKF?=G=?IEIF>FE?",
+      "?A@JOFCIHABEGA?<@COHK?NMJMBK<OH=",
+    ]
+    :twenty_from_70 => [
+      "KVGJWXTGOFMFMWVOPQTIGPIKSPFGWLXG",
+      "NXNRGKPYNIVIHMXFRUMYUKHQWURFHNSN",
+      "VMPWLMOTSJRTYJHLYKJQXFLTOIHKWPOR",
+      "QTYHXGQJLKUYJFIUOJSIVQNLRLSMHVSU",
+    ]
+    :blank => [
+      "FFFFFFFFFFFFFFFFFFFFFFFFFFFFFFFF",
+      "FFFFFFFFFFFFFFFFFFFFFFFFFFFFFFFF",
+      "FFFFFFFFFFFFFFFFFFFFFFFFFFFFFFFF",
+      "FFFFFFFFFFFFFFFFFFFFFFFFFFFFFFFF",
     ]
   }
 }
