@@ -16,6 +16,7 @@
 10. `--gaps` never takes a flag away, and changes neither the planes nor what `join` gives.
 11. With `--gray`, a black-and-white photo gets the same regions and counts as its PGM copy.
 12. The levels 0 and 255 never count against any stretch.
+13. The caution appears exactly where a pattern rests on fewer than half of the tiles that aren't flat.
 
 ## Other rules
 - Raw pixels are 8-bit gray, RGB or RGBA samples, either with no header or in a binary PGM or PPM file. Deeper samples are refused, since the spec has eight planes for each color.

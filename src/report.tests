@@ -157,3 +157,32 @@ test "no report on gaps gives a verdict" (format: Format, seed: u64) {
   text = findings_with_gaps(samples.patchwork(format, seed))
   expect not verdicts.any(word => text.lower_ascii().contains(word))
 }
+
+// Puts a caution under each line of these that calls for one, going by the line's own number.
+fn with_cautions(lines: [Str], not_flat: Int) -> List<Text> {
+  var all = List<Text>()
+  for line in lines {
+    all.push(line)
+    [number, "of", _, "informative", ..] = line.words().list() else continue
+    if F64(number.to_int() else panic("a count is a number")) < F64(not_flat) / 2.0 {
+      all.push("    caution: this rests on only {number} of the {not_flat} tiles that aren't flat")
+    }
+  }
+
+  all
+}
+
+type Histories = List<History> where 1 <= it.size <= 8
+
+test "just the patterns that rest on under half of the tiles that aren't flat get a caution" (
+  histories: Histories,
+  format: Format,
+  finds_gaps: Bool,
+) {
+  picture = samples.collage(histories.map(each => "{Char(each.letter)}").join(""), format)
+  text = if finds_gaps { findings_with_gaps(picture) } else { findings_on(picture) }
+  not_flat = histories.count(each => each is not :blank | :gradient)
+  expect text
+    == with_cautions(text.lines().filter(line => not line.contains("caution")), not_flat).join("\n")
+      + "\n"
+}
