@@ -46,9 +46,19 @@ Each tile of 32x32 pixels is compared with what most informative tiles show, in 
 - **Repeated pixels:** whole columns or rows repeat at regular intervals, as after enlargement by any factor from 1.2 to 7. Larger factors aren't looked for, since JPEG makes blocks of 8. So a part that was enlarged 8, 10 or 16 times has "too little detail to tell".
 - **Flat tiles,** in which no neighboring pixels differ by more than 2, are marked as uninformative.
 
-A tile is let off in a color if a stretch that it shows could have made that color in every tile that isn't flat, and the rest's smaller depth, if it has one, could be chance. That's when (the tile's depth − the rest's depth) × (the rest's levels − 1) is less than 12, with the depth and levels that the report prints under "Most of the picture". So **where the rest has too few levels, a part with more bits can still be missed.** It takes 13 levels to be sure of finding a part with one more bit, 7 for two more and 5 for three more.
+A tile is let off in a color if a stretch that it shows could have made that color in every tile that isn't flat, and the rest's smaller depth, if it has one, could be chance. That's when (the tile's depth − the rest's depth) × (the rest's levels − 1) is less than 12, with the depth and levels that the report prints under "Most of the picture". So **where the rest has too few levels, a part with more bits can still be missed.** It takes 13 levels to be sure of finding a part with one more bit, 7 for two more and 5 for three more, and the rest has to win the vote.
 
 Both signs have to be exact. So lossy compression or smooth resizing can hide them, and a pasted part has to cover a whole tile. Screenshots and drawings can show them innocently. Other curves, such as gamma or contrast, aren't recognized as a stretch, and can hide a region or make a false one.
+
+### The caution
+
+"Most of the picture" is a vote among the tiles that have enough detail to tell, and those may be few. If a color's pattern, the columns' or the rows' rests on fewer than half of the tiles that aren't flat, the report says so:
+
+    gray: no sign of stretched depth
+      48 of 50 informative tiles, 49152 pixels; 97 levels
+      caution: this rests on only 48 of the 300 tiles that aren't flat
+
+The caution changes neither the vote nor the flags. **A paste can still win the vote.** It's then called like most of the picture, and untouched tiles may be flagged in its place. So where there's a caution, look in the map at the tiles that are neither marked nor tinted, as well as at the regions. A paste that has half of the tiles that aren't flat, or more, can win with no caution. The lines on gaps never get one.
 
 ### Raised contrast, with `--gaps`
 
@@ -106,7 +116,8 @@ A picture is worked on in *bands*, which are strips of whole rows. The proofs ab
 **The report**
 - Proved: neither the printed nor the saved report has "genuine", "fake", "authentic", "forge", "tamper", "original" or "real", in any case or within a longer word. This rests on a check, on every run, that two kinds of number are written with digits alone. A verdict in other words wouldn't be noticed.
 - Proved: the report's text is built with each finding of each region that it's given, with its counts of tiles and pixels. It ends with the same caveat every time.
-- Only tested: that all of that text is printed and saved, what the caveat says, the report's other words and numbers, the map, and the alternating rows and columns.
+- Proved: it's built with the lines on each color, the columns and the rows. Where those have a pattern, a caution is added to them exactly when it explains fewer than half of the tiles that aren't flat.
+- Only tested: that all of that text is printed and saved, that no other line is a caution, what the caveat says, the report's other words and numbers, the map, and the alternating rows and columns.
 
 **Your files**
 - Proved: a file is only made by calls that refuse a name which is taken, and no other file is written to. `inspect` saves nothing until it has checked the folder, and saves the manifest after the report. That the check refuses a folder which isn't empty is only tested.

@@ -78,12 +78,20 @@ fn digest_line(digest: Str) -> Text {
 pub fn word_findings(survey: Survey, found: [Region]) -> Findings {
   // Rule 4 of NOTES.md: each region is there, with its number and its counts.
   claim every i, region in found { result.text.contains(word_region(survey, i + 1, region)) }
+  claim every comparison in survey.comparisons {
+    result.text.contains(word_usual(survey, comparison))
+  }
 
   var text = word_tile_counts(survey.standings) + "\nMost of the picture:\n"
-  for comparison in survey.comparisons { text.add(word_usual(survey, comparison)) }
-  for color, vote in survey.gap_votes { text.add(word_vote(survey.grid.shape.format, color, vote)) }
+  for comparison in survey.comparisons { add_part(edit text, word_usual(survey, comparison)) }
+  for color, vote in survey.gap_votes {
+    add_part(edit text, word_vote(survey.grid.shape.format, color, vote))
+  }
 
-  if found.is_empty() { text.add("\nNo region was found to differ from the rest.\n") }
+  if found.is_empty() {
+    add_part(edit text, "\nNo region was found to differ from the rest.\n")
+  }
+
   for i, region in found {
     invariant is_safe(text)
 
@@ -131,6 +139,9 @@ fn add_tally(edit text: Text, count: Size, kind: Str) {
 
 fn word_usual(survey: Survey, comparison: Comparison) -> Text {
   claim is_safe(result)
+  claim if regions.usual_finding(survey, comparison) is some(usual) {
+    result.ends_with(word_caution(survey, usual.tiles))
+  }
 
   name = aspect_name(survey.grid.shape.format, comparison.aspect)
   finding =
@@ -141,7 +152,18 @@ fn word_usual(survey: Survey, comparison: Comparison) -> Text {
   text.add("    {finding.tiles} of {informative}, ")
   prove is_safe(text)
   text.add("{counted(finding.pixels, "pixel")}; {details(finding, none)}\n")
-  text
+  text + word_caution(survey, finding.tiles)
+}
+
+// Rule 13 of NOTES.md. `backing` is how many tiles the rest's pattern explains.
+fn word_caution(survey: Survey, backing: Size) -> Text {
+  claim is_safe(result)
+  claim result.starts_with("    caution: ") or result.is_empty()
+  claim result.is_empty() == (2 * backing >= survey.tiles.count(tile => not tile.is_flat()))
+
+  not_flat = survey.standings.count(standing => standing is not :flat)
+  if 2 * backing >= not_flat { return "" }
+  "    caution: this rests on only {backing} of the {not_flat} tiles that aren't flat\n"
 }
 
 fn word_vote(format: Format, color: Size, vote: Vote) -> Text {

@@ -30,7 +30,7 @@ pub type Swatch =
   | eights_from_40
   | eights_from_48
   | eights_from_56
-  | five_eights  // 64 to 96, which is enough.
+  | five_eights     // 64 to 96, which is enough.
   | twenty_from_60  // Twenty levels in a row.
   | twenty_from_70
   | blank
