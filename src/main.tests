@@ -12,7 +12,7 @@ import ./png
 import ./region_map
 import ./regions
 import ./report
-import ./samples
+import ./samples { History }
 import ./swatches { Swatch }
 
 const small_ppm = "P6\n# from a camera\n2 2\n255\nabcdefghijkl"
@@ -124,6 +124,27 @@ test "the report is printed and saved, and its findings don't change the exit co
     result = run_command("inspect collage --size 96x32 --format gray -o out")
     expect result.exit_code == 0 and read_file("out/report.txt") == result.stdout
     expect result.stdout.contains("Region 1: 1 tile within x 64 to 95, y 0 to 31\n")
+  })
+}
+
+test "whatever the picture and the options, a report ends by warning both ways" (
+  histories: [History; 4],
+  finds_gaps: Bool,
+  is_taken_as_gray: Bool,
+) with scenarios {
+  ending = """
+    lossy compression or smooth resizing erases them.
+    Lossy compression, smooth shading or more contrast can also make regions where nothing was pasted.
+
+    """
+
+  levels = samples.collage(samples.plan_of(histories))
+  options =
+    "{if finds_gaps { " --gaps" } else { "" }}{if is_taken_as_gray { " --gray" } else { "" }}"
+  with_tool(() => {
+    write_file("photo", samples.in_rgb(levels).pixels)
+    printed = run_command("inspect photo --size 128x32{options} -o out").stdout
+    expect printed.ends_with(ending) and read_file("out/report.txt") == printed
   })
 }
 

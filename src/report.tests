@@ -110,7 +110,7 @@ test "a flat picture shows nothing" {
 const verdicts: List<Text> = ["genuine", "fake", "authentic", "forge", "tamper", "original", "real"]
 
 test "no report gives a verdict" (histories: [History; 4]) {
-  text = report_on(histories.map(each => "{Char(each.letter)}").join(""))
+  text = report_on(samples.plan_of(histories))
   expect not verdicts.any(word => text.lower_ascii().contains(word))
   expect text.ends_with(caveat)
 }
@@ -180,7 +180,7 @@ test "just the patterns that rest on under half of the tiles that aren't flat ge
   format: Format,
   finds_gaps: Bool,
 ) {
-  picture = samples.collage(histories.map(each => "{Char(each.letter)}").join(""), format)
+  picture = samples.collage(samples.plan_of(histories), format)
   text = if finds_gaps { findings_with_gaps(picture) } else { findings_on(picture) }
   not_flat = histories.count(each => each is not :blank | :gradient)
   expect text

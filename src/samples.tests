@@ -89,6 +89,11 @@ pub fn collage(plan: Str, format: Format = :gray) -> Picture {
   })
 }
 
+// The plan of one row of tiles.
+pub fn plan_of(histories: [History]) -> Text {
+  histories.map(history => "{Char(history.letter)}").join("")
+}
+
 // Draws a gray picture one pixel high, with a tile that repeats each list of levels.
 pub fn strip(tile_levels: [List<u8>]) -> Picture {
   draw(32 * tile_levels.size, 1, :gray, (x, _, _) => {

@@ -52,7 +52,7 @@ test "a scale is taken from the bulk of the winner's tiles, and not from a few o
 }
 
 test "keeping each list once changes nothing" (histories: [History; 6], picks: List<u8>) {
-  measured = tiles.measure(samples.collage(histories.map(each => "{Char(each.letter)}").join("")))
+  measured = tiles.measure(samples.collage(samples.plan_of(histories)))
   among = picks.map(pick => Size(pick % 6))
   for aspect in aspects(:gray) {
     showings = Showings.of(measured, aspect)

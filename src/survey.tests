@@ -68,7 +68,7 @@ test "one stretched color is enough, and alpha isn't a color" {
 type Histories = List<History> where 1 <= it.size <= 5
 
 test "adding flat tiles changes nothing about the others" (histories: Histories) {
-  plan = histories.map(history => "{Char(history.letter)}").join("")
+  plan = samples.plan_of(histories)
   expect standings(plan + "// /") == standings(plan) + "    "
 }
 
