@@ -48,7 +48,12 @@ Each tile of 32x32 pixels is compared with what most informative tiles show, in 
 
 A tile is let off in a color if a stretch that it shows could have made that color in every tile that isn't flat, and the rest's smaller depth, if it has one, could be chance. That's when (the tile's depth − the rest's depth) × (the rest's levels − 1) is less than 12, with the depth and levels that the report prints under "Most of the picture". So **where the rest has too few levels, a part with more bits can still be missed.** It takes 13 levels to be sure of finding a part with one more bit, 7 for two more and 5 for three more, and the rest has to win the vote.
 
-Both signs have to be exact. So lossy compression or smooth resizing can hide them, and a pasted part has to cover a whole tile. Screenshots and drawings can show them innocently. Other curves, such as gamma or contrast, aren't recognized as a stretch, and can hide a region or make a false one.
+Both signs have to be exact. So lossy compression or smooth resizing can hide them, and a pasted part has to cover a whole tile. Screenshots and drawings can show them innocently.
+
+**A region can be false,** as the last line of every report says. The pixels can't settle these cases, so they're still flagged:
+- Lossy compression can repeat pixels. An unedited JPEG of smooth color can get regions "as if enlarged about 2.0 times".
+- So can smooth shading, above all in a picture that was stretched as a whole.
+- Other changes of contrast, and curves such as gamma, aren't recognized as a stretch. They can make a false region, or hide a real one.
 
 ### The caution
 

@@ -15,6 +15,7 @@ import ./tiles
 pub const caveat = """
   These are signs of how pixels were processed, and not a verdict on the picture. Screenshots,
   drawings and ordinary editing leave them too, and lossy compression or smooth resizing erases them.
+  Lossy compression, smooth shading or more contrast can also make regions where nothing was pasted.
 
   """
 
