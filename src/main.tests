@@ -599,8 +599,8 @@ test "12 levels in the rest don't" with scenarios {
   expected = """
     3 tiles of up to 32x32 pixels:
       0 flat, uninformative and never counted
-      0 with too little detail to tell
-      3 like most of the picture
+      1 with too little detail to tell
+      2 like most of the picture
       0 unlike it
 
     Most of the picture:
@@ -622,8 +622,8 @@ test "a flat tile and an unclear one add no levels to the rest" with scenarios {
   expected = """
     5 tiles of up to 32x32 pixels:
       1 flat, uninformative and never counted
-      1 with too little detail to tell
-      3 like most of the picture
+      2 with too little detail to tell
+      2 like most of the picture
       0 unlike it
 
     Most of the picture:
@@ -1327,6 +1327,33 @@ test "one that rests on exactly half of those that aren't flat gets none" with s
 
   with_tool(() => {
     write_row([:blank, :twenty_from_60, :eights_from_32, :eights_from_40, :twenty_from_70, :blank])
+    expect report_on("in.pgm --out out") == expected
+  })
+}
+
+test "a tile that's let off has too little detail to tell" with scenarios {
+  expected = """
+    Picture: 128x4 gray
+    SHA-256: ae580927b595495015648b87b678b8dec4fdae06ee824a5a60f5352a00e95f38
+
+    4 tiles of up to 32x32 pixels:
+      0 flat, uninformative and never counted
+      1 with too little detail to tell
+      3 like most of the picture
+      0 unlike it
+
+    Most of the picture:
+      gray: the low 4 bits are always 0000, as if stretched from 4 bits
+        3 of 4 informative tiles, 384 pixels; 6 levels, 6 fit
+      columns: no sign of repeated pixels
+        4 of 4 informative tiles, 512 pixels; 0 of 124 neighboring pairs identical
+      rows: no tile is informative
+
+    No region was found to differ from the rest.
+    """
+
+  with_tool(() => {
+    write_row([:six_sixteens, :five_sixteens, :six_sixteens, :six_eights])
     expect report_on("in.pgm --out out") == expected
   })
 }

@@ -19,6 +19,17 @@ test "each tile has the ink and the marks for its standing" {
   expect [0, 64, 96].map(left => black_pixels(canvas, left)) == [0, 128, 64]
 }
 
+test "a tile that's let off in one color is dotted" {
+  // That color has 6 levels of four bits, except in the last tile, where it has five bits.
+  color = each(0..3)
+  canvas = map_of(samples.draw(96, 32, :rgb, (x, y, channel) => {
+    level = History.untouched.sample(x, y, channel)
+    if channel != color { level } else if x < 64 { 32 + level % 6 * 16 } else { 56 + level % 6 * 8 }
+  }))
+
+  expect [0, 32, 64].map(left => black_pixels(canvas, left)) == [0, 0, 64]
+}
+
 test "gaps are tinted as depth is" {
   picture = samples.collage("-^---w--2-")
   canvas = draw(picture, 0, samples.survey_with_gaps(picture), [])

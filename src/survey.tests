@@ -175,11 +175,11 @@ test "a tile isn't flagged because the others happen to fit a smaller depth" {
   // All of these are five bits and then zeros, but the first two tiles skip every other level.
   skipping: List<u8> = [32, 48, 64, 80, 96]
   expect survey_of(samples.strip([skipping, skipping, [32, 40, 48, 56, 64]])).standings
-    == [:usual, :usual, :usual]
+    == [:usual, :usual, :unclear]
 
   // All of these are rounded from six bits. The first tile fits three, and would win the tie.
   expect survey_of(samples.strip([[36, 73, 109, 146], [36, 40, 45, 49, 53, 57, 61]])).standings
-    == [:usual, :usual]
+    == [:usual, :unclear]
 }
 
 test "another depth still differs if it's smaller, or couldn't have made the rest" {
@@ -202,7 +202,7 @@ test "a flat tile's level says nothing about how the picture was stretched" {
     four_bits,
     [32, 40, 48, 56, 64],
     [u8(each(0..256))],
-  ])).standings == [:usual, :usual, :usual, :flat]
+  ])).standings == [:usual, :usual, :unclear, :flat]
 }
 
 test "each color may have been stretched from a depth of its own" {
@@ -214,7 +214,7 @@ test "each color may have been stretched from a depth of its own" {
   })
 
   expect survey_of(picture).standings
-    == [:usual, :usual, if level_count == 12 { :usual } else { :odd_depth }]
+    == [:usual, :usual, if level_count == 12 { :unclear } else { :odd_depth }]
 }
 
 test "a picture whose contrast was doubled isn't flagged where its highlights are clipped" {

@@ -34,6 +34,9 @@ pub type Swatch =
   | twenty_from_60  // Twenty levels in a row.
   | twenty_from_70
   | blank
+  | six_sixteens   // The multiples of 16 from 32 to 112.
+  | five_sixteens  // The same, from 48.
+  | six_eights     // The multiples of 8 from 56 to 96.
 
 // Returns the pixels of a picture that's one row of tiles, given each channel's.
 pub fn pixels(channels: [List<Swatch>]) -> Text {
@@ -259,6 +262,24 @@ fn rows(swatch: Swatch) -> [Str; 4] {
       "FFFFFFFFFFFFFFFFFFFFFFFFFFFFFFFF",
       "FFFFFFFFFFFFFFFFFFFFFFFFFFFFFFFF",
       "FFFFFFFFFFFFFFFFFFFFFFFFFFFFFFFF",
+    ]
+    :six_sixteens => [
+      " 0p` 0p0`p`@P@P@P @PpP0P@ 0P0`@P",
+      "0@0P` 0@pP `@0@ `P ` @PpP` `pP`@",
+      "` @`@p@P@`P@` 0P@p0 0p0`p0pP0p p",
+      " `0p` 0 p@p @pP P0`p 0`P`@0p 0p ",
+    ]
+    :five_sixteens => [
+      "0P`@p@pP`0P@0`@`@`p`p@P`P0PpPp`p",
+      "`0P0P`P0Pp0P@p`@`@P0@0p0p`0`p0p@",
+      "p@p`0P0p`0`p`@p`@`p@0pP`P0`P0@0`",
+      "0p@P@`P@P@P0@`0P0pP0@Pp@p@P@Pp@0",
+    ]
+    :six_eights => [
+      "8@8H@H8H8`X@`XH8P@P`@`8P8`8H@HP8",
+      "@P@P8@P@`@`XHPXPHXHPXPX@XH`@X`@H",
+      "`@8`@8XHPX8`8@P8PHX8HX@X`@HP@X`P",
+      "HXH8XP`X`H@8`8X@8`8P`PH`HXP8XHP`",
     ]
   }
 }
