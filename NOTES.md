@@ -17,6 +17,7 @@
 11. With `--gray`, a black-and-white photo gets the same regions and counts as its PGM copy.
 12. The levels 0 and 255 never count against any stretch.
 13. The caution appears exactly where a pattern rests on fewer than half of the tiles that aren't flat.
+14. A tile that's called like most of the picture fits the rest's pattern in every color whose depth it can tell.
 
 ## Other rules
 - Raw pixels are 8-bit gray, RGB or RGBA samples, either with no header or in a binary PGM or PPM file. Deeper samples are refused, since the spec has eight planes for each color.

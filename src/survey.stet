@@ -62,6 +62,9 @@ pub type Survey {
     (standing is :odd_depth | :odd_both)
       == any each in @comparisons { each.aspect.is_depth() and each.finds_odd(i) }
   }
+  claim every i, standing in @standings {
+    standing.is_flagged() or (standing is :usual) == is_like_rest(@comparisons, i)
+  }
 
 pub fn Standing.is_flagged(self) -> Bool { self is not :flat | :unclear | :usual }
 
@@ -81,13 +84,28 @@ pub spec fn Comparison.is_of(self, measured: [Tile]) -> Bool {
 // The tile shows something, but not the usual pattern. Each stretch that it shows either misfits
 // some tile, or is ruled out by the rest's smaller depth.
 pub spec fn Comparison.finds_odd(self, index: Int) -> Bool {
-  0 <= index < @shown.size()
-    and @shown.at(index).size > 0
+  @can_tell(index)
     and @usual is some(usual)
     and not @shown.is_explained(index, usual)
     and every pattern in @shown.at(index) {
       if pattern is :stretched(stretch) { not stretch.fits(@all_levels) or @rules_out(stretch) }
     }
+}
+
+// The tile can tell its depth in some color and its repeats in some direction, and the usual
+// pattern explains it wherever it can tell.
+pub spec fn is_like_rest(comparisons: [Comparison], index: Int) -> Bool {
+  (any each in comparisons { each.aspect.is_depth() and each.can_tell(index) })
+    and (any each in comparisons { not each.aspect.is_depth() and each.can_tell(index) })
+    and every each in comparisons {
+      if each.can_tell(index) {
+        each.usual is some(usual) and each.shown.is_explained(index, usual)
+      }
+    }
+}
+
+pub spec fn Comparison.can_tell(self, index: Int) -> Bool {
+  0 <= index < @shown.size() and @shown.at(index).size > 0
 }
 
 // The rest shows a smaller depth than this stretch, in too many levels for that to be chance.
@@ -267,6 +285,29 @@ pub proof fn misfit_is_flagged(survey: Survey, color: Size, rest: Stretch, index
   }
 }
 
+// Rule 14 of NOTES.md. In each color whose depth it can tell, a tile that's called like the rest
+// has only levels that the rest's stretch makes, or has full depth as the rest does.
+pub proof fn usual_tile_fits(survey: Survey, color: Size, index: Size) {
+  require color < survey.grid.shape.format.colors, index < survey.tiles.size
+  require survey.standings[index] is :usual
+
+  spec levels = survey.tiles[index].levels[color]
+
+  require depth.has_full_depth(levels) or any own: Stretch { depth.shows(levels, own) }
+
+  claim match survey.comparisons[color].usual {
+    some(:stretched(rest)) => rest.fits(levels)
+    some(:no_sign) => depth.has_full_depth(levels)
+    else => false
+  }
+
+  prove signs.are_shown_by(
+    survey.comparisons[color].shown.at(index),
+    survey.tiles[index],
+    :depth(color),
+  )
+}
+
 // How many levels a color has in all the tiles that show this stretch.
 pub spec fn levels_showing(measured: [Tile], color: Size, stretch: Stretch) -> Int {
   range_list(0, 256).count(level => is_level_showing(measured, color, stretch, u8(level)))
@@ -362,6 +403,10 @@ fn standing(tile: Tile, index: Size, comparisons: [Comparison]) -> Standing {
       and (result is :odd_depth | :odd_both)
         == any each in comparisons { each.aspect.is_depth() and each.finds_odd(index) }
   }
+
+  claim tile.is_flat()
+    or result.is_flagged()
+    or (result is :usual) == is_like_rest(comparisons, index)
 
   if tile.is_flat() { return :flat }
 

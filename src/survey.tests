@@ -168,6 +168,13 @@ test "a part of any depth is flagged, unless the rest's depth could be chance" (
     surveyed = survey_of(samples.strip(tile_levels))
     expect surveyed.standings.map(each => each is :odd_depth | :odd_both)
       == plainly_odd(tile_levels, surveyed)
+
+    // A part that's missed mustn't be vouched for.
+    for i, standing in surveyed.standings {
+      if standing is :usual and surveyed.comparisons[0].usual is some(:stretched(usual)) {
+        expect tile_levels[i].all(level => usual.allows(level))
+      }
+    }
   }
 }
 
