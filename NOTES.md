@@ -29,14 +29,15 @@
 - Alpha is split into planes, but isn't examined. Pixels under a transparent area are examined like any others.
 - A color says nothing about depth unless it has at least 4 levels in the tile. A stretch of k bits also needs k × (levels − 1) to be at least 12.
 - A stretch is from 2 to 7 bits. One with constant low bits can also make 0 and 255, as the other three ways can. Those two count like any level that fits: for a tile's depth, in letting it off and in the report's counts.
-- In rules 7 and 8, each color is judged alone, and the rest's depth and levels are those that the report prints under "Most of the picture". So flat tiles, tiles that can't tell that color's depth and tiles with another pattern add no levels. The report has no line for the tiles that are let off.
+- In rules 7 and 8, each color is judged alone, and the rest's depth and levels are those that the report prints under "Most of the picture". So flat tiles, tiles that can't tell that color's depth and tiles with another pattern add no levels. The report has no separate line for the tiles that are let off.
 - Enlargement by more than 7 isn't looked for.
 - An enlargement needs at least 3 whole runs of identical lines and 4 repeats in the tile, at least 3 changes in the other direction, and a step of more than 2 in at least half of its changes. Sixteen different lines in a row count as no enlargement.
 - Two parts that were enlarged by the same factor don't differ, even if their grids don't line up.
 - If the rest was enlarged, it's the most tiles that one factor could have made. Other tiles are compared with the count of lines and runs that has the most runs behind it among those. So factors that are closer than a tile can measure, such as 6 and 6.3, may not differ.
 - A tile that was stretched from the same depth as the rest, but in another way, differs if the rest's way can't make its levels.
 - Where patterns fit equally many tiles, the rest is taken to have no sign, or else copied or constant bits, or else rounded levels, or else levels that were rounded down. Between copied and constant bits, the one that's met first wins.
-- A tile is called like the rest only if both its depth and its repeats can be judged. It can be flagged on either alone, or on its gaps alone.
+- A tile that's let off in any color, and isn't flagged, has "too little detail to tell", and is dotted in the map.
+- A tile is called like the rest only if both its depth and its repeats can be judged. One color is enough for its depth, and either direction for its repeats. It can be flagged on either alone, or on its gaps alone.
 - Gaps are only looked for with `--gaps`. Each color is judged alone, and alpha plays no part.
 - A tile uses a level if at least 8 counted pixels have it. A pixel isn't counted if it equals, in every color, the pixel to its left or the one above it, in the same tile.
 - A gap is a run of 1 to 15 levels that none of the tile's pixels has, with a level that it uses directly on each side. A tile with at least 4 gaps skips the levels in them, and one with fewer skips nothing.

@@ -46,7 +46,7 @@ Each tile of 32x32 pixels is compared with what most informative tiles show, in 
 - **Repeated pixels:** whole columns or rows repeat at regular intervals, as after enlargement by any factor from 1.2 to 7. Larger factors aren't looked for, since JPEG makes blocks of 8. So a part that was enlarged 8, 10 or 16 times has "too little detail to tell".
 - **Flat tiles,** in which no neighboring pixels differ by more than 2, are marked as uninformative.
 
-A tile is let off in a color if a stretch that it shows could have made that color in every tile that isn't flat, and the rest's smaller depth, if it has one, could be chance. That's when (the tile's depth − the rest's depth) × (the rest's levels − 1) is less than 12, with the depth and levels that the report prints under "Most of the picture". So **where the rest has too few levels, a part with more bits can still be missed.** It takes 13 levels to be sure of finding a part with one more bit, 7 for two more and 5 for three more, and the rest has to win the vote.
+A tile is let off in a color if a stretch that it shows could have made that color in every tile that isn't flat, and the rest's smaller depth, if it has one, could be chance. That's when (the tile's depth − the rest's depth) × (the rest's levels − 1) is less than 12, with the depth and levels that the report prints under "Most of the picture". Unless it's flagged for something else, it then has "too little detail to tell", and is dotted in the map. So **where the rest has too few levels, a part with more bits can still be missed.** It takes 13 levels to be sure of finding a part with one more bit, 7 for two more and 5 for three more, and the rest has to win the vote.
 
 Both signs have to be exact. So lossy compression or smooth resizing can hide them, and a pasted part has to cover a whole tile. Screenshots and drawings can show them innocently.
 
@@ -105,7 +105,8 @@ A picture is worked on in *bands*, which are strips of whole rows. The proofs ab
 - Proved: a tile with a level that the rest's stretch can't make is flagged for depth, unless it's flat, has too few levels to tell that color's depth, or is let off as above. In letting it off, the rest's levels are those of just the tiles that show the rest's stretch.
 - Proved: "the rest" is chosen by a vote among the tiles, and no pattern that a tile shows gets more votes. The rest's pattern is one that a tile shows, and it fits every tile on the winning side. For repeats, any two of those tiles agree on a factor.
 - Proved: apart from gaps, a tile is flagged exactly when it doesn't fit the rest's pattern in a color's depth, its columns or its rows, where it has enough detail to tell and isn't let off.
-- Only tested: finding enlargement. That includes recognizing repeated pixels, telling whether two factors agree, and working out the rest's factor. Breaking ties is only tested too, as is whether a tile that isn't flagged is like the rest or has too little detail.
+- Proved: a tile that isn't flagged is called like most of the picture exactly when it can tell its depth in some color and its repeats in some direction, and shows the rest's pattern wherever it can tell. So in each color whose depth it can tell, it has only levels that the rest's stretch makes, or has full depth as the rest does.
+- Only tested: finding enlargement. That includes recognizing repeated pixels, telling whether two factors agree, and working out the rest's factor. Breaking ties is only tested too.
 
 **Gaps**
 - Proved: the levels that each tile of a band uses and skips are those that the rules above give for its pixels. Every tile votes with the levels that it's given, unless it's flat or flagged for that color's depth. The rest's used, skipped and unsettled levels follow from those votes, and a tile is flagged for gaps exactly when it goes against them as above.

@@ -19,8 +19,8 @@ pub data Comparison {
 }
 
 // A tile that's `unclear` isn't flat and doesn't differ, but has too little detail to tell about
-// its depth or about its repeats. So it can't be called like the rest. One that differs in depth is
-// `odd_depth` or `odd_both`, whatever its gaps.
+// its depth or about its repeats, or was let off in a color. So it can't be called like the rest.
+// One that differs in depth is `odd_depth` or `odd_both`, whatever its gaps.
 pub type Standing =
   | flat
   | unclear
@@ -116,6 +116,10 @@ pub spec fn Comparison.rules_out(self, stretch: Stretch) -> Bool {
 }
 
 pub fn Comparison.is_informative(self, index: Size) -> Bool { not @shown.at(index).is_empty() }
+
+fn Comparison.is_like_usual(self, index: Size) -> Bool {
+  @usual is some(usual) and usual.explains(@shown.at(index))
+}
 
 pub fn Comparison.differs(self, index: Size) -> Bool {
   claim result == @finds_odd(index)
@@ -418,5 +422,6 @@ fn standing(tile: Tile, index: Size, comparisons: [Comparison]) -> Standing {
 
   tells_depth = comparisons.any(each => each.aspect.is_depth() and each.is_informative(index))
   tells_repeats = comparisons.any(each => not each.aspect.is_depth() and each.is_informative(index))
-  if tells_depth and tells_repeats { :usual } else { :unclear }
+  is_let_off = comparisons.any(each => each.is_informative(index) and not each.is_like_usual(index))
+  if tells_depth and tells_repeats and not is_let_off { :usual } else { :unclear }
 }
