@@ -1357,3 +1357,49 @@ test "a tile that's let off has too little detail to tell" with scenarios {
     expect report_on("in.pgm --out out") == expected
   })
 }
+
+test "with --gaps, the legend names gaps too, and the line on gaps gets no caution" with scenarios {
+  expected = """
+    Picture: 192x4 gray
+    SHA-256: cf3e33e6a0e0aad208ddae5f3d29bd5c44d928c9d529b9abb8b54d9836b99677
+
+    6 tiles of up to 32x32 pixels:
+      0 flat, uninformative and never counted
+      3 with too little detail to tell
+      2 like most of the picture
+      1 unlike it
+
+    Most of the picture:
+      gray: no sign of stretched depth
+        6 of 6 informative tiles, 768 pixels; 37 levels
+      columns: no sign of repeated pixels
+        2 of 3 informative tiles, 256 pixels; 0 of 62 neighboring pairs identical
+        caution: this rests on only 2 of the 6 tiles that aren't flat
+      rows: no tile is informative
+      gray gaps: levels used 0, skipped 0, unsettled 0
+
+    Region 1: 1 tile within x 128 to 159, y 0 to 3
+      columns: repeated regularly, as if enlarged about 2.0 times
+        1 tile, 128 pixels; 16 of 31 neighboring pairs identical; 28 lines in 14 whole runs
+
+    In map.png, flat tiles are hatched, and those with too little detail are dotted. Tiles are orange
+    if they differ in depth or gaps, blue if they differ in repeated pixels, and pink if they differ in both.
+
+    These are signs of how pixels were processed, and not a verdict on the picture. Screenshots,
+    drawings and ordinary editing leave them too, and lossy compression or smooth resizing erases them.
+    Lossy compression, smooth shading or more contrast can also make regions where nothing was pasted.
+
+    """
+
+  with_tool(() => {
+    write_row([
+      :twenty_from_60,
+      :uneven_from_40,
+      :twenty_from_62,
+      :uneven_from_43,
+      :doubled_from_40,
+      :uneven_from_46,
+    ])
+    expect run_command("inspect in.pgm --gaps --out out") == CommandResult { stdout: expected }
+  })
+}

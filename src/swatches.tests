@@ -37,6 +37,11 @@ pub type Swatch =
   | six_sixteens   // The multiples of 16 from 32 to 112.
   | five_sixteens  // The same, from 48.
   | six_eights     // The multiples of 8 from 56 to 96.
+  | twenty_from_62
+  | uneven_from_40  // Every third level, in runs of no regular length.
+  | uneven_from_43
+  | uneven_from_46
+  | doubled_from_40  // Every third level, with the columns doubled.
 
 // Returns the pixels of a picture that's one row of tiles, given each channel's.
 pub fn pixels(channels: [List<Swatch>]) -> Text {
@@ -280,6 +285,36 @@ fn rows(swatch: Swatch) -> [Str; 4] {
       "@P@P8@P@`@`XHPXPHXHPXPX@XH`@X`@H",
       "`@8`@8XHPX8`8@P8PHX8HX@X`@HP@X`P",
       "HXH8XP`X`H@8`8X@8`8P`PH`HXP8XHP`",
+    ]
+    :twenty_from_62 => [
+      "IQDHLE>Q@G@M?JIJFLFLDM>MJONBEBQG",
+      "PCFPEDFK>J>KFLPIMCAONE@O?KMQIGPN",
+      "KHDLGJONOQBAENA>PMHI?FEHA?O@?DBA",
+      "QLP?H>AEACDCBC?NKB@H>IJG@G@BCKCD",
+    ]
+    :uneven_from_40 => [
+      "^+++:LIIII[[4F+++4LLUUUU@IOOO1CC",
+      "a444RX++++==(^(((I==LLLLR+444(OO",
+      "7UUUCF....[[XR===aXX1111U7:::RUU",
+      "[777F.FFFF..:.aaa@II@@@@(RXXX@::",
+    ]
+    :uneven_from_43 => [
+      ".OOOU7::::CCUd444+..ddddRXLLL1XX",
+      "C...:@UUUULLRC@@@O^^....1d===L[[",
+      "4@@@+4aaaa@@L1[[[1FF7777U:777C++",
+      "F444R[====++=daaaOLL^^^^7^+++7::",
+    ]
+    :uneven_from_46 => [
+      "[1117@====UU=4@@@=ddRRRROU...1aa",
+      "LgggUORRRR::[:^^^:UULLLL:IUUUO==",
+      "C^^^4I@@@@dd1O:::IFF1111CFLLL.OO",
+      "4LLL@=IIII^^7^@@@.==FFFF[dXXX@[[",
+    ]
+    :doubled_from_40 => [
+      "^^++::LLII[[44FF++44LLUU@@IIOO11",
+      "aa44RRXX++==((^^((II==LLRR++44((",
+      "77UUCCFF..[[XXRR==aaXX11UU77::RR",
+      "[[77FF..FF..::..aa@@II@@((RRXX@@",
     ]
   }
 }
