@@ -159,6 +159,21 @@ test "no report on gaps gives a verdict" (format: Format, seed: u64) {
   expect not verdicts.any(word => text.lower_ascii().contains(word))
 }
 
+test "the legend names each reason that a tile is orange for, and gaps only if they're looked for" (
+  format: Format,
+  seed: u64,
+  finds_gaps: Bool,
+) {
+  picture = samples.patchwork(format, seed)
+  surveyed = if finds_gaps { samples.survey_with_gaps(picture) } else { survey_of(picture) }
+  text = write(picture.shape, "ab12", word_findings(surveyed, regions.find(surveyed)))
+  (_, some(legend)) = text.cut_text("orange\nif they differ in ") else panic("there's a legend")
+  reasons = legend.cut(',').0
+  if surveyed.standings.has(:odd_depth) { expect reasons.contains("depth") }
+  if surveyed.standings.has(:odd_gaps) { expect reasons.contains("gaps") }
+  expect reasons.contains("gaps") == finds_gaps
+}
+
 // Puts a caution under each line of these that calls for one, going by the line's own number.
 fn with_cautions(lines: [Str], not_flat: Int) -> List<Text> {
   var all = List<Text>()
