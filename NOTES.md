@@ -44,7 +44,7 @@
 - A flat tile uses and skips nothing. Nor does a tile in a color whose depth gets it flagged. One that rule 8 lets off does, so it can be flagged for gaps. Rules 7 and 8 are only about flags for depth.
 - Of the levels that some tile uses or skips, the rest uses those that at least three times as many tiles use as skip, and skips those that at least three times as many skip as use. The others are unsettled, and are no evidence. Every tile votes, including the one being judged.
 - A tile is flagged for gaps if it skips levels and at least 4 of its gaps each have a level that the rest uses, or if it uses at least 4 levels that the rest skips.
-- The map tints gaps as it does depth, under the same legend. So a tile that differs in gaps and in repeated pixels is pink.
+- The map tints gaps as it does depth. With `--gaps`, the legend says that orange tiles "differ in depth or gaps", whatever was found. A tile that differs in gaps and in repeated pixels is pink.
 - With `--gaps`, "Most of the picture" ends with a line for each color, even if its counts are all 0. A region's findings on gaps follow its others, by color, with skipped levels before used ones. Each covers the region's tiles that are flagged in that way and color, with all of their pixels, and lists the lowest eight of the levels in which any of them goes against the rest in that way.
 - With `--gaps`, a 24-megapixel photo in a file takes at most 50 MB. One that's piped in may be held in memory.
 - Tiles that touch at a corner are in one region. Regions are numbered from the largest, and positions count from 0 at the top left.

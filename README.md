@@ -71,7 +71,7 @@ Use `--gaps` when a part of a photo may have been pasted in and adjusted to matc
 
 Each color is judged alone. A tile *uses* a level that at least 8 of its pixels have, not counting those that equal the pixel to their left or above them. A *gap* is a run of 1 to 15 levels that it doesn't have at all, between two that it uses, and a tile with at least 4 gaps *skips* their levels. A flat tile does neither, and nor does a tile in a color whose depth gets it flagged.
 
-The rest uses or skips a level if the tiles vote for that by at least three to one. Otherwise the level is unsettled, and is no evidence. A tile is flagged if 4 of its gaps each have a level that the rest uses, or if it uses 4 levels that the rest skips. The map tints it as it does for depth.
+The rest uses or skips a level if the tiles vote for that by at least three to one. Otherwise the level is unsettled, and is no evidence. A tile is flagged if 4 of its gaps each have a level that the rest uses, or if it uses 4 levels that the rest skips. The map tints it as it does for depth, and the legend then says "depth or gaps".
 
 - A curve that only squeezes levels leaves no gaps.
 - Where a part has most of the tiles at its levels, it can be missed, or the others flagged. It can be missed as soon as it has over a quarter of them, since those levels are then unsettled.

@@ -19,11 +19,14 @@ const shades = 32
 const black = u8(Ink.all.size * shades)
 const white = black + 1
 
-pub const legend = """
-  In map.png, flat tiles are hatched, and those with too little detail are dotted. Tiles are orange
-  if they differ in depth, blue if they differ in repeated pixels, and pink if they differ in both.
-
+pub fn legend(survey: Survey) -> Text {
+  orange = if survey.gap_votes.is_empty() { "depth" } else { "depth or gaps" }
   """
+    In map.png, flat tiles are hatched, and those with too little detail are dotted. Tiles are orange
+    if they differ in {orange}, blue if they differ in repeated pixels, and pink if they differ in both.
+
+    """
+}
 
 table ink(standing: Standing) -> Ink {
   :flat or :unclear or :usual        => :gray

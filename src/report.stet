@@ -45,8 +45,8 @@ pub spec fn agrees_at(text: [u8], at: Int, word: [u8]) -> Bool {
 }
 
 // The body of a report, which needn't wait for the digest.
-pub type Findings { pub readonly text: Text }
-  claim is_safe(@text)
+pub type Findings { pub readonly text: Text, legend: Text }
+  claim is_safe(@text) and is_safe(@legend)
 
 // `shape` and `digest` are the file's.
 pub fn write(
@@ -59,7 +59,7 @@ pub fn write(
   claim if is_hex(digest) { gives_no_verdict(result) }
 
   opening = picture_line(shape, is_taken_as_gray) + digest_line(digest)
-  text = "{opening}\n{findings.text}\n{region_map.legend}\n{caveat}"
+  text = "{opening}\n{findings.text}\n{findings.legend}\n{caveat}"
   proof safe_gives_no_verdict(text)
   text
 }
@@ -99,7 +99,7 @@ pub fn word_findings(survey: Survey, found: [Region]) -> Findings {
     add_part(edit text, word_region(survey, i + 1, region))
   }
 
-  Findings { text }
+  Findings { text, legend: region_map.legend(survey) }
 }
 
 // The proofs need to be told that adding to a text loses nothing from it.
