@@ -1,7 +1,7 @@
 #!/usr/bin/env python3
 """Runs the built program on a 24-megapixel picture with two pasted parts, and checks the files
 that it writes with a PNG decoder that shares nothing with it. Then runs it on pictures of that
-size that were stretched as a whole."""
+size that were stretched as a whole, one of them clipped at both ends."""
 import filecmp
 import hashlib
 import json
@@ -117,6 +117,7 @@ def report_on_slope(levels):
 for levels, heading in [
     ([round(u * 255 / 31) for u in range(32)], "rounded, as if stretched from 5 bits"),
     ([u * 255 // 63 for u in range(64)], "rounded down, as if stretched from 6 bits"),
+    ([0] + list(range(1, 256, 4)) + [255], "always 01, as if stretched from 6 bits"),
 ]:
     report = report_on_slope(levels)
     assert report.count(heading) == 3 and "No region was found" in report, report
