@@ -26,7 +26,7 @@ Build it with `stet release -o out/bitplanes`. It reads binary PGM and PPM files
 
 `inspect` fails if a file of over 64 KB changes its size or modification time while it's being read. A change that keeps both, such as a write through a memory mapping, may not be noticed, and the report's SHA-256 may then not be that of the pixels which were examined. Piping the file in with `cat FILE |` avoids that, since a pipe is read once. `< FILE` doesn't.
 
-On four cores, a 24-megapixel RGB picture takes about 50 ms and 12 MB to inspect, most of that time being its SHA-256, and 25 ms and 8 MB to join. With `--gaps`, inspecting it takes about 0.13 s and 25 MB. A file is handled a band of rows at a time, but one that comes through a pipe is held in memory. So are planes that an earlier version wrote, which take about 0.12 s and 160 MB to join, and planes that turn out to be damaged. The PNG files aren't compressed, so the folder is about 2.3 times the size of such a picture.
+On four cores, a 24-megapixel RGB picture takes about 50 ms and 12 MB to inspect, most of that time being its SHA-256, and 25 ms and 8 MB to join. With `--gaps`, inspecting it takes about 0.13 s and 25 MB, and at most 50 MB if neither side is over 40,000 pixels. A file is handled a band of rows at a time, but one that comes through a pipe is held in memory. So are planes that an earlier version wrote, which take about 0.12 s and 160 MB to join, and planes that turn out to be damaged. The PNG files aren't compressed, so the folder is about 2.3 times the size of such a picture.
 
 ### Black-and-white photos, with `--gray`
 
@@ -101,11 +101,11 @@ A picture is worked on in *bands*, which are strips of whole rows. The proofs ab
 
 **What differs**
 - Proved: which levels each of the four ways makes from each depth, and which stretches a tile shows. Having 0 or 255 never adds to the levels that a stretch can't make.
-- Proved: if each color of a picture was stretched in one way from one depth, a tile is flagged for depth only if a smaller depth fits one of its colors, or the rest shows a smaller depth in one, with too many levels for the tile to be let off. This is only about depth: in a smooth picture, such a stretch can leave tiles that are flagged for repeated pixels.
+- Proved: if each color of a picture was stretched in one way from one depth, with or without clipping, a tile is flagged for depth only if a smaller depth fits one of its colors, or the rest shows a smaller depth in one, with too many levels for the tile to be let off. This is only about depth: in a smooth picture, such a stretch can leave tiles that are flagged for repeated pixels.
 - Proved: a tile with a level that the rest's stretch can't make is flagged for depth, unless it's flat, has too few levels to tell that color's depth, or is let off as above. In letting it off, the rest's levels are those of just the tiles that show the rest's stretch.
 - Proved: "the rest" is chosen by a vote among the tiles, and no pattern that a tile shows gets more votes. The rest's pattern is one that a tile shows, and it fits every tile on the winning side. For repeats, any two of those tiles agree on a factor.
 - Proved: apart from gaps, a tile is flagged exactly when it doesn't fit the rest's pattern in a color's depth, its columns or its rows, where it has enough detail to tell and isn't let off.
-- Proved: a tile that isn't flagged is called like most of the picture exactly when it can tell its depth in some color and its repeats in some direction, and shows the rest's pattern wherever it can tell. So in each color whose depth it can tell, it has only levels that the rest's stretch makes, or has full depth as the rest does.
+- Proved: a tile that isn't flagged is called like most of the picture exactly when it can tell its depth in some color and its repeats in some direction, and fits the rest's pattern wherever it can tell. So in each color whose depth it can tell, it has only levels that the rest's stretch makes, or has full depth as the rest does.
 - Only tested: finding enlargement. That includes recognizing repeated pixels, telling whether two factors agree, and working out the rest's factor. Breaking ties is only tested too.
 
 **Gaps**
