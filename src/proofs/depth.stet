@@ -34,9 +34,7 @@ proof fn makes_by_high_bits(stretch: Stretch, level: u8) {
   only_one_value(stretch, level)
   if stretch is :copied(bits) {
     prove (stretch.level_of(Int(level) >> bits) == level)
-        == (Int(level) % (1 << bits) == level >> (8 - bits)) by {
-      cases bits
-    }
+      == (Int(level) % (1 << bits) == level >> (8 - bits))
   }
 
   if stretch is :rounded(bits) {
