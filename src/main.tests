@@ -8,12 +8,21 @@ import server/scenarios {
   write_file,
 }
 import ./alternating
+import ./picture { Picture }
 import ./png
 import ./region_map
 import ./regions
 import ./report
 import ./samples { History }
-import ./swatches { Swatch }
+import ./swatches {
+  blank, blank_higher, blue_comb, blue_full, clipped_to_27, clipped_to_31, clipped_with_2, combed,
+  combed_columns_doubled, combed_higher, combed_rows_doubled, doubled_from_40, doubled_letters,
+  eights_from_32, eights_from_40, eights_from_48, eights_from_56, eleven, five_eights,
+  five_sixteens, fourteen, fourteen_higher, gap_of_15, gap_of_16, green_comb, j_on_7, j_on_8,
+  odd_from_33, odd_from_41, opaque_alpha, other_green_comb, repeating, row, seven_bits, six_bits,
+  six_eights, six_sixteens, sixteen, sixteen_higher, slope, stray_i, twenty_from_60, twenty_from_62,
+  twenty_from_70, uneven_from_40, uneven_from_43, uneven_from_46, varied_alpha,
+}
 
 const small_ppm = "P6\n# from a camera\n2 2\n255\nabcdefghijkl"
 
@@ -337,24 +346,27 @@ test "whatever fails, join leaves the whole picture or none" with scenarios {
   })
 }
 
-// Returns a row of samples with a tile for each text, which repeats that text's bytes.
-fn row_of(tile_levels: [Str]) -> Text {
-  tile_levels.map(levels => copy levels.repeat(32)[..32]).join("")
+// What `inspect` printed.
+data Report { text: Text }
+
+fn Report.up_to_legend(self) -> Str { @text.cut_text("\n\nIn map.png").0 }
+
+// The part from the counts of tiles to the last region.
+fn Report.findings(self) -> Str {
+  @up_to_legend().cut_text("\n\n").1 else panic("a report has paragraphs")
 }
 
-// Inspects a gray picture that's just such a row.
-fn findings_for(tile_levels: [Str]) -> Text {
-  pixels = row_of(tile_levels)
-  write_file("in.pgm", "P5 {pixels.size} 1 255\n{pixels}")
-  findings_in("in.pgm")
+// Runs `inspect`, which has to succeed.
+fn inspect_with(arguments: Str, input: [u8] = []) -> Report {
+  result = run_command("inspect {arguments}", input: input)
+  expect result == CommandResult { stdout: result.stdout }
+  Report { text: result.stdout }
 }
 
-// Inspects a file, and returns the report from its tile counts to its last region.
-fn findings_in(arguments: Str, input: Str = "") -> Text {
-  result = run_command("inspect {arguments} --out out", input: input)
-  expect result.exit_code == 0
-  (_, some(body)) = result.stdout.cut_text("\n\n") else panic("a report has paragraphs")
-  body.cut_text("\n\nIn map.png").0
+// Inspects a PGM file that has these swatches side by side.
+fn inspect_row(tiles: List<Picture>, options: Str = "") -> Report {
+  write_file("in.pgm", samples.netpbm(row(tiles)))
+  inspect_with("in.pgm --out out {options}")
 }
 
 test "tiles that were all scaled and rounded don't differ" with scenarios {
@@ -376,7 +388,8 @@ test "tiles that were all scaled and rounded don't differ" with scenarios {
     """
 
   with_tool(() => {
-    expect findings_for(["BJRZck", "BJRZck", ")1:BJR"]) == expected
+    expect inspect_row([repeating("BJRZck"), repeating("BJRZck"), repeating(")1:BJR")]).findings()
+      == expected
   })
 }
 
@@ -399,7 +412,13 @@ test "tiles that were all scaled and rounded down don't differ" with scenarios {
     """
 
   with_tool(() => {
-    expect findings_for(["19AJR", "RZbjs", ")19AJRZb", ")1JRZs\{", ")1JRZs\{"]) == expected
+    expect inspect_row([
+      repeating("19AJR"),
+      repeating("RZbjs"),
+      repeating(")19AJRZb"),
+      repeating(")1JRZs\{"),
+      repeating(")1JRZs\{"),
+    ]).findings() == expected
   })
 }
 
@@ -422,7 +441,9 @@ test "a picture that was rounded from 6 bits has no region" with scenarios {
     """
 
   with_tool(() => {
-    expect findings_for(["AEIMQUY]", "AEIMQUY]", "$(-159=A"]) == expected
+    expect inspect_row([repeating("AEIMQUY]"), repeating("AEIMQUY]"), repeating("$(-159=A")])
+        .findings()
+      == expected
   })
 }
 
@@ -447,7 +468,9 @@ test "a pasted part that was rounded down is found" with scenarios {
     """
 
   with_tool(() => {
-    expect findings_for(["abcdefghijkl", "abcdefghijkl", "19AJRZ"]) == expected
+    expect inspect_row([repeating("abcdefghijkl"), repeating("abcdefghijkl"), repeating("19AJRZ")])
+        .findings()
+      == expected
   })
 }
 
@@ -472,7 +495,12 @@ test "an untouched part is counted against the rounding that the rest has" with 
     """
 
   with_tool(() => {
-    expect findings_for(["BJRZck", ")1:BJR", ")1:BJR", "ABCDEFGHIJKL"]) == expected
+    expect inspect_row([
+      repeating("BJRZck"),
+      repeating(")1:BJR"),
+      repeating(")1:BJR"),
+      repeating("ABCDEFGHIJKL"),
+    ]).findings() == expected
   })
 }
 
@@ -497,7 +525,8 @@ test "copied bits differ from a rounding that can't make their levels" with scen
     """
 
   with_tool(() => {
-    expect findings_for([")1:BJR", ")1:BJR", ")19BJR"]) == expected
+    expect inspect_row([repeating(")1:BJR"), repeating(")1:BJR"), repeating(")19BJR")]).findings()
+      == expected
   })
 }
 
@@ -519,7 +548,9 @@ test "levels that fit both copying and rounding are called copied" with scenario
     No region was found to differ from the rest.
     """
 
-  with_tool(() => { expect findings_for(["BJRZck", "BJRZck"]) == expected })
+  with_tool(() => {
+    expect inspect_row([repeating("BJRZck"), repeating("BJRZck")]).findings() == expected
+  })
 }
 
 test "a rounded tile with too few levels says nothing" with scenarios {
@@ -541,7 +572,9 @@ test "a rounded tile with too few levels says nothing" with scenarios {
     """
 
   with_tool(() => {
-    expect findings_for(["abcdefghijkl", "abcdefghijkl", "9AJR"]) == expected
+    expect inspect_row([repeating("abcdefghijkl"), repeating("abcdefghijkl"), repeating("9AJR")])
+        .findings()
+      == expected
   })
 }
 
@@ -566,7 +599,9 @@ test "a pasted part with more bits is found" with scenarios {
     """
 
   with_tool(() => {
-    expect findings_for([" 0@P`p", " 0@P`p", "BDFHJLNPRTVXZ"]) == expected
+    expect inspect_row([repeating(" 0@P`p"), repeating(" 0@P`p"), repeating("BDFHJLNPRTVXZ")])
+        .findings()
+      == expected
   })
 }
 
@@ -591,7 +626,9 @@ test "13 levels in the rest's tiles together flag a part with one more bit" with
     """
 
   with_tool(() => {
-    expect findings_for(["(,048<@", "@DHLPTX", "BDFHJLNPRTVXZ"]) == expected
+    expect inspect_row([repeating("(,048<@"), repeating("@DHLPTX"), repeating("BDFHJLNPRTVXZ")])
+        .findings()
+      == expected
   })
 }
 
@@ -614,7 +651,9 @@ test "12 levels in the rest don't" with scenarios {
     """
 
   with_tool(() => {
-    expect findings_for(["(,048<@", "<@DHLPT", "BDFHJLNPRTVXZ"]) == expected
+    expect inspect_row([repeating("(,048<@"), repeating("<@DHLPT"), repeating("BDFHJLNPRTVXZ")])
+        .findings()
+      == expected
   })
 }
 
@@ -637,7 +676,13 @@ test "a flat tile and an unclear one add no levels to the rest" with scenarios {
     """
 
   with_tool(() => {
-    expect findings_for(["(,048<@", "<@DHLPT", "BDFHJLNPRTVXZ", "d", "hpl"]) == expected
+    expect inspect_row([
+      repeating("(,048<@"),
+      repeating("<@DHLPT"),
+      repeating("BDFHJLNPRTVXZ"),
+      repeating("d"),
+      repeating("hpl"),
+    ]).findings() == expected
   })
 }
 
@@ -662,7 +707,9 @@ test "a part with more bits is found where the low bits are ones" with scenarios
     """
 
   with_tool(() => {
-    expect findings_for(["'/7?GOW", "ACEGIKMOQSUWY", "'/7?GOW"]) == expected
+    expect inspect_row([repeating("'/7?GOW"), repeating("ACEGIKMOQSUWY"), repeating("'/7?GOW")])
+        .findings()
+      == expected
   })
 }
 
@@ -690,13 +737,16 @@ test "each color's own levels decide whether more bits are flagged" with scenari
         1 tile, 32 pixels; 13 levels, 13 fit; the rest of the picture's pattern can't make 12 of them
     """
 
-  (red, green) =
-    (row_of(["0@P`p", "0@P`p", "BDFHJLNPRTVXZ"]), row_of(["0@P`", "0@P`", "BDFHJLNPRTVXZ"]))
-  blue = row_of(["abcdefghijkl", "abcdefghijkl", "abcdefghijkl"])
-  pixels = List.filled_by(96 * 3, i => [red, green, blue][i % 3][i / 3])
+  seven_bit = repeating("BDFHJLNPRTVXZ")
+  colors = samples.interleaved(:rgb, [
+    row([repeating("0@P`p"), repeating("0@P`p"), seven_bit]),
+    row([repeating("0@P`"), repeating("0@P`"), seven_bit]),
+    row(List.filled(3, repeating("abcdefghijkl"))),
+  ])
+
   with_tool(() => {
-    write_file("in.ppm", concat(["P6 96 1 255\n", pixels]))
-    expect findings_in("in.ppm") == expected
+    write_file("in.ppm", samples.netpbm(colors))
+    expect inspect_with("in.ppm --out out").findings() == expected
   })
 }
 
@@ -723,19 +773,13 @@ test "a tile with another pattern adds no levels to the rest" with scenarios {
     """
 
   with_tool(() => {
-    expect findings_for([" 0@P`p", " 0@P`p", "@DHLPTX", "BDFHJLNPRTVXZ"]) == expected
+    expect inspect_row([
+      repeating(" 0@P`p"),
+      repeating(" 0@P`p"),
+      repeating("@DHLPTX"),
+      repeating("BDFHJLNPRTVXZ"),
+    ]).findings() == expected
   })
-}
-
-// Saves a gray picture that's a row of these tiles, as in.pgm.
-fn write_row(row: List<Swatch>) {
-  write_file("in.pgm", "P5 {32 * row.size} 4 255\n{swatches.pixels([row])}")
-}
-
-// Inspects such a row with `--gaps`.
-fn gaps_in(row: List<Swatch>) -> Text {
-  write_row(row)
-  findings_in("in.pgm --gaps")
 }
 
 test "a tile that skips levels which the rest uses is found" with scenarios {
@@ -760,7 +804,7 @@ test "a tile that skips levels which the rest uses is found" with scenarios {
     """
 
   with_tool(() => {
-    expect gaps_in([:sixteen, :sixteen, :combed, :sixteen]) == expected
+    expect inspect_row([sixteen, sixteen, combed, sixteen], "--gaps").findings() == expected
   })
 }
 
@@ -787,7 +831,8 @@ test "a tile that uses 4 levels which the rest skips is found, but not one that 
     """
 
   with_tool(() => {
-    expect gaps_in([:combed, :combed, :combed, :fourteen, :combed, :combed, :combed, :eleven])
+    expect inspect_row([combed, combed, combed, fourteen, combed, combed, combed, eleven], "--gaps")
+        .findings()
       == expected
   })
 }
@@ -818,19 +863,22 @@ test "a gap has at most 15 levels, no pixel in it, and 8 on each side" with scen
     """
 
   with_tool(() => {
-    expect gaps_in([
-      :gap_of_15,
-      :sixteen,
-      :sixteen,
-      :gap_of_16,
-      :sixteen,
-      :j_on_7,
-      :sixteen,
-      :j_on_8,
-      :sixteen,
-      :sixteen,
-      :stray_i,
-    ]) == expected
+    expect inspect_row(
+      [
+        gap_of_15,
+        sixteen,
+        sixteen,
+        gap_of_16,
+        sixteen,
+        j_on_7,
+        sixteen,
+        j_on_8,
+        sixteen,
+        sixteen,
+        stray_i,
+      ],
+      "--gaps",
+    ).findings() == expected
   })
 }
 
@@ -854,7 +902,7 @@ test "a flat tile doesn't settle the levels that two tiles use and one skips" wi
     """
 
   with_tool(() => {
-    expect gaps_in([:sixteen, :sixteen, :slope, :combed]) == expected
+    expect inspect_row([sixteen, sixteen, slope, combed], "--gaps").findings() == expected
   })
 }
 
@@ -878,8 +926,10 @@ test "gaps in levels that no tile uses make no region" with scenarios {
     """
 
   with_tool(() => {
-    expect gaps_in([:combed, :combed_higher, :sixteen_higher, :sixteen_higher, :sixteen_higher])
-      == expected
+    expect inspect_row(
+      [combed, combed_higher, sixteen_higher, sixteen_higher, sixteen_higher],
+      "--gaps",
+    ).findings() == expected
   })
 }
 
@@ -905,8 +955,10 @@ test "repeated pixels aren't counted toward using a level" with scenarios {
     """
 
   with_tool(() => {
-    expect gaps_in([:sixteen, :sixteen, :sixteen, :combed_rows_doubled, :combed_columns_doubled])
-      == expected
+    expect inspect_row(
+      [sixteen, sixteen, sixteen, combed_rows_doubled, combed_columns_doubled],
+      "--gaps",
+    ).findings() == expected
   })
 }
 
@@ -934,7 +986,8 @@ test "a tile that's flagged for depth isn't flagged for gaps too" with scenarios
     """
 
   with_tool(() => {
-    expect gaps_in([:sixteen, :sixteen, :sixteen, :seven_bits, :combed]) == expected
+    expect inspect_row([sixteen, sixteen, sixteen, seven_bits, combed], "--gaps").findings()
+      == expected
   })
 }
 
@@ -969,26 +1022,18 @@ test "each color's gaps are judged alone, and alpha's aren't" with scenarios {
         1 tile, 128 pixels; 9 levels: 99 100 102 103 105 106 108 109 ...
     """
 
-  pixels = swatches.pixels([
-    [:sixteen, :sixteen, :sixteen, :sixteen],
-    [:green_comb, :green_comb, :green_comb, :other_green_comb],
-    [:blue_full, :blue_full, :blue_full, :blue_comb],
-    [:opaque_alpha, :opaque_alpha, :opaque_alpha, :varied_alpha],
+  channels = samples.interleaved(:rgba, [
+    row([sixteen, sixteen, sixteen, sixteen]),
+    row([green_comb, green_comb, green_comb, other_green_comb]),
+    row([blue_full, blue_full, blue_full, blue_comb]),
+    row([opaque_alpha, opaque_alpha, opaque_alpha, varied_alpha]),
   ])
 
   with_tool(() => {
-    expect findings_in("- --size 128x4 --format rgba --gaps", input: pixels) == expected
+    expect inspect_with("- --size 128x4 --format rgba --gaps --out out", channels.pixels).findings()
+      == expected
   })
 }
-
-// Returns the report on a file, up to its last region.
-fn report_on(arguments: Str, input: Str = "") -> Text {
-  result = run_command("inspect {arguments}", input: input)
-  expect result.exit_code == 0
-  result.stdout.cut_text("\n\nIn map.png").0
-}
-
-fn in_three_colors(levels: Str) -> Text { levels.char_list().map(c => "{c}{c}{c}").join("") }
 
 test "a finding on depth is given once with --gray, and three times for the joined file without"
     with scenarios {
@@ -1044,22 +1089,12 @@ test "a finding on depth is given once with --gray, and three times for the join
         1 tile, 128 pixels; 15 levels, 15 fit
     """
 
-  levels = [
-    "EJHDGEMAEKJABKBGACKFJBGBJGAJKFCH@XxLtLHdDL@hLhld",
-    "lDHPhPHd\\hTp@D`Tghncndklhmhahfnmhnikldlhfcfakdie",
-    "LCENFKFBINDEMBHMHLDGHMHDIDNFIBLDD@TXTXhxPlTHlH`H",
-    "dLT\\PdxtX@`dpHLHijhfdaemgdbcabigmcjcjmcnebcjfbeb",
-    "AKFJEHILBENINKNALCLFNGMHBCMCALEM@xLx\\T\\Xhp`pLptl",
-    "XdxthtPpDx@\\`@`Xnkmkedgecgikeifehlanfljamabdlcbl",
-    "JFMCIDGALGIJBNIJIHMECKNAGFALDKDC\\HPltxt\\l@DPTPdT",
-    "`DXPlDpLhDXp\\t\\`aghiajlgijgbnjgbdmldkmkfafjbkein",
-  ].join("")
-
+  photo = samples.in_rgb(row([fourteen, six_bits, fourteen_higher]))
   with_tool(() => {
-    write_file("in.ppm", "P6\n# scan 14\n96 4\n255\n{in_three_colors(levels)}")
-    expect report_on("in.ppm --gray --out out") == once
+    write_file("in.ppm", concat(["P6\n# scan 14\n96 4\n255\n", photo.pixels]))
+    expect inspect_with("in.ppm --gray --out out").up_to_legend() == once
     expect run_command("join out --out again.ppm") == CommandResult {}
-    expect report_on("again.ppm --out out2") == three_times
+    expect inspect_with("again.ppm --out out2").up_to_legend() == three_times
   })
 }
 
@@ -1087,19 +1122,10 @@ test "gaps are found in piped pixels that are taken as gray" with scenarios {
         1 tile, 128 pixels; 4 levels: 67 70 73 76
     """
 
-  levels = [
-    "EJHDGEMAEKJABKBGACKFJBGBJGAJKFCHEJHDGEMAEKJABKBGACKFJBGBJGAJKFCH",
-    "GMHJMNMGAJGEMDNJGDEGMBEBDBMHKEANEJHDGEMAEKJABKBGACKFJBGBJGAJKFCH",
-    "LCENFKFBINDEMBHMHLDGHMHDIDNFIBLDLCENFKFBINDEMBHMHLDGHMHDIDNFIBLD",
-    "ABKGDHEJNDBHDBDEAGAMBDBEBHAKHKNALCENFKFBINDEMBHMHLDGHMHDIDNFIBLD",
-    "AKFJEHILBENINKNALCLFNGMHBCMCALEMAKFJEHILBENINKNALCLFNGMHBCMCALEM",
-    "HDANAGKEHENEJEJNHNGBMJNJMAGMAHKJAKFJEHILBENINKNALCLFNGMHBCMCALEM",
-    "JFMCIDGALGIJBNIJIHMECKNAGFALDKDCJFMCIDGALGIJBNIJIHMECKNAGFALDKDC",
-    "DHKJNJHKMHBDGJEBNKMKGKDKAJAKEBGDJFMCIDGALGIJBNIJIHMECKNAGFALDKDC",
-  ].join("")
-
+  photo = samples.in_rgb(row([fourteen, fourteen, combed, fourteen]))
   with_tool(() => {
-    expect report_on("- --size 128x4 --gray --gaps --out out", in_three_colors(levels)) == expected
+    expect inspect_with("- --size 128x4 --gray --gaps --out out", photo.pixels).up_to_legend()
+      == expected
   })
 }
 
@@ -1126,20 +1152,10 @@ test "flat tiles and repeated columns are found in a picture that's taken as gra
         1 tile, 128 pixels; 16 of 31 neighboring pairs identical; 28 lines in 14 whole runs
     """
 
-  levels = [
-    "xxxxxxxxxxxxxxxxxxxxxxxxxxxxxxxxEJHDGEMAEKJABKBGACKFJBGBJGAJKFCH",
-    "ghncndklhmhahfnmhnikldlhfcfakdieUUSSFFBBKKPPZZJJGGMMYYBBNNAANNLL",
-    "xxxxxxxxxxxxxxxxxxxxxxxxxxxxxxxxLCENFKFBINDEMBHMHLDGHMHDIDNFIBLD",
-    "ijhfdaemgdbcabigmcjcjmcnebcjfbebOOCCUUHHDDCCIIHHRRGGJJAAWWIIHHXX",
-    "xxxxxxxxxxxxxxxxxxxxxxxxxxxxxxxxAKFJEHILBENINKNALCLFNGMHBCMCALEM",
-    "nkmkedgecgikeifehlanfljamabdlcblGGEEWWIIPPJJTTFFOOAAFFQQLLDDVVTT",
-    "xxxxxxxxxxxxxxxxxxxxxxxxxxxxxxxxJFMCIDGALGIJBNIJIHMECKNAGFALDKDC",
-    "aghiajlgijgbnjgbdmldkmkfafjbkeinLLMMBBKKSSQQRRXXDDZZKKEECCVVYYEE",
-  ].join("")
-
+  photo = samples.in_rgb(row([blank_higher, fourteen, fourteen_higher, doubled_letters]))
   with_tool(() => {
-    write_file("in.ppm", "P6 128 4 255\n{in_three_colors(levels)}")
-    expect report_on("in.ppm --gray --out out") == expected
+    write_file("in.ppm", samples.netpbm(photo))
+    expect inspect_with("in.ppm --gray --out out").up_to_legend() == expected
   })
 }
 
@@ -1166,20 +1182,8 @@ test "a PGM file isn't said to be taken as gray" with scenarios {
         1 tile, 128 pixels; 15 levels, 15 fit
     """
 
-  levels = [
-    "@XxLtLHdDL@hLhldlDHPhPHd\\hTp@D`TEJHDGEMAEKJABKBG",
-    "ACKFJBGBJGAJKFCHghncndklhmhahfnmhnikldlhfcfakdie",
-    "D@TXTXhxPlTHlH`HdLT\\PdxtX@`dpHLHLCENFKFBINDEMBHM",
-    "HLDGHMHDIDNFIBLDijhfdaemgdbcabigmcjcjmcnebcjfbeb",
-    "@xLx\\T\\Xhp`pLptlXdxthtPpDx@\\`@`XAKFJEHILBENINKNA",
-    "LCLFNGMHBCMCALEMnkmkedgecgikeifehlanfljamabdlcbl",
-    "\\HPltxt\\l@DPTPdT`DXPlDpLhDXp\\t\\`JFMCIDGALGIJBNIJ",
-    "IHMECKNAGFALDKDCaghiajlgijgbnjgbdmldkmkfafjbkein",
-  ].join("")
-
   with_tool(() => {
-    write_file("in.pgm", "P5 96 4 255\n{levels}")
-    expect report_on("in.pgm --gray --out out") == expected
+    expect inspect_row([six_bits, fourteen, fourteen_higher], "--gray").up_to_legend() == expected
   })
 }
 
@@ -1205,8 +1209,7 @@ test "a tile that's clipped at 0 fits the rest's constant bit" with scenarios {
     """
 
   with_tool(() => {
-    write_row([:odd_from_33, :odd_from_41, :clipped_to_31])
-    expect report_on("in.pgm --out out") == expected
+    expect inspect_row([odd_from_33, odd_from_41, clipped_to_31]).up_to_legend() == expected
   })
 }
 
@@ -1232,8 +1235,7 @@ test "clipped tiles can be most of the picture" with scenarios {
     """
 
   with_tool(() => {
-    write_row([:clipped_to_31, :clipped_to_27, :odd_from_41])
-    expect report_on("in.pgm --out out") == expected
+    expect inspect_row([clipped_to_31, clipped_to_27, odd_from_41]).up_to_legend() == expected
   })
 }
 
@@ -1261,8 +1263,8 @@ test "a clipped tile with any other misfit is flagged" with scenarios {
     """
 
   with_tool(() => {
-    write_row([:odd_from_33, :clipped_to_31, :odd_from_41, :clipped_with_2])
-    expect report_on("in.pgm --out out") == expected
+    expect inspect_row([odd_from_33, clipped_to_31, odd_from_41, clipped_with_2]).up_to_legend()
+      == expected
   })
 }
 
@@ -1291,16 +1293,15 @@ test "a pattern that rests on under half of the tiles gets a caution" with scena
     """
 
   with_tool(() => {
-    write_row([
-      :eights_from_32,
-      :eights_from_40,
-      :twenty_from_60,
-      :twenty_from_70,
-      :eights_from_48,
-      :eights_from_56,
-      :five_eights,
-    ])
-    expect report_on("in.pgm --out out") == expected
+    expect inspect_row([
+      eights_from_32,
+      eights_from_40,
+      twenty_from_60,
+      twenty_from_70,
+      eights_from_48,
+      eights_from_56,
+      five_eights,
+    ]).up_to_legend() == expected
   })
 }
 
@@ -1326,8 +1327,14 @@ test "one that rests on exactly half of those that aren't flat gets none" with s
     """
 
   with_tool(() => {
-    write_row([:blank, :twenty_from_60, :eights_from_32, :eights_from_40, :twenty_from_70, :blank])
-    expect report_on("in.pgm --out out") == expected
+    expect inspect_row([
+      blank,
+      twenty_from_60,
+      eights_from_32,
+      eights_from_40,
+      twenty_from_70,
+      blank,
+    ]).up_to_legend() == expected
   })
 }
 
@@ -1353,8 +1360,8 @@ test "a tile that's let off has too little detail to tell" with scenarios {
     """
 
   with_tool(() => {
-    write_row([:six_sixteens, :five_sixteens, :six_sixteens, :six_eights])
-    expect report_on("in.pgm --out out") == expected
+    expect inspect_row([six_sixteens, five_sixteens, six_sixteens, six_eights]).up_to_legend()
+      == expected
   })
 }
 
@@ -1392,14 +1399,16 @@ test "with --gaps, the legend names gaps too, and the line on gaps gets no cauti
     """
 
   with_tool(() => {
-    write_row([
-      :twenty_from_60,
-      :uneven_from_40,
-      :twenty_from_62,
-      :uneven_from_43,
-      :doubled_from_40,
-      :uneven_from_46,
-    ])
-    expect run_command("inspect in.pgm --gaps --out out") == CommandResult { stdout: expected }
+    expect inspect_row(
+      [
+        twenty_from_60,
+        uneven_from_40,
+        twenty_from_62,
+        uneven_from_43,
+        doubled_from_40,
+        uneven_from_46,
+      ],
+      "--gaps",
+    ).text == expected
   })
 }

@@ -35,6 +35,18 @@ pub fn in_rgb(levels: Picture) -> Picture {
   draw(levels.shape.width, levels.shape.height, :rgb, (x, y, _) => sample_at(levels, x, y, 0))
 }
 
+// The picture whose channels are these gray ones.
+pub fn interleaved(format: Format, channels: [Picture]) -> Picture {
+  shape = channels[0].shape
+  draw(shape.width, shape.height, format, (x, y, channel) => sample_at(channels[channel], x, y, 0))
+}
+
+// The PGM or PPM file of a gray or RGB picture.
+pub fn netpbm(picture: Picture) -> List<u8> {
+  kind = if picture.shape.format is :gray { "P5" } else { "P6" }
+  concat(["{kind} {picture.shape.width} {picture.shape.height} 255\n", picture.pixels])
+}
+
 // What was done to a part of a picture, which starts as noise.
 pub table History | letter: u8 {
   untouched       | '.'
