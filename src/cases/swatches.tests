@@ -1,6 +1,6 @@
 // The tiles that the cases are drawn from. A swatch is a gray picture of one tile.
-import ./picture { Picture }
-import ./samples
+import ../picture { Picture }
+import ../samples
 
 // Lays swatches of one height side by side.
 pub fn row(swatches: List<Picture>) -> Picture {
@@ -220,7 +220,7 @@ pub const odd_from_41 = written([
 
 // 0, and the odd levels up to 31.
 pub const clipped_to_31 = written(
-  rows: [
+  [
     "QCUQC_E[@]E@I@IM@ICWQM]QGAK@G@I[",
     "I@K@S@SQIYAMAKMOEO@M[SI@SGE_EGC@",
     "Y_YGAQES@UCOMSU[AWOKU@WKC_K]@WAO",
@@ -231,7 +231,7 @@ pub const clipped_to_31 = written(
 
 // 0, and the odd levels up to 27.
 pub const clipped_to_27 = written(
-  rows: [
+  [
     "ES@S@GW@[@S@YCO@MQW@KE@QWOAUWAIA",
     "U[Q@M@IU@Q@M@MSWGMYEYSYUKUIQY[GC",
     "GISUKA@O[@K@A@C@Q@C@W@K@Y@[OC@IY",
@@ -242,7 +242,7 @@ pub const clipped_to_27 = written(
 
 // 0, the odd levels up to 31, and 2.
 pub const clipped_with_2 = written(
-  rows: [
+  [
     "SEK[Q[B[]QWGACEUIWSOS[ACW@O@KU[Y",
     "UGIOGMA@Y]@CG@OSO@YSIS@KMWYO@_CU",
     "]E]G@C@M@KAU]E@K@W_O@_KY@M_GSAYE",
