@@ -161,6 +161,13 @@ test "planes that were damaged or swapped make no picture" with scenarios {
   })
 }
 
+test "a manifest that's cut short is damaged" with scenarios {
+  with_tool(() => {
+    write_file("old/manifest.json", `{"shape":`)
+    expect run_command("join old --out back") == refusal(1, "manifest.json is damaged")
+  })
+}
+
 // Changes to a manifest that leave it valid JSON. The picture is 9 by 2, and gray.
 type Tampering =
   | width(Side)
@@ -208,6 +215,14 @@ test "no file is overwritten" with scenarios {
     expect run_command("join out -o in.raw").exit_code == 2
     expect run_command("join out -o back/").exit_code == 2 and read_file("back") is none
     expect read_file("in.raw") == "abcdef"
+  })
+}
+
+test "a second run is refused, and so is joining over the picture itself" with scenarios {
+  with_tool(() => {
+    expect run_command("inspect in.ppm -o out").exit_code == 0
+    expect run_command("inspect in.ppm -o out") == refusal(2, "\"out\": the folder isn't empty")
+    expect run_command("join out -o in.ppm") == refusal(2, "\"in.ppm\": it already exists")
   })
 }
 

@@ -64,6 +64,16 @@ test "--gray refuses a picture with any color, and leaves the folder free" with 
   })
 }
 
+test "--gray refuses a picture whose only color is in its last sample" with scenarios {
+  with_tool(() => {
+    write_file("in.ppm", "P6 2 2 255\nAAABBBCCCDDE")
+    expect run_command("inspect in.ppm --gray --out out") == refusal(
+      1,
+      "the pixel at x 1, y 1 has color, which gray planes would lose. Leave out --gray",
+    )
+  })
+}
+
 test "--gray with rgba is a wrong command, and nothing is written" with scenarios {
   size = each(" --size 2x2", "")
   with_tool(() => {

@@ -387,3 +387,39 @@ pub const doubled_letters = written([
   "GGEEWWIIPPJJTTFFOOAAFFQQLLDDVVTT",
   "LLMMBBKKSSQQRRXXDDZZKKEECCVVYYEE",
 ])
+
+// A to P, with no gap. This and the next two have 8 rows.
+pub const tall_sixteen = written([
+  "IOPFBKJFJPHPGKEDGBGDGOPAGDEDACGH",
+  "MBMLDNFNKNKHMHCPMDIFIPHCEBCFMKHA",
+  "KEIKPDICLDLBHKDKCMLIOMNINKJIKAKM",
+  "FLAGAFJFHLNGJGBHNOAJPIJOHPECFDEJ",
+  "ECFJBIFMNEBHLEGPGMONBNDLEBMHEPHI",
+  "JMCLDJOAOKOCBNOAKPEPIPKHADBCBJIL",
+  "CLMGCHLHNONLCGFBGEODMBIEFNFAFAGO",
+  "JOJEJEAMIBJPLPDAFGCMCLAILONOADKN",
+])
+
+// The levels of `six_bits`, with the columns doubled.
+pub const tall_six_bits_doubled = written([
+  "HHppxxppTThhLLxxddxx``hhHHLLHHPP",
+  "DDhhttPPtt``@@LLxx``llPPhhPP``\\\\",
+  "HHPPHHhh``XXTTppddllXXddXXddLLhh",
+  "TTdd``xxPP``@@PPHHLLlltt@@xxttxx",
+  "HHDDHHllHHttTT@@llxxXXdd\\\\llDDtt",
+  "DD@@DDLLttLLPPhhDDhhdd\\\\TTDDhh\\\\",
+  "LLDD@@\\\\hhxxLLllxxDD``DDHHPPttPP",
+  "pp``pptt@@XXddTTllddhhTTppXX\\\\ll",
+])
+
+// The levels of `combed`, with the columns doubled.
+pub const tall_combed_doubled = written([
+  "JJNNKKMMHHEEHHMMKKBBKKBBDDBBGGDD",
+  "AAEEDDNNMMJJMMDDHHGGBBMMHHDDAANN",
+  "MMHHBBGGAAGGKKNNAANNAAKKDDAAGGEE",
+  "KKJJDDHHDDJJBBJJNNGGKKJJKKNNKKAA",
+  "GGKKNNJJMMKKMMHHJJKKEEKKEEJJHHBB",
+  "HHNNMMBBJJMMKKMMKKGGKKNNMMNNGGNN",
+  "MMGGBBEEBBGGMMGGNNKKGGJJGGAAMMGG",
+  "GGKKEEBBEEBBJJBBEENNJJNNAAGGEEHH",
+])
