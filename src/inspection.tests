@@ -41,7 +41,7 @@ test "the report is the whole picture's, however the cores take turns with its b
 test "with gaps, the report and the map are the whole picture's too" {
   set_time_limit(120s)
   picture = samples.collage("-^|--|w-|--")
-  surveyed = samples.survey_with_gaps(picture)
+  surveyed = samples.survey_of(picture, finds_gaps: true)
   found = regions.find(surveyed)
   findings = report.word_findings(surveyed, found)
   map = region_map.draw(picture, 0, surveyed, region_map.labels(surveyed, found))

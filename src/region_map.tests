@@ -32,7 +32,7 @@ test "a tile that's let off in one color is dotted" {
 
 test "gaps are tinted as depth is" {
   picture = samples.collage("-^---w--2-")
-  canvas = draw(picture, 0, samples.survey_with_gaps(picture), [])
+  canvas = draw(picture, 0, samples.survey_of(picture, finds_gaps: true), [])
   inks = List.filled_by(10, i => Ink.all[Int(canvas.row(24)[32 * i + 24]) / shades])
   expect inks == [:gray, :orange, :gray, :gray, :gray, :pink, :gray, :gray, :blue, :gray]
   expect canvas.row(0)[32..64].all(pixel => pixel == Ink.orange.lightest())

@@ -1,7 +1,7 @@
 import ./picture { Format }
 import ./plain_gaps
 import ./repeats { Scale }
-import ./samples { History, listed, survey_of, survey_with_gaps }
+import ./samples { History, listed, survey_of }
 
 fn regions_in(plan: Str) -> List<Region> { find(survey_of(samples.collage(plan))) }
 
@@ -94,7 +94,8 @@ test "a region's findings count each of its differing tiles once" (histories: [H
 }
 
 test "tiles with gaps join a region like any others, and only they are in its counts of gaps" {
-  [region] = find(survey_with_gaps(samples.collage("--z^-|----^"))) else panic("there's one region")
+  [region] = find(survey_of(samples.collage("--z^-|----^"), finds_gaps: true))
+    else panic("there's one region")
   expect region.members == [2, 3, 9] and region.findings.map(finding => finding.tiles) == [1]
 
   thirds = Levels.where_true(level => 100 < level < 140 and level % 3 == 0)
@@ -105,7 +106,7 @@ test "tiles with gaps join a region like any others, and only they are in its co
 test "each region has counts, and those for gaps are the slow model's" (format: Format, seed: u64) {
   picture = samples.patchwork(format, seed)
   plain = plain_gaps.judge(picture, survey_of(picture))
-  for region in find(survey_with_gaps(picture)) {
+  for region in find(survey_of(picture, finds_gaps: true)) {
     var expected = List<(Size, Str, Size, Size, List<u8>)>()
     for color, rest in plain {
       skipping = region.members.filter(i => rest.skips_used(i))

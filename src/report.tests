@@ -1,14 +1,17 @@
 import ./picture { Picture }
-import ./samples { History, survey_of }
+import ./samples { History, collage, survey_of }
 
-fn report_on(plan: Str, format: Format = :gray) -> Text {
-  found = survey_of(samples.collage(plan, format))
-  write(found.grid.shape, "ab12", word_findings(found, regions.find(found)))
+fn whole_report(picture: Picture, finds_gaps: Bool = false) -> Text {
+  write(picture.shape, "ab12", body_of(picture, finds_gaps))
 }
 
-fn findings_on(picture: Picture) -> Text {
-  found = survey_of(picture)
-  word_findings(found, regions.find(found)).text
+fn findings_on(picture: Picture, finds_gaps: Bool = false) -> Text {
+  body_of(picture, finds_gaps).text
+}
+
+fn body_of(picture: Picture, finds_gaps: Bool) -> Findings {
+  surveyed = survey_of(picture, finds_gaps)
+  word_findings(surveyed, regions.find(surveyed))
 }
 
 test "a whole report" {
@@ -51,11 +54,11 @@ test "a whole report" {
 
     """
 
-  expect report_on("2... /|...xcz") == expected
+  expect whole_report(collage("2... /|...xcz")) == expected
 }
 
 test "a sign that covers the whole picture is reported, though nothing differs" {
-  text = report_on("33", :rgb)
+  text = whole_report(collage("33", :rgb))
   expect text.contains(
     "rows: repeated regularly, as if enlarged about 3.0 times\n    2 of 2 informative"
   )
@@ -64,7 +67,7 @@ test "a sign that covers the whole picture is reported, though nothing differs" 
 
 test "a region is counted against a stretch that the rest has" {
   // Of the multiples of 16, only 0 and 16 have low bits that copy their high ones.
-  expect report_on("ccz")
+  expect whole_report(collage("ccz"))
     .contains("16 levels, 16 fit; the rest of the picture's pattern can't make 14 of them")
 }
 
@@ -104,20 +107,15 @@ test depth_heading {
 }
 
 test "a flat picture shows nothing" {
-  expect report_on(" /", :rgb).count("no tile is informative") == 5
+  expect whole_report(collage(" /", :rgb)).count("no tile is informative") == 5
 }
 
 const verdicts: List<Text> = ["genuine", "fake", "authentic", "forge", "tamper", "original", "real"]
 
 test "no report gives a verdict" (histories: [History; 4]) {
-  text = report_on(samples.plan_of(histories))
+  text = whole_report(collage(samples.plan_of(histories)))
   expect not verdicts.any(word => text.lower_ascii().contains(word))
   expect text.ends_with(caveat)
-}
-
-fn findings_with_gaps(picture: Picture) -> Text {
-  found = samples.survey_with_gaps(picture)
-  word_findings(found, regions.find(found)).text
 }
 
 test "each color has a line on gaps, even if its counts are all 0" {
@@ -131,7 +129,7 @@ test "each color has a line on gaps, even if its counts are all 0" {
 
     """
 
-  expect findings_with_gaps(samples.collage(" /", each(:rgb, :rgba))).ends_with(expected)
+  expect findings_on(collage(" /", each(:rgb, :rgba)), finds_gaps: true).ends_with(expected)
 }
 
 test "a region's findings on gaps follow its others" {
@@ -144,7 +142,7 @@ test "a region's findings on gaps follow its others" {
 
     """
 
-  expect findings_with_gaps(samples.collage("------^w")).ends_with(expected)
+  expect findings_on(collage("------^w"), finds_gaps: true).ends_with(expected)
 }
 
 test "eight levels are listed at most" {
@@ -155,7 +153,7 @@ test "eight levels are listed at most" {
 }
 
 test "no report on gaps gives a verdict" (format: Format, seed: u64) {
-  text = findings_with_gaps(samples.patchwork(format, seed))
+  text = findings_on(samples.patchwork(format, seed), finds_gaps: true)
   expect not verdicts.any(word => text.lower_ascii().contains(word))
 }
 
@@ -165,7 +163,7 @@ test "the legend names each reason that a tile is orange for, and gaps only if t
   finds_gaps: Bool,
 ) {
   picture = samples.patchwork(format, seed)
-  surveyed = if finds_gaps { samples.survey_with_gaps(picture) } else { survey_of(picture) }
+  surveyed = survey_of(picture, finds_gaps)
   text = write(picture.shape, "ab12", word_findings(surveyed, regions.find(surveyed)))
   (_, some(legend)) = text.cut_text("orange\nif they differ in ") else panic("there's a legend")
   reasons = legend.cut(',').0
@@ -195,8 +193,8 @@ test "just the patterns that rest on under half of the tiles that aren't flat ge
   format: Format,
   finds_gaps: Bool,
 ) {
-  picture = samples.collage(samples.plan_of(histories), format)
-  text = if finds_gaps { findings_with_gaps(picture) } else { findings_on(picture) }
+  picture = collage(samples.plan_of(histories), format)
+  text = findings_on(picture, finds_gaps)
   not_flat = histories.count(each => each is not :blank | :gradient)
   expect text
     == with_cautions(text.lines().filter(line => not line.contains("caution")), not_flat).join("\n")

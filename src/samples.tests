@@ -161,11 +161,9 @@ pub fn some_of(levels: [u8], edit rng: random.Rng) -> List<u8> {
   picked
 }
 
-pub fn survey_of(picture: Picture) -> Survey { survey.of(picture.shape, tiles.measure(picture)) }
-
-pub fn survey_with_gaps(picture: Picture) -> Survey {
-  var surveyed = survey_of(picture)
-  surveyed.compare_gaps(gaps.measure(picture))
+pub fn survey_of(picture: Picture, finds_gaps: Bool = false) -> Survey {
+  var surveyed = survey.of(picture.shape, tiles.measure(picture))
+  if finds_gaps { surveyed.compare_gaps(gaps.measure(picture)) }
   surveyed
 }
 

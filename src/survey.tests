@@ -2,7 +2,7 @@ import random
 import ./picture { Format }
 import ./plain_gaps
 import ./regions
-import ./samples { Depth, History, Way, listed, survey_of, survey_with_gaps }
+import ./samples { Depth, History, Way, listed, survey_of }
 
 table letter(standing: Standing) -> Str {
   :flat                 => " "
@@ -15,8 +15,9 @@ table letter(standing: Standing) -> Str {
   :odd_gaps_and_repeats => "W"
 }
 
-fn standings(plan: Str, format: Format = :gray) -> Text {
-  survey_of(samples.collage(plan, format)).standings.map(standing => letter(standing)).join("")
+fn standings(plan: Str, format: Format = :gray, finds_gaps: Bool = false) -> Text {
+  surveyed = survey_of(samples.collage(plan, format), finds_gaps)
+  surveyed.standings.map(standing => letter(standing)).join("")
 }
 
 test "each sign stands out from an untouched picture" {
@@ -275,23 +276,22 @@ test "a picture that was enlarged as a whole has no part that differs in repeats
   expect not survey_of(picture).standings.any(each => each is :odd_repeats | :odd_both)
 }
 
-fn standings_with_gaps(plan: Str, format: Format = :gray) -> Text {
-  surveyed = survey_with_gaps(samples.collage(plan, format))
-  surveyed.standings.map(standing => letter(standing)).join("")
-}
-
 test "a raised contrast only stands out if gaps are looked for" {
   plan = "-------^wzb2 x"
   expect standings(plan, each(Format.all)) == "........RDBR ?"
-  expect standings_with_gaps(plan, each(Format.all)) == ".......GWDBR ?"
+  expect standings(plan, each(Format.all), finds_gaps: true) == ".......GWDBR ?"
 }
 
-test standings_with_gaps {
-  "^^^-"  => "...G"  // It's the untouched part that differs from the rest.
-  "--^"   => "..."   // Two votes against one settle nothing.
-  "^^^^"  => "...."
-  "^^^w"  => "...R"
-  "--^//" => "...  "
+test "the tiles vote on which levels are gaps" {
+  (plan, expected) = each(
+    ("^^^-", "...G"),  // It's the untouched part that differs from the rest.
+    ("--^", "..."),    // Two votes against one settle nothing.
+    ("^^^^", "...."),
+    ("^^^w", "...R"),
+    ("--^//", "...  "),
+  )
+
+  expect standings(plan, finds_gaps: true) == expected
 }
 
 test "a flat tile has no vote on levels, and isn't flagged for its gaps" {
@@ -301,7 +301,7 @@ test "a flat tile has no vote on levels, and isn't flagged for its gaps" {
   })
 
   expect gaps.measure(picture)[3][0].skipped.count() >= 4
-  surveyed = survey_with_gaps(picture)
+  surveyed = survey_of(picture, finds_gaps: true)
   expect surveyed.standings == [:usual, :usual, :usual, :flat]
   expect surveyed.gap_votes.map(vote => (vote.used.count(), vote.skipped.count())) == [(40, 0)]
 }
@@ -316,7 +316,7 @@ test "a flag for depth explains a tile's gaps in that color, and in no other" {
     }
   })
 
-  surveyed = survey_with_gaps(picture)
+  surveyed = survey_of(picture, finds_gaps: true)
   expect surveyed.standings == [:usual, :usual, :usual, :odd_depth]
   expect surveyed.gap_votes.map(vote => vote.differs(3)) == [false, true, false]
 }
@@ -328,17 +328,17 @@ test "a tile with too little detail to tell about its depth can be flagged for g
   })
 
   expect survey_of(picture).standings[3] == :unclear
-  expect survey_with_gaps(picture).standings[3] == :odd_gaps
+  expect survey_of(picture, finds_gaps: true).standings[3] == :odd_gaps
 }
 
 test "a picture that's the same all over has no gaps that differ" {
   plan = "{Char(each(History.all).letter)}".repeat(5)
-  expect standings_with_gaps(plan) == standings(plan)
+  expect standings(plan, finds_gaps: true) == standings(plan)
 }
 
 test "the rest and the flags for gaps are the slow model's" (format: Format, seed: u64) {
   picture = samples.patchwork(format, seed)
-  (without, surveyed) = (survey_of(picture), survey_with_gaps(picture))
+  (without, surveyed) = (survey_of(picture), survey_of(picture, finds_gaps: true))
   plain = plain_gaps.judge(picture, without)
   expect surveyed.gap_votes.map(
     vote => (listed(vote.used), listed(vote.skipped), listed(vote.unsettled))
