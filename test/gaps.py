@@ -1,18 +1,11 @@
 #!/usr/bin/env python3
 """Runs the built program with --gaps on 24-megapixel pictures whose contrast was raised, in a
 part or as a whole."""
-import filecmp
 import glob
-import os
 import random
 import re
-import subprocess
 
-WIDTH, HEIGHT = 6001, 4001
-
-# Noise becomes the 32 levels from 100 on, or 22 of those after a contrast of 1.5.
-DIM = bytes(100 + byte % 32 for byte in range(256))
-RAISED = bytes(100 + byte % 22 * 3 // 2 for byte in range(256))
+from common import DIM, HEIGHT, RAISED, WIDTH, are_same, run
 
 
 def write_picture(rest, part):
@@ -28,10 +21,6 @@ def write_picture(rest, part):
             file.write(row)
 
 
-def run(*arguments):
-    return subprocess.check_output([os.environ["PROGRAM"], *arguments], text=True)
-
-
 def check_region(report, heading):
     expected = "Region 1: 48 tiles within x 640 to 895, y 3200 to 3391\n"
     for color in ["red", "green", "blue"]:
@@ -41,17 +30,17 @@ def check_region(report, heading):
 
 
 write_picture(DIM, RAISED)
-assert "No region was found" in run("inspect", "in.ppm", "--out", "plain")
+assert "No region was found" in run("inspect", "in.ppm", "--out", "without")
 report = run("inspect", "in.ppm", "--gaps", "--out", "raised")
 assert report.count("gaps: levels used 32, skipped 0, unsettled 0") == 3, report
 check_region(report, "skips levels that the rest uses")
 
-names = glob.glob("*/*.png", root_dir="plain") + ["manifest.json"]
+names = glob.glob("*/*.png", root_dir="without") + ["manifest.json"]
 assert len(names) == 24 + 4 + 1
 for name in names:
-    assert filecmp.cmp(f"plain/{name}", f"raised/{name}", shallow=False), name
+    assert are_same(f"without/{name}", f"raised/{name}"), name
 run("join", "raised", "--out", "back.ppm")
-assert filecmp.cmp("in.ppm", "back.ppm", shallow=False)
+assert are_same("in.ppm", "back.ppm")
 
 write_picture(RAISED, DIM)
 check_region(run("inspect", "in.ppm", "--gaps", "--out", "dim"), "uses levels that the rest skips")

@@ -1,17 +1,13 @@
 #!/usr/bin/env python3
 """Runs the built program with --gray on a 24-megapixel black-and-white photo, and compares all that
 it writes with what the photo's PGM copy gets."""
-import filecmp
 import glob
 import hashlib
 import os
 import random
-import subprocess
 
-WIDTH, HEIGHT = 6001, 4001
+from common import DIM, HEIGHT, RAISED, SIZE, WIDTH, are_same, attempt, run, write
 
-DIM = bytes(100 + byte % 32 for byte in range(256))
-RAISED = bytes(100 + byte % 22 * 3 // 2 for byte in range(256))
 SIX_BITS = bytes(byte & 0xFC for byte in range(256))
 
 
@@ -28,19 +24,8 @@ def make_levels():
         yield row
 
 
-def run(*arguments, piped=None):
-    return subprocess.run([os.environ["PROGRAM"], *arguments], input=piped, capture_output=True)
-
-
 def report(*arguments, piped=None):
-    result = run("inspect", *arguments, piped=piped)
-    assert result.returncode == 0, result.stderr
-    return result.stdout.decode().split("\n")
-
-
-def write(path, contents):
-    with open(path, "wb") as file:
-        file.write(contents)
+    return run("inspect", *arguments, piped=piped).split("\n")
 
 
 def pictures(folder):
@@ -57,27 +42,27 @@ write("in.ppm", ppm)
 
 for out, gaps, regions, contents, source, piped in [
     ("file", [], 1, ppm, ["in.ppm"], None),
-    ("pipe", ["--gaps"], 2, pixels, ["-", "--size", f"{WIDTH}x{HEIGHT}"], pixels),
+    ("pipe", ["--gaps"], 2, pixels, ["-", "--size", SIZE], pixels),
 ]:
     expected = report("copy.pgm", *gaps, "--out", f"{out}-copy")
     assert sum(line.startswith("Region") for line in expected) == regions, expected
     assert report(*source, "--gray", *gaps, "--out", out, piped=piped) == [
-        f"Picture: {WIDTH}x{HEIGHT} rgb, taken as gray",
+        f"Picture: {SIZE} rgb, taken as gray",
         f"SHA-256: {hashlib.sha256(contents).hexdigest()}",
         *expected[2:],
     ]
 
     assert pictures(out) == pictures(f"{out}-copy") and len(pictures(out)) == 8 + 4 + 1
     for name in pictures(out):
-        assert filecmp.cmp(f"{out}/{name}", f"{out}-copy/{name}", shallow=False), name
+        assert are_same(f"{out}/{name}", f"{out}-copy/{name}"), name
 
-    assert run("join", out, "--out", f"{out}.back").returncode == 0
+    run("join", out, "--out", f"{out}.back")
     with open(f"{out}.back", "rb") as file:
         assert file.read() == contents
 
 # The last pixel's blue is one level off.
 write("in.ppm", ppm[:-1] + bytes([ppm[-1] ^ 1]))
-result = run("inspect", "in.ppm", "--gray", "--out", "tinted")
+result = attempt("inspect", "in.ppm", "--gray", "--out", "tinted")
 assert (result.returncode, result.stdout) == (1, b""), result
 assert b"the pixel at x 6000, y 4000 has color" in result.stderr, result
 assert not os.path.exists("tinted")
