@@ -33,8 +33,7 @@ pub fn run(
     layer_checksums = inspect_bands(original, bands, pictures)
     usage = if finds_gaps { some(measure_usage(original, bands)) } else { none }
     (surveyed, found, labels) = hashing.run(original, () => {
-      var surveyed = survey.of(original.taken_shape(), Measured.take_all())
-      if usage is some(measured) { surveyed.compare_gaps(measured) }
+      surveyed = survey.of(original.taken_shape(), Measured.take_all(), usage)
       found = regions.find(surveyed)
       labels = region_map.labels(surveyed, found)
       (surveyed, found, labels)

@@ -28,11 +28,10 @@ pub fn legend(survey: Survey) -> Text {
     """
 }
 
-table ink(standing: Standing) -> Ink {
-  :flat or :unclear or :usual        => :gray
-  :odd_depth or :odd_gaps            => :orange
-  :odd_repeats                       => :blue
-  :odd_both or :odd_gaps_and_repeats => :pink
+// Gaps are tinted as depth is.
+fn ink(standing: Standing) -> Ink {
+  :odd(ways) = standing else return :gray
+  if not ways.in_repeats { :orange } else if ways.in_depth or ways.in_gaps { :pink } else { :blue }
 }
 
 fn Ink.darkest(self) -> u8 { u8(Int(self) * shades) }
@@ -103,7 +102,10 @@ fn draw_row(picture: Picture, standings: [Standing], y: Size, edit row: [u8]) {
           if x % 8 / 2 == 2 { pixel = black }
         }
       }
-      flagged => for edit pixel in part { pixel += ink(flagged).darkest() }
+      flagged => {
+        tint = ink(flagged).darkest()
+        for edit pixel in part { pixel += tint }
+      }
     }
   }
 }

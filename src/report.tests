@@ -167,8 +167,12 @@ test "the legend names each reason that a tile is orange for, and gaps only if t
   text = write(picture.shape, "ab12", word_findings(surveyed, regions.find(surveyed)))
   (_, some(legend)) = text.cut_text("orange\nif they differ in ") else panic("there's a legend")
   reasons = legend.cut(',').0
-  if surveyed.standings.has(:odd_depth) { expect reasons.contains("depth") }
-  if surveyed.standings.has(:odd_gaps) { expect reasons.contains("gaps") }
+  for standing in surveyed.standings {
+    :odd(ways) = standing else continue
+    if ways.in_depth { expect reasons.contains("depth") }
+    if ways.in_gaps { expect reasons.contains("gaps") }
+  }
+
   expect reasons.contains("gaps") == finds_gaps
 }
 

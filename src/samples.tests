@@ -162,9 +162,8 @@ pub fn some_of(levels: [u8], edit rng: random.Rng) -> List<u8> {
 }
 
 pub fn survey_of(picture: Picture, finds_gaps: Bool = false) -> Survey {
-  var surveyed = survey.of(picture.shape, tiles.measure(picture))
-  if finds_gaps { surveyed.compare_gaps(gaps.measure(picture)) }
-  surveyed
+  usage = if finds_gaps { some(gaps.measure(picture)) } else { none }
+  survey.of(picture.shape, tiles.measure(picture), usage)
 }
 
 // Draws a row of tiles, of which the last is cut. In each color, most tiles keep to one set of

@@ -18,24 +18,19 @@ pub data Comparison {
   usual_level_count: Size,  // How many it has in the tiles that show `usual`, if that's a stretch.
 }
 
+// The ways in which a flagged tile differs from the rest.
+pub data Differences { in_depth: Bool = false, in_repeats: Bool = false, in_gaps: Bool = false }
+  where in_depth or in_repeats or in_gaps
+
 // A tile that's `unclear` isn't flat and doesn't differ, but has too little detail to tell about
 // its depth or about its repeats, or was let off in a color. So it can't be called like the rest.
-// One that differs in depth is `odd_depth` or `odd_both`, whatever its gaps.
-pub type Standing =
-  | flat
-  | unclear
-  | usual
-  | odd_depth
-  | odd_repeats
-  | odd_both
-  | odd_gaps
-  | odd_gaps_and_repeats
+pub type Standing = flat | unclear | usual | odd(Differences)
 
 pub type Survey {
   pub readonly grid: Grid,
   pub readonly tiles: List<Tile>,
   pub readonly comparisons: List<Comparison>,
-  pub readonly gap_votes: List<Vote> = [],  // One for each color, if gaps were looked for.
+  pub readonly gap_votes: List<Vote>,  // One for each color, if gaps were looked for.
   pub readonly standings: List<Standing>,
 }
   claim @standings.size == @tiles.size
@@ -59,14 +54,15 @@ pub type Survey {
         or any vote in @gap_votes { vote.finds_odd(i) })
   }
   claim every i, standing in @standings {
-    (standing is :odd_depth | :odd_both)
+    standing.differs_in_depth()
       == any each in @comparisons { each.aspect.is_depth() and each.finds_odd(i) }
   }
   claim every i, standing in @standings {
     standing.is_flagged() or (standing is :usual) == is_like_rest(@comparisons, i)
   }
 
-pub fn Standing.is_flagged(self) -> Bool { self is not :flat | :unclear | :usual }
+pub fn Standing.is_flagged(self) -> Bool { self is :odd(_) }
+pub fn Standing.differs_in_depth(self) -> Bool { self is :odd(ways) and ways.in_depth }
 
 // It has what each of these tiles shows, what most of them do, and the levels that they have.
 pub spec fn Comparison.is_of(self, measured: [Tile]) -> Bool {
@@ -142,59 +138,55 @@ fn Comparison.lets_off(self, pattern: Pattern) -> Bool {
   stretch.misfits(@all_levels) == 0
 }
 
-// `measured` has every tile of a picture with this shape.
-pub fn of(shape: Shape, take measured: List<Tile>) -> Survey {
+// `measured` has every tile of a picture with this shape. Gaps are looked for if there's a `usage`,
+// which then has every tile's.
+pub fn of(shape: Shape, take measured: List<Tile>, usage: [TileUsage]? = none) -> Survey {
+  require if usage is some(all) { all.size == measured.size }
   claim result.grid.shape == shape and result.tiles == old measured
-  claim result.gap_votes.size == 0
-
-  comparisons = parallel.map(signs.aspects(shape.format), aspect => compare(measured, aspect))
-  standings = List.filled_by(measured.size, i => standing(measured[i], i, comparisons))
-  Survey { grid: Grid { shape }, tiles: measured, comparisons, standings }
-}
-
-// Also flags the tiles whose gaps differ. `measured` has every tile's usage.
-pub fn Survey.compare_gaps(edit self, measured: [TileUsage]) {
-  require measured.size == @tiles.size, @gap_votes.is_empty()
-  claim @grid == old @grid and @tiles == old @tiles and identical(@comparisons, old @comparisons)
-  claim @gap_votes.size == @grid.shape.format.colors
+  claim identical(result.comparisons, compare_all(shape, old measured))
+  claim result.gap_votes.size == if usage is none { 0 } else { shape.format.colors }
 
   // Every tile votes as it was measured, unless it's flat or flagged for that color's depth.
-  claim every color, vote in @gap_votes {
-    every i, tile in @tiles {
-      is_left_out = tile.is_flat() or @comparisons[color].finds_odd(i)
-      vote.usages[i] == if is_left_out { Usage {} } else { measured[i][color] }
+  claim if usage is some(all) {
+    every color, vote in result.gap_votes {
+      every i, tile in result.tiles {
+        is_left_out = tile.is_flat() or result.comparisons[color].finds_odd(i)
+        vote.usages[i] == if is_left_out { Usage {} } else { all[i][color] }
+      }
     }
   }
 
-  // Rule 10 of NOTES.md. No flag is taken away, and a tile that isn't flagged stays as it was.
-  claim every i, earlier in old @standings {
-    @standings[i].is_flagged() or @standings[i] == earlier and not earlier.is_flagged()
+  comparisons = compare_all(shape, measured)
+  gap_votes = if usage is some(all) {
+    parallel.filled_by(shape.format.colors, color => {
+      vote_on_gaps(measured, all, color, comparisons[color])
+    })
+  } else {
+    List<Vote>()
   }
 
-  votes = parallel.filled_by(@grid.shape.format.colors, color => {
-    vote_on_gaps(@tiles, measured, color, @comparisons[color])
-  })
+  standings = List.filled_by(measured.size, i => standing(measured[i], i, comparisons, gap_votes))
+  Survey { grid: Grid { shape }, tiles: measured, comparisons, gap_votes, standings }
+}
 
-  @standings = List.filled_by(@standings.size, i => {
-    if votes.any(vote => vote.differs(i)) { with_odd_gaps(@standings[i]) } else { @standings[i] }
-  })
+fn compare_all(shape: Shape, measured: [Tile]) -> List<Comparison> {
+  claim result.size == shape.format.colors + 2
+  claim every k, each in result {
+    each.aspect.position(shape.format) == k and each.is_of(measured)
+  }
 
-  @gap_votes = votes
+  parallel.map(signs.aspects(shape.format), aspect => compare(measured, aspect))
 }
 
 // A depth that gets a tile flagged already explains its gaps in that color.
 fn vote_on_gaps(all: [Tile], measured: [TileUsage], color: Size, in_depth: Comparison) -> Vote {
+  claim every i, tile in all {
+    if tile.is_flat() { not result.finds_odd(i) }
+  }
+
   gap_vote.among(List.filled_by(all.size, i => {
     if all[i].is_flat() or in_depth.differs(i) { Usage {} } else { measured[i][color] }
   }))
-}
-
-table with_odd_gaps(earlier: Standing) -> Standing {
-  :flat                                 => :flat
-  :unclear or :usual or :odd_gaps       => :odd_gaps
-  :odd_repeats or :odd_gaps_and_repeats => :odd_gaps_and_repeats
-  :odd_depth                            => :odd_depth
-  :odd_both                             => :odd_both
 }
 
 // Rule 2 of NOTES.md. A tile is marked as flat exactly when its pixels are. It's then not flagged,
@@ -236,7 +228,7 @@ pub proof fn one_stretch_is_no_patch(
     index < survey.tiles.size
   require stretches.size == picture.shape.format.colors
   require every color, stretch in stretches { is_made_by(picture, color, stretch) }
-  claim if survey.standings[index] is :odd_depth | :odd_both {
+  claim if survey.standings[index].differs_in_depth() {
     any color, stretch in stretches {
       fits_smaller_depth(picture, survey.grid.area(index), color, stretch)
         or survey.comparisons[color].rules_out(stretch)
@@ -269,7 +261,7 @@ pub proof fn misfit_is_flagged(survey: Survey, color: Size, rest: Stretch, index
   require depth.has_full_depth(levels) or any own: Stretch { depth.shows(levels, own) }
   require not rest.fits(levels)
 
-  claim survey.standings[index] is :odd_depth | :odd_both or any own: Stretch {
+  claim survey.standings[index].differs_in_depth() or any own: Stretch {
     depth.shows(levels, own)
       and (every tile in survey.tiles { tile.is_flat() or own.fits(tile.levels[color]) })
       and (rest.low_bits() - own.low_bits()) * (levels_showing(survey.tiles, color, rest) - 1) < 12
@@ -285,6 +277,23 @@ pub proof fn misfit_is_flagged(survey: Survey, color: Size, rest: Stretch, index
         depth.shows(levels, own)
           and every tile in survey.tiles { tile.is_flat() or own.fits(tile.levels[color]) }
       }
+    }
+  }
+}
+
+// Rule 10 of NOTES.md. Looking for gaps changes nothing that's found about depth or repeats, and
+// takes no flag away. A tile that it doesn't flag is counted as it was.
+pub proof fn gaps_only_add_flags(shape: Shape, measured: List<Tile>, usage: [TileUsage]) {
+  require usage.size == measured.size
+  claim if of(shape, measured) returns without {
+    if of(shape, measured, usage) returns with_gaps {
+      with_gaps.grid == without.grid
+        and with_gaps.tiles == without.tiles
+        and identical(with_gaps.comparisons, without.comparisons)
+        and every i, earlier in without.standings {
+          with_gaps.standings[i].is_flagged()
+            or with_gaps.standings[i] == earlier and not earlier.is_flagged()
+        }
     }
   }
 }
@@ -400,11 +409,13 @@ fn all_levels(measured: [Tile], aspect: Aspect) -> Levels {
   levels
 }
 
-fn standing(tile: Tile, index: Size, comparisons: [Comparison]) -> Standing {
+fn standing(tile: Tile, index: Size, comparisons: [Comparison], gap_votes: [Vote]) -> Standing {
   claim (result is :flat) == tile.is_flat()
   claim if not tile.is_flat() {
-    result.is_flagged() == (any each in comparisons { each.finds_odd(index) })
-      and (result is :odd_depth | :odd_both)
+    result.is_flagged()
+        == ((any each in comparisons { each.finds_odd(index) })
+          or any vote in gap_votes { vote.finds_odd(index) })
+      and result.differs_in_depth()
         == any each in comparisons { each.aspect.is_depth() and each.finds_odd(index) }
   }
 
@@ -416,9 +427,10 @@ fn standing(tile: Tile, index: Size, comparisons: [Comparison]) -> Standing {
 
   in_depth = comparisons.any(each => each.aspect.is_depth() and each.differs(index))
   in_repeats = comparisons.any(each => not each.aspect.is_depth() and each.differs(index))
-  if in_depth and in_repeats { return :odd_both }
-  if in_depth { return :odd_depth }
-  if in_repeats { return :odd_repeats }
+  in_gaps = gap_votes.any(vote => vote.differs(index))
+  if in_depth or in_repeats or in_gaps {
+    return :odd(Differences { in_depth, in_repeats, in_gaps })
+  }
 
   tells_depth = comparisons.any(each => each.aspect.is_depth() and each.is_informative(index))
   tells_repeats = comparisons.any(each => not each.aspect.is_depth() and each.is_informative(index))

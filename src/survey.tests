@@ -4,24 +4,34 @@ import ./plain_gaps
 import ./regions
 import ./samples { Depth, History, Way, listed, survey_of }
 
-table letter(standing: Standing) -> Str {
-  :flat                 => " "
-  :unclear              => "?"
-  :usual                => "."
-  :odd_depth            => "D"
-  :odd_repeats          => "R"
-  :odd_both             => "B"
-  :odd_gaps             => "G"
-  :odd_gaps_and_repeats => "W"
+const odd_depth = Standing.odd(Differences { in_depth: true })
+const odd_repeats = Standing.odd(Differences { in_repeats: true })
+const odd_gaps = Standing.odd(Differences { in_gaps: true })
+
+fn Standing.differs_in_repeats(self) -> Bool { self is :odd(ways) and ways.in_repeats }
+
+// A flagged tile has a letter for each way in which it differs, in brackets if there are several.
+fn letters(standing: Standing) -> Text {
+  match standing {
+    :flat => " "
+    :unclear => "?"
+    :usual => "."
+    :odd(ways) => {
+      all = "D".repeat(Int(ways.in_depth))
+        + "R".repeat(Int(ways.in_repeats))
+        + "G".repeat(Int(ways.in_gaps))
+      if all.size == 1 { all } else { "[{all}]" }
+    }
+  }
 }
 
 fn standings(plan: Str, format: Format = :gray, finds_gaps: Bool = false) -> Text {
   surveyed = survey_of(samples.collage(plan, format), finds_gaps)
-  surveyed.standings.map(standing => letter(standing)).join("")
+  surveyed.standings.map(standing => letters(standing)).join("")
 }
 
 test "each sign stands out from an untouched picture" {
-  expect standings(".....cz23=b /x", each(Format.all)) == ".....DDRRRB  ?"
+  expect standings(".....cz23=b /x", each(Format.all)) == ".....DDRRR[DR]  ?"
 }
 
 test "a picture that's the same all over has nothing that differs" {
@@ -63,7 +73,7 @@ test "one stretched color is enough, and alpha isn't a color" {
   })
 
   expect survey_of(picture).standings
-    == [:usual, :usual, if odd_channel < 3 { :odd_depth } else { :usual }]
+    == [:usual, :usual, if odd_channel < 3 { odd_depth } else { :usual }]
 }
 
 type Histories = List<History> where 1 <= it.size <= 5
@@ -101,7 +111,7 @@ test "in one stretch, a flag takes a smaller depth in the tile, or beyond chance
     tile_levels = List.filled_by(1 + rng.below(7), _ => samples.some_of(made, edit rng))
     surveyed = survey_of(samples.strip(tile_levels))
     for i, standing in surveyed.standings {
-      if standing is not :odd_depth | :odd_both { continue }
+      if not standing.differs_in_depth() { continue }
       (rest_depth, level_count) = rest_of(surveyed)
       expect fits_smaller_depth(tile_levels[i], from)
         or (from - rest_depth) * (level_count - 1) >= 12
@@ -167,7 +177,7 @@ test "a part of any depth is flagged, unless the rest's depth could be chance" (
     rng.shuffle(edit tile_levels)
 
     surveyed = survey_of(samples.strip(tile_levels))
-    expect surveyed.standings.map(each => each is :odd_depth | :odd_both)
+    expect surveyed.standings.map(each => each.differs_in_depth())
       == plainly_odd(tile_levels, surveyed)
 
     // A part that's missed mustn't be vouched for.
@@ -194,13 +204,13 @@ test "another depth still differs if it's smaller, or couldn't have made the res
   four_bits: List<u8> = [32, 48, 64, 80, 96]
   five_bits: List<u8> = [32, 40, 48, 56, 64]
   expect survey_of(samples.strip([five_bits, five_bits, four_bits])).standings
-    == [:usual, :usual, :odd_depth]
+    == [:usual, :usual, odd_depth]
   expect survey_of(samples.strip([four_bits, four_bits, Way.rounding.levels(5)])).standings
-    == [:usual, :usual, :odd_depth]
+    == [:usual, :usual, odd_depth]
 
   // With an untouched tile, the picture has more than one history.
   expect survey_of(samples.strip([four_bits, four_bits, five_bits, [1, 2, 3, 4, 9]])).standings
-    == [:usual, :usual, :odd_depth, :odd_depth]
+    == [:usual, :usual, odd_depth, odd_depth]
 }
 
 test "a flat tile's level says nothing about how the picture was stretched" {
@@ -222,7 +232,7 @@ test "each color may have been stretched from a depth of its own" {
   })
 
   expect survey_of(picture).standings
-    == [:usual, :usual, if level_count == 12 { :unclear } else { :odd_depth }]
+    == [:usual, :usual, if level_count == 12 { :unclear } else { odd_depth }]
 }
 
 test "a picture whose contrast was doubled isn't flagged where its highlights are clipped" {
@@ -247,7 +257,7 @@ fn enlarged_row(percents: [Int], width: Int) -> Picture {
 test "a narrow tile at the edge doesn't hide a part that was enlarged by another factor" {
   // The last tile has 7 lines in 3 runs, which either factor could have made.
   expect survey_of(enlarged_row([250, 250, 200, 250, 250, 250], 171)).standings
-    == [:usual, :usual, :odd_repeats, :usual, :usual, :usual]
+    == [:usual, :usual, odd_repeats, :usual, :usual, :usual]
 }
 
 type Percent = Int where 150 <= it <= 500
@@ -263,7 +273,7 @@ test "a part with another factor is flagged at any width" (usual: Percent, chang
 
   for width in 11 * 32..=12 * 32 {
     for i, standing in survey_of(enlarged_row(percents, width)).standings {
-      expect (standing is :odd_repeats | :odd_both) == (i < 2)
+      expect standing.differs_in_repeats() == (i < 2)
     }
   }
 }
@@ -273,13 +283,13 @@ test "a picture that was enlarged as a whole has no part that differs in repeats
   edge: u8,
 ) {
   picture = enlarged_row(List.filled(12, percent), 11 * 32 + Int(edge) % 32)
-  expect not survey_of(picture).standings.any(each => each is :odd_repeats | :odd_both)
+  expect not survey_of(picture).standings.any(each => each.differs_in_repeats())
 }
 
 test "a raised contrast only stands out if gaps are looked for" {
   plan = "-------^wzb2 x"
-  expect standings(plan, each(Format.all)) == "........RDBR ?"
-  expect standings(plan, each(Format.all), finds_gaps: true) == ".......GWDBR ?"
+  expect standings(plan, each(Format.all)) == "........RD[DR]R ?"
+  expect standings(plan, each(Format.all), finds_gaps: true) == ".......G[RG]D[DR]R ?"
 }
 
 test "the tiles vote on which levels are gaps" {
@@ -317,7 +327,8 @@ test "a flag for depth explains a tile's gaps in that color, and in no other" {
   })
 
   surveyed = survey_of(picture, finds_gaps: true)
-  expect surveyed.standings == [:usual, :usual, :usual, :odd_depth]
+  expect surveyed.standings
+    == [:usual, :usual, :usual, :odd(Differences { in_depth: true, in_gaps: true })]
   expect surveyed.gap_votes.map(vote => vote.differs(3)) == [false, true, false]
 }
 
@@ -328,7 +339,7 @@ test "a tile with too little detail to tell about its depth can be flagged for g
   })
 
   expect survey_of(picture).standings[3] == :unclear
-  expect survey_of(picture, finds_gaps: true).standings[3] == :odd_gaps
+  expect survey_of(picture, finds_gaps: true).standings[3] == odd_gaps
 }
 
 test "a picture that's the same all over has no gaps that differ" {
@@ -347,8 +358,8 @@ test "the rest and the flags for gaps are the slow model's" (format: Format, see
   for i, earlier in without.standings {
     is_odd = plain.any(color => color.skips_used(i) or color.uses_skipped(i))
     expect surveyed.standings[i] == match earlier {
-      :usual | :unclear if is_odd => :odd_gaps
-      :odd_repeats if is_odd => :odd_gaps_and_repeats
+      :usual | :unclear if is_odd => odd_gaps
+      :odd(ways) if is_odd => :odd(Differences { ..ways, in_gaps: true })
       else => earlier
     }
   }
