@@ -18,6 +18,9 @@ pub data Comparison {
   usual_level_count: Size,  // How many it has in the tiles that show `usual`, if that's a stretch.
 }
 
+// How a tile compares with the usual pattern in one aspect.
+type Fit = cannot_tell | fits | let_off | differs
+
 // The ways in which a flagged tile differs from the rest.
 pub data Differences { in_depth: Bool = false, in_repeats: Bool = false, in_gaps: Bool = false }
   where in_depth or in_repeats or in_gaps
@@ -104,6 +107,10 @@ pub spec fn Comparison.can_tell(self, index: Int) -> Bool {
   0 <= index < @shown.size() and @shown.at(index).size > 0
 }
 
+spec fn Comparison.has_usual_if_any_tells(self) -> Bool {
+  @usual is not none or every i in 0..@shown.size() { not @can_tell(i) }
+}
+
 // The rest shows a smaller depth than this stretch, in too many levels for that to be chance.
 pub spec fn Comparison.rules_out(self, stretch: Stretch) -> Bool {
   @usual is some(:stretched(rest))
@@ -111,19 +118,18 @@ pub spec fn Comparison.rules_out(self, stretch: Stretch) -> Bool {
     and (rest.low_bits() - stretch.low_bits()) * (@usual_level_count - 1) >= 12
 }
 
-pub fn Comparison.is_informative(self, index: Size) -> Bool { not @shown.at(index).is_empty() }
-
-fn Comparison.is_like_usual(self, index: Size) -> Bool {
-  @usual is some(usual) and usual.explains(@shown.at(index))
-}
-
 pub fn Comparison.differs(self, index: Size) -> Bool {
   claim result == @finds_odd(index)
 
-  @is_informative(index)
-    and @usual is some(usual)
-    and not usual.explains(@shown.at(index))
-    and not @shown.at(index).any(pattern => @lets_off(pattern))
+  @fit(index) is :differs
+}
+
+fn Comparison.fit(self, index: Size) -> Fit {
+  shown = @shown.at(index)
+  usual = @usual else return :cannot_tell
+  if shown.is_empty() { return :cannot_tell }
+  if usual.explains(shown) { return :fits }
+  if shown.any(pattern => @lets_off(pattern)) { :let_off } else { :differs }
 }
 
 // A stretch that could have made the whole picture is no sign of a different history, so long as
@@ -175,7 +181,83 @@ fn compare_all(shape: Shape, measured: [Tile]) -> List<Comparison> {
     each.aspect.position(shape.format) == k and each.is_of(measured)
   }
 
+  claim every each in result { each.has_usual_if_any_tells() }
+
   parallel.map(signs.aspects(shape.format), aspect => compare(measured, aspect))
+}
+
+fn compare(measured: [Tile], aspect: Aspect) -> Comparison {
+  claim result.aspect == aspect and result.is_of(measured) and result.has_usual_if_any_tells()
+
+  // A tile differs in depth only if each stretch that it shows misfits some tile that isn't flat,
+  // or is ruled out by the rest.
+  claim every i in 0..measured.size {
+    every pattern in result.shown.at(i) {
+      if aspect is :depth(color) and pattern is :stretched(stretch) and result.finds_odd(i) {
+        result.rules_out(stretch)
+          or any tile in measured { not tile.is_flat() and not stretch.fits(tile.levels[color]) }
+      }
+    }
+  }
+
+  shown = Showings.of(measured, aspect)
+  usual = shown.commonest(List.filled_by(measured.size, i => Size(i)))
+  usual_level_count = if aspect is :depth(color) and usual is some(:stretched(rest)) {
+    count_levels(measured, color, shown, rest)
+  } else {
+    0
+  }
+
+  Comparison { aspect, shown, usual, all_levels: all_levels(measured, aspect), usual_level_count }
+}
+
+// How many levels a color has in all the tiles that show this stretch.
+pub spec fn levels_showing(measured: [Tile], color: Size, stretch: Stretch) -> Int {
+  range_list(0, 256).count(level => is_level_showing(measured, color, stretch, u8(level)))
+}
+
+pub spec fn is_level_showing(measured: [Tile], color: Size, stretch: Stretch, level: u8) -> Bool {
+  any tile in measured {
+    not tile.is_flat() and tile.has(color, level) and depth.shows(tile.levels[color], stretch)
+  }
+}
+
+// `shown` is what the tiles show in this color.
+fn count_levels(measured: [Tile], color: Size, shown: Showings, stretch: Stretch) -> Size {
+  proved require shown.size() == measured.size
+  proved require every i, tile in measured { signs.are_shown_by(shown.at(i), tile, :depth(color)) }
+  claim result == levels_showing(measured, color, stretch)
+
+  var levels = Levels {}
+  for i, tile in measured {
+    invariant every level: u8 {
+      levels.has(level) == is_level_showing(measured[..i], color, stretch, level)
+    }
+
+    if shown.at(i).has(:stretched(stretch)) { levels.add_all(tile.levels[color]) }
+  }
+
+  proof counts_levels_showing(levels, measured, color, stretch)
+  levels.count()
+}
+
+// These are exactly the levels of the tiles that aren't flat.
+pub spec fn are_all_levels(all: Levels, measured: [Tile], color: Size) -> Bool {
+  every level: u8 {
+    all.has(level) == any tile in measured { not tile.is_flat() and tile.has(color, level) }
+  }
+}
+
+fn all_levels(measured: [Tile], aspect: Aspect) -> Levels {
+  claim if aspect is :depth(color) { are_all_levels(result, measured, color) }
+
+  var levels = Levels {}
+  :depth(color) = aspect else return levels
+  for tile in measured {
+    if not tile.is_flat() { levels.add_all(tile.levels[color]) }
+  }
+
+  levels
 }
 
 // A depth that gets a tile flagged already explains its gaps in that color.
@@ -187,6 +269,36 @@ fn vote_on_gaps(all: [Tile], measured: [TileUsage], color: Size, in_depth: Compa
   gap_vote.among(List.filled_by(all.size, i => {
     if all[i].is_flat() or in_depth.differs(i) { Usage {} } else { measured[i][color] }
   }))
+}
+
+fn standing(tile: Tile, index: Size, comparisons: [Comparison], gap_votes: [Vote]) -> Standing {
+  proved require every each in comparisons { each.has_usual_if_any_tells() }
+  claim (result is :flat) == tile.is_flat()
+  claim if not tile.is_flat() {
+    result.is_flagged()
+        == ((any each in comparisons { each.finds_odd(index) })
+          or any vote in gap_votes { vote.finds_odd(index) })
+      and result.differs_in_depth()
+        == any each in comparisons { each.aspect.is_depth() and each.finds_odd(index) }
+  }
+
+  claim tile.is_flat()
+    or result.is_flagged()
+    or (result is :usual) == is_like_rest(comparisons, index)
+
+  if tile.is_flat() { return :flat }
+
+  in_depth = comparisons.any(each => each.aspect.is_depth() and each.differs(index))
+  in_repeats = comparisons.any(each => not each.aspect.is_depth() and each.differs(index))
+  in_gaps = gap_votes.any(vote => vote.differs(index))
+  if in_depth or in_repeats or in_gaps {
+    return :odd(Differences { in_depth, in_repeats, in_gaps })
+  }
+
+  fits_depth = comparisons.any(each => each.aspect.is_depth() and each.fit(index) is :fits)
+  fits_repeats = comparisons.any(each => not each.aspect.is_depth() and each.fit(index) is :fits)
+  is_let_off = comparisons.any(each => each.fit(index) is :let_off)
+  if fits_depth and fits_repeats and not is_let_off { :usual } else { :unclear }
 }
 
 // Rule 2 of NOTES.md. A tile is marked as flat exactly when its pixels are. It's then not flagged,
@@ -321,17 +433,6 @@ pub proof fn usual_tile_fits(survey: Survey, color: Size, index: Size) {
   )
 }
 
-// How many levels a color has in all the tiles that show this stretch.
-pub spec fn levels_showing(measured: [Tile], color: Size, stretch: Stretch) -> Int {
-  range_list(0, 256).count(level => is_level_showing(measured, color, stretch, u8(level)))
-}
-
-pub spec fn is_level_showing(measured: [Tile], color: Size, stretch: Stretch, level: u8) -> Bool {
-  any tile in measured {
-    not tile.is_flat() and tile.has(color, level) and depth.shows(tile.levels[color], stretch)
-  }
-}
-
 pub spec fn is_made_by(picture: Picture, color: Int, stretch: Stretch) -> Bool {
   every y in 0..picture.shape.height {
     every x in 0..picture.shape.width { stretch.makes(picture.sample(x, y, color)) }
@@ -344,96 +445,4 @@ pub spec fn fits_smaller_depth(picture: Picture, area: Area, color: Int, than: S
       if tiles.has_level(picture, area, color, level) { smaller.makes(level) }
     }
   }
-}
-
-fn compare(measured: [Tile], aspect: Aspect) -> Comparison {
-  claim result.aspect == aspect and result.is_of(measured)
-
-  // A tile differs in depth only if each stretch that it shows misfits some tile that isn't flat,
-  // or is ruled out by the rest.
-  claim every i in 0..measured.size {
-    every pattern in result.shown.at(i) {
-      if aspect is :depth(color) and pattern is :stretched(stretch) and result.finds_odd(i) {
-        result.rules_out(stretch)
-          or any tile in measured { not tile.is_flat() and not stretch.fits(tile.levels[color]) }
-      }
-    }
-  }
-
-  shown = Showings.of(measured, aspect)
-  usual = shown.commonest(List.filled_by(measured.size, i => Size(i)))
-  usual_level_count = if aspect is :depth(color) and usual is some(:stretched(rest)) {
-    count_levels(measured, color, shown, rest)
-  } else {
-    0
-  }
-
-  Comparison { aspect, shown, usual, all_levels: all_levels(measured, aspect), usual_level_count }
-}
-
-// `shown` is what the tiles show in this color.
-fn count_levels(measured: [Tile], color: Size, shown: Showings, stretch: Stretch) -> Size {
-  proved require shown.size() == measured.size
-  proved require every i, tile in measured { signs.are_shown_by(shown.at(i), tile, :depth(color)) }
-  claim result == levels_showing(measured, color, stretch)
-
-  var levels = Levels {}
-  for i, tile in measured {
-    invariant every level: u8 {
-      levels.has(level) == is_level_showing(measured[..i], color, stretch, level)
-    }
-
-    if shown.at(i).has(:stretched(stretch)) { levels.add_all(tile.levels[color]) }
-  }
-
-  proof counts_levels_showing(levels, measured, color, stretch)
-  levels.count()
-}
-
-// These are exactly the levels of the tiles that aren't flat.
-pub spec fn are_all_levels(all: Levels, measured: [Tile], color: Size) -> Bool {
-  every level: u8 {
-    all.has(level) == any tile in measured { not tile.is_flat() and tile.has(color, level) }
-  }
-}
-
-fn all_levels(measured: [Tile], aspect: Aspect) -> Levels {
-  claim if aspect is :depth(color) { are_all_levels(result, measured, color) }
-
-  var levels = Levels {}
-  :depth(color) = aspect else return levels
-  for tile in measured {
-    if not tile.is_flat() { levels.add_all(tile.levels[color]) }
-  }
-
-  levels
-}
-
-fn standing(tile: Tile, index: Size, comparisons: [Comparison], gap_votes: [Vote]) -> Standing {
-  claim (result is :flat) == tile.is_flat()
-  claim if not tile.is_flat() {
-    result.is_flagged()
-        == ((any each in comparisons { each.finds_odd(index) })
-          or any vote in gap_votes { vote.finds_odd(index) })
-      and result.differs_in_depth()
-        == any each in comparisons { each.aspect.is_depth() and each.finds_odd(index) }
-  }
-
-  claim tile.is_flat()
-    or result.is_flagged()
-    or (result is :usual) == is_like_rest(comparisons, index)
-
-  if tile.is_flat() { return :flat }
-
-  in_depth = comparisons.any(each => each.aspect.is_depth() and each.differs(index))
-  in_repeats = comparisons.any(each => not each.aspect.is_depth() and each.differs(index))
-  in_gaps = gap_votes.any(vote => vote.differs(index))
-  if in_depth or in_repeats or in_gaps {
-    return :odd(Differences { in_depth, in_repeats, in_gaps })
-  }
-
-  tells_depth = comparisons.any(each => each.aspect.is_depth() and each.is_informative(index))
-  tells_repeats = comparisons.any(each => not each.aspect.is_depth() and each.is_informative(index))
-  is_let_off = comparisons.any(each => each.is_informative(index) and not each.is_like_usual(index))
-  if tells_depth and tells_repeats and not is_let_off { :usual } else { :unclear }
 }
