@@ -4,15 +4,12 @@ import cores
 import io
 import json { Json }
 import sha256
-import ./alternating { Phase }
 import ./bands { Bands }
 import ./fingerprint { Fingerprint }
 import ./gray
 import ./picture { Format, Picture, Shape }
 import ./planes { PlaneId, Planes }
 import ./png
-import ./png_draft { PngDraft }
-import ./region_map { Canvas }
 import ./source { Source }
 
 // What `join` needs besides the planes. `sha256` is of the whole original file, in hex. A small
@@ -78,83 +75,6 @@ pub fn plane_layout(bands: Bands) -> png.Layout {
 
 fn plane_header(shape: Shape) -> png.Header {
   png.Header { width: shape.width, height: shape.height, kind: :one_bit }
-}
-
-// The PNG files of a picture that's being inspected. Each band makes one piece of each file.
-pub type Pictures {
-  planes: List<(PlaneId, PngDraft)>,
-  phases: List<(Phase, PngDraft)>,
-  map: PngDraft,
-  subfolders: List<io.Folder>,  // These have to stay open for as long as their drafts.
-}
-
-// The checksums of the pieces that one band makes, for the planes and then the phases.
-pub type LayerChecksums = List<u32>
-
-pub fn Pictures.create(folder: io.Folder, bands: Bands) -> Pictures {
-  shape = bands.shape
-  (plane_folder, phase_folder) = (subfolder(folder, "planes"), subfolder(folder, "alternating"))
-  plane_drafts = planes.all_ids(shape).map(id => {
-    (id, png_draft.create(plane_folder, plane_name(shape, id), plane_layout(bands)))
-  })
-
-  phase_drafts = alternating.all_phases().filter_map(phase => {
-    half = try phase.shape_in(shape)
-    header = png.Header { width: half.width, height: half.height, kind: png_kind(shape.format) }
-    layout = png.Layout { header, piece_rows: bands.rows / 2 }
-    (phase, png_draft.create(phase_folder, "{phase.name()}.png", layout))
-  })
-
-  palette = region_map.palette()
-  header = png.Header { width: shape.width, height: shape.height, kind: :indexed, palette }
-  Pictures {
-    planes: plane_drafts,
-    phases: phase_drafts,
-    map: png_draft.create(folder, "map.png", png.Layout { header, piece_rows: bands.rows }),
-    subfolders: [plane_folder, phase_folder],
-  }
-}
-
-fn subfolder(folder: io.Folder, name: Str) -> io.Folder {
-  folder.make_folders(name, durable: false)
-  folder.subfolder(name)
-}
-
-table png_kind(format: Format) -> png.Kind {
-  :gray => :gray
-  :rgb  => :rgb
-  :rgba => :rgba
-}
-
-// Writes a band's planes, and its alternating rows and columns.
-pub fn Pictures.write_layers(self, number: Size, band: Picture) -> LayerChecksums {
-  var checksums = List.filled(@planes.size + @phases.size, u32(0))
-  split = planes.split(band)
-
-  // Writes to one file take turns, so neighboring bands begin with different files.
-  for step in 0..checksums.size {
-    i = (step + 5 * number) % checksums.size
-    checksums[i] = if @planes.get(i) is some((id, file)) {
-      file.write_piece(number, (y, edit row) => row.copy_from(split.row(id, y)))
-    } else {
-      (phase, file) = @phases[i - @planes.size]
-      file.write_piece(number, (y, edit row) => phase.fill_row(band, y, edit row))
-    }
-  }
-
-  checksums
-}
-
-// Returns the piece's checksum.
-pub fn Pictures.write_map(self, number: Size, canvas: Canvas) -> u32 {
-  @map.write_piece(number, (y, edit row) => row.copy_from(canvas.row(y)))
-}
-
-// Takes what each band's writes returned, in order.
-pub fn Pictures.publish(self, layers: [LayerChecksums], map: [u32]) {
-  for i, (_, file) in @planes { file.publish(layers.map(band => band[i])) }
-  for i, (_, file) in @phases { file.publish(layers.map(band => band[@planes.size + i])) }
-  @map.publish(map)
 }
 
 pub fn save_report(folder: io.Folder, text: Str) { folder.save_new("report.txt", text) }

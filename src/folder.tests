@@ -1,4 +1,5 @@
 import system { FakeDisk }
+import ./png_files { PngFiles }
 import ./samples
 
 with Fs, Disk, FileInfo, FileControl = FakeDisk.new()
@@ -8,15 +9,12 @@ test "a file that another program saves during the run isn't overwritten" {
   picture = samples.noise(9, 3, :gray, 1)
   out = io.Folder.open_or_create("out")
   _lock = reserve(out)
-  pictures = Pictures.create(out, bands.of(picture.shape))
+  pngs = PngFiles.create(out, bands.of(picture.shape))
   for name in ["map.png", "report.txt", "manifest.json"] {
     io.open_to_write("out/{name}").add("mine")
   }
 
-  expect pictures.publish([pictures.write_layers(0, picture)], [1]) fails io.Error {
-    reason: :exists,
-    ..,
-  }
+  expect pngs.publish([pngs.write_layers(0, picture)], [1]) fails io.Error { reason: :exists, .. }
 
   expect save_report(out, "text") fails io.Error { reason: :exists, .. }
   expect save_manifest(out, Source.of(picture), Fingerprint { sha256: "ab" }) fails io.Error {

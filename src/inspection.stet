@@ -3,9 +3,9 @@
 import io
 import ./bands { Bands }
 import ./fingerprint { Fingerprint }
-import ./folder { LayerChecksums, Pictures }
 import ./gaps { TileUsage }
 import ./hashing { Hashing }
+import ./png_files { LayerChecksums, PngFiles }
 import ./region_map
 import ./regions
 import ./report
@@ -29,8 +29,8 @@ pub fn run(
   }
 
   with Hashing = hashing.start(original), Measured = TileList.new(bands) {
-    pictures = Pictures.create(out, bands)
-    layer_checksums = inspect_bands(original, bands, pictures)
+    pngs = PngFiles.create(out, bands)
+    layer_checksums = inspect_bands(original, bands, pngs)
     usage = if finds_gaps { some(measure_usage(original, bands)) } else { none }
     (surveyed, found, labels) = hashing.run(original, () => {
       surveyed = survey.of(original.taken_shape(), Measured.take_all(), usage)
@@ -41,11 +41,11 @@ pub fn run(
 
     map_checksums = hashing.map(original, bands.numbers(), number => {
       canvas = region_map.draw(original.band(bands, number), bands.top(number), surveyed, labels)
-      pictures.write_map(number, canvas)
+      pngs.write_map(number, canvas)
     })
 
     findings = hashing.run(original, () => {
-      pictures.publish(layer_checksums, map_checksums)
+      pngs.publish(layer_checksums, map_checksums)
       report.word_findings(surveyed, found)
     })
 
@@ -61,34 +61,29 @@ fn measure_usage(original: Source, bands: Bands) -> List<TileUsage> {
     .join([])
 }
 
-fn inspect_bands(original: Source, bands: Bands, pictures: Pictures) -> List<LayerChecksums> {
+fn inspect_bands(original: Source, bands: Bands, pngs: PngFiles) -> List<LayerChecksums> {
   // No band is left out.
   claim if succeeds {
     every band in bands.numbers() { inspect_band(number: band) returned _ }
   }
 
-  hashing.map(original, bands.numbers(), number => inspect_band(original, bands, number, pictures))
+  hashing.map(original, bands.numbers(), number => inspect_band(original, bands, number, pngs))
 }
 
-fn inspect_band(
-  original: Source,
-  bands: Bands,
-  number: Size,
-  pictures: Pictures,
-) -> LayerChecksums {
+fn inspect_band(original: Source, bands: Bands, number: Size, pngs: PngFiles) -> LayerChecksums {
   // The tiles and the layers that go in a band's places are made from the pixels that were read for
   // it.
   claim before Measured.put(place, measured, band) {
     place == number and tiles.describe(measured, band) and Source.band(number: number) returned band
   }
 
-  claim before Pictures.write_layers(_, place, band) {
+  claim before PngFiles.write_layers(_, place, band) {
     place == number and Source.band(number: number) returned band
   }
 
-  claim if succeeds { Measured.put called and Pictures.write_layers returned _ }
+  claim if succeeds { Measured.put called and PngFiles.write_layers returned _ }
 
   band = original.band(bands, number)
   Measured.put(number, tiles.measure(band), proof_only(band))
-  pictures.write_layers(number, band)
+  pngs.write_layers(number, band)
 }
