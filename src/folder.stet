@@ -1,13 +1,11 @@
-// The folder that `inspect` writes and `join` reads.
-import codec
-import cores
+// The folder that `inspect` writes and `join` reads: its manifest, and how its planes are named
+// and laid out.
 import io
 import json { Json }
-import sha256
 import ./bands { Bands }
 import ./fingerprint { Fingerprint }
 import ./gray
-import ./picture { Format, Picture, Shape }
+import ./picture { Format, Shape }
 import ./planes { PlaneId, Planes }
 import ./png
 import ./source { Source }
@@ -36,16 +34,10 @@ pub fn Manifest.pixels_from(self, planes: Planes) -> List<u8> {
   if @taken_as is none { planes.join() } else { gray.to_rgb(planes.join()) }
 }
 
-pub type Unjoinable = bad_manifest | bad_plane(name: Text, png.Damage) | not_the_original
+pub type DamagedManifest {}
 
-pub Unjoinable is Shown {
-  fn text(self) -> Text {
-    match self {
-      :bad_manifest => "manifest.json is damaged"
-      :bad_plane(name, damage) => "planes/{name} can't be used: {damage.message}"
-      :not_the_original => "the planes don't make the file that manifest.json describes"
-    }
-  }
+pub DamagedManifest is Shown {
+  fn text(self) -> Text { "manifest.json is damaged" }
 }
 
 // Keeps other runs out of an empty folder until the lock is dropped. Starting empty means that no
@@ -56,15 +48,6 @@ pub fn reserve(folder: io.Folder) -> io.Lock {
   lock
 }
 
-fn sha256_of(header: [u8], pixels: [u8]) -> Text {
-  claim result == codec.hex_of(sha256.sha256_of(header + pixels))
-
-  var hash = sha256.Sha256.new()
-  hash.add(header)
-  proof hash.digest_after_matches_spec(header, pixels)
-  codec.hex(hash.digest_with(pixels))
-}
-
 pub fn plane_name(shape: Shape, id: PlaneId) -> Text {
   "{shape.format.channel_name(id.channel)}-{id.bit}.png"
 }
@@ -73,7 +56,7 @@ pub fn plane_layout(bands: Bands) -> png.Layout {
   png.Layout { header: plane_header(bands.shape), piece_rows: bands.rows }
 }
 
-fn plane_header(shape: Shape) -> png.Header {
+pub fn plane_header(shape: Shape) -> png.Header {
   png.Header { width: shape.width, height: shape.height, kind: :one_bit }
 }
 
@@ -95,39 +78,6 @@ pub fn save_manifest(folder: io.Folder, source: Source, digest: Fingerprint) {
 
 pub fn read_manifest(folder: io.Folder) -> Manifest {
   json.decode<Manifest>(folder.read("manifest.json")) catch json.Error(_) {
-    fail Unjoinable.bad_manifest
+    fail DamagedManifest {}
   }
-}
-
-// Returns the file that the folder's planes were split from. This is the plain way, which has the
-// whole picture in memory, and takes planes however they're cut into chunks.
-pub fn recombine(folder: io.Folder, manifest: Manifest) -> Picture {
-  claim if succeeds {
-    codec.hex_of(sha256.sha256_of(result.header + result.pixels)) == manifest.sha256
-  }
-
-  pixels = manifest.pixels_from(read_planes(folder, manifest.plane_shape()))
-  if sha256_of(manifest.header, pixels) != manifest.sha256 { fail Unjoinable.not_the_original }
-  Picture { shape: manifest.shape, header: manifest.header, pixels }
-}
-
-fn read_planes(folder: io.Folder, shape: Shape) -> Planes {
-  header = plane_header(shape)
-  ids = planes.all_ids(shape)
-  contents = cores.map(ids, id => {
-    name = plane_name(shape, id)
-    file = folder.read("planes/{name}")
-    png.read(file, header) catch damage { fail Unjoinable.bad_plane(name, damage) }
-  })
-
-  // The files have shown that the shape is real, so it's now safe to allocate by it.
-  var all = Planes.blank(shape)
-  size = header.row_size()
-  for y in 0..shape.height {
-    for i, id in ids {
-      all.row(id, y).copy_from(contents[i][y * size..(y + 1) * size])
-    }
-  }
-
-  all
 }

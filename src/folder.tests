@@ -34,15 +34,15 @@ test "a manifest keeps its checkpoints" (checkpoints: List<u8>) {
 
 test "a manifest is as earlier versions wrote it, unless its picture was taken as gray" {
   var original = Source.of(samples.in_rgb(samples.noise(2, 1, :gray, 1)))
-  (plain, taken) = (io.Folder.open_or_create("plain"), io.Folder.open_or_create("taken"))
-  save_manifest(plain, original, Fingerprint { sha256: "ab" })
+  (as_is, taken) = (io.Folder.open_or_create("as_is"), io.Folder.open_or_create("taken"))
+  save_manifest(as_is, original, Fingerprint { sha256: "ab" })
   original.take_as_gray()
   save_manifest(taken, original, Fingerprint { sha256: "ab" })
 
   start = `{"shape":{"width":2,"height":1,"format":"rgb"},"header":"","sha256":"ab"`
-  expect plain.read_text("manifest.json") == start + "}\n"
+  expect as_is.read_text("manifest.json") == start + "}\n"
   expect taken.read_text("manifest.json") == start + `,"taken_as":"gray"}` + "\n"
-  expect read_manifest(plain).plane_shape().format is :rgb
+  expect read_manifest(as_is).plane_shape().format is :rgb
   expect read_manifest(taken).plane_shape().format is :gray
 }
 
@@ -56,5 +56,5 @@ test "a manifest that takes anything but RGB as anything but gray is damaged" {
     "\{\"shape\":{shape},\"header\":\"\",\"sha256\":\"\",\"taken_as\":\"{taken_as.name}\"}",
   )
 
-  expect read_manifest(out) fails Unjoinable.bad_manifest
+  expect read_manifest(out) fails DamagedManifest {}
 }

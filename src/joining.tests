@@ -2,7 +2,7 @@ import codec
 import sha256
 import system { FakeDisk }
 import ./inspection
-import ./picture { Format, Picture }
+import ./picture { Format }
 import ./samples { SmallSide }
 import ./source { Source }
 
@@ -20,12 +20,12 @@ fn inspected(picture: Picture) -> io.Folder {
 }
 
 fn join_in_bands(from: io.Folder, cut: Bands) -> List<u8>? {
-  joined = try draft_original(from, folder.read_manifest(from), cut, "back")
+  joined = try draft_in_bands(from, folder.read_manifest(from), cut, "back")
   joined.publish()
   io.read("back")
 }
 
-test "joining in bands gives what the plain way does" (
+test "joining in bands gives what joining in memory does" (
   width: SmallSide,
   height: SmallSide,
   format: Format,
@@ -36,7 +36,7 @@ test "joining in bands gives what the plain way does" (
   from = inspected(picture)
   expect folder.read_manifest(from).sha256 == codec.hex(sha256.sha256(header + picture.pixels))
   expect join_in_bands(from, thin_bands(picture)) == header + picture.pixels
-  expect folder.recombine(from, folder.read_manifest(from)) == picture
+  expect join_in_memory(from, folder.read_manifest(from)) == picture
 }
 
 test "either way, gray planes give back an RGB file that was taken as gray" (
@@ -52,15 +52,15 @@ test "either way, gray planes give back an RGB file that was taken as gray" (
   from = io.Folder.open_or_create("planes")
   folder.save_manifest(from, original, inspection.run(original, thin_bands(levels), from).1)
   expect join_in_bands(from, thin_bands(levels)) == header + picture.pixels
-  expect folder.recombine(from, folder.read_manifest(from)) == picture
+  expect join_in_memory(from, folder.read_manifest(from)) == picture
 }
 
-test "planes that are cut another way are left to the plain way" {
+test "planes that are cut another way are left to be joined in memory" {
   picture = samples.noise(9, 70, :gray, 1)
   from = inspected(picture)
   expect join_in_bands(from, Bands { shape: picture.shape, rows: 64 }) is none
   expect io.list_names(".") == ["planes"]
-  expect folder.recombine(from, folder.read_manifest(from)) == picture
+  expect join_in_memory(from, folder.read_manifest(from)) == picture
 }
 
 test "it gives up if any byte of a plane is changed or missing, and leaves no file" {
@@ -92,7 +92,7 @@ test "a joined file survives a power cut" {
   expect io.read("back") == picture.pixels
 }
 
-// If it gave up, the plain way would hide the fault.
+// If it gave up, joining in memory would hide the fault.
 test "joining in bands doesn't give up on many of them" {
   picture = Picture { ..samples.noise(3, 60 * 32 + 1, :gray, 1), header: "head".bytes }
   expect join_in_bands(inspected(picture), thin_bands(picture)) == picture.header + picture.pixels

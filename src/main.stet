@@ -1,12 +1,9 @@
 // The command line of bitplanes, the picture bit plane inspector.
 import cli
-import codec
 import io
-import sha256
 import system
 import ./bands
 import ./draft
-import ./fingerprint
 import ./folder
 import ./inspection
 import ./joining
@@ -112,61 +109,6 @@ fn inspect(original: Source, path: Path, finds_gaps: Bool) {
   io.write_stdout(text)
 }
 
-fn join(path: Path, out: Path) {
-  // A draft gets its name only after it has matched the manifest's SHA-256, and isn't written to
-  // once that check has begun.
-  claim before draft.Draft.publish(joined) {
-    any folder.read_manifest(_) returned manifest {
-      last fingerprint.Fingerprint.matches(expected, file, _) returned true
-        and expected.sha256 == manifest.sha256
-        and file.name == joined.file.name
-    }
-  }
-
-  claim before io.File.write_at(_, _, _) { fingerprint.Fingerprint.matches never called }
-
-  // That name is synced, as `save_new`'s is.
-  claim if succeeds {
-    after draft.Draft.publish(_) returned _ { io.sync_parent returned _ }
-  }
-
-  // Bands that weren't cut as `inspect` cuts them would quietly leave every file to the plain way.
-  claim before joining.draft_original(_, manifest, cut, _) {
-    cut == bands.of(manifest.plane_shape())
-  }
-
-  // The plain way saves only bytes that have that SHA-256.
-  claim before io.save_new(_, bytes, _) {
-    any folder.read_manifest(_) returned manifest {
-      codec.hex_of(sha256.sha256_of(bytes)) == manifest.sha256
-    }
-  }
-
-  // It succeeds only by one of those two, and has no other way to make a file.
-  claim if succeeds { draft.Draft.publish returned _ or io.save_new returned _ }
-  claim never uses files except [
-    files.read,
-    draft.create_at,
-    draft.Draft.reserve,
-    draft.Draft.publish,
-    io.File.write_at,
-    io.File.sync,
-    io.save_new,
-    io.sync_parent,
-    system.Disk.unlink,
-  ]
-
-  from = io.Folder.open_to_read(path)
-  manifest = folder.read_manifest(from)
-  if joining.draft_original(from, manifest, bands.of(manifest.plane_shape()), out) is some(joined) {
-    joined.publish()
-    io.sync_parent(out)
-  } else {
-    original = folder.recombine(from, manifest)
-    io.save_new(out, original.header + original.pixels)
-  }
-}
-
 fn run(command: Command) {
   match command {
     :inspect(file, options) => {
@@ -174,7 +116,7 @@ fn run(command: Command) {
       if options.gray { original.take_as_gray() }
       inspect(original, options.out.path(), options.gaps)
     }
-    :join(from, options) => join(from.path(), options.out.path())
+    :join(from, options) => joining.join(from.path(), options.out.path())
   }
 }
 
@@ -187,7 +129,8 @@ fn main() -> u8 {
   run(command) catch e {
     return match e {
       picture.Unreadable(reason) => report_error(1, reason.text())
-      folder.Unjoinable(reason) => report_error(1, reason.text())
+      folder.DamagedManifest(reason) => report_error(1, reason.text())
+      joining.Unjoinable(reason) => report_error(1, reason.text())
       io.Error(reason) => report_error(2, "{reason}")
     }
   }

@@ -13,7 +13,7 @@ test "only --gaps finds a raised contrast, and it changes no plane or joined fil
   pixels = samples.collage("---^").pixels
   with_tool(() => {
     write_file("collage", pixels)
-    without = run_command("inspect collage --size 128x32 --format gray -o plain").stdout
+    without = run_command("inspect collage --size 128x32 --format gray -o without").stdout
     expect without.contains("No region was found") and not without.contains("gaps")
 
     result = run_command("inspect collage --size 128x32 --format gray --gaps -o out")
@@ -21,7 +21,7 @@ test "only --gaps finds a raised contrast, and it changes no plane or joined fil
     expect result.stdout.contains("Region 1: 1 tile within x 96 to 127, y 0 to 31\n  gray gaps:")
 
     for name in List.filled_by(8, bit => "planes/gray-{bit}.png") + ["manifest.json"] {
-      expect saved("out/" + name) == saved("plain/" + name)
+      expect saved("out/" + name) == saved("without/" + name)
     }
 
     expect run_command("join out -o back") == CommandResult {} and saved("back") == pixels

@@ -44,10 +44,10 @@ test "--gray changes nothing for a gray picture" with scenarios {
   arguments = each("in.pgm", "in.raw --size 3x2 --format gray")
   with_tool(() => {
     write_file("in.pgm", "P5 3 2 255\nabcdef")
-    expected = run_command("inspect {arguments} -o plain")
+    expected = run_command("inspect {arguments} -o without")
     expect run_command("inspect {arguments} --gray -o out") == expected and expected.exit_code == 0
-    expect gray_pictures("out") == gray_pictures("plain")
-    expect saved("out/manifest.json") == saved("plain/manifest.json")
+    expect gray_pictures("out") == gray_pictures("without")
+    expect saved("out/manifest.json") == saved("without/manifest.json")
   })
 }
 
