@@ -157,7 +157,7 @@ pub fn Stretch.could_fit_by_chance(self, level_count: Size, maker: Stretch) -> B
   (maker.depth() - @depth()) * (level_count - 1) < min_evidence
 }
 
-fn Stretch.depth(self) -> Int {
+pub fn Stretch.depth(self) -> Int {
   match self {
     :copied(bits) | :constant(bits, _) | :rounded(bits) | :rounded_down(bits) => 8 - bits
   }

@@ -44,13 +44,13 @@ pub fn run(
       pngs.write_map(number, canvas)
     })
 
-    findings = hashing.run(original, () => {
+    body = hashing.run(original, () => {
       pngs.publish(layer_checksums, map_checksums)
-      report.word_findings(surveyed, found)
+      report.word_body(surveyed, found)
     })
 
     digest = hashing.finish(original)
-    (report.write(original.shape, digest.sha256, findings, original.is_taken_as_gray), digest)
+    (report.write(original.shape, digest.sha256, body, original.is_taken_as_gray), digest)
   }
 }
 

@@ -30,11 +30,11 @@ test "the report is the whole picture's, however the cores take turns with its b
   set_time_limit(120s)
   picture = samples.collage(".z|. |2.")
   surveyed = samples.survey_of(picture)
-  findings = report.word_findings(surveyed, regions.find(surveyed))
+  body = report.word_body(surveyed, regions.find(surveyed))
   out = io.Folder.open_or_create("out")
   simulate(only: [], () => {
     (text, digest) = run(Source.of(picture), Bands { shape: picture.shape, rows: 32 }, out)
-    expect text == report.write(picture.shape, digest.sha256, findings)
+    expect text == report.write(picture.shape, digest.sha256, body)
   })
 }
 
@@ -43,14 +43,14 @@ test "with gaps, the report and the map are the whole picture's too" {
   picture = samples.collage("-^|--|w-|--")
   surveyed = samples.survey_of(picture, finds_gaps: true)
   found = regions.find(surveyed)
-  findings = report.word_findings(surveyed, found)
+  body = report.word_body(surveyed, found)
   map = region_map.draw(picture, 0, surveyed, region_map.labels(surveyed, found))
   expect found.map(region => region.gaps.size) == [1, 1]
 
   out = io.Folder.open_or_create("out")
   simulate(only: [], () => {
     (text, digest) = run(Source.of(picture), Bands { shape: picture.shape, rows: 32 }, out, true)
-    expect text == report.write(picture.shape, digest.sha256, findings)
+    expect text == report.write(picture.shape, digest.sha256, body)
   })
 
   expect png.read(out.read("map.png"), png.Header { width: 64, height: 128, kind: :indexed })

@@ -57,11 +57,11 @@ test "a large file comes back whole, and is reported on as if it had been read w
   whole = picture.from_netpbm(file)
   surveyed = samples.survey_of(whole)
   found = regions.find(surveyed)
-  findings = report.word_findings(surveyed, found)
+  body = report.word_body(surveyed, found)
   with_tool(() => {
     write_file("in.pgm", file)
     expect run_command("inspect in.pgm -o out").stdout
-      == report.write(whole.shape, codec.hex(sha256.sha256(file)), findings)
+      == report.write(whole.shape, codec.hex(sha256.sha256(file)), body)
     header = png.Header { width: 8200, height: 65, kind: :indexed }
     expect png.read(saved("out/map.png"), header)
       == region_map.draw(whole, 0, surveyed, region_map.labels(surveyed, found)).pixels

@@ -1,6 +1,7 @@
 // Words the report. It gives counts and says what differs, and draws no conclusion from them.
 part proofs/report
 
+import ./depth { Stretch }
 import ./fingerprint { is_hex }
 import ./gap_findings { GapFinding }
 import ./gap_vote { Clash, Vote }
@@ -44,22 +45,18 @@ pub spec fn agrees_at(text: [u8], at: Int, word: [u8]) -> Bool {
   every k in max(0, -at)..min(word.size, text.size - at) { text[at + k].lower_ascii() == word[k] }
 }
 
-// The body of a report, which needn't wait for the digest.
-pub type Findings { pub readonly text: Text, legend: Text }
-  claim is_safe(@text) and is_safe(@legend)
+// The middle of a report, which needn't wait for the digest. `findings` goes from the counts of
+// tiles to the last region, and `legend` explains the map.
+pub type Body { pub readonly findings: Text, legend: Text }
+  claim is_safe(@findings) and is_safe(@legend)
 
 // `shape` and `digest` are the file's.
-pub fn write(
-  shape: Shape,
-  digest: Str,
-  findings: Findings,
-  is_taken_as_gray: Bool = false,
-) -> Text {
-  claim result.ends_with(caveat) and result.contains(findings.text)
+pub fn write(shape: Shape, digest: Str, body: Body, is_taken_as_gray: Bool = false) -> Text {
+  claim result.ends_with(caveat) and result.contains(body.findings)
   claim if is_hex(digest) { gives_no_verdict(result) }
 
   opening = picture_line(shape, is_taken_as_gray) + digest_line(digest)
-  text = "{opening}\n{findings.text}\n{findings.legend}\n{caveat}"
+  text = "{opening}\n{body.findings}\n{body.legend}\n{caveat}"
   proof safe_gives_no_verdict(text)
   text
 }
@@ -76,11 +73,11 @@ fn digest_line(digest: Str) -> Text {
   "SHA-256: {digest}\n"
 }
 
-pub fn word_findings(survey: Survey, found: [Region]) -> Findings {
+pub fn word_body(survey: Survey, found: [Region]) -> Body {
   // Rule 4 of NOTES.md: each region is there, with its number and its counts.
-  claim every i, region in found { result.text.contains(word_region(survey, i + 1, region)) }
+  claim every i, region in found { result.findings.contains(word_region(survey, i + 1, region)) }
   claim every comparison in survey.comparisons {
-    result.text.contains(word_usual(survey, comparison))
+    result.findings.contains(word_usual(survey, comparison))
   }
 
   var text = word_tile_counts(survey.standings) + "\nMost of the picture:\n"
@@ -99,7 +96,7 @@ pub fn word_findings(survey: Survey, found: [Region]) -> Findings {
     add_part(edit text, word_region(survey, i + 1, region))
   }
 
-  Findings { text, legend: region_map.legend(survey) }
+  Body { findings: text, legend: region_map.legend(survey) }
 }
 
 // The proofs need to be told that adding to a text loses nothing from it.
@@ -170,7 +167,7 @@ fn word_caution(survey: Survey, backing: Size) -> Text {
 fn word_vote(format: Format, color: Size, vote: Vote) -> Text {
   claim is_safe(result)
 
-  var text = "  {aspect_name(format, :depth(color))} gaps: levels used {vote.used.count()}, "
+  var text = "  {gaps_name(format, color)}: levels used {vote.used.count()}, "
   prove is_safe(text)
   text.add("skipped {vote.skipped.count()}, unsettled {vote.unsettled.count()}\n")
   text
@@ -209,35 +206,34 @@ fn span(first: Size, size: Size) -> Text {
 }
 
 fn word_finding(survey: Survey, finding: Finding) -> Text {
-  claim is_safe(result)
-  claim result.contains(
-    "\n    {counted(finding.tiles, "tile")}, {counted(finding.pixels, "pixel")}; "
-  )
+  claim is_safe(result) and gives_counts(result, finding.tiles, finding.pixels)
 
+  name = aspect_name(survey.grid.shape.format, finding.aspect)
   usual = survey.comparisons.first_where(each => each.aspect == finding.aspect)?.usual
-  var text = "  {aspect_name(survey.grid.shape.format, finding.aspect)}: {heading(finding)}"
-  add_part(
-    edit text,
-    "\n    {counted(finding.tiles, "tile")}, {counted(finding.pixels, "pixel")}; ",
-  )
-  add_part(edit text, "{details(finding, usual)}\n")
-  text
+  word_entry(name, heading(finding), finding.tiles, finding.pixels, details(finding, usual))
 }
 
 fn word_gaps(survey: Survey, finding: GapFinding) -> Text {
-  claim is_safe(result)
-  claim result.contains(
-    "\n    {counted(finding.tiles, "tile")}, {counted(finding.pixels, "pixel")}; "
-  )
+  claim is_safe(result) and gives_counts(result, finding.tiles, finding.pixels)
 
-  color = aspect_name(survey.grid.shape.format, :depth(finding.color))
-  var text = "  {color} gaps: {clash_heading(finding.clash)}"
-  add_part(
-    edit text,
-    "\n    {counted(finding.tiles, "tile")}, {counted(finding.pixels, "pixel")}; ",
-  )
-  add_part(edit text, "{level_list(finding.levels)}\n")
+  name = gaps_name(survey.grid.shape.format, finding.color)
+  levels = level_list(finding.levels)
+  word_entry(name, clash_heading(finding.clash), finding.tiles, finding.pixels, levels)
+}
+
+// The two lines that a region has for a finding of either kind.
+fn word_entry(name: Str, sign: Str, tile_count: Size, pixels: Size, evidence: Str) -> Text {
+  proved require is_safe(name), is_safe(sign), is_safe(evidence)
+  claim is_safe(result) and gives_counts(result, tile_count, pixels)
+
+  var text = "  {name}: {sign}"
+  add_part(edit text, "\n    {counted(tile_count, "tile")}, {counted(pixels, "pixel")}; ")
+  add_part(edit text, "{evidence}\n")
   text
+}
+
+spec fn gives_counts(text: Str, tile_count: Size, pixels: Size) -> Bool {
+  text.contains("\n    {counted(tile_count, "tile")}, {counted(pixels, "pixel")}; ")
 }
 
 table clash_heading(clash: Clash) -> Str {
@@ -269,6 +265,12 @@ fn aspect_name(format: Format, aspect: Aspect) -> Str {
   }
 }
 
+fn gaps_name(format: Format, color: Size) -> Text {
+  claim is_safe(result)
+
+  "{format.channel_name(color)} gaps"
+}
+
 fn heading(finding: Finding) -> Text {
   claim is_safe(result)
 
@@ -282,14 +284,19 @@ fn depth_heading(pattern: Pattern) -> Text {
   claim is_safe(result)
 
   :stretched(stretch) = pattern else return "no sign of stretched depth"
+  "{stretch_sign(stretch)}, as if stretched from {stretch.depth()} bits"
+}
+
+fn stretch_sign(stretch: Stretch) -> Text {
+  claim is_safe(result)
+
   match stretch {
-    :copied(1) => "the lowest bit copies the highest, as if stretched from 7 bits"
-    :copied(bits) => "the low {bits} bits copy the high bits, as if stretched from {8 - bits} bits"
-    :constant(1, value) => "the lowest bit is always {value}, as if stretched from 7 bits"
-    :constant(bits, value) => "the low {bits} bits are always {figure(value.to_radix(2, bits))}, as if stretched from {8 - bits} bits"
-    :rounded(bits) => "the levels are scaled and rounded, as if stretched from {8 - bits} bits"
-    :rounded_down(bits) =>
-      "the levels are scaled and rounded down, as if stretched from {8 - bits} bits"
+    :copied(1) => "the lowest bit copies the highest"
+    :copied(bits) => "the low {bits} bits copy the high bits"
+    :constant(1, value) => "the lowest bit is always {value}"
+    :constant(bits, value) => "the low {bits} bits are always {figure(value.to_radix(2, bits))}"
+    :rounded(_) => "the levels are scaled and rounded"
+    :rounded_down(_) => "the levels are scaled and rounded down"
   }
 }
 

@@ -6,12 +6,12 @@ fn whole_report(picture: Picture, finds_gaps: Bool = false) -> Text {
 }
 
 fn findings_on(picture: Picture, finds_gaps: Bool = false) -> Text {
-  body_of(picture, finds_gaps).text
+  body_of(picture, finds_gaps).findings
 }
 
-fn body_of(picture: Picture, finds_gaps: Bool) -> Findings {
+fn body_of(picture: Picture, finds_gaps: Bool) -> Body {
   surveyed = survey_of(picture, finds_gaps)
-  word_findings(surveyed, regions.find(surveyed))
+  word_body(surveyed, regions.find(surveyed))
 }
 
 test "a whole report" {
@@ -164,7 +164,7 @@ test "the legend names each reason that a tile is orange for, and gaps only if t
 ) {
   picture = samples.patchwork(format, seed)
   surveyed = survey_of(picture, finds_gaps)
-  text = write(picture.shape, "ab12", word_findings(surveyed, regions.find(surveyed)))
+  text = write(picture.shape, "ab12", word_body(surveyed, regions.find(surveyed)))
   (_, some(legend)) = text.cut_text("orange\nif they differ in ") else panic("there's a legend")
   reasons = legend.cut(',').0
   for standing in surveyed.standings {
