@@ -1,7 +1,6 @@
 // Adds up the counts behind a region's flags for gaps.
 import ./gap_vote { Clash }
 import ./levels { Levels }
-import ./regions { pixels_in }
 import ./survey { Survey }
 
 // The counts for the tiles that are flagged in one way and color. `levels` has each level in which
@@ -14,7 +13,7 @@ pub spec fn GapFinding.adds_up(self, survey: Survey, members: [Size]) -> Bool {
   vote = survey.gap_votes.get(@color) else return false
   @tiles == members.count(i => vote.finds_clash(i, @clash))
     and @pixels
-      == members.sum(i => if vote.finds_clash(i, @clash) { pixels_in(survey, i) } else { 0 })
+      == members.sum(i => if vote.finds_clash(i, @clash) { survey.pixels_in(i) } else { 0 })
     and every level: u8 {
       @levels.has(level) == any i in members {
         vote.finds_clash(i, @clash) and vote.clashes_at(i, @clash, level)
@@ -75,9 +74,8 @@ fn count(survey: Survey, color: Size, clash: Clash, members: [Size]) -> GapFindi
     invariant finding.adds_up(survey, members[..done])
 
     if not vote.flags(index, clash) { continue }
-    tile = survey.tiles[index]
     finding.tiles += 1
-    finding.pixels += tile.columns.count * tile.rows.count
+    finding.pixels += survey.tiles[index].pixel_count()
     finding.levels.add_all(vote.clashing_levels(index, clash))
   }
 

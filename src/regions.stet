@@ -43,15 +43,11 @@ pub spec fn Finding.adds_up(self, survey: Survey, comparison: Comparison) -> Boo
   opaque
   @aspect == comparison.aspect
     and @tiles == @counted.size
-    and @pixels == @counted.sum(i => pixels_in(survey, i))
+    and @pixels == @counted.sum(i => survey.pixels_in(i))
     and match @counts {
       :levels(levels) => @aspect is :depth(color) and are_levels_of(levels, survey, color, @counted)
       :lines(lines) => not @aspect.is_depth() and are_lines_of(lines, survey, comparison, @counted)
     }
-}
-
-pub spec fn pixels_in(survey: Survey, index: Size) -> Int {
-  if survey.tiles.get(index) is some(tile) { tile.columns.count * tile.rows.count } else { 0 }
 }
 
 pub spec fn are_levels_of(levels: Levels, survey: Survey, color: Size, counted: [Size]) -> Bool {
@@ -383,7 +379,7 @@ fn count(survey: Survey, comparison: Comparison, pattern: Pattern, candidates: [
   spec var counted = List<Size>()
   for done, index in candidates {
     invariant counted == candidates[..done].filter(i => comparison.shown.is_explained(i, pattern))
-    invariant tile_count == counted.size and pixels == counted.sum(i => pixels_in(survey, i))
+    invariant tile_count == counted.size and pixels == counted.sum(i => survey.pixels_in(i))
     invariant if comparison.aspect is :depth(color) {
       are_levels_of(levels, survey, color, counted)
     } else {
@@ -395,7 +391,7 @@ fn count(survey: Survey, comparison: Comparison, pattern: Pattern, candidates: [
     tile = survey.tiles[index]
     spec counted += [index]
     tile_count += 1
-    pixels += tile.columns.count * tile.rows.count
+    pixels += tile.pixel_count()
     match comparison.aspect {
       :depth(color) => levels.add_all(tile.levels[color])
       :columns => lines.add(tile.columns, shown)

@@ -64,6 +64,10 @@ pub type Survey {
     standing.is_flagged() or (standing is :usual) == is_like_rest(@comparisons, i)
   }
 
+pub spec fn Survey.pixels_in(self, index: Size) -> Int {
+  if @tiles.get(index) is some(tile) { tile.columns.count * tile.rows.count } else { 0 }
+}
+
 pub fn Standing.is_flagged(self) -> Bool { self is :odd(_) }
 pub fn Standing.differs_in_depth(self) -> Bool { self is :odd(ways) and ways.in_depth }
 

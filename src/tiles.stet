@@ -27,6 +27,7 @@ pub data Lines {
 pub data Tile { columns: Lines, rows: Lines, levels: [Levels; max_colors] }
 
 pub fn Tile.is_flat(self) -> Bool { @columns.sharp_changes == 0 and @rows.sharp_changes == 0 }
+pub fn Tile.pixel_count(self) -> Size { @columns.count * @rows.count }
 
 pub spec fn Tile.has(self, color: Int, level: u8) -> Bool {
   @levels.get(color) is some(levels) and levels.has(level)
