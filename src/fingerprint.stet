@@ -139,6 +139,9 @@ fn Fingerprint.matches_by_checkpoints(
   codec.hex(hash.digest_with(rest)) == @sha256
 }
 
+// What a core is given to do while a file is checked. A group has a segment for each lane.
+type Role = run_meanwhile | check_group(Size)
+
 fn Fingerprint.all_segments_match(
   self,
   file: io.File,
@@ -153,14 +156,15 @@ fn Fingerprint.all_segments_match(
     }
   }
 
-  groups = List.filled_by(1 + segments.ceil_div(lanes), i => i - 1)
-  verdicts = cores.map(groups, group => {
-    if group >= 0 {
-      return @segments_match(file, group * lanes, min(lanes, segments - group * lanes))
+  checks = List.filled_by(segments.ceil_div(lanes), group => Role.check_group(group))
+  roles = [Role.run_meanwhile] + checks
+  verdicts = cores.map(roles, role => match role {
+    :run_meanwhile => {
+      meanwhile()
+      true
     }
-
-    meanwhile()
-    true
+    :check_group(group) =>
+      @segments_match(file, group * lanes, min(lanes, segments - group * lanes))
   })
 
   prove every contents: List<u8> {
@@ -171,8 +175,8 @@ fn Fingerprint.all_segments_match(
     }
   }
 
-  prove every i, group in groups {
-    if group >= 0 and verdicts[i] {
+  prove every i, role in roles {
+    if role is :check_group(group) and verdicts[i] {
       Fingerprint.segments_match(
         first: group * lanes,
         count: min(lanes, segments - group * lanes),
@@ -180,7 +184,7 @@ fn Fingerprint.all_segments_match(
     }
   }
 
-  prove every group in 0..segments.ceil_div(lanes) { groups[group + 1] == group }
+  prove every group in 0..segments.ceil_div(lanes) { roles[group + 1] == :check_group(group) }
   not verdicts.has(false)
 }
 

@@ -13,7 +13,7 @@ const has_room = tasks.Notify.new()
 
 // `taken` counts the segments that the hash has reached, and `claimed` those that are at least
 // being read. `ready` has the ones that are waiting, and `spare` the buffers to use again. The hash
-// pauses when no job is left.
+// pauses when no job is left, unless it `is_finishing`.
 pub type Progress {
   paused: Hasher = Hasher.new(),
   segments: Size,
@@ -22,11 +22,14 @@ pub type Progress {
   ready: Map<Size, List<u8>> = Map(),
   spare: List<List<u8>> = [],
   jobs_left: Int = 0,
+  is_finishing: Bool = false,
 }
 
 pub locked port Hashing = Progress {
   resume,
+  resume_to_end,
   pause,
+  paused_hasher,
   end_job,
   is_running,
   is_running_low,
@@ -35,6 +38,9 @@ pub locked port Hashing = Progress {
   hand_in,
   take_segment,
 }
+
+// What a core is given to do.
+type Role = hash | run_job(Size) | read
 
 pub fn start(file: Source) -> Progress { Progress { segments: file.size().ceil_div(segment_size) } }
 
@@ -49,19 +55,20 @@ pub inline fn map<T: Any, R: Copy + Owned, E: Copy>(
 
   hasher = Hashing.resume(items.size)
 
-  // The first item hashes, and the last reads for it, once a core has no job left to take.
-  places = List.filled_by(items.size + 2, i => i - 1)
-  prove every i in 0..items.size { places[i + 1] == i }
-  results = cores.map(places, i => {
-    if i < 0 {
-      hash(file, hasher)
-    } else if i == items.size {
-      keep_reading(file)
-    } else {
-      read_segments(file)
-      result = job(items[i])
-      Hashing.end_job()
-      return some(result)
+  // The cores take these in order. So the hash starts first, and a core only turns to reading for
+  // it once there's no job left to take.
+  roles = [Role.hash] + List.filled_by(items.size, i => Role.run_job(i)) + [:read]
+  prove every i in 0..items.size { roles[i + 1] == :run_job(i) }
+  results = cores.map(roles, role => {
+    match role {
+      :hash => hash(file, hasher)
+      :read => keep_reading(file)
+      :run_job(i) => {
+        read_segments(file)
+        result = job(items[i])
+        Hashing.end_job()
+        return some(result)
+      }
     }
 
     none
@@ -89,14 +96,12 @@ pub fn run<R: Copy + Owned, E: Copy>(file: Source, job: concurrent fn() -> R fai
 pub fn finish(file: Source) -> Fingerprint {
   claim if succeeds { fingerprint.is_hex(result.sha256) }
 
-  hasher = Hashing.resume(1)
-  _ = cores.map([true, false], is_first => if is_first {
-    hash(file, hasher)
-  } else {
-    keep_reading(file)
+  hasher = Hashing.resume_to_end()
+  _ = cores.map([Role.hash, :read], role => {
+    if role is :hash { hash(file, hasher) } else { keep_reading(file) }
   })
 
-  Hashing.resume(0).finish()
+  Hashing.paused_hasher().finish()
 }
 
 // This never waits. If a segment isn't ready, it reads that itself.
@@ -137,13 +142,19 @@ fn Progress.resume(edit self, jobs: Size) -> Hasher {
   @paused
 }
 
+fn Progress.resume_to_end(edit self) -> Hasher {
+  @is_finishing = true
+  @paused
+}
+
 fn Progress.pause(edit self, take hasher: Hasher) {
   @paused = hasher
   has_room.wake_all()
 }
 
+fn Progress.paused_hasher(self) -> Hasher { @paused }
 fn Progress.end_job(edit self) { @jobs_left -= 1 }
-fn Progress.is_running(self) -> Bool { @jobs_left > 0 and @taken < @segments }
+fn Progress.is_running(self) -> Bool { (@jobs_left > 0 or @is_finishing) and @taken < @segments }
 
 fn Progress.is_running_low(self) -> Bool {
   @claimed < @segments and @claimed - @taken <= read_ahead / 2

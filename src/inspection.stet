@@ -67,7 +67,12 @@ fn inspect_bands(original: Source, bands: Bands, pngs: PngFiles) -> List<LayerCh
     every band in bands.numbers() { inspect_band(number: band) returned _ }
   }
 
-  hashing.map(original, bands.numbers(), number => inspect_band(original, bands, number, pngs))
+  numbers = bands.numbers()
+  checksums = hashing.map(original, numbers, number => inspect_band(original, bands, number, pngs))
+
+  // This counts from 1, as the jobs do among the roles in `hashing.map`, where the hash is first.
+  prove every k in 1..=numbers.size { inspect_band(number: numbers[k - 1]) returned _ }
+  checksums
 }
 
 fn inspect_band(original: Source, bands: Bands, number: Size, pngs: PngFiles) -> LayerChecksums {
