@@ -103,7 +103,13 @@ fn joined_draft(from: io.Folder, manifest: Manifest, cut: Bands, out: Path) -> D
 
 // The disk is about as slow as all the rest, so a core stops to sync after some of the bands. More
 // often than this, or near the end, it would hold up the others.
-fn is_time_to_sync(number: Size, count: Size) -> Bool { number % 48 == 16 and number + 32 < count }
+const first_synced_band = 16
+const bands_between_syncs = 48
+const unsynced_last_bands = 32
+
+fn is_time_to_sync(number: Size, count: Size) -> Bool {
+  number % bands_between_syncs == first_synced_band and number + unsynced_last_bands < count
+}
 
 fn write_pixels(files: [(PlaneId, io.File)], manifest: Manifest, cut: Bands, out: io.File) {
   numbers = cut.numbers()

@@ -54,14 +54,15 @@ table png_kind(format: Format) -> png.Kind {
   :rgba => :rgba
 }
 
+// Writes to one file take turns, so each band begins this many files after the band before it.
+const stagger = 5
+
 // Writes a band's planes, and its alternating rows and columns.
 pub fn PngFiles.write_layers(self, number: Size, band: Picture) -> LayerChecksums {
   var checksums = List.filled(@planes.size + @phases.size, u32(0))
   split = planes.split(band)
-
-  // Writes to one file take turns, so neighboring bands begin with different files.
   for step in 0..checksums.size {
-    i = (step + 5 * number) % checksums.size
+    i = (step + stagger * number) % checksums.size
     checksums[i] = if @planes.get(i) is some((id, file)) {
       file.write_piece(number, (y, edit row) => row.copy_from(split.row(id, y)))
     } else {

@@ -19,6 +19,14 @@ const shades = 32
 const black = u8(Ink.all.size * shades)
 const white = black + 1
 
+// The marks on tiles repeat at this distance. A flat tile has diagonal lines, and an unclear one
+// has square dots, each this far from the corner of its cell.
+const mark_spacing = 8
+const mark_dot_size = 2
+const mark_dot_offset = 4
+
+const outline_width = 2
+
 pub fn legend(survey: Survey) -> Text {
   orange = if survey.gap_votes.is_empty() { "depth" } else { "depth or gaps" }
   """
@@ -37,12 +45,16 @@ fn ink(standing: Standing) -> Ink {
 fn Ink.darkest(self) -> u8 { u8(Int(self) * shades) }
 fn Ink.lightest(self) -> u8 { @darkest() + (shades - 1) }
 
-// Even the darkest shade has a third of its ink, so that a tint shows on black.
+// The darkest shade is this many steps above black. That gives it about a third of its ink, so
+// that a tint shows on black.
+const darkest_step = shades / 2
+const lightest_step = darkest_step + shades - 1
+
 pub fn palette() -> List<u8> {
   var colors = List<u8>()
   for each in Ink.all {
-    for shade in 0..shades {
-      for full in each.rgb { colors.push(u8(full * (shade + 16) / 47)) }
+    for step in darkest_step..=lightest_step {
+      for full in each.rgb { colors.push(u8(full * step / lightest_step)) }
     }
   }
 
@@ -96,18 +108,32 @@ fn draw_row(picture: Picture, standings: [Standing], y: Size, edit row: [u8]) {
     edit part = row[left..min(left + tiles.side, row.size)]
     match standings[left / tiles.side] {
       :usual => {}
-      :flat => for x in 7 - y % 8..part.size by 8 { part[x] = black }
-      :unclear => if y % 8 / 2 == 2 {
-        for x, edit pixel in part {
-          if x % 8 / 2 == 2 { pixel = black }
-        }
-      }
+      :flat => hatch(y, edit part)
+      :unclear => stipple(y, edit part)
       flagged => {
         tint = ink(flagged).darkest()
         for edit pixel in part { pixel += tint }
       }
     }
   }
+}
+
+// The lines rise to the right. Here and in `stipple`, `part` is one tile's part of row y.
+fn hatch(y: Size, edit part: [u8]) {
+  first = mark_spacing - 1 - y % mark_spacing
+  for x in first..part.size by mark_spacing { part[x] = black }
+}
+
+fn stipple(y: Size, edit part: [u8]) {
+  if not crosses_dots(y) { return }
+  for x, edit pixel in part {
+    if crosses_dots(x) { pixel = black }
+  }
+}
+
+// `line` is the number of a row or a column.
+fn crosses_dots(line: Size) -> Bool {
+  mark_dot_offset <= line % mark_spacing < mark_dot_offset + mark_dot_size
 }
 
 // Sets each pixel to a shade of the first ink, by its brightness. n is the number of channels.
@@ -153,7 +179,7 @@ fn Canvas.fill(edit self, area: Area, color: u8) {
 fn Canvas.outline(edit self, survey: Survey, index: Size) {
   area = survey.grid.area(index)
   (right, bottom) = (area.left + area.width, area.top + area.height)
-  (width, height) = (min(2, area.width), min(2, area.height))
+  (width, height) = (min(outline_width, area.width), min(outline_width, area.height))
   across = survey.grid.across()
   color = ink(survey.standings[index]).lightest()
 
@@ -191,6 +217,9 @@ const digit_dots: [u16; 10] = [
 const label_dots_high = 7
 const smallest_dot = 2
 
+// A label's dots may be a pixel larger for each this many in the picture's shorter side.
+const side_per_dot_pixel = 300
+
 // A region's number, and the tile at whose corner it goes.
 pub type Label { digits: Text, tile: Area, dot_size: Size }
 
@@ -202,7 +231,8 @@ pub fn labels(survey: Survey, found: [Region]) -> List<Label> {
 // region is twice as wide and as high, so that it hides neither that region nor another.
 fn label_for(survey: Survey, region: Region, digits: Str) -> Label {
   shape = survey.grid.shape
-  for dot_size in reverse smallest_dot + 1..=min(shape.width, shape.height) / 300 {
+  largest_dot = min(shape.width, shape.height) / side_per_dot_pixel
+  for dot_size in reverse smallest_dot + 1..=largest_dot {
     (width, height) = label_size(digits, dot_size)
     for index in region.members {
       tile = survey.grid.area(index)
