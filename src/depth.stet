@@ -3,8 +3,10 @@ part proofs/depth
 
 import ./levels { Levels }
 
+const max_low_bits = 6
+
 // How many of the eight bits carry nothing of their own. That leaves a depth of 2 to 7.
-pub type LowBits = Int where 1 <= it <= 6
+pub type LowBits = Int where 1 <= it <= max_low_bits
 
 pub type Stretch =
   | copied(LowBits)  // The low bits are the same as the highest ones.
@@ -121,7 +123,7 @@ spec fn Stretch.makes_just(self, levels: Levels) -> Bool {
 
 fn all_stretches() -> List<Stretch> {
   var stretches = List<Stretch>()
-  for bits in 1..7 {
+  for bits in 1..=max_low_bits {
     stretches.extend([:copied(bits), :rounded(bits), :rounded_down(bits)])
     for value in 0..1 << bits { stretches.push(:constant(bits, u8(value))) }
   }
@@ -184,9 +186,9 @@ pub fn read(levels: Levels) -> Reading {
   }
 
   sample = unclipped.lowest() else panic("only two levels can be clipped")
-  for bits in reverse 1..7 {
+  for bits in reverse 1..=max_low_bits {
     invariant every stretch: Stretch {
-      if stretch.low_bits() >= bits { not stretch.fits(levels) }
+      if stretch.low_bits() > bits { not stretch.fits(levels) }
     }
 
     candidates = [

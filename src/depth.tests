@@ -17,7 +17,7 @@ test "replicated bits are found at every depth" {
 }
 
 test "constant low bits are found, whatever their value" {
-  bits = each(1..7)
+  bits = each(1..=6)
   fill = each(0, 1, (1 << bits) - 1)
   values = List.filled_by(256 >> bits, value => u8((value << bits) + fill))
   expect read_list(values) == :stretched([:constant(bits, u8(fill))])
@@ -45,7 +45,7 @@ test "too few levels say nothing" {
 }
 
 test "clipping hides no constant low bits" {
-  bits = each(1..7)
+  bits = each(1..=6)
   fill = u8(each(0..1 << bits))
   expect read_list(Way.filling(fill).levels(8 - bits) + [0, 255])
     == :stretched([:constant(bits, fill)])

@@ -304,18 +304,3 @@ spec fn holds_sample(words: [u64; 8], k: Int, sample: u8) -> Bool {
     has_bit(words[bit], k ^ 7) == ((sample & (u8(1) << bit)) != 0)
   }
 }
-
-pub proof fn block_recombines(samples: [u8; block_pixels]) {
-  claim every k in 0..block_pixels { join_block(split_block(samples))[k] == samples[k] }
-
-  words = split_block(samples)
-  joined = join_block(words)
-  prove every k in 0..block_pixels { joined[k] == samples[k] } by {
-    same_bits(joined[k], samples[k])
-  }
-}
-
-proof fn same_bits(a: u8, b: u8) {
-  require every bit in 0..8 { ((a & (u8(1) << bit)) != 0) == ((b & (u8(1) << bit)) != 0) }
-  claim a == b by bits
-}

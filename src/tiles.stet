@@ -62,22 +62,20 @@ pub fn Grid.area(self, index: Size) -> Area {
   Area { left, top, width: min(side, @shape.width - left), height: min(side, @shape.height - top) }
 }
 
-// A usual band has far fewer tiles than this, and the other cores are busy with bands of their own.
-const many_tiles = 4096
-
 // One color of a pixel, whose x and y count from the area's corner.
 pub spec fn level_at(picture: Picture, area: Area, x: Int, y: Int, color: Int) -> u8 {
   opaque
   picture.sample(area.left + x, area.top + y, color)
 }
 
-pub spec fn gap(a: u8, b: u8) -> Int { (Int(a) - Int(b)).abs() }
+pub spec fn step_between(a: u8, b: u8) -> Int { (Int(a) - Int(b)).abs() }
 
 // No color of any pixel in column x differs from the one beside it by more than `limit`.
 pub spec fn is_like_next_column(picture: Picture, area: Area, x: Int, limit: Int) -> Bool {
   every y in 0..area.height {
     every color in 0..picture.shape.format.colors {
-      gap(level_at(picture, area, x, y, color), level_at(picture, area, x + 1, y, color)) <= limit
+      step_between(level_at(picture, area, x, y, color), level_at(picture, area, x + 1, y, color))
+        <= limit
     }
   }
 }
@@ -86,7 +84,8 @@ pub spec fn is_like_next_column(picture: Picture, area: Area, x: Int, limit: Int
 pub spec fn is_like_next_row(picture: Picture, area: Area, y: Int, limit: Int) -> Bool {
   every x in 0..area.width {
     every color in 0..picture.shape.format.colors {
-      gap(level_at(picture, area, x, y, color), level_at(picture, area, x, y + 1, color)) <= limit
+      step_between(level_at(picture, area, x, y, color), level_at(picture, area, x, y + 1, color))
+        <= limit
     }
   }
 }
@@ -137,6 +136,10 @@ pub proof fn flatness_is_the_pixels(tile: Tile, picture: Picture, area: Area) {
   require tile.describes(picture, area)
   claim tile.is_flat() == is_flat_in(picture, area)
 }
+
+// It takes this many tiles to measure them on all cores. A usual band has far fewer, and the other
+// cores are busy with bands of their own.
+const many_tiles = 4096
 
 pub fn measure(picture: Picture) -> List<Tile> {
   claim describe(result, picture)
@@ -266,8 +269,10 @@ inline fn add_steps<n>(row: [u8], below: [u8], edit lane_steps: [[u8; side]; n])
   require row.size == (side + 1) * n, below.size == side * n
   claim every part in 0..n {
     every k in 0..side {
-      lane_steps[part][k]
-        == max(Int((old lane_steps)[part][k]), gap(row[part * side + k], row[part * side + k + n]))
+      lane_steps[part][k] == max(
+        Int((old lane_steps)[part][k]),
+        step_between(row[part * side + k], row[part * side + k + n]),
+      )
     }
   }
 
@@ -284,7 +289,10 @@ inline fn add_steps<n>(row: [u8], below: [u8], edit lane_steps: [[u8; side]; n])
         every j in 0..side {
           lane_steps[p][j]
             == if p < part or p == part and j < k {
-              max(Int((old lane_steps)[p][j]), gap(row[p * side + j], row[p * side + j + n]))
+              max(
+                Int((old lane_steps)[p][j]),
+                step_between(row[p * side + j], row[p * side + j + n]),
+              )
             } else {
               Int((old lane_steps)[p][j])
             }

@@ -10,14 +10,14 @@ spec fn byte_at(pixels: [u8], stride: Int, i: Int, y: Int) -> u8 {
 spec fn largest_step(pixels: [u8], stride: Int, n: Int, i: Int, rows: Int) -> Int {
   claim every limit: u8 {
     (result <= limit) == every y in 0..rows {
-      gap(byte_at(pixels, stride, i, y), byte_at(pixels, stride, i + n, y)) <= limit
+      step_between(byte_at(pixels, stride, i, y), byte_at(pixels, stride, i + n, y)) <= limit
     }
   }
 
   if rows <= 0 { return 0 }
   max(
     largest_step(pixels, stride, n, i, rows - 1),
-    gap(byte_at(pixels, stride, i, rows - 1), byte_at(pixels, stride, i + n, rows - 1)),
+    step_between(byte_at(pixels, stride, i, rows - 1), byte_at(pixels, stride, i + n, rows - 1)),
   )
 }
 
@@ -31,8 +31,10 @@ spec fn is_calm_row(pixels: [u8], stride: Int, n: Int, y: Int, limit: Int) -> Bo
   opaque
   every x in 0..side {
     every color in 0..min(n, max_colors) {
-      gap(byte_at(pixels, stride, x * n + color, y), byte_at(pixels, stride, x * n + color, y + 1))
-        <= limit
+      step_between(
+        byte_at(pixels, stride, x * n + color, y),
+        byte_at(pixels, stride, x * n + color, y + 1),
+      ) <= limit
     }
   }
 }
@@ -73,7 +75,7 @@ spec fn describes_window(tile: Tile, pixels: [u8], stride: Int, n: Int, area: Ar
 spec fn are_close(row: [u8], below: [u8], n: Int, limit: Int) -> Bool {
   every x in 0..side {
     every color in 0..min(n, max_colors) {
-      gap(row.get(x * n + color) else 0, below.get(x * n + color) else 0) <= limit
+      step_between(row.get(x * n + color) else 0, below.get(x * n + color) else 0) <= limit
     }
   }
 }
@@ -86,13 +88,13 @@ spec fn is_in_row(row: [u8], n: Int, count: Int, color: Int, level: u8) -> Bool 
 spec fn step_down(row: [u8], below: [u8], k: Int, parts: Int) -> Int {
   claim every limit: u8 {
     (result <= limit) == every part in 0..parts {
-      gap(row.get(part * side + k) else 0, below.get(part * side + k) else 0) <= limit
+      step_between(row.get(part * side + k) else 0, below.get(part * side + k) else 0) <= limit
     }
   }
 
   if parts <= 0 { return 0 }
   i = (parts - 1) * side + k
-  max(step_down(row, below, k, parts - 1), gap(row.get(i) else 0, below.get(i) else 0))
+  max(step_down(row, below, k, parts - 1), step_between(row.get(i) else 0, below.get(i) else 0))
 }
 
 // The largest step from column x to the next, in the first colors.
@@ -115,7 +117,7 @@ proof fn lanes_cover_row(row: [u8], below: [u8], steps: [u8; side], n: Int, limi
   if are_calm_lanes(steps, n, limit) {
     prove every x in 0..side {
       every color in 0..min(n, max_colors) {
-        gap(row.get(x * n + color) else 0, below.get(x * n + color) else 0) <= limit
+        step_between(row.get(x * n + color) else 0, below.get(x * n + color) else 0) <= limit
       }
     } by {
       i = x * n + color
@@ -127,7 +129,8 @@ proof fn lanes_cover_row(row: [u8], below: [u8], steps: [u8; side], n: Int, limi
     prove every k in 0..side {
       every part in 0..n {
         n > max_colors and k % 4 == 3
-          or gap(row.get(part * side + k) else 0, below.get(part * side + k) else 0) <= limit
+          or step_between(row.get(part * side + k) else 0, below.get(part * side + k) else 0)
+            <= limit
       }
     }
   }
@@ -211,9 +214,15 @@ proof fn same_column(
 
   prove every y in 0..area.height {
     every color in 0..picture.shape.format.colors {
-      gap(byte_at(pixels, stride, x * n + color, y), byte_at(pixels, stride, x * n + color + n, y))
+      step_between(
+        byte_at(pixels, stride, x * n + color, y),
+        byte_at(pixels, stride, x * n + color + n, y),
+      )
         == if x + 1 < area.width {
-          gap(level_at(picture, area, x, y, color), level_at(picture, area, x + 1, y, color))
+          step_between(
+            level_at(picture, area, x, y, color),
+            level_at(picture, area, x + 1, y, color),
+          )
         } else {
           0
         }
