@@ -32,7 +32,7 @@ pub type Vote {
         and not @skipped.has(level))
   }
 
-// The spec functions are the rules in NOTES.md, with their own copies of its numbers.
+// The spec functions are the rules in README.md, with their own copies of its numbers.
 pub spec fn users(usages: [Usage], level: u8) -> Int { usages.count(each => each.used.has(level)) }
 
 pub spec fn skippers(usages: [Usage], level: u8) -> Int {

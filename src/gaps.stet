@@ -19,7 +19,7 @@ pub type TileUsage = [Usage; max_colors]
 // How many of a tile's counted pixels have each level.
 type Histogram = [u16; 256]
 
-// The spec functions are the rules in NOTES.md, with their own copies of its numbers.
+// The spec functions are the rules in README.md, with their own copies of its numbers.
 pub spec fn are_equal(picture: Picture, area: Area, x: Int, y: Int, x2: Int, y2: Int) -> Bool {
   every color in 0..picture.shape.format.colors {
     level_at(picture, area, x, y, color) == level_at(picture, area, x2, y2, color)

@@ -1,4 +1,4 @@
-// A slow model of the rules for gaps, from NOTES.md's words. It shares nothing with the code.
+// A slow model of the rules for gaps, from README.md's words. It shares nothing with the code.
 import ./picture { Picture }
 import ./samples
 import ./survey { Survey }

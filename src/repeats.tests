@@ -78,8 +78,8 @@ test "different factors are told apart" {
   }
 }
 
-// A slow model of `read`, from NOTES.md. `runs` has each run's length, with the two that the
-// tile's edges cut.
+// A slow model of `read`, from NOTES.md and README.md. `runs` has each run's length, with the two
+// that the tile's edges cut.
 fn plain_reading(runs: [Int], sharp_changes: Int, crossing_changes: Int) -> Reading {
   changes = runs.size - 1
 

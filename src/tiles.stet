@@ -90,7 +90,7 @@ pub spec fn is_like_next_row(picture: Picture, area: Area, y: Int, limit: Int) -
   }
 }
 
-// The rule in NOTES.md. It has its own 2, so that it doesn't change with `gentle_step`.
+// The rule in README.md. It has its own 2, so that it doesn't change with `gentle_step`.
 pub spec fn is_flat_in(picture: Picture, area: Area) -> Bool {
   (every x in 0..area.width - 1 { is_like_next_column(picture, area, x, 2) })
     and (every y in 0..area.height - 1 { is_like_next_row(picture, area, y, 2) })
