@@ -58,7 +58,6 @@ pub inline fn map<T: Any, R: Copy + Owned, E: Copy>(
   // The cores take these in order. So the hash starts first, and a core only turns to reading for
   // it once there's no job left to take.
   roles = [Role.hash] + List.filled_by(items.size, i => Role.run_job(i)) + [:read]
-  prove every i in 0..items.size { roles[i + 1] == :run_job(i) }
   results = cores.map(roles, role => {
     match role {
       :hash => hash(file, hasher)

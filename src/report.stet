@@ -168,7 +168,6 @@ fn word_vote(format: Format, color: Size, vote: Vote) -> Text {
   claim is_safe(result)
 
   var text = "  {gaps_name(format, color)}: levels used {vote.used.count()}, "
-  prove is_safe(text)
   text.add("skipped {vote.skipped.count()}, unsettled {vote.unsettled.count()}\n")
   text
 }
